@@ -1,0 +1,69 @@
+// Cuts plain text into words. Only a whole word is ever looked up, so this is what keeps the digits
+// of 3.14, 2027-01-06 or job-4417 from being taken for an ID.
+
+pub data Word { start: Size, end: Size }
+
+pub fn Word.in_text(self, text: [u8]) -> [u8] { text[@start..@end] }
+
+fn is_digit_at(text: [u8], at: Int) -> Bool { text.get(at) is some('0'..='9') }
+
+fn is_word_byte_at(text: [u8], at: Int) -> Bool {
+  text.get(at) is some('0'..='9' | 'a'..='z' | 'A'..='Z' | '_' | 128..=255)
+}
+
+// Punctuation is part of a word where it holds one together.
+fn is_in_word(text: [u8], at: Size) -> Bool {
+  is_inner = is_word_byte_at(text, at - 1) and is_word_byte_at(text, at + 1)
+  match text[at] {
+    '.' | '-' | '+' => is_inner or is_digit_at(text, at + 1)  // v1.2, 1e+5, .5 and -3
+    '@' | '~' => is_inner
+    ':' => is_inner and is_digit_at(text, at - 1)  // 12:30, but not job:4417
+    ',' | '/' | '\'' => is_digit_at(text, at - 1) and is_digit_at(text, at + 1)
+    else => is_word_byte_at(text, at)
+  }
+}
+
+spec fn has_digit(text: [u8], at: Int) -> Bool { 0 <= at < text.size and '0' <= text[at] <= '9' }
+
+spec fn has_name_byte(text: [u8], at: Int) -> Bool {
+  0 <= at < text.size
+    and (has_digit(text, at)
+      or 'a' <= text[at] <= 'z'
+      or 'A' <= text[at] <= 'Z'
+      or text[at] == '_'
+      or text[at] >= 128)
+}
+
+// True if the digit at `edge` is joined to more on one side, which `step` gives as 1 or -1.
+spec fn runs_on(text: [u8], edge: Int, step: Int) -> Bool {
+  next = edge + step
+  if not has_digit(text, edge) or not 0 <= next < text.size { return false }
+  has_name_byte(text, next)
+    or (text[next] is '.' | '-' and has_name_byte(text, next + step))
+    or (text[next] is ',' | '/' | ':' and has_digit(text, next + step))
+}
+
+// The word doesn't begin or end with digits that it has cut from something longer.
+pub spec fn is_whole(text: [u8], word: Word) -> Bool {
+  word.start < word.end <= text.size
+    and not runs_on(text, word.start, -1)
+    and not runs_on(text, word.end - 1, 1)
+}
+
+pub fn split(text: [u8]) -> List<Word> {
+  claim every word in result { is_whole(text, word) }
+
+  var found = List<Word>(), start = 0
+  for at in 0..text.size {
+    invariant 0 <= start <= at
+    invariant start == 0 or not is_in_word(text, start - 1)
+    invariant every word in found { is_whole(text, word) }
+
+    if is_in_word(text, at) { continue }
+    if start < at { found.push(Word { start, end: at }) }
+    start = at + 1
+  }
+
+  if start < text.size { found.push(Word { start, end: text.size }) }
+  found
+}

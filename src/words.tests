@@ -1,0 +1,36 @@
+fn cut_up(text: Str) -> Text {
+  split(text).map(word => word.in_text(text).utf8_lossy()).join(" ")
+}
+
+expect cut_up("") == ""
+expect cut_up("job 4417 failed (account 902).") == "job 4417 failed account 902"
+expect cut_up(`{"job_id":4417,"ids":[1, 2]}`) == "job_id 4417 ids 1 2"
+expect cut_up("GET /jobs/4417/logs?account=902#3") == "GET jobs 4417 logs account 902 3"
+expect cut_up("job:4417: done - 902- 17...") == "job 4417 done 902 17"
+
+test "a date, a decimal or a longer identifier is one word" {
+  text = each(
+    "3.14",
+    ".5",
+    "-902",
+    "+0100",
+    "1e+5",
+    "1,902",
+    "3,14",
+    "1'902",
+    "10.0.0.902",
+    "2027-01-06",
+    "1/6/2027",
+    "12:30:45,902",
+    "2027-01-06T10:00:00+01:00",
+    "job-4417",
+    "job_4417",
+    "4417a",
+    "x4417",
+    "é4417",
+    "4417.log",
+    "902@example.com",
+    "4417:retry",
+  )
+  expect cut_up("({text})") == text
+}
