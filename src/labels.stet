@@ -1,0 +1,135 @@
+// The words that say what a number is, such as "job", "accountId" or "port".
+
+// A table is known by its position among the tables.
+pub type Meaning = id_in(Size) | not_an_id
+
+// `part_count` is how many name parts the label takes up.
+pub data Label { meaning: Meaning, is_plural: Bool, part_count: Size }
+
+pub type Labels { by_spelling: Map<Text, (Meaning, Bool)> = Map(), most_parts: Size = 1 }
+
+pub fn Labels.new() -> Labels { Labels {} }
+
+const counters: List<Text> = [
+  "attempt", "byte", "code", "column", "count", "duration", "elapsed", "errno", "exit", "http",
+  "latency", "len", "length", "level", "limit", "line", "ms", "offset", "page", "percent", "pid",
+  "port", "retry", "second", "signal", "size", "status", "step", "timeout", "took", "total",
+  "version",
+]
+
+const counter_spellings: Set<Text> = Set.of(counters.flat_map(word => [word, plural(word)]))
+
+// Adds a name in its singular and its plural. Returns false, and adds nothing, if either already
+// means something else.
+pub fn Labels.add(edit self, name: Str, meaning: Meaning) -> Bool {
+  parts = singular_parts(name)
+  last = parts.last() else return true
+  stem = parts[..parts.size - 1].join("")
+  spellings = [
+    (name_parts(name).join(""), true),
+    (stem + plural(last), true),
+    (stem + last, false),
+    (stem + last + "id", false),
+  ]
+  if spellings.any(
+    ((spelling, _)) => @by_spelling.get(spelling) is some((had, _)) and had != meaning
+  ) {
+    return false
+  }
+
+  for (spelling, is_plural) in spellings { @by_spelling[spelling] = (meaning, is_plural) }
+  @most_parts = max(@most_parts, parts.size)
+  true
+}
+
+// The most parts that a label can have, counting an "id" at its end.
+pub fn Labels.reach(self) -> Int { @most_parts + 1 }
+
+// Finds the longest label that the parts end with, as "job" in "parent job id".
+pub fn Labels.ending(self, parts: [Text]) -> Label? {
+  if @ending_exactly(parts) is some(label) { return label }
+  last = try parts.last()
+  if is_id_word(last) {
+    label = try @ending_exactly(parts[..parts.size - 1])
+    is_plural = label.is_plural or last.ends_with("s")
+    return Label { meaning: label.meaning, is_plural, part_count: label.part_count + 1 }
+  }
+
+  none
+}
+
+fn Labels.ending_exactly(self, parts: [Text]) -> Label? {
+  for part_count in reverse 1..min(parts.size, @reach()) + 1 {
+    if @by_spelling.get(parts.last_items(part_count).join("")) is some((meaning, is_plural)) {
+      return Label { meaning, is_plural, part_count }
+    }
+  }
+
+  if not counter_spellings.has(try parts.last()) { return none }
+  Label { meaning: :not_an_id, is_plural: false, part_count: 1 }
+}
+
+pub fn is_id_word(part: Str) -> Bool {
+  part is "id" | "ids" | "uuid" | "uuids" | "no" | "nr" | "num" | "number" | "numbers"
+}
+
+// Splits a name such as parent_job_id, parentJobID or Parent-Job into its lower-case parts.
+pub fn name_parts(name: [u8]) -> List<Text> {
+  var parts = List<Text>(), start = 0
+  for at in 0..=name.size {
+    is_break = name.get(at) is not some('0'..='9' | 'a'..='z' | 'A'..='Z' | 128..=255)
+    is_hump = name.get(at) is some('A'..='Z') and name.get(at - 1) is some('a'..='z')
+    if not is_break and not is_hump { continue }
+    if start < at { parts.push(name[start..at].lower_ascii().utf8_lossy()) }
+    start = if is_break { at + 1 } else { at }
+  }
+
+  parts
+}
+
+// The parts of a name, with the last in the singular: "service_accounts" has service and account.
+pub fn singular_parts(name: Str) -> List<Text> {
+  var parts = name_parts(name)
+  if parts.pop() is some(last) { parts.push(singular(last)) }
+  parts
+}
+
+// Singular and plural endings. The first that fits is used.
+const endings: List<(Text, Text)> = [
+  ("person", "people"),
+  ("child", "children"),
+  ("index", "indices"),
+  ("alias", "aliases"),
+  ("cache", "caches"),
+  ("cookie", "cookies"),
+  ("movie", "movies"),
+  ("series", "series"),
+  ("ouse", "ouses"),
+  ("ause", "auses"),
+  ("us", "uses"),
+  ("ss", "sses"),
+  ("sh", "shes"),
+  ("ch", "ches"),
+  ("x", "xes"),
+  ("ay", "ays"),
+  ("ey", "eys"),
+  ("oy", "oys"),
+  ("y", "ies"),
+]
+
+fn singular(word: Str) -> Text {
+  for (one, many) in endings {
+    if word.strip_suffix(many) is some(stem) { return stem + one }
+  }
+
+  is_singular = word.size < 3 or ["ss", "tus", "bus", "pus", "ias"].any(end => word.ends_with(end))
+  if is_singular { word } else { word.trim_suffix("s") }
+}
+
+fn plural(word: Str) -> Text {
+  for (one, many) in endings {
+    if word.strip_suffix(one) is some(stem) { return stem + many }
+  }
+
+  word + "s"
+}

@@ -1,0 +1,62 @@
+expect name_parts("parentJobID") == ["parent", "job", "id"]
+expect name_parts("--Parent-job__ids ") == ["parent", "job", "ids"]
+expect name_parts("") == []
+
+test "singulars and plurals" {
+  (one, many) = each(
+    ("job", "jobs"),
+    ("company", "companies"),
+    ("key", "keys"),
+    ("status", "statuses"),
+    ("process", "processes"),
+    ("batch", "batches"),
+    ("cache", "caches"),
+    ("person", "people"),
+    ("warehouse", "warehouses"),
+    ("release", "releases"),
+    ("box", "boxes"),
+    ("sku", "skus"),
+  )
+  expect singular(many) == one and singular(one) == one and plural(one) == many
+}
+
+fn sample() -> Labels {
+  var labels = Labels()
+  for position, name in ["jobs", "account", "service_accounts", "pages"] {
+    expect labels.add(name, :id_in(position))
+  }
+
+  labels
+}
+
+fn read_label(text: Str) -> (Meaning, Bool)? {
+  sample().ending(name_parts(text)).map(label => (label.meaning, label.is_plural))
+}
+
+test "a table's name is a label however it's spelled" {
+  expect read_label(each("job", "JOB", "jobId", "jobid", "parent_job_id", "job no"))
+    == (:id_in(0), false)
+  expect read_label(each("jobs", "job_ids")) == (:id_in(0), true)
+  expect read_label("accounts") == (:id_in(1), true)
+}
+
+test "the longest label wins" {
+  expect read_label(each("service account", "serviceAccountId")) == (:id_in(2), false)
+  expect read_label("bank account") == (:id_in(1), false)
+}
+
+test "counters aren't IDs, unless a table has the name" {
+  expect read_label(each("job_count", "port", "retries")) == (:not_an_id, false)
+  expect read_label("page") == (:id_in(3), false)
+}
+
+test "other words aren't labels" {
+  expect read_label(each("", "id", "job name", "nojob")) is none
+}
+
+test "a label has one meaning" {
+  var labels = sample()
+  expect labels.add("job", :id_in(0))
+  expect not labels.add("Job", :id_in(1))
+  expect labels.ending(["job"])?.meaning == :id_in(0)
+}
