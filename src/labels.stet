@@ -42,6 +42,13 @@ pub fn Labels.add(edit self, name: Str, meaning: Meaning) -> Bool {
   true
 }
 
+// The table that has just this name as a label.
+pub fn Labels.table_named(self, name: Str) -> Size? {
+  (meaning, _) = try @by_spelling.get(name_parts(name).join(""))
+  :id_in(position) = meaning else return none
+  position
+}
+
 // The most parts that a label can have, counting an "id" at its end.
 pub fn Labels.reach(self) -> Int { @most_parts + 1 }
 

@@ -1,0 +1,199 @@
+// The lookup tables, their labels, and the links between their rows.
+import csv
+import ./labels { Labels }
+
+pub const labels_file = "labels.txt"
+
+pub data SourceFile { name: Text, text: Text }
+pub data LoadError { file: Text, line: Int?, message: Text }
+
+LoadError is Shown {
+  fn text(self) -> Text {
+    if @line is some(line) { "{@file}:{line}: {@message}" } else { "{@file}: {@message}" }
+  }
+}
+
+pub data RowKey { table_index: Size, row_index: Size }
+
+// `target` is none if the other table has no row with this ID.
+pub data Link { role: Str, id: Str, target: RowKey? }
+
+// `linked_ids` has a cell for each of its table's link columns.
+type Row { id: Text, name: Text, linked_ids: List<Text> }
+type LinkColumn { position: Size, role: Text, table_index: Size }
+
+// `kind` is what one row is called, such as "account".
+type Table { kind: Text, links: List<LinkColumn>, rows: List<Row>, by_id: Map<Text, Size> }
+
+pub type Tables { tables: List<Table>, pub readonly labels: Labels }
+
+// Returns the table's name and its separator, or none if this isn't a table's file.
+fn table_format(file_name: Str) -> (Str, csv.Separator)? {
+  if file_name.starts_with(".") { return none }
+  (name, extension) = file_name.cut_last('.')
+  match (try extension).lower_ascii() {
+    "csv" => (name, ',')
+    "tsv" => (name, '\t')
+    else => none
+  }
+}
+
+pub fn is_table_file(file_name: Str) -> Bool { table_format(file_name) is not none }
+
+// Reads the tables' files and the labels file, and ignores any others.
+pub fn load(files: [SourceFile]) -> Tables {
+  // A column is a link if its name is a label, so every label has to be known before any row is.
+  var known = Labels(), table_count = 0
+  for file in files {
+    (name, _) = table_format(file.name) else continue
+    if not known.add(name, :id_in(table_count)) {
+      fail LoadError { file: file.name, line: none, message: "another table has the same name" }
+    }
+
+    table_count += 1
+  }
+
+  if files.first_where(file => file.name == labels_file) is some(file) {
+    read_labels(file, edit known)
+  }
+
+  var tables = List<Table>()
+  for file in files {
+    (name, separator) = table_format(file.name) else continue
+    table = read_table(file, name, separator, known) catch csv.ParseError(e) {
+      fail LoadError { file: file.name, line: e.line, message: "{e.kind.message()}" }
+    }
+
+    tables.push(table)
+  }
+
+  Tables { tables, labels: known }
+}
+
+// Reads lines such as "users: owner, assignee" and "not ids: shard".
+fn read_labels(file: SourceFile, edit known: Labels) {
+  for index, line in file.text.trim_prefix("\u{feff}").lines() {
+    content = line.cut('#').0.trim()
+    if content.is_empty() { continue }
+    problem = read_label_line(content, edit known) else continue
+    fail LoadError { file: file.name, line: index + 1, message: problem }
+  }
+}
+
+// Returns what's wrong with the line, if anything.
+fn read_label_line(line: Str, edit known: Labels) -> Text? {
+  (subject, some(names)) = line.cut(':') else return "expected a line such as 'users: owner'"
+  meaning = if subject.trim() == "not ids" {
+    labels.Meaning.not_an_id
+  } else {
+    position = known.table_named(subject) else return "there's no table called '{subject.trim()}'"
+    labels.Meaning.id_in(position)
+  }
+
+  for name in names.split(',') {
+    if not known.add(name, meaning) { return "'{name.trim()}' already means something else" }
+  }
+
+  none
+}
+
+fn read_table(file: SourceFile, name: Str, separator: csv.Separator, known: Labels) -> Table {
+  // Programs that write TSV don't quote a cell just because it has a quote in it.
+  quotes: csv.QuoteMode = if separator == '\t' { :allow_bare } else { :strict }
+  text = csv.repair(file.text, separator, csv.Leniency { quotes })
+  var reader = csv.named_reader(text, separator)
+  if reader.names.is_empty() {
+    fail LoadError { file: file.name, line: none, message: "there's no header row" }
+  }
+
+  kind = labels.singular_parts(name).join(" ")
+  columns = choose_columns(reader.names, kind, known)
+  var rows = List<Row>(), by_id = Map<Text, Size>()
+  while reader.next() {
+    cells = reader.row
+    if cells.all(cell => cell.is_blank()) { continue }
+    id = cells[columns.id].trim()
+    if id.is_empty() or by_id.has(id) {
+      message = if id.is_empty() { "the ID is blank" } else { "the ID {id} is listed twice" }
+      fail LoadError { file: file.name, line: reader.line, message }
+    }
+
+    by_id[id] = rows.size
+    rows.push(Row {
+      id,
+      name: if columns.name is some(position) { cells[position].trim() } else { "" },
+      linked_ids: columns.links.map(link => copy cells[link.position].trim()),
+    })
+  }
+
+  Table { kind, links: columns.links, rows, by_id }
+}
+
+type Columns { id: Size, name: Size?, links: List<LinkColumn> }
+
+fn choose_columns(header: [Text], kind: Str, known: Labels) -> Columns {
+  titles = header.map(title => labels.name_parts(title).join(" "))
+  id = titles.find("id") else titles.find("{kind} id") else 0
+  preferred_name = titles.find("name")
+    else titles.find("{kind} name")
+    else titles.find("title")
+    else titles.find_where(title => title == kind and title != titles[id])
+
+  var links = List<LinkColumn>(), spare = List<Size>()
+  for position, title in header {
+    if position == id or position == preferred_name { continue }
+    if link_column(position, title, known) is some(link) {
+      links.push(link)
+    } else {
+      spare.push(position)
+    }
+  }
+
+  Columns { id, name: preferred_name else spare.first(), links }
+}
+
+// The columns owner, owner_id and backup_owner_id are links, but owners and is_owner aren't.
+fn link_column(position: Size, title: Str, known: Labels) -> LinkColumn? {
+  parts = labels.name_parts(title)
+  label = try known.ending(parts)
+  :id_in(table_index) = label.meaning else return none
+  says_id = parts.size > 1 and labels.is_id_word(parts[parts.size - 1])
+  if label.is_plural or (not says_id and label.part_count < parts.size) { return none }
+  role = parts[..if says_id { parts.size - 1 } else { parts.size }].join(" ")
+  LinkColumn { position, role, table_index }
+}
+
+pub fn Tables.find_in(self, table_index: Size, id: [u8]) -> RowKey? {
+  RowKey { table_index, row_index: try @tables[table_index].by_id.get(try id.utf8()) }
+}
+
+// The row with this ID in each table that has one.
+pub fn Tables.find_all(self, id: [u8]) -> List<RowKey> {
+  var found = List<RowKey>()
+  for table_index in 0..@tables.size {
+    if @find_in(table_index, id) is some(key) { found.push(key) }
+  }
+
+  found
+}
+
+fn Tables.row(self, key: RowKey) -> read Row { @tables[key.table_index].rows[key.row_index] }
+
+pub fn Tables.kind(self, key: RowKey) -> Str { @tables[key.table_index].kind }
+
+pub fn Tables.id(self, key: RowKey) -> Str { @row(key).id }
+
+// This is empty if the row has no name.
+pub fn Tables.name(self, key: RowKey) -> Str { @row(key).name }
+
+// The row's links, in the order of its columns, without those that are empty.
+pub fn Tables.links(self, key: RowKey) -> List<Link> {
+  var links = List<Link>()
+  for index, column in @tables[key.table_index].links {
+    id = @row(key).linked_ids[index]
+    if id is "" | "NULL" | "null" | `\N` { continue }
+    links.push(Link { role: column.role, id, target: @find_in(column.table_index, id) })
+  }
+
+  links
+}

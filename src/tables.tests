@@ -1,0 +1,79 @@
+fn load_all(files: [(Str, Str)]) -> Tables {
+  load(files.map(((name, text)) => SourceFile { name, text }))
+}
+
+// Each row that has the ID, as "kind name role=name …".
+fn lookup(files: [(Str, Str)], id: Str) -> List<Text> {
+  tables = load_all(files)
+  tables.find_all(id).map(key => {
+    var text = "{tables.kind(key)} {tables.name(key)}"
+    for link in tables.links(key) {
+      text.add(" {link.role}={if link.target is some(target) { tables.name(target) } else { "?" }}")
+    }
+
+    text
+  })
+}
+
+fn problem(files: [(Str, Str)]) -> Text {
+  _ = load_all(files) catch e { return e.text() }
+  "none"
+}
+
+test "an ID is found in every table that has it" {
+  files = [("jobs.csv", "id,name\n7,sync\n8,copy"), ("teams.TSV", "id\tname\r\n 7\tThe \"A\" team")]
+  expect lookup(files, "7") == ["job sync", `team The "A" team`]
+  expect lookup(files, "8") == ["job copy"]
+  expect lookup(files, "07") == []
+}
+
+test "the ID and the name are found by their headings, or else by their places" {
+  text = each(
+    "state,Name,ID\nok,sync,7",
+    "\u{feff}state,job_id,jobName\nok,7,sync",
+    "id,state,title\n7,ok,sync",
+    "id,state,job\n7,ok,sync",
+    "job,what\n7,sync\n,\n",
+  )
+  expect lookup([("jobs.csv", text)], "7") == ["job sync"]
+}
+
+test "a column is a link if it's named for a table, or for one of its labels" {
+  jobs = "id,owner,backup_user_id,user,users,is_owner,user_name,name\n7,1,2,NULL,1,1,1,sync"
+  files = [
+    ("jobs.csv", jobs),
+    ("labels.txt", "# Who is who\n\nusers: owner, assignee  # people\nnot ids: shard\n"),
+    ("users.csv", "id,name\n1,Dana"),
+  ]
+  expect lookup(files, "7") == ["job sync owner=Dana backup user=?"]
+}
+
+test "other files are ignored" {
+  expect lookup([("._jobs.csv", "\""), ("README.md", "\""), ("csv", "\"")], "7") == []
+}
+
+test "a mistake in a table is reported with its place" {
+  expect problem([("a.csv", "id,name\n7,x\n\n7,y")]) == "a.csv:4: the ID 7 is listed twice"
+  expect problem([("a.csv", "id,name\n,x")]) == "a.csv:2: the ID is blank"
+  expect problem([("a.csv", "")]) == "a.csv: there's no header row"
+  expect problem([("a.csv", "id,name\n7")]).starts_with("a.csv:2: ")
+  expect problem([("job.csv", "id"), ("jobs.tsv", "id")])
+    == "jobs.tsv: another table has the same name"
+}
+
+test "a mistake in the labels is reported with its place" {
+  (line, message) = each(
+    ("owner", "expected a line such as 'users: owner'"),
+    ("teams: squad", "there's no table called 'teams'"),
+    ("users: jobs", "'jobs' already means something else"),
+    ("not ids: user", "'user' already means something else"),
+  )
+  expect problem([("jobs.csv", "id"), ("users.csv", "id"), ("labels.txt", "\n{line}")])
+    == "labels.txt:2: {message}"
+}
+
+test "a damaged table is loaded or refused" (position: u8, new_byte: Ascii) {
+  var text = copy "id,name,job_id\n7,\"a,b\",8\n8,c,7\n".bytes
+  text[Int(position) % text.size] = new_byte
+  _ = lookup([("jobs.csv", text.utf8_lossy())], "7") catch _ { return }
+}
