@@ -1,0 +1,179 @@
+// Finds the words that belong to a date, even one that's spread over several words.
+import ./words { Word }
+
+// A date like 20270106, or the 12 in "12 may", is read as an ID if it has a label.
+pub type Verdict = not_date | date_unless_labelled | date
+
+pub const digits = ascii_set_where(c => c is '0'..='9')
+const letters = ascii_set_where(c => c is 'a'..='z' | 'A'..='Z')
+const separators = ascii_set(" ./-'")
+
+const months: List<Text> = [
+  "january", "february", "march", "april", "may", "june", "july", "august", "september", "october",
+  "november", "december",
+]
+
+const weekdays: List<Text> = [
+  "monday", "tuesday", "wednesday", "thursday", "friday", "saturday", "sunday",
+]
+
+// What a word could be in a date. A number of one or two digits is `short`.
+type Piece =
+  | short(Int)
+  | year
+  | month
+  | weekday
+  | day_phrase  // 6th or 6-8
+  | connector   // the "of" in 6th of January
+  | numeric     // 10:00:00, 01/06 or +0100
+  | compact     // 20270106
+  | whole_date
+  | other
+
+pub fn verdicts(text: [u8], line: [Word]) -> List<Verdict> {
+  claim result.size == line.size
+
+  pieces = line.map(word => piece_of(word.in_text(text)))
+  var found = List.filled(line.size, Verdict.not_date)
+  for index, piece in pieces {
+    invariant found.size == line.size
+
+    match piece {
+      :month => mark_around_month(text, line, pieces, index, edit found)
+      :whole_date => mark(edit found, index, :date)
+      :compact => mark(edit found, index, :date_unless_labelled)
+      :short(_) | :year => {
+        if is_spaced_date(text, line, pieces, index) {
+          for member in index..index + 3 { mark(edit found, member, :date) }
+        } else if index > 0 and gap_before(text, line, index) == " ".bytes {
+          previous = line[index - 1].in_text(text)
+          is_likely = if piece is :year {
+            pieces[index - 1] is :numeric or introduces_year(previous)
+          } else {
+            pieces[index - 1] is :weekday
+          }
+
+          if is_likely { mark(edit found, index, :date_unless_labelled) }
+        }
+      }
+      else => {}
+    }
+  }
+
+  found
+}
+
+fn mark(edit found: [Verdict], index: Int, verdict: Verdict) {
+  if found[index] is not :date { found[index] = verdict }
+}
+
+fn gap_before(text: [u8], line: [Word], index: Int) -> [u8] {
+  text[line[index - 1].end..line[index].start]
+}
+
+fn introduces_year(word: [u8]) -> Bool {
+  ["in", "since", "until", "q1", "q2", "q3", "q4", "fy"].any(
+    lead => word.equals_no_case_ascii(lead)
+  )
+}
+
+fn mark_around_month(text: [u8], line: [Word], pieces: [Piece], month: Int, edit found: [Verdict]) {
+  var members: List<Int> = [month]
+  for step in [-1, 1] {
+    var index = month + step, is_past_time = false
+    while 0 <= index < line.size {
+      gap = gap_before(text, line, max(index, index - step))
+      if not gap.all(byte => separators.has(byte) or byte == ',') { break }
+
+      // Only a year can still come after the time and its zone, as in Jan 6 10:00:00 UTC 2027.
+      match pieces[index] {
+        :year => members.push(index)
+        :short(_) | :day_phrase if not is_past_time => members.push(index)
+        :connector if not is_past_time => {}
+        :numeric if step > 0 => is_past_time = true
+        :other if is_past_time and is_time_zone(line[index].in_text(text)) => {}
+        else => break
+      }
+
+      index += step
+    }
+  }
+
+  may_be_verb =
+    line[month].in_text(text) == "may".bytes and not members.any(index => pieces[index] is :year)
+  for index in members {
+    mark(edit found, index, if may_be_verb { :date_unless_labelled } else { :date })
+  }
+}
+
+fn is_time_zone(word: [u8]) -> Bool { word.size <= 5 and word.all(byte => byte is 'A'..='Z') }
+
+// True if a date such as "2027 01 06" or "6. 1. 27" starts at this word.
+fn is_spaced_date(text: [u8], line: [Word], pieces: [Piece], first: Int) -> Bool {
+  if first + 3 > line.size { return false }
+  gap = gap_before(text, line, first + 1)
+  if gap != gap_before(text, line, first + 2) or not gap.all(byte => separators.has(byte)) {
+    return false
+  }
+
+  match (pieces[first], pieces[first + 1], pieces[first + 2]) {
+    (:year, :short(a), :short(b)) | (:short(a), :short(b), :year) => is_day_and_month(a, b)
+    (:short(a), :short(b), :short(_)) => not gap.trim().is_empty() and is_day_and_month(a, b)
+    else => false
+  }
+}
+
+fn is_day_and_month(a: Int, b: Int) -> Bool { 1 <= min(a, b) <= 12 and max(a, b) <= 31 }
+
+fn is_year(number: Int) -> Bool { 1500 <= number < 2200 }
+
+fn piece_of(word: [u8]) -> Piece {
+  if word.skip(0, digits) == word.size { return piece_of_number(word) }
+  if starts_with_date(word) { return :whole_date }
+  letters_start = word.find_in(letters) else {
+    is_range = word.size <= 5 and word.has('-') and word[0] != '-'
+    return if is_range { :day_phrase } else { :numeric }
+  }
+
+  letters_end = word.skip(letters_start, letters)
+  name = word[letters_start..letters_end]
+  if word[letters_end..].find_in(letters) is not none { return :other }
+  if months.any(month => abbreviates(name, month)) { return :month }
+  if letters_start > 0 {
+    is_ordinal = word.size <= 4 and ["st", "nd", "rd", "th"].any(end => word.ends_with(end))
+    return if is_ordinal { :day_phrase } else { :other }
+  }
+
+  if weekdays.any(day => abbreviates(word, day)) { return :weekday }
+  is_connector = ["of", "the", "to", "and", "at"].any(connector => word == connector.bytes)
+  if is_connector { :connector } else { :other }
+}
+
+fn abbreviates(word: [u8], name: Str) -> Bool {
+  word.size >= 3 and name.bytes.starts_with_no_case_ascii(word)
+}
+
+fn piece_of_number(word: [u8]) -> Piece {
+  // Digits that don't fit in an Int aren't a date.
+  number = word.parse_digits(10) else return :other
+  if word.size <= 2 { return :short(number) }
+  if word.size == 4 and is_year(number) { return :year }
+  is_compact = word.size == 8
+    and is_year(number / 10000)
+    and 1 <= number / 100 % 100 <= 12
+    and 1 <= number % 100 <= 31
+  if is_compact { :compact } else { :other }
+}
+
+// True for 2027-01-06T10:00Z and 6.1.27, but not for the address 10.1.10.7.
+fn starts_with_date(word: [u8]) -> Bool {
+  first_end = word.skip(0, digits)
+  separator = word.get(first_end) else return false
+  if separator is not '-' | '/' | '.' { return false }
+  second_end = word.skip(first_end + 1, digits)
+  if word.get(second_end) != separator { return false }
+  third_end = word.skip(second_end + 1, digits)
+  if word.get(third_end) == separator { return false }
+  (first_end, second_end - first_end - 1, third_end - second_end - 1) is (4, 1..=2, 1..=2)
+    | (1..=2, 1..=2, 2 | 4)
+}

@@ -1,0 +1,52 @@
+// The words with a digit that aren't surely in a date. One that only a label can save ends in "?".
+fn left_over(text: Str) -> Text {
+  line = words.split(text)
+  var left = List<Text>()
+  for index, verdict in verdicts(text, line) {
+    word = line[index].in_text(text).utf8_lossy()
+    if word.find_in(digits) is none or word.has(':') or verdict is :date { continue }
+    left.push(if verdict is :not_date { word } else { word + "?" })
+  }
+
+  left.join(" ")
+}
+
+test "every number in a date is found, and none beside it" {
+  date = each(
+    "2027-01-06",
+    "1/6/27",
+    "6.1.2027",
+    "Jan  6",
+    "6 JAN",
+    "January 6, 2027",
+    "6 Jan 27",
+    "Sept. 6 '27",
+    "6th of January 2027",
+    "January the 6th, 2027",
+    "2027 Jan 6",
+    "Jan 2027",
+    "06/Jan/2027",
+    "06-Jan-2027",
+    "Jan-06 2027",
+    "6 to 8 June",
+    "Jan 6-8, 2027",
+    "6 may 2027",
+    "Wed Jan  6 06:09:05 UTC 2027",
+    "Jan 6 at 10:00 2027",
+    "2027 01 06",
+    "6. 1. 2027",
+    "1 / 6 / 27",
+    "July 4, 1776",
+  )
+  expect left_over("job 4417 {date} 902 failed") == "4417 902"
+  expect left_over(date) == ""
+}
+
+expect left_over("Jan 6 06:09:05 17 logged in") == "17"
+expect left_over("job 12 (Jan 6)") == "12"
+expect left_over("jobs 1, 2, 2027 and 3 4 5") == "1 2 2027 3 4 5"
+expect left_over("10.1.10.7 123-456-7890 20271306") == "10.1.10.7 123-456-7890 20271306"
+expect left_over("job 12 may fail") == "12?"
+expect left_over("20270106, Wed 6, in 2027, 01/06 2027") == "20270106? 6? 2027? 01/06 2027?"
+
+test "any text can be searched" (text: List<u8>) { _ = verdicts(text, words.split(text)) }
