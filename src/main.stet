@@ -1,19 +1,27 @@
+// explain-ids --tables DIR [FILE]
 // explain-ids --strip [FILE]
 import cli
 import io
 import system
+import ./chains
+import ./explain
 import ./notes
+import ./tables
 
 // Adds readable names beside the IDs in a text.
 data Options {
-  file: cli.FileOrDash?,  // the text to read, or standard input if there's none
-  strip: Bool,            // remove the annotations, and print the original text
-} where strip, "give --strip"
+  file: cli.FileOrDash?,    // the text to read, or standard input if there's none
+  tables: cli.File?,        // the folder of lookup tables: .csv and .tsv files, and labels.txt
+  depth: chains.Depth = 4,  // how many links in a row to show
+  strip: Bool,              // remove the annotations, and print the original text
+} where strip or tables is not none, "give --tables DIR, or --strip"
 
-Options is cli.Cli { file as "FILE" }
+Options is cli.Cli {
+  file as "FILE", tables as "-t --tables DIR", depth as "-d --depth N"
+}
 
 // The ways that a run can fail. Each one holds the message for the user.
-type Failure = bad_input(Text) | write_failed(Text) | output_closed
+type Failure = bad_tables(Text) | write_failed(Text) | output_closed
 
 fn write(output: [u8]) {
   io.write_stdout(output) catch e {
@@ -40,9 +48,30 @@ fn filter_lines(file: Path?, convert: fn([u8]) -> List<u8>) {
   write(convert(pending))
 }
 
+fn load_tables(folder: Path) -> tables.Tables {
+  var files = List<tables.SourceFile>()
+  for name in io.list_names(folder) {
+    if tables.is_table_file(name) or name == tables.labels_file {
+      files.push(tables.SourceFile { name, text: io.read_text("{folder}/{name}") })
+    }
+  }
+
+  if not files.any(file => tables.is_table_file(file.name)) {
+    fail Failure.bad_tables("the folder of tables has no .csv or .tsv file")
+  }
+
+  tables.load(files) catch e { fail Failure.bad_tables(e.text()) }
+}
+
 fn run(options: Options) {
   file = options.file?.path()
-  filter_lines(file, notes.strip) catch io.Error(e) { fail Failure.bad_input(e.unquoted()) }
+  if options.tables is some(folder) and not options.strip {
+    loaded = load_tables(folder.path())
+    style = explain.Style { depth: options.depth }
+    filter_lines(file, line => explain.annotate(loaded, style, line))
+  } else {
+    filter_lines(file, notes.strip)
+  }
 }
 
 fn report_error(exit_code: u8, message: Str) -> u8 {
@@ -51,11 +80,12 @@ fn report_error(exit_code: u8, message: Str) -> u8 {
 
 fn main() -> u8 {
   options = cli.read<Options>("explain-ids") catch e { return cli.report(e) }
-  run(options) catch failure {
-    return match failure {
-      :bad_input(message) => report_error(2, message)
-      :write_failed(message) => report_error(3, message)
-      :output_closed => 141  // As if by SIGPIPE, and as quietly.
+  run(options) catch e {
+    return match e {
+      io.Error(unreadable) => report_error(2, unreadable.unquoted())
+      Failure(:bad_tables(message)) => report_error(2, message)
+      Failure(:write_failed(message)) => report_error(3, message)
+      Failure(:output_closed) => 141  // As if by SIGPIPE, and as quietly.
     }
   }
 

@@ -5,9 +5,46 @@ fn with_tool(scene: fn()) {
   scenarios.run(
     main,
     autostart: false,
-    files: [("annotated", "job 7 [= sync]\r\nend [= x]")],
+    files: [
+      ("t/jobs.csv", "id,name,team_id\n7,sync,3\n"),
+      ("t/teams.csv", "id,name\n3,Ops\n"),
+      ("bad/jobs.csv", "id,name\n7,a\n7,b\n"),
+      ("empty/README", ""),
+      ("annotated", "job 7 [= sync]\r\nend [= x]"),
+    ],
     scene,
   )
+}
+
+test "lines are annotated, and keep their endings" with scenarios {
+  with_tool(() => {
+    expect run_command("--tables t", input: "7\r\n\n3")
+      == CommandResult { stdout: "7 [= maybe job sync -> team Ops]\r\n\n3 [= maybe team Ops]" }
+    expect run_command("-t t --depth 0", input: "7").stdout == "7 [= maybe job sync -> ...]"
+  })
+}
+
+test "text that was annotated twice is restored by stripping it twice" with scenarios {
+  with_tool(() => {
+    once = run_command("-t t", input: "7 and 3\n").stdout
+    twice = run_command("-t t", input: once).stdout
+    expect run_command("--strip", input: twice).stdout == once
+    expect run_command("--strip -t t", input: once).stdout == "7 and 3\n"
+  })
+}
+
+test "a mistake in the tables or the options stops the tool before it prints" with scenarios {
+  (arguments, message) = each(
+    ("-t bad", "explain-ids: jobs.csv:3: the ID 7 is listed twice\n"),
+    ("-t empty", "explain-ids: the folder of tables has no .csv or .tsv file\n"),
+    ("-t x", "explain-ids: x: no such file or folder\n"),
+    ("", "give --tables DIR, or --strip"),
+    ("-t t --depth 1001", "--depth"),
+  )
+  with_tool(() => {
+    ran = run_command(arguments, input: "7\n")
+    expect ran.exit_code == 2 and ran.stdout == "" and ran.stderr.contains(message)
+  })
 }
 
 test "--strip reads a file or standard input, and keeps the line endings" with scenarios {

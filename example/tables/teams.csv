@@ -1,0 +1,3 @@
+id,name
+6,Payments
+12,Platform

@@ -1,0 +1,68 @@
+import ./sample
+
+const style = Style { depth: 4 }
+
+fn explained_by(tables: Tables, line: Str) -> Text { annotate(tables, style, line).utf8_lossy() }
+
+fn explained(line: Str) -> Text { explained_by(sample.load(), line) }
+
+test "a number with no evidence is a guess, and lists every table that has it" {
+  expect explained("saw 6.") == "saw 6 [= maybe team Payments]."
+  expect explained("saw 17")
+    == "saw 17 [= account Initech -> owner Lee -> team Platform | user Dana -> team Payments]"
+  expect explained("saw 5") == "saw 5"
+}
+
+test "digits in a date, a decimal or a longer identifier are left alone" {
+  inside = each(
+    "12.6",
+    "6.12",
+    ".6",
+    "6,12",
+    "6e12",
+    "-6",
+    "2027-12-06",
+    "6/12/2027",
+    "6 Dec",
+    "Dec 6, 2027",
+    "12:17:31",
+    "12-6",
+    "a6",
+    "6a",
+    "x_6",
+    "x-6",
+    "6-x",
+    "6.log",
+    "é6",
+    "6é",
+    "v1.6.12",
+    "66",
+    "06",
+    "6\u{1b}[0m.12",
+    "\u{1b}[6;12m",
+    "6\u{2009}12",
+  )
+  line = each("", "team ", "team_id=") + inside + each("", ".", " team")
+  expect explained(line) == line
+}
+
+test "a date or a decimal is left alone even if a table lists it" {
+  tables = sample.load([("odd.csv", "id,name\n1.5,a\n2027-01-06,b\n12:30,c\n6-Jan,d\n10.0.0.7,e")])
+  line = "odd 1.5 odd 2027-01-06 odd 12:30 odd 6-Jan"
+  expect explained_by(tables, line) == line
+  expect explained_by(tables, "10.0.0.7").contains("odd e]")
+}
+
+test "a note goes right after a colored number" {
+  expect explained("\u{1b}[1m6\u{1b}[0m") == "\u{1b}[1m6 [= maybe team Payments]\u{1b}[0m"
+}
+
+test "a name can't escape from its note" {
+  tables = sample.load([("jobs.csv", "id,name\n7,\"a[0]\r\n\u{1b}b\"")])
+  expect explained_by(tables, "7") == "7 [= maybe job a(0)   b]"
+}
+
+test "any bytes come back as they were" (before: List<u8>, after: List<u8>) {
+  line = concat([before, " 4417 ", after])
+  expect notes.strip(annotate(sample.load(), style, line)) == line
+}
