@@ -16,12 +16,20 @@ pub fn annotate(tables: Tables, style: Style, line: [u8]) -> List<u8> {
 fn notes_for(tables: Tables, style: Style, line: [u8]) -> List<Note> {
   seen = Plain(line)
   var found = List<Note>()
-  for mention in mentions.find(seen.text) {
+  for mention in mentions.find(tables, seen.text) {
     rows = tables.find_all(mention.word.in_text(seen.text))
+      .filter(row => mention.table_index is none or mention.table_index == row.table_index)
     if rows.is_empty() { continue }
     readings =
       rows.map(row => "{tables.kind(row)} {chains.describe(tables, row, style.depth, Set())}")
-    text = if readings is [only] { "maybe {only}" } else { readings.join(" | ") }
+    text = if mention.table_index is not none {
+      chains.describe(tables, rows[0], style.depth, Set())
+    } else if readings is [only] {
+      "maybe {only}"
+    } else {
+      readings.join(" | ")
+    }
+
     found.push(Note { at: seen.offset_in_line(mention.word.end), text: safe_for_note(text) })
   }
 

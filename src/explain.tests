@@ -13,6 +13,15 @@ test "a number with no evidence is a guess, and lists every table that has it" {
   expect explained("saw 5") == "saw 5"
 }
 
+test "a label decides between tables" {
+  expect explained("owner 17") == "owner 17 [= Dana -> team Payments]"
+  expect explained("account 17") == "account 17 [= Initech -> owner Lee -> team Platform]"
+}
+
+test "a number with a label is never named from another table" {
+  expect explained("job 902") == "job 902"
+}
+
 test "digits in a date, a decimal or a longer identifier are left alone" {
   inside = each(
     "12.6",

@@ -1,23 +1,42 @@
-// Picks out the words of a line that may be IDs.
+// Picks out the words of a line that may be IDs, and reads the labels around them.
 import ./dates { digits }
+import ./labels { Label }
+import ./tables { Tables }
 import ./words { Word }
 
-pub data Mention { word: Word }
+// `table_index` is the table that a label right before the word names, if there's one.
+pub data Mention { word: Word, table_index: Size? }
 
-pub fn find(text: [u8]) -> List<Mention> {
+type Line { text: [u8], words: [Word] }
+
+pub fn find(tables: Tables, text: [u8]) -> List<Mention> {
   claim every mention in result { words.is_whole(text, mention.word) }
 
-  line = words.split(text)
-  verdicts = dates.verdicts(text, line)
-  var found = List<Mention>()
-  for index, word in line {
+  all_words = words.split(text)
+  line = Line { text, words: all_words }
+  verdicts = dates.verdicts(text, all_words)
+  var found = List<Mention>(), list: OpenList? = none
+  for index, word in all_words {
     spelling = word.in_text(text)
-    if spelling.find_in(digits) is none or is_decimal_or_time(spelling) { continue }
-    if verdicts[index] is :not_date { found.push(Mention { word }) }
+    has_digit = spelling.find_in(digits) is not none
+    if not has_digit and tables.find_all(spelling).is_empty() { continue }
+    if verdicts[index] is :date or is_decimal_or_time(spelling) { continue }
+
+    label = line.label_before(index, tables) else line.list_label(index, list, tables)
+    list = label.map(its => OpenList { label: its, last_item: index })
+    if label?.meaning is some(:id_in(table_index)) {
+      if not line.has_unit_sign(index) { found.push(Mention { word, table_index }) }
+    } else if has_digit and verdicts[index] is :not_date {
+      is_ruled_out =
+        is_number(spelling) and (label is not none or line.is_other_number(index, tables))
+      if not is_ruled_out { found.push(Mention { word, table_index: none }) }
+    }
   }
 
   found
 }
+
+pub fn is_number(word: [u8]) -> Bool { word.skip(0, digits) == word.size }
 
 const number_bytes = ascii_set("0123456789.,:'+-eE")
 
@@ -25,4 +44,117 @@ const number_bytes = ascii_set("0123456789.,:'+-eE")
 fn is_decimal_or_time(word: [u8]) -> Bool {
   word.skip(0, number_bytes) == word.size
     and (word.has(',') or word.has(':') or word.count(byte => byte == '.') == 1)
+}
+
+fn Line.spelling(self, index: Int) -> [u8] { @words[index].in_text(@text) }
+
+// What lies between a word and the one before it. `index` may be one past the last word.
+fn Line.gap_before(self, index: Int) -> [u8] {
+  start = if index > 0 { @words[index - 1].end } else { 0 }
+  end = if index < @words.size { @words[index].start } else { @text.size }
+  @text[start..end]
+}
+
+// What may stand between a label and its ID, as in job #7, "job": {"id": 7} or /jobs/7.
+const label_glue = ascii_set(" \t=:#/\\\"'`([\{<>")
+
+fn Line.is_glued_to_previous(self, index: Int) -> Bool {
+  if index == 0 { return false }
+  gap = @gap_before(index)
+  if gap.starts_with(".") {
+    return gap.trim() == ".".bytes and is_abbreviation(@spelling(index - 1))
+  }
+
+  // In "GET /jobs 200", the path has ended.
+  if @is_in_path(index - 1) and gap.has(' ') { return false }
+  gap.skip(0, label_glue) == gap.size
+}
+
+fn is_abbreviation(word: [u8]) -> Bool {
+  word.equals_no_case_ascii("no") or word.equals_no_case_ascii("nr")
+}
+
+fn Line.is_in_path(self, index: Int) -> Bool { @gap_before(index).last() is some('/' | '\\') }
+
+fn Line.label_before(self, index: Int, tables: Tables) -> Label? {
+  var parts = List<Text>(), first = index
+  while parts.size < tables.labels.reach() and @is_glued_to_previous(first) {
+    first -= 1
+    parts = labels.name_parts(@spelling(first)) + parts
+  }
+
+  tables.labels.ending(parts)
+}
+
+// The latest labelled word, which a list such as "jobs 1, 2 and 3" may go on from.
+type OpenList { label: Label, last_item: Int }
+
+const list_glue = ascii_set(" ,&#\"'\\")
+
+fn Line.list_label(self, index: Int, list: OpenList?, tables: Tables) -> Label? {
+  open = try list
+  if not open.label.is_plural or @is_quantity(index, tables) { return none }
+  goes_on = @has_list_glue_before(index) and match index - open.last_item {
+    1 => @gap_before(index).has(',') or @gap_before(index).has('&')
+    2 => @has_list_glue_before(index - 1) and @spelling(index - 1).utf8() is some("and" | "or")
+    else => false
+  }
+
+  if goes_on { open.label } else { none }
+}
+
+fn Line.has_list_glue_before(self, index: Int) -> Bool {
+  @gap_before(index).all(byte => list_glue.has(byte))
+}
+
+// True if a number with no label of ours is plainly not one of our IDs.
+fn Line.is_other_number(self, index: Int, tables: Tables) -> Bool {
+  @is_quantity(index, tables) or @is_part_of_address(index) or @has_foreign_label(index)
+}
+
+fn Line.has_unit_sign(self, index: Int) -> Bool {
+  @gap_before(index).last() is some('$' | '%') or @gap_before(index + 1).first() is some('$' | '%')
+}
+
+const units: Set<Text> = Set.of([
+  "ns", "us", "µs", "ms", "s", "sec", "secs", "seconds", "min", "mins", "minutes", "h", "hours",
+  "days", "weeks", "months", "years", "am", "pm", "b", "kb", "mb", "gb", "tb", "kib", "mib", "gib",
+  "bytes", "times", "retries", "attempts", "errors", "warnings", "rows", "records", "items",
+  "files", "lines", "requests", "percent", "usd", "eur", "gbp",
+])
+
+// True for $5, 5%, "5 ms", "5 jobs" and both numbers of "3 of 5".
+fn Line.is_quantity(self, index: Int, tables: Tables) -> Bool {
+  if @has_unit_sign(index)
+      or @is_of_between_numbers(index - 1)
+      or @is_of_between_numbers(index + 1) {
+    return true
+  }
+
+  if index + 1 == @words.size or @gap_before(index + 1) != " ".bytes { return false }
+
+  // In "902 rows=5", the next word starts a field of its own.
+  if @gap_before(index + 2).starts_with("=") { return false }
+  next = @spelling(index + 1).lower_ascii().utf8_lossy()
+  units.has(next) or tables.labels.ending([next]) is some(Label { is_plural: true, .. })
+}
+
+fn Line.is_of_between_numbers(self, index: Int) -> Bool {
+  0 < index < @words.size - 1
+    and @spelling(index) == "of".bytes
+    and is_number(@spelling(index - 1))
+    and is_number(@spelling(index + 1))
+}
+
+// True for /var/902/x, main.py:902, fe80::902 and sshd[902].
+fn Line.is_part_of_address(self, index: Int) -> Bool {
+  is_attached = index > 0 and [":", "::", "["].any(gap => @gap_before(index) == gap.bytes)
+  is_attached or @is_in_path(index) or @gap_before(index + 1).first() is some('/' | '\\')
+}
+
+// True for order_id=902, where there's no table of orders.
+fn Line.has_foreign_label(self, index: Int) -> Bool {
+  if not @is_glued_to_previous(index) { return false }
+  parts = labels.name_parts(@spelling(index - 1))
+  parts.size > 1 and labels.is_id_word(parts[parts.size - 1])
 }

@@ -1,0 +1,79 @@
+import ./plain { Plain }
+import ./sample
+
+const kinds: List<Text> = ["account", "job", "team", "user"]
+
+// Each mention as "kind:id", or just its ID if it has no label.
+fn mentioned(line: Str) -> Text {
+  text = Plain(line).text
+  find(sample.load(), text)
+    .map(mention => {
+      label = if mention.table_index is some(index) { "{kinds[index]}:" } else { "" }
+      label + mention.word.in_text(text).utf8_lossy()
+    })
+    .join(" ")
+}
+
+test "a label right before an ID names its table" {
+  text = each(
+    "job 7",
+    "Job #7",
+    "job#7",
+    "job=7",
+    "job:7",
+    "job no. 7",
+    "job id: 7",
+    "parentJobId=7",
+    "Job(7)",
+    `{"job_id":7}`,
+    `{"job": \{"id": "7"}}`,
+    `\"job\":\"7\"`,
+    "/api/jobs/7/logs",
+    "?job=7&x",
+    "type=job id=7",
+    "job 7 times out",
+  )
+  expect mentioned(text) == "job:7"
+}
+
+test "a label doesn't reach past punctuation or other words" {
+  expect mentioned(each("job. 7", "job, 7", "job for 7", "GET /jobs 7", "job -> 7")) == "7"
+}
+
+test "a plural label covers its list" {
+  expect mentioned(each("jobs 1, 2, and 3", "jobs #1 & #2 or #3", `"job_ids": ["1", "2", "3"]`))
+    == "job:1 job:2 job:3"
+  expect mentioned("jobs 1, 2; 3") == "job:1 job:2 3"
+  expect mentioned("jobs 1, 2, 30 seconds") == "job:1 job:2"
+  expect mentioned("jobs 1 and owner 2, 3") == "job:1 user:2 3"
+}
+
+test "numbers that are plainly something else are left out" {
+  text = each(
+    "7 ms",
+    "7 Jobs",
+    "$7",
+    "€7",
+    "7%",
+    "job 7%",
+    "3 of 7",
+    "port 7",
+    "pid=7",
+    "job_count=7",
+    "shard 7",
+    "order_id=7",
+    "sshd[7]",
+    "main.py:7",
+    "face::7",
+    "/var/7",
+    "7/x",
+    "in 2027",
+    "20270106",
+  )
+  expect mentioned(text) == ""
+}
+
+expect mentioned(`target=7 "to":8 (9) 10 rows=x`) == "7 8 9 10"
+expect mentioned("job 20270106 and team 12 may fail") == "job:20270106 team:12"
+expect mentioned("status j-7f3 /tmp/a1") == "j-7f3 a1"
+expect mentioned("ops asked team ops") == "team:ops"
