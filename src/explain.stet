@@ -1,5 +1,6 @@
 // Annotates one line.
 import ./chains { Depth }
+import ./evidence { Finding }
 import ./mentions
 import ./notes { Note, NoteText }
 import ./plain { Plain }
@@ -15,25 +16,33 @@ pub fn annotate(tables: Tables, style: Style, line: [u8]) -> List<u8> {
 
 fn notes_for(tables: Tables, style: Style, line: [u8]) -> List<Note> {
   seen = Plain(line)
-  var found = List<Note>()
-  for mention in mentions.find(tables, seen.text) {
-    rows = tables.find_all(mention.word.in_text(seen.text))
-      .filter(row => mention.table_index is none or mention.table_index == row.table_index)
-    if rows.is_empty() { continue }
-    readings =
-      rows.map(row => "{tables.kind(row)} {chains.describe(tables, row, style.depth, Set())}")
-    text = if mention.table_index is not none {
-      chains.describe(tables, rows[0], style.depth, Set())
-    } else if readings is [only] {
-      "maybe {only}"
-    } else {
-      readings.join(" | ")
-    }
+  findings = evidence.weigh(tables, seen.text, mentions.find(tables, seen.text))
+    .filter(finding => not finding.readings.is_empty())
 
-    found.push(Note { at: seen.offset_in_line(mention.word.end), text: safe_for_note(text) })
+  var explained = Set<RowKey>()
+  for finding in findings {
+    if finding.readings is [only] and not finding.is_guess(seen.text) { explained.add(only.row) }
   }
 
-  found
+  findings.map(finding => Note {
+    at: seen.offset_in_line(finding.mention.word.end),
+    text: safe_for_note(wording(tables, style, finding, finding.is_guess(seen.text), explained)),
+  })
+}
+
+fn wording(
+  tables: Tables,
+  style: Style,
+  finding: Finding,
+  is_guess: Bool,
+  explained: Set<RowKey>,
+) -> Text {
+  readings = finding.readings.map(reading => {
+    chain = chains.describe(tables, reading.row, style.depth, explained)
+    if finding.mention.table_index is none { "{tables.kind(reading.row)} {chain}" } else { chain }
+  })
+
+  if is_guess and readings is [only] { "maybe {only}" } else { readings.join(" | ") }
 }
 
 // A name mustn't close its note, break the line or send codes to the terminal.

@@ -6,6 +6,18 @@ fn explained_by(tables: Tables, line: Str) -> Text { annotate(tables, style, lin
 
 fn explained(line: Str) -> Text { explained_by(sample.load(), line) }
 
+test "the spec's example" {
+  expect explained("job 4417 failed for account 902")
+    == "job 4417 [= export -> account Acme] failed for "
+      + "account 902 [= Acme -> owner Dana -> team Payments]"
+}
+
+test "a number that's settled without a label is shown with its kind" {
+  expect explained("31 joined 12")
+    == "31 [= user Priya -> team Platform] joined 12 [= team Platform]"
+  expect explained("saw j-7f3") == "saw j-7f3 [= job reindex]"
+}
+
 test "a number with no evidence is a guess, and lists every table that has it" {
   expect explained("saw 6.") == "saw 6 [= maybe team Payments]."
   expect explained("saw 17")
@@ -59,7 +71,7 @@ test "a date or a decimal is left alone even if a table lists it" {
   tables = sample.load([("odd.csv", "id,name\n1.5,a\n2027-01-06,b\n12:30,c\n6-Jan,d\n10.0.0.7,e")])
   line = "odd 1.5 odd 2027-01-06 odd 12:30 odd 6-Jan"
   expect explained_by(tables, line) == line
-  expect explained_by(tables, "10.0.0.7").contains("odd e]")
+  expect explained_by(tables, "10.0.0.7").contains("[= odd e]")
 }
 
 test "a note goes right after a colored number" {

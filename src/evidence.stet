@@ -1,0 +1,96 @@
+// Decides which rows each mention refers to.
+//
+// A label right before an ID rules out every other table. Among the rest, the rows that are linked
+// to the most other IDs on the line win.
+import ./mentions { Mention }
+import ./tables { RowKey, Tables }
+
+// How many links apart two rows may be, and still vouch for each other.
+const max_distance = 4
+
+// One thing that a mention could mean. `support` counts the line's IDs that point to it.
+pub data Reading { row: RowKey, support: Size }
+
+// `readings` are the best ones. It's empty if no table has the ID.
+pub data Finding { mention: Mention, readings: List<Reading> }
+
+// True if nothing on the line speaks for any reading. An ID such as j-7f3 speaks for itself, since
+// it's unlikely to be in a table by chance.
+pub fn Finding.is_guess(self, text: [u8]) -> Bool {
+  @mention.table_index is none
+    and mentions.is_number(@mention.word.in_text(text))
+    and @readings.all(reading => reading.support == 0)
+}
+
+pub fn weigh(tables: Tables, text: [u8], line: [Mention]) -> List<Finding> {
+  supporters = find_supporters(tables, text, line)
+  line.map(mention => {
+    readings = candidates(tables, text, mention).map(row => reading_of(row, supporters))
+    Finding { mention, readings: strongest(readings) }
+  })
+}
+
+fn candidates(tables: Tables, text: [u8], mention: Mention) -> List<RowKey> {
+  // A labelled ID is never named from another table.
+  claim if mention.table_index is some(labelled) {
+    every row in result { row.table_index == labelled }
+  }
+
+  tables.find_all(mention.word.in_text(text))
+    .filter(row => mention.table_index is none or mention.table_index == row.table_index)
+}
+
+fn reading_of(row: RowKey, supporters: Map<RowKey, Set<Text>>) -> Reading {
+  ids = supporters.get(row) else panic("every candidate has an entry")
+  Reading { row, support: ids.size }
+}
+
+fn strongest(readings: [Reading]) -> List<Reading> {
+  best = readings.map(reading => reading.support).max() else return []
+  readings.filter(reading => reading.support == best)
+}
+
+// For each row that the line may refer to, the line's IDs that speak for it. An ID counts once,
+// however often it's repeated, and speaks for its own row only where it has a label.
+fn find_supporters(tables: Tables, text: [u8], line: [Mention]) -> Map<RowKey, Set<Text>> {
+  var supporters = Map<RowKey, Set<Text>>(), labelled = Set<RowKey>()
+  for mention in line {
+    for row in candidates(tables, text, mention) {
+      edit ids = supporters.get_or_insert(row, Set())
+      if mention.table_index is not none {
+        ids.add(tables.id(row))
+        labelled.add(row)
+      }
+    }
+  }
+
+  for row in supporters.keys() {
+    for linked in reachable(tables, row) {
+      if not supporters.has(linked) { continue }
+      for (supported, by) in [(row, linked), (linked, row)] {
+        if tables.id(by) != tables.id(supported) or labelled.has(by) {
+          supporters.get_or_insert(supported, Set()).add(tables.id(by))
+        }
+      }
+    }
+  }
+
+  supporters
+}
+
+// The other rows that a row's links lead to, directly or in a chain.
+fn reachable(tables: Tables, start: RowKey) -> List<RowKey> {
+  var found: List<RowKey> = [start], seen = Set.of([start]), done = 0
+  for _ in 0..max_distance {
+    level_end = found.size
+    for index in done..level_end {
+      for link in tables.links(found[index]) {
+        if link.target is some(target) and seen.add(target) { found.push(target) }
+      }
+    }
+
+    done = level_end
+  }
+
+  found.split_off(1)
+}

@@ -1,0 +1,48 @@
+import ./sample
+
+// The names that each ID is read as, with "|" between equals.
+fn read_by(tables: Tables, text: Str) -> List<Text> {
+  weigh(tables, text, mentions.find(tables, text))
+    .map(finding => finding.readings.map(reading => copy tables.name(reading.row)).join("|"))
+}
+
+fn read_as(text: Str) -> List<Text> { read_by(sample.load(), text) }
+
+test "a link to another ID on the line settles a number" {
+  expect read_as("job 4417 failed for 902") == ["export", "Acme"]
+  expect read_as("902 lost 4417") == ["Acme", "export"]
+  expect read_as("4417 woke 17") == ["export", "Dana"]
+  expect read_as("902 joined team 12") == ["Lee", "Platform"]
+}
+
+test "an ID that isn't linked settles nothing" {
+  expect read_as("job 4418 failed for 902") == ["invoice", "Acme|Lee"]
+}
+
+test "links that fit two readings equally leave both" {
+  expect read_as("902 to 17") == ["Acme|Lee", "Initech|Dana"]
+  expect read_as("account 902 to 17") == ["Acme", "Dana"]
+}
+
+test "the reading that more IDs point to wins, and repeats don't count" {
+  expect read_as("902 with job 4417, team 6, team 12")[0] == "Acme"
+  expect read_as("902 with job 4417, team 12, team 12")[0] == "Acme|Lee"
+}
+
+test "a number that's labelled elsewhere on the line is taken the same way" {
+  expect read_as("owner 902 left, so 902 is closed") == ["Lee", "Lee"]
+  expect read_as("902 is 902") == ["Acme|Lee", "Acme|Lee"]
+}
+
+test "a label outweighs any link" {
+  expect read_as("job 4417 failed for owner 902") == ["export", "Lee"]
+}
+
+test "a number doesn't vouch for itself" {
+  tables = sample.load([
+    ("as.csv", "id,name,b_id\n1,a,1"),
+    ("b.csv", "id,name\n1,b"),
+    ("c.csv", "id,name\n1,c"),
+  ])
+  expect read_by(tables, "1") == ["a|b|c"]
+}
