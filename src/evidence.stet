@@ -1,15 +1,18 @@
 // Decides which rows each mention refers to.
 //
 // A label right before an ID rules out every other table. Among the rest, the rows that are linked
-// to the most other IDs on the line win.
+// to the most other IDs on the line win, and between those, the one with the nearest loose label.
 import ./mentions { Mention }
 import ./tables { RowKey, Tables }
 
 // How many links apart two rows may be, and still vouch for each other.
 const max_distance = 4
 
-// One thing that a mention could mean. `support` counts the line's IDs that point to it.
-pub data Reading { row: RowKey, support: Size }
+// One thing that a mention could mean. `support` counts the line's IDs that point to it, and
+// `nearness` is that of the nearest hint at its table, or 0.
+pub data Reading { row: RowKey, support: Size, nearness: Size }
+
+fn Reading.strength(self) -> (Int, Int) { (@support, @nearness) }
 
 // `readings` are the best ones. It's empty if no table has the ID.
 pub data Finding { mention: Mention, readings: List<Reading> }
@@ -19,13 +22,13 @@ pub data Finding { mention: Mention, readings: List<Reading> }
 pub fn Finding.is_guess(self, text: [u8]) -> Bool {
   @mention.table_index is none
     and mentions.is_number(@mention.word.in_text(text))
-    and @readings.all(reading => reading.support == 0)
+    and @readings.all(reading => reading.strength() == (0, 0))
 }
 
 pub fn weigh(tables: Tables, text: [u8], line: [Mention]) -> List<Finding> {
   supporters = find_supporters(tables, text, line)
   line.map(mention => {
-    readings = candidates(tables, text, mention).map(row => reading_of(row, supporters))
+    readings = candidates(tables, text, mention).map(row => reading_of(row, mention, supporters))
     Finding { mention, readings: strongest(readings) }
   })
 }
@@ -40,14 +43,14 @@ fn candidates(tables: Tables, text: [u8], mention: Mention) -> List<RowKey> {
     .filter(row => mention.table_index is none or mention.table_index == row.table_index)
 }
 
-fn reading_of(row: RowKey, supporters: Map<RowKey, Set<Text>>) -> Reading {
+fn reading_of(row: RowKey, mention: Mention, supporters: Map<RowKey, Set<Text>>) -> Reading {
   ids = supporters.get(row) else panic("every candidate has an entry")
-  Reading { row, support: ids.size }
+  hints = mention.hints.filter(hint => hint.table_index == row.table_index)
+  Reading { row, support: ids.size, nearness: hints.map(hint => hint.nearness).max() else 0 }
 }
 
 fn strongest(readings: [Reading]) -> List<Reading> {
-  best = readings.map(reading => reading.support).max() else return []
-  readings.filter(reading => reading.support == best)
+  readings.filter(reading => readings.all(other => other.strength() <= reading.strength()))
 }
 
 // For each row that the line may refer to, the line's IDs that speak for it. An ID counts once,

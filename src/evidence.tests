@@ -46,3 +46,28 @@ test "a number doesn't vouch for itself" {
   ])
   expect read_by(tables, "1") == ["a|b|c"]
 }
+
+test "a label nearby settles a number, from either side" {
+  expect read_as(each("the account that failed was 902", "902 (acme's account)")) == ["Acme"]
+  expect read_as(each("type=user ref=902", "account deleted by owner of 902")) == ["Lee"]
+}
+
+test "labels that are equally near, or too far, leave both readings" {
+  expect read_as(each("account of 902 as user", "the account that we just lost 902"))
+    == ["Acme|Lee"]
+}
+
+test "a label that's about something else is no hint" {
+  text = each(
+    "user 5 saw 902",
+    "user id 5 saw 902",
+    "user=bob saw 902",
+    "/users saw 902",
+    "5 users, 902",
+  )
+  expect read_as(text).last() == "Acme|Lee"
+}
+
+test "a link outweighs a label that's only nearby" {
+  expect read_as("job 4417 failed for 902, paging owner") == ["export", "Acme"]
+}

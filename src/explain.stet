@@ -6,7 +6,7 @@ import ./notes { Note, NoteText }
 import ./plain { Plain }
 import ./tables { RowKey, Tables }
 
-pub data Style { depth: Depth }
+pub data Style { depth: Depth, shows_guesses: Bool = true }
 
 pub fn annotate(tables: Tables, style: Style, line: [u8]) -> List<u8> {
   claim notes.stripped(result) == line
@@ -18,6 +18,7 @@ fn notes_for(tables: Tables, style: Style, line: [u8]) -> List<Note> {
   seen = Plain(line)
   findings = evidence.weigh(tables, seen.text, mentions.find(tables, seen.text))
     .filter(finding => not finding.readings.is_empty())
+    .filter(finding => style.shows_guesses or not finding.is_guess(seen.text))
 
   var explained = Set<RowKey>()
   for finding in findings {

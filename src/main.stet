@@ -13,6 +13,7 @@ data Options {
   file: cli.FileOrDash?,    // the text to read, or standard input if there's none
   tables: cli.File?,        // the folder of lookup tables: .csv and .tsv files, and labels.txt
   depth: chains.Depth = 4,  // how many links in a row to show
+  no_guesses: Bool,         // leave a number alone if nothing on its line says what it is
   strip: Bool,              // remove the annotations, and print the original text
 } where strip or tables is not none, "give --tables DIR, or --strip"
 
@@ -67,7 +68,7 @@ fn run(options: Options) {
   file = options.file?.path()
   if options.tables is some(folder) and not options.strip {
     loaded = load_tables(folder.path())
-    style = explain.Style { depth: options.depth }
+    style = explain.Style { depth: options.depth, shows_guesses: not options.no_guesses }
     filter_lines(file, line => explain.annotate(loaded, style, line))
   } else {
     filter_lines(file, notes.strip)

@@ -24,6 +24,13 @@ test "lines are annotated, and keep their endings" with scenarios {
   })
 }
 
+test "--no-guesses keeps only the numbers that have evidence" with scenarios {
+  with_tool(() => {
+    expect run_command("-t t --no-guesses", input: "3\nteam 3\n3 is a team\n").stdout
+      == "3\nteam 3 [= Ops]\n3 [= team Ops] is a team\n"
+  })
+}
+
 test "text that was annotated twice is restored by stripping it twice" with scenarios {
   with_tool(() => {
     once = run_command("-t t", input: "7 and 3\n").stdout

@@ -5,7 +5,13 @@ import ./tables { Tables }
 import ./words { Word }
 
 // `table_index` is the table that a label right before the word names, if there's one.
-pub data Mention { word: Word, table_index: Size? }
+pub data Mention { word: Word, table_index: Size?, hints: List<Hint> = [] }
+
+// A label that's near the word, and has no ID of its own, as in "the account that failed was 902".
+// Its nearness goes from 1, at the greatest distance, up to `hint_reach`.
+pub data Hint { table_index: Size, nearness: Size }
+
+const hint_reach = 4
 
 type Line { text: [u8], words: [Word] }
 
@@ -18,22 +24,29 @@ pub fn find(tables: Tables, text: [u8]) -> List<Mention> {
   var found = List<Mention>(), list: OpenList? = none
   for index, word in all_words {
     spelling = word.in_text(text)
-    has_digit = spelling.find_in(digits) is not none
-    if not has_digit and tables.find_all(spelling).is_empty() { continue }
+    if not may_be_id(spelling, tables) { continue }
     if verdicts[index] is :date or is_decimal_or_time(spelling) { continue }
 
     label = line.label_before(index, tables) else line.list_label(index, list, tables)
     list = label.map(its => OpenList { label: its, last_item: index })
     if label?.meaning is some(:id_in(table_index)) {
       if not line.has_unit_sign(index) { found.push(Mention { word, table_index }) }
-    } else if has_digit and verdicts[index] is :not_date {
+    } else if has_digit(spelling) and verdicts[index] is :not_date {
       is_ruled_out =
         is_number(spelling) and (label is not none or line.is_other_number(index, tables))
-      if not is_ruled_out { found.push(Mention { word, table_index: none }) }
+      if not is_ruled_out {
+        found.push(Mention { word, table_index: none, hints: line.hints(index, tables) })
+      }
     }
   }
 
   found
+}
+
+fn has_digit(word: [u8]) -> Bool { word.find_in(digits) is not none }
+
+fn may_be_id(word: [u8], tables: Tables) -> Bool {
+  has_digit(word) or not tables.find_all(word).is_empty()
 }
 
 pub fn is_number(word: [u8]) -> Bool { word.skip(0, digits) == word.size }
@@ -77,13 +90,42 @@ fn is_abbreviation(word: [u8]) -> Bool {
 fn Line.is_in_path(self, index: Int) -> Bool { @gap_before(index).last() is some('/' | '\\') }
 
 fn Line.label_before(self, index: Int, tables: Tables) -> Label? {
-  var parts = List<Text>(), first = index
+  if @is_glued_to_previous(index) { @label_ending_at(index - 1, tables) } else { none }
+}
+
+fn Line.label_ending_at(self, last: Int, tables: Tables) -> Label? {
+  var parts = labels.name_parts(@spelling(last)), first = last
   while parts.size < tables.labels.reach() and @is_glued_to_previous(first) {
     first -= 1
     parts = labels.name_parts(@spelling(first)) + parts
   }
 
   tables.labels.ending(parts)
+}
+
+fn Line.hints(self, index: Int, tables: Tables) -> List<Hint> {
+  var found = List<Hint>()
+  for at in max(index - hint_reach, 0)..min(index + hint_reach + 1, @words.size) {
+    if at == index { continue }
+    label = @label_ending_at(at, tables) else continue
+    if label.meaning is :id_in(table_index) and not @is_spoken_for(at, label, tables) {
+      found.push(Hint { table_index, nearness: hint_reach + 1 - (at - index).abs() })
+    }
+  }
+
+  found
+}
+
+// True if the label that ends at this word is about something else: its own ID or value, a count
+// before it, a path, or a longer label that it's the start of.
+fn Line.is_spoken_for(self, last: Int, label: Label, tables: Tables) -> Bool {
+  if @is_in_path(last) or @gap_before(last + 1).starts_with("=") { return true }
+  if label.is_plural and last > 0 and is_number(@spelling(last - 1)) { return true }
+  next = last + 1
+  if next == @words.size or not @is_glued_to_previous(next) { return false }
+  may_be_id(@spelling(next), tables)
+    or (@label_ending_at(next, tables) is some(longer)
+      and longer.part_count > labels.name_parts(@spelling(next)).size)
 }
 
 // The latest labelled word, which a list such as "jobs 1, 2 and 3" may go on from.
