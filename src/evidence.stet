@@ -28,17 +28,25 @@ pub fn Finding.is_guess(self, text: [u8]) -> Bool {
 pub fn weigh(tables: Tables, text: [u8], line: [Mention]) -> List<Finding> {
   supporters = find_supporters(tables, text, line)
   line.map(mention => {
-    readings = candidates(tables, text, mention).map(row => reading_of(row, mention, supporters))
-    Finding { mention, readings: strongest(readings) }
+    Finding { mention, readings: best_readings(tables, text, mention, supporters) }
   })
 }
 
-fn candidates(tables: Tables, text: [u8], mention: Mention) -> List<RowKey> {
+fn best_readings(
+  tables: Tables,
+  text: [u8],
+  mention: Mention,
+  supporters: Map<RowKey, Set<Text>>,
+) -> List<Reading> {
   // A labelled ID is never named from another table.
   claim if mention.table_index is some(labelled) {
-    every row in result { row.table_index == labelled }
+    every reading in result { reading.row.table_index == labelled }
   }
 
+  strongest(candidates(tables, text, mention).map(row => reading_of(row, mention, supporters)))
+}
+
+fn candidates(tables: Tables, text: [u8], mention: Mention) -> List<RowKey> {
   tables.find_all(mention.word.in_text(text))
     .filter(row => mention.table_index is none or mention.table_index == row.table_index)
 }
@@ -49,8 +57,34 @@ fn reading_of(row: RowKey, mention: Mention, supporters: Map<RowKey, Set<Text>>)
   Reading { row, support: ids.size, nearness: hints.map(hint => hint.nearness).max() else 0 }
 }
 
+spec fn beats(a: Reading, b: Reading) -> Bool {
+  a.support > b.support or (a.support == b.support and a.nearness > b.nearness)
+}
+
 fn strongest(readings: [Reading]) -> List<Reading> {
-  readings.filter(reading => readings.all(other => other.strength() <= reading.strength()))
+  // A reading is kept just when no other beats it.
+  claim every kept in result { readings.has(kept) }
+  claim every reading in readings {
+    result.has(reading) == every other in readings { not beats(other, reading) }
+  }
+
+  // A tie is never broken, and an ID that has a reading never loses them all.
+  claim every kept in result {
+    every other in readings {
+      if other.support == kept.support and other.nearness == kept.nearness { result.has(other) }
+    }
+  }
+
+  claim result.is_empty() == readings.is_empty()
+
+  var best = readings.first() else return []
+  for at, reading in readings {
+    invariant readings.has(best) and every other in readings[..at] { not beats(other, best) }
+
+    if reading.strength() > best.strength() { best = reading }
+  }
+
+  readings.filter(reading => reading.strength() == best.strength())
 }
 
 // For each row that the line may refer to, the line's IDs that speak for it. An ID counts once,
