@@ -45,15 +45,12 @@ pub fn verdicts(text: [u8], line: [Word]) -> List<Verdict> {
       :short(_) | :year => {
         if is_spaced_date(text, line, pieces, index) {
           for member in index..index + 3 { mark(edit found, member, :date) }
-        } else if index > 0 and gap_before(text, line, index) == " ".bytes {
-          previous = line[index - 1].in_text(text)
-          is_likely = if piece is :year {
-            pieces[index - 1] is :numeric or introduces_year(previous)
-          } else {
-            pieces[index - 1] is :weekday
-          }
+        } else if follows_date_word(text, line, pieces, index) {
+          mark(edit found, index, :date_unless_labelled)
+        }
 
-          if is_likely { mark(edit found, index, :date_unless_labelled) }
+        if year_after_day(text, line, pieces, index) is some(year) {
+          for member in [index, year] { mark(edit found, member, :date_unless_labelled) }
         }
       }
       else => {}
@@ -71,6 +68,31 @@ fn gap_before(text: [u8], line: [Word], index: Int) -> [u8] {
   text[line[index - 1].end..line[index].start]
 }
 
+// True for the last number of "in 2027", "01/06 2027", "Wed 6" and "2027-01- 6".
+fn follows_date_word(text: [u8], line: [Word], pieces: [Piece], index: Int) -> Bool {
+  if index == 0 { return false }
+  match (pieces[index - 1], gap_before(text, line, index).utf8(), pieces[index]) {
+    (:numeric | :day_phrase, some(" "), :year) | (:weekday, some(" "), :short(_)) => true
+    (:numeric, some("- " | "/ "), _) => true
+    (_, some(" "), :year) => introduces_year(line[index - 1].in_text(text))
+    else => false
+  }
+}
+
+// A day, a few words and a year are how most languages write a date, as in "6 de enero de 2027".
+fn year_after_day(text: [u8], line: [Word], pieces: [Piece], day: Int) -> Int? {
+  if pieces[day] is not :short(1..=31) { return none }
+  for index in day + 1..min(day + 5, line.size) {
+    if not is_date_gap(gap_before(text, line, index)) { break }
+    if pieces[index] is :year and index > day + 1 { return index }
+    if pieces[index] is not :other | :weekday { break }
+  }
+
+  none
+}
+
+fn is_date_gap(gap: [u8]) -> Bool { gap.all(byte => separators.has(byte) or byte == ',') }
+
 fn introduces_year(word: [u8]) -> Bool {
   ["in", "since", "until", "q1", "q2", "q3", "q4", "fy"].any(
     lead => word.equals_no_case_ascii(lead)
@@ -78,20 +100,28 @@ fn introduces_year(word: [u8]) -> Bool {
 }
 
 fn mark_around_month(text: [u8], line: [Word], pieces: [Piece], month: Int, edit found: [Verdict]) {
-  var members: List<Int> = [month]
+  var members = List<Int>(), loose_members = List<Int>()
   for step in [-1, 1] {
-    var index = month + step, is_past_time = false
+    var index = month + step, is_past_time = false, is_loose = false
     while 0 <= index < line.size {
       gap = gap_before(text, line, max(index, index - step))
-      if not gap.all(byte => separators.has(byte) or byte == ',') { break }
+      if not is_date_gap(gap) { break }
+      word = line[index].in_text(text)
+
+      // The 12 of "job 12, Jan 6" and of "job 12 and Jan" needn't be a day.
+      if step < 0 and (gap.has(',') or word == "and".bytes or word == "at".bytes) {
+        is_loose = true
+      }
 
       // Only a year can still come after the time and its zone, as in Jan 6 10:00:00 UTC 2027.
       match pieces[index] {
-        :year => members.push(index)
-        :short(_) | :day_phrase if not is_past_time => members.push(index)
-        :connector if not is_past_time => {}
+        :short(_) | :day_phrase | :connector if is_past_time => break
+        :year | :short(_) | :day_phrase => {
+          if is_loose { loose_members.push(index) } else { members.push(index) }
+        }
+        :connector => {}
         :numeric if step > 0 => is_past_time = true
-        :other if is_past_time and is_time_zone(line[index].in_text(text)) => {}
+        :other if is_past_time and is_time_zone(word) => {}
         else => break
       }
 
@@ -101,9 +131,11 @@ fn mark_around_month(text: [u8], line: [Word], pieces: [Piece], month: Int, edit
 
   may_be_verb =
     line[month].in_text(text) == "may".bytes and not members.any(index => pieces[index] is :year)
-  for index in members {
+  for index in members + [month] {
     mark(edit found, index, if may_be_verb { :date_unless_labelled } else { :date })
   }
+
+  for index in loose_members { mark(edit found, index, :date_unless_labelled) }
 }
 
 fn is_time_zone(word: [u8]) -> Bool { word.size <= 5 and word.all(byte => byte is 'A'..='Z') }

@@ -48,5 +48,8 @@ expect left_over("jobs 1, 2, 2027 and 3 4 5") == "1 2 2027 3 4 5"
 expect left_over("10.1.10.7 123-456-7890 20271306") == "10.1.10.7 123-456-7890 20271306"
 expect left_over("job 12 may fail") == "12?"
 expect left_over("20270106, Wed 6, in 2027, 01/06 2027") == "20270106? 6? 2027? 01/06 2027?"
+expect left_over("job 12, Jan 6; user 17 and Jan") == "12? 17?"
+expect left_over("6 janvier 2027; 12 de enero de 2027") == "6? 2027? 12? 2027?"
+expect left_over("2027-12- 6") == "2027-12 6?"
 
 test "any text can be searched" (text: List<u8>) { _ = verdicts(text, words.split(text)) }

@@ -67,6 +67,12 @@ test "digits in a date, a decimal or a longer identifier are left alone" {
   expect explained(line) == line
 }
 
+test "a label saves a number that's only beside a date" {
+  expect explained("team 12, Dec 6") == "team 12 [= Platform], Dec 6"
+  line = each("12, Dec 6", "12 de enero de 2027", "week 6 day 12", "2027 年 12 月 6 日")
+  expect explained(line) == line
+}
+
 test "a date or a decimal is left alone even if a table lists it" {
   tables = sample.load([("odd.csv", "id,name\n1.5,a\n2027-01-06,b\n12:30,c\n6-Jan,d\n10.0.0.7,e")])
   line = "odd 1.5 odd 2027-01-06 odd 12:30 odd 6-Jan"

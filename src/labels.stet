@@ -11,10 +11,10 @@ pub type Labels { by_spelling: Map<Text, (Meaning, Bool)> = Map(), most_parts: S
 pub fn Labels.new() -> Labels { Labels {} }
 
 const counters: List<Text> = [
-  "attempt", "byte", "code", "column", "count", "duration", "elapsed", "errno", "exit", "http",
-  "latency", "len", "length", "level", "limit", "line", "ms", "offset", "page", "percent", "pid",
-  "port", "retry", "second", "signal", "size", "status", "step", "timeout", "took", "total",
-  "version",
+  "attempt", "byte", "code", "column", "count", "day", "duration", "elapsed", "errno", "exit",
+  "http", "latency", "len", "length", "level", "limit", "line", "month", "ms", "offset", "page",
+  "percent", "pid", "port", "retry", "second", "signal", "size", "status", "step", "timeout",
+  "took", "total", "version", "week", "year",
 ]
 
 const counter_spellings: Set<Text> = Set.of(counters.flat_map(word => [word, plural(word)]))

@@ -162,7 +162,7 @@ const units: Set<Text> = Set.of([
   "ns", "us", "µs", "ms", "s", "sec", "secs", "seconds", "min", "mins", "minutes", "h", "hours",
   "days", "weeks", "months", "years", "am", "pm", "b", "kb", "mb", "gb", "tb", "kib", "mib", "gib",
   "bytes", "times", "retries", "attempts", "errors", "warnings", "rows", "records", "items",
-  "files", "lines", "requests", "percent", "usd", "eur", "gbp",
+  "files", "lines", "requests", "percent", "usd", "eur", "gbp", "年", "月", "日",
 ])
 
 // True for $5, 5%, "5 ms", "5 jobs" and both numbers of "3 of 5".
