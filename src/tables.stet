@@ -27,25 +27,21 @@ type Table { kind: Text, links: List<LinkColumn>, rows: List<Row>, by_id: Map<Te
 
 pub type Tables { tables: List<Table>, pub readonly labels: Labels }
 
-// Returns the table's name and its separator, or none if this isn't a table's file.
-fn table_format(file_name: Str) -> (Str, csv.Separator)? {
-  if file_name.starts_with(".") { return none }
+// Returns none if this isn't a table's file.
+fn table_name(file_name: Str) -> Str? {
   (name, extension) = file_name.cut_last('.')
-  match (try extension).lower_ascii() {
-    "csv" => (name, ',')
-    "tsv" => (name, '\t')
-    else => none
-  }
+  is_table = not file_name.starts_with(".") and (try extension).lower_ascii() is "csv" | "tsv"
+  if is_table { name } else { none }
 }
 
-pub fn is_table_file(file_name: Str) -> Bool { table_format(file_name) is not none }
+pub fn is_table_file(file_name: Str) -> Bool { table_name(file_name) is not none }
 
 // Reads the tables' files and the labels file, and ignores any others.
 pub fn load(files: [SourceFile]) -> Tables {
   // A column is a link if its name is a label, so every label has to be known before any row is.
   var known = Labels(), table_count = 0
   for file in files {
-    (name, _) = table_format(file.name) else continue
+    name = table_name(file.name) else continue
     if not known.add(name, :id_in(table_count)) {
       fail LoadError { file: file.name, line: none, message: "another table has the same name" }
     }
@@ -59,8 +55,8 @@ pub fn load(files: [SourceFile]) -> Tables {
 
   var tables = List<Table>()
   for file in files {
-    (name, separator) = table_format(file.name) else continue
-    table = read_table(file, name, separator, known) catch csv.ParseError(e) {
+    name = table_name(file.name) else continue
+    table = read_table(file, name, known) catch csv.ParseError(e) {
       fail LoadError { file: file.name, line: e.line, message: "{e.kind.message()}" }
     }
 
@@ -97,7 +93,10 @@ fn read_label_line(line: Str, edit known: Labels) -> Text? {
   none
 }
 
-fn read_table(file: SourceFile, name: Str, separator: csv.Separator, known: Labels) -> Table {
+fn read_table(file: SourceFile, name: Str, known: Labels) -> Table {
+  // Spreadsheets in many countries put semicolons in a .csv file.
+  separator = csv.guess_separator(file.text.trim_start().cut('\n').0)
+
   // Programs that write TSV don't quote a cell just because it has a quote in it.
   quotes: csv.QuoteMode = if separator == '\t' { :allow_bare } else { :strict }
   text = csv.repair(file.text, separator, csv.Leniency { quotes })
