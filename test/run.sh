@@ -18,6 +18,24 @@ expect_text() {
   grep -qF -- "$2" "$1" || { echo "expected '$2' in $1, but got: $(cat "$1")"; exit 1; }
 }
 
+mkdir tables
+printf 'id,name\n7,sync\n' > tables/jobs.csv
+printf 'job 7 [= fake]\r\n\377\000 7' > in
+printf 'job 7 [= sync] [== fake]\r\n\377\000 7 [= maybe job sync]' > expected
+expect_exit 0 "$PROGRAM" --tables tables in
+cmp expected out
+
+# The writer keeps the pipe open until its first line has come out, or for ten seconds.
+: > live
+{
+  echo 'job 7'
+  for _ in $(seq 100); do
+    if [ -s live ]; then touch was_live; break; fi
+    sleep 0.1
+  done
+} | "$PROGRAM" --tables tables > live
+[ -e was_live ] || { echo 'a line was held back'; exit 1; }
+
 printf 'job 7 [= sync]\r\n\377' > in
 printf 'job 7\r\n\377' > expected
 expect_exit 0 "$PROGRAM" --strip in

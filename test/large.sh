@@ -1,0 +1,38 @@
+#!/bin/sh
+# Runs the built program, $PROGRAM, on large tables, a long log, very long lines and binary data.
+set -eu
+
+mkdir tables
+# Every job links to the next, so the links form one large circle.
+awk 'BEGIN {
+  print "id,name,next_job_id,account_id"
+  for (i = 0; i < 500000; i++) print i ",run" i "," (i + 1) % 500000 "," i % 1000
+}' > tables/jobs.csv
+awk 'BEGIN { print "id,name"; for (i = 0; i < 1000; i++) print i ",firm" i }' > tables/accounts.csv
+
+# Annotates a file into out, and checks that stripping it gives the file back.
+round_trip() {
+  "$PROGRAM" --tables tables "$@" > out
+  "$PROGRAM" --strip out | cmp - "$1"
+}
+
+awk 'BEGIN { for (i = 1000; i < 101000; i++) print "job " i " failed for account " i % 1000 }' > log
+round_trip log
+[ "$(grep -c '^job [0-9]* \[= run.* account [0-9]* \[= firm[0-9]*\]$' out)" = 100000 ]
+
+awk 'BEGIN { for (i = 0; i < 100000; i++) printf "%d; ", i }' > one_line
+round_trip one_line
+[ "$(grep -o ' \[= ' out | wc -l)" -eq 100000 ]
+
+# Each of these would be slow if the program went back over the line for every repeat.
+for piece in ' [= ' 'Jan 1 ' '1 ' 'jobs 1, ' '_ ' '1.' '\033]' '\033[1'; do
+  awk -v piece="$piece" 'BEGIN { for (i = 0; i < 100000; i++) printf "%s", piece }' > repeats
+  round_trip repeats
+done
+
+echo 'job 499999' > deep
+round_trip deep --depth 1000
+grep -qF 'next job run999 -> ...' out
+
+head -c 1000000 "$PROGRAM" > binary
+round_trip binary
