@@ -14,3 +14,23 @@
 5. Every name and link that I'm shown is in the tables, and links that go in a circle don't hang the
    filter.
 6. I see each line as soon as it arrives, and it's still one line.
+
+## Other rules
+- An ID matches only as a whole word, exactly as its table spells it: `0902` isn't `902`.
+- An ID with no digit, such as `ops`, is annotated only right after its label. One such as `j-7f3`
+  needs no evidence, and is never marked `maybe`.
+- `job-4417`, `4417.log`, `4417:retry` and `4417,4418` are each one word, and the last could be a
+  decimal. A date, a time or a decimal is left alone even if a table lists it as an ID.
+- A date outweighs a label, as in `job 6 Jan`. Where the date is doubtful (`20270106`, `12 may`,
+  `in 2027`, `6 janvier 2027`), a label outweighs it. Month names, plurals and units are English.
+- A number with no label is left alone in a path, straight after `word:` or `word[`, and after a key
+  such as `order_id` that no table answers to.
+- A label belongs to one table. A clash, a blank or repeated ID, or a malformed row stops the program
+  before it prints anything.
+- A chain stops at a row that has a settled note of its own on the same line, and follows no row
+  twice. Several links are shown as `-> (a; b)`, and a broken one as `owner 9 (not found)`.
+- A link cell that's empty, `NULL`, `null` or `\N` is no link. A row with no name is shown by its ID.
+- In a name, square brackets are shown as round ones, and control characters as spaces.
+- The tables are read once, at the start. Hidden files and subfolders' files are ignored, and a
+  symbolic link that leads out of the folder is refused.
+- `--strip` leaves a note that was cut off before its closing bracket.
