@@ -54,7 +54,7 @@ Where the input itself has ` [=`, it's printed as ` [==`, so that `--strip` can 
 Proved, for every call that returns:
 - Stripping an annotated line gives back its exact bytes, whatever the line and the tables hold.
   Cutting the stream into lines and writing them out is only tested.
-- No word that's looked up has its first or last digit touching a letter, a digit or `_`, joined to
+- No word that's taken for an ID has its first or last digit touching a letter, a digit or `_`, joined to
   one by `.` or `-`, or joined to a digit by `,`, `/` or `:`. That's proved of the line after colors
   are removed and punctuation is made ASCII. That cleaning, placing the note, and recognizing dates
   such as `Jan 6` are only tested.

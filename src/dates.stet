@@ -36,8 +36,6 @@ pub fn verdicts(text: [u8], line: [Word]) -> List<Verdict> {
   pieces = line.map(word => piece_of(word.in_text(text)))
   var found = List.filled(line.size, Verdict.not_date)
   for index, piece in pieces {
-    invariant found.size == line.size
-
     match piece {
       :month => mark_around_month(text, line, pieces, index, edit found)
       :whole_date => mark(edit found, index, :date)

@@ -51,8 +51,6 @@ fn add_escaped(edit out: List<u8>, text: [u8]) {
 
   var at = 0
   while at < text.size {
-    invariant 0 <= at <= text.size and out + escaped(text[at..]) == old out + escaped(text)
-
     if starts_with_marker(text[at..]) {
       out.extend(" [==")
       at += 3
@@ -70,7 +68,6 @@ pub fn weave(line: [u8], notes: [Note]) -> List<u8> {
 
   var out = List<u8>(), done = 0
   for index, note in notes {
-    invariant 0 <= done <= line.size
     invariant out + woven(line, done, notes[index..]) == woven(line, 0, notes)
 
     add_escaped(edit out, line[done..note.at])
@@ -116,14 +113,10 @@ proof fn escaping_is_undone(text: [u8], rest: [u8]) {
   claim stripped(escaped(text) + rest) == text + stripped(rest)
 
   if text.size == 0 { return }
-  whole = escaped(text) + rest
   if has_marker(text) {
     escaping_is_undone(text[3..], rest)
-    prove whole[4..] == escaped(text[3..]) + rest
   } else {
     escaping_is_undone(text[1..], rest)
-    prove whole[1..] == escaped(text[1..]) + rest
-    prove not has_marker(whole) by { unfold escaped(text) 3 }
   }
 }
 
@@ -132,8 +125,6 @@ proof fn note_is_removed(note: Note, rest: [u8]) {
 
   whole = bracketed(note) + rest
   prove whole[note.text.size + 4] == ']'
-  prove whole.find(']') == note.text.size + 4
-  prove whole[note.text.size + 5..] == rest
 }
 
 proof fn weaving_is_undone(line: [u8], from: Int, notes: [Note]) {

@@ -55,9 +55,7 @@ pub fn split(text: [u8]) -> List<Word> {
 
   var found = List<Word>(), start = 0
   for at in 0..text.size {
-    invariant 0 <= start <= at
     invariant start == 0 or not is_in_word(text, start - 1)
-    invariant every word in found { is_whole(text, word) }
 
     if is_in_word(text, at) { continue }
     if start < at { found.push(Word { start, end: at }) }
