@@ -1,0 +1,61 @@
+// Whole lines of JSON and key=value logs, as the services write them.
+import ./explain
+import ./sample
+
+const files: List<(Text, Text)> = [
+  ("accounts.csv", "id,name,owner_id\n902,Acme Corp,17"),
+  ("jobs.csv", "id,name,account_id\n4417,nightly-export,902\nj-7f3,reindex,"),
+  ("teams.csv", "id,name\n6,Payments\n12,Platform"),
+  ("users.csv", "id,name,team_id\n17,Dana Okafor,6\n902,Lee Chen,12"),
+]
+
+const dana = "Dana Okafor -> team Payments"
+const lee = "Lee Chen -> team Platform"
+const acme = "Acme Corp -> owner {dana}"
+const export = "nightly-export -> account {acme}"
+const acme_or_lee = "account {acme} | user {lee}"
+
+fn explained(line: Str, labels: Str = "users: owner") -> Text {
+  tables = sample.load(files + [("labels.txt", labels)])
+  explain.annotate(tables, explain.Style { depth: 4 }, line).utf8_lossy()
+}
+
+test "a field that no table answers to isn't named" {
+  expect explained("level=info job=4417 queue_depth=12 workers=6")
+    == "level=info job=4417 [= {export}] queue_depth=12 workers=6"
+  expect explained("user 17 opened ticket=17") == "user 17 [= {dana}] opened ticket=17"
+  expect explained("SET priority = 17") == "SET priority = 17"
+}
+
+test "nor is one in JSON, even inside a string" {
+  rest = `,"priority":17,"threads": "6","sizes":[6, 12]}`
+  expect explained(`{"job_id":4417` + rest) == `{"job_id":4417` + " [= {export}]" + rest
+  expect explained(`{'threads': 6}`) == `{'threads': 6}`
+  start = `{"log":"{\"threads\":6,\"user\":17`
+  expect explained(start + `}"}`) == start + " [= {dana}]" + `}"}`
+}
+
+test "a field that no table answers to is no evidence" {
+  expect explained("workers=12 denied 902") == "workers=12 denied 902 [= {acme_or_lee}]"
+  expect explained("team=12 denied 902") == "team=12 [= Platform] denied 902 [= user {lee}]"
+}
+
+test "labels.txt has another key named" {
+  expect explained("actor=902 target=902", "users: owner, actor")
+    == "actor=902 [= {lee}] target=902"
+}
+
+test "the keys id and ref leave a number to be weighed" {
+  expect explained("type=user ref=902") == "type=user ref=902 [= user {lee}]"
+  expect explained(`{"ID":902}`) == `{"ID":902` + " [= {acme_or_lee}]}"
+  expect explained(`{"job": {"id": 4417}}`) == `{"job": {"id": 4417` + " [= {export}]}}"
+}
+
+test "other IDs, quoted messages and prose are named" {
+  expect explained("trace=j-7f3") == "trace=j-7f3 [= job reindex]"
+  expect explained(`{"msg":"4417 failed for 902"}`)
+    == `{"msg":"4417 [= job nightly-export -> account Acme Corp] failed for 902`
+      + " [= account {acme}]\"}"
+  expect explained("error: 4417 failed") == "error: 4417 [= maybe job {export}] failed"
+  expect explained("ticket 17") == "ticket 17 [= maybe user {dana}]"
+}
