@@ -1,5 +1,6 @@
 // Whole lines of JSON and key=value logs, as the services write them.
 import ./explain
+import ./field_syntax { Syntax }
 import ./sample
 
 const files: List<(Text, Text)> = [
@@ -58,4 +59,42 @@ test "other IDs, quoted messages and prose are named" {
       + " [= account {acme}]\"}"
   expect explained("error: 4417 failed") == "error: 4417 [= maybe job {export}] failed"
   expect explained("ticket 17") == "ticket 17 [= maybe user {dana}]"
+}
+
+type Number = Int where 0 <= it < 5
+
+const numbers: List<Text> = ["6", "12", "17", "902", "4417"]
+
+// A piece of the text around a field.
+type Piece = number(Number) | user | users | account | job | denied | semicolon
+
+fn prose(pieces: [Piece]) -> Text {
+  pieces
+    .map(piece => match piece {
+      :number(index) => copy numbers[index]
+      :user => "user"
+      :users => "users"
+      :account => "account"
+      :job => "job"
+      :denied => "denied"
+      :semicolon => ";"
+    })
+    .join(" ")
+}
+
+// The field has no note, and the rest of the line is read as it is beside the stand-in.
+fn expect_no_effect(before: [Piece], field: Str, stand_in: Str, after: [Piece]) {
+  expect explained("{prose(before)} {field} {prose(after)}")
+    == explained("{prose(before)} {stand_in} {prose(after)}").replace(stand_in, field)
+}
+
+test "another field's numbers matter no more than a word in their place" (
+  before: List<Piece>,
+  syntax: Syntax,
+  values: [Number; 2],
+  after: List<Piece>,
+) {
+  key = each("priority", "queue.depth", "ticket_id", "shard")
+  field = syntax.field(key, values.map(index => copy numbers[index]))
+  expect_no_effect(before, field, syntax.field(key, ["x", "x"]), after)
 }

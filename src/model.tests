@@ -1,5 +1,6 @@
 // Compares whole lines with a slow model of README.md's rules, on generated tables.
 import ./explain
+import ./field_syntax { Syntax }
 import ./sample
 
 // Each ant links to a bee, each bee to a cat, and each cat to an ant.
@@ -10,7 +11,49 @@ type Row = (Kind, Id)
 // The ID that each row links to, or none if there's no such row.
 type World { links: [Id?; 9] }
 
-type Item = labelled(Kind, Id) | bare(Id) | loose_label(Kind) | decoy(Decoy) | filler
+type Item =
+  | labelled(Kind, Id)
+  | bare(Id)
+  | field(FieldKey, Syntax, Id)
+  | loose_label(Kind)
+  | decoy(Decoy)
+  | filler
+
+type FieldKey = label(Kind) | any_id(AnyId) | other(OtherKey)
+
+table AnyId | text: Str {
+  id        | "id"
+  ids       | "IDs"
+  ref       | "Ref"
+}
+
+table OtherKey | text: Str {
+  word         | "priority"
+  plural       | "workers"
+  after_label  | "ant_depth"
+  ends_in_ref  | "git_ref"
+  counter      | "port"
+}
+
+fn FieldKey.spelling(self) -> Text {
+  match self {
+    :label(kind) => kind.name
+    :any_id(key) => key.text
+    :other(key) => key.text
+  }
+}
+
+// The item that means the same in prose.
+fn Item.meaning(self) -> Item {
+  :field(key, syntax, id) = self else return self
+  match key {
+    :label(kind) => :labelled(kind, id)
+    // A number with no label is left alone before a backslash, as it is in a path.
+    :any_id(_) if syntax.quotes_values and syntax.quote.text.has('\\') => :filler
+    :any_id(_) => :bare(id)
+    :other(_) => :filler
+  }
+}
 
 table Decoy | text: Str {
   decimal   | "1.2"
@@ -44,7 +87,7 @@ fn World.leads_to(self, from: Row, to: Row) -> Bool {
 fn World.candidates(self, item: Item) -> List<Row> {
   var rows = List<Row>()
   for kind in Kind.all {
-    match item {
+    match item.meaning() {
       :labelled(label, id) if label == kind => rows.push((kind, id))
       :bare(id) => rows.push((kind, id))
       else => {}
@@ -59,19 +102,21 @@ fn World.support(self, items: [Item], row: Row) -> Int {
   for item in items {
     for other in @candidates(item) {
       is_related = other == row or @leads_to(row, other) or @leads_to(other, row)
-      if is_related and (item is :labelled(_, _) or other.1 != row.1) { ids.add(other.1) }
+      if is_related and (item.meaning() is :labelled(_, _) or other.1 != row.1) { ids.add(other.1) }
     }
   }
 
   ids.size
 }
 
-fn word_count(items: [Item]) -> Int { items.size + items.count(item => item is :labelled(_, _)) }
+fn word_count(items: [Item]) -> Int {
+  items.size + items.count(item => item is :labelled(_, _) | :field(_, _, _))
+}
 
 fn nearness(items: [Item], at: Int, kind: Kind) -> Int {
   var best = 0
   for other, item in items {
-    distance = word_count(items[min(at, other)..max(at, other)])
+    distance = (word_count(items[..at + 1]) - word_count(items[..other + 1])).abs()
     if item == :loose_label(kind) { best = max(best, 5 - distance) }
   }
 
@@ -81,7 +126,7 @@ fn nearness(items: [Item], at: Int, kind: Kind) -> Int {
 fn World.note(self, items: [Item], at: Int) -> Text {
   rows = @candidates(items[at])
   if rows.is_empty() { return "" }
-  if items[at] is :labelled(kind, id) { return " [= {kind.name}{id} -> ...]" }
+  if items[at].meaning() is :labelled(kind, id) { return " [= {kind.name}{id} -> ...]" }
   scores = rows.map(row => @support(items, row) * 10 + nearness(items, at, row.0))
   var best = List<Text>()
   for index, (kind, id) in rows {
@@ -91,10 +136,11 @@ fn World.note(self, items: [Item], at: Int) -> Text {
   " [= {if scores == [0] { "maybe " } else { "" }}{best.join(" | ")}]"
 }
 
-fn Item.spelling(self) -> Text {
+fn Item.spelling(self, note: Str) -> Text {
   match self {
-    :labelled(kind, id) => "{kind.name} {id}"
-    :bare(id) => "{id}"
+    :labelled(kind, id) => "{kind.name} {id}{note}"
+    :bare(id) => "{id}{note}"
+    :field(key, syntax, id) => syntax.field(key.spelling(), ["{id}{note}"])
     :loose_label(kind) => kind.name
     :decoy(decoy) => decoy.text
     :filler => "then"
@@ -104,8 +150,8 @@ fn Item.spelling(self) -> Text {
 test "lines are annotated as the model says" (world: World, items: List<Item>) {
   var line = "", expected = ""
   for at, item in items {
-    line.add("{item.spelling()}; ")
-    expected.add("{item.spelling()}{world.note(items, at)}; ")
+    line.add("{item.spelling("")}; ")
+    expected.add("{item.spelling(world.note(items, at))}; ")
   }
 
   tables = sample.load(Kind.all.map(kind => world.file(kind)))
