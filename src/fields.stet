@@ -1,0 +1,136 @@
+// Finds the fields of a line, such as workers=6, "threads": "6" and "sizes":[6, 12].
+import ./dates { digits }
+import ./words { Word }
+
+// `key` has no quotes. `key_words` and `numbers` are positions among the line's words, and
+// `value_start` is an offset in its text.
+pub data Field {
+  key: [u8],
+  key_words: List<Size>,
+  value_start: Size,
+  is_list: Bool,
+  numbers: List<Size>,
+}
+
+// `depth` is how many strings a quote is inside, going by the backslashes before it.
+type Symbol = word(Size) | quote(mark: u8, depth: Int) | punctuation(u8)
+type Token { symbol: Symbol, start: Size, end: Size }
+
+type Syntax { text: [u8], tokens: [Token] }
+
+// A field that's inside another's list comes after it.
+pub fn find(text: [u8], line: [Word]) -> List<Field> {
+  var found = List<Field>()
+  if not text.has('=') and not text.has(':') { return found }
+  tokens = tokenize(text, line)
+  syntax = Syntax { text, tokens }
+  for sign in 1..tokens.size - 1 {
+    if syntax.field_at(sign) is some(field) { found.push(field) }
+  }
+
+  found
+}
+
+fn tokenize(text: [u8], line: [Word]) -> List<Token> {
+  var tokens = List<Token>(), done = 0
+  for index, word in line {
+    add_punctuation(edit tokens, text, done, word.start)
+    tokens.push(Token { symbol: :word(index), start: word.start, end: word.end })
+    done = word.end
+  }
+
+  add_punctuation(edit tokens, text, done, text.size)
+  tokens
+}
+
+// Spaces are dropped, and backslashes belong to the byte that they escape.
+fn add_punctuation(edit tokens: List<Token>, text: [u8], from: Size, to: Size) {
+  var start = from
+  for at in from..to {
+    byte = text[at]
+    if byte == '\\' { continue }
+    if not byte.is_space() {
+      symbol: Symbol = if byte is '"' | '\'' {
+        :quote(byte, quote_depth(at - start))
+      } else {
+        :punctuation(byte)
+      }
+
+      tokens.push(Token { symbol, start, end: at + 1 })
+    }
+
+    start = at + 1
+  }
+}
+
+// Each level of escaping doubles the backslashes and adds one. The quote that closes "C:\\" has
+// two, and isn't escaped.
+fn quote_depth(backslashes: Int) -> Int { (backslashes + 1).trailing_zeros() }
+
+fn Syntax.symbol(self, at: Int) -> Symbol? { @tokens.get(at)?.symbol }
+
+fn Syntax.field_at(self, sign: Int) -> Field? {
+  (key, key_tokens) = try @key_before(sign)
+  value = sign + 1
+  if @symbol(value) is some(:punctuation('=')) { return none }
+  is_list = @symbol(value) is some(:punctuation('['))
+  Field {
+    key,
+    key_words: key_tokens.filter_map(word_of),
+    value_start: @tokens[value].start,
+    is_list,
+    numbers: if is_list {
+      @flat_list_numbers(value + 1) else []
+    } else if @number_at(value) is some(number) {
+      [number]
+    } else {
+      []
+    },
+  }
+}
+
+fn word_of(token: Token) -> Size? {
+  if token.symbol is :word(index) { index } else { none }
+}
+
+// The key's text and its tokens, or none if there's no field's sign here.
+fn Syntax.key_before(self, sign: Int) -> ([u8], [Token])? {
+  last = @tokens[sign - 1]
+  match (last.symbol, @tokens[sign].symbol) {
+    (:word(_), :punctuation('=')) => (@text[last.start..last.end], @tokens[sign - 1..sign])
+    (:quote(_, _), :punctuation('=' | ':')) => {
+      open = try @tokens[..sign - 1].find_last_where(token => token.symbol == last.symbol)
+      key = @text[@tokens[open].end..last.start]
+
+      // In "msg":": 7 failed", this is only what lies between two strings.
+      if key.trim() is [':' | ','] { none } else { (key, @tokens[open + 1..sign - 1]) }
+    }
+    else => none
+  }
+}
+
+// The number that starts at this token, if it's bare or alone in quotes.
+fn Syntax.number_at(self, at: Int) -> Size? {
+  is_quoted = @symbol(at) is some(:quote(_, _)) and @symbol(at + 2) == @symbol(at)
+  token = @tokens[if is_quoted { at + 1 } else { at }]
+  if is_integer(@text[token.start..token.end]) { word_of(token) } else { none }
+}
+
+fn is_integer(word: [u8]) -> Bool {
+  word.skip(if word[0] is '-' | '+' { 1 } else { 0 }, digits) == word.size
+}
+
+// Returns none if the list that has this first token isn't flat, or is never closed.
+fn Syntax.flat_list_numbers(self, first: Int) -> List<Size>? {
+  var numbers = List<Size>(), at = first
+  loop {
+    symbol = try @symbol(at)
+    if @number_at(at) is some(number) { numbers.push(number) }
+    match symbol {
+      :punctuation(']') => return numbers
+      :punctuation('[' | '{' | '(') => return none
+      :quote(_, _) => at += 2 + try @tokens[at + 1..].find_where(token => token.symbol == symbol)
+      else => at += 1
+    }
+  }
+}
