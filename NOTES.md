@@ -14,6 +14,8 @@
 5. Every name and link that I'm shown is in the tables, and links that go in a circle don't hang the
    filter.
 6. I see each line as soon as it arrives, and it's still one line.
+7. A number that its field says is something else is never named, and never changes which table
+   another number is read from.
 
 ## Other rules
 - An ID matches only as a whole word, exactly as its table spells it: `0902` isn't `902`.
@@ -23,8 +25,8 @@
   decimal. A date, a time or a decimal is left alone even if a table lists it as an ID.
 - A date outweighs a label, as in `job 6 Jan`. Where the date is doubtful (`20270106`, `12 may`,
   `in 2027`, `6 janvier 2027`), a label outweighs it. Month names, plurals and units are English.
-- A number with no label is left alone in a path, straight after `word:` or `word[`, and after a key
-  such as `order_id` that no table answers to.
+- A number with no label is left alone in a path, straight after `word:` or `word[`, and after a word
+  such as `order_id` that no table answers to, even outside a field.
 - A label belongs to one table. A clash, a blank or repeated ID, or a malformed row stops the program
   before it prints anything.
 - A chain stops at a row that has a settled note of its own on the same line, and follows no row

@@ -39,7 +39,8 @@ Each UTF-8 `.csv` or `.tsv` file in the folder is a table with a header row. See
 
 ## How a number is read
 1. Digits in a date, a decimal or a longer identifier are left alone. So are numbers that are plainly
-   something else, such as `17 ms`, `port 902` and `sshd[902]`.
+   something else, such as `17 ms`, `port 902` and `sshd[902]`, and those that a [field](#fields)
+   rules out.
 2. A label right before an ID decides its table, as in `job 4417`, `"job_id":4417`, `/jobs/4417` and
    `jobs 4417, 4418`. If that table doesn't have the ID, there's no annotation.
 3. Otherwise, the row that the most IDs on the line point to wins. Another ID points to a row if one
@@ -49,6 +50,29 @@ Each UTF-8 `.csv` or `.tsv` file in the folder is a table with a header row. See
    and has no evidence is marked `maybe`.
 
 Where the input itself has ` [=`, it's printed as ` [==`, so that `--strip` can tell it from a note.
+
+## Fields
+A field is a key, then one `=` or, after a quoted key, a `:`, then a value. There may be spaces around
+the sign. Quotes may be double or single, and may have backslashes before them, as in JSON inside a
+string. A field's numbers are its value, if that's one number, bare or alone in quotes, or else the
+numbers of a flat list in square brackets.
+
+- **Where the key isn't a table's label,** its numbers are left alone, as in `workers=6`,
+  `"priority":17` and `"sizes":[6, 12]`. The keys `id`, `ids` and `ref`, in any case, say only that this
+  is some ID, so it's weighed like any number with no label.
+
+A number that's left alone is no evidence for any other. An ID such as `j-7f3` is named under any key.
+
+A line can't always tell what a key means, so these rules have limits:
+- A real ID under another key, such as `target=902`, `created_by=17` or `"_id":17`, gets no note until
+  you add that key to labels.txt.
+- Anything with a field's shape is one, even in a sentence or a message: `can't open "x": 4417`. All
+  that's between a list's brackets is its value, apart from longer strings, inner fields and
+  labelled IDs.
+- Anything else is prose, and may still get a false name: `workers: 6`, `workers == 6`, `ticket=#17`,
+  `"msg":"6 idle"`, the 12 of `workers=6, 12`, and a list that's nested or cut off.
+- A field's number can still be part of a date or a phrase. In `day=6 janvier 2027` and `try=3 of 12`,
+  both numbers are left alone.
 
 ## What's proved and what's tested
 Proved, for every call that returns:

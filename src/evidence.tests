@@ -71,3 +71,8 @@ test "a label that's about something else is no hint" {
 test "a link outweighs a label that's only nearby" {
   expect read_as("job 4417 failed for 902, paging owner") == ["export", "Acme"]
 }
+
+test "another field's number doesn't use up the label after it" {
+  expect read_as("workers=12 users denied 902") == ["Lee"]
+  expect read_as("12 users denied 902") == ["Acme|Lee"]
+}

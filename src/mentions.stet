@@ -1,5 +1,6 @@
 // Picks out the words of a line that may be IDs, and reads the labels around them.
 import ./dates { digits }
+import ./fields { Field }
 import ./labels { Label }
 import ./tables { Tables }
 import ./words { Word }
@@ -21,6 +22,7 @@ pub fn find(tables: Tables, text: [u8]) -> List<Mention> {
   all_words = words.split(text)
   line = Line { text, words: all_words }
   verdicts = dates.verdicts(text, all_words)
+  roles = line.roles(tables)
   var found = List<Mention>(), list: OpenList? = none
   for index, word in all_words {
     spelling = word.in_text(text)
@@ -32,10 +34,10 @@ pub fn find(tables: Tables, text: [u8]) -> List<Mention> {
     if label?.meaning is some(:id_in(table_index)) {
       if not line.has_unit_sign(index) { found.push(Mention { word, table_index }) }
     } else if has_digit(spelling) and verdicts[index] is :not_date {
-      is_ruled_out =
-        is_number(spelling) and (label is not none or line.is_other_number(index, tables))
+      is_ruled_out = roles[index] is :other_value
+        or (is_number(spelling) and (label is not none or line.is_other_number(index, tables)))
       if not is_ruled_out {
-        found.push(Mention { word, table_index: none, hints: line.hints(index, tables) })
+        found.push(Mention { word, table_index: none, hints: line.hints(index, roles, tables) })
       }
     }
   }
@@ -72,14 +74,16 @@ fn Line.gap_before(self, index: Int) -> [u8] {
 const label_glue = ascii_set(" \t=:#/\\\"'`([\{<>")
 
 fn Line.is_glued_to_previous(self, index: Int) -> Bool {
-  if index == 0 { return false }
-  gap = @gap_before(index)
+  index > 0 and @is_glue_after(index - 1, @gap_before(index))
+}
+
+fn Line.is_glue_after(self, index: Int, gap: [u8]) -> Bool {
   if gap.starts_with(".") {
-    return gap.trim() == ".".bytes and is_abbreviation(@spelling(index - 1))
+    return gap.trim() == ".".bytes and is_abbreviation(@spelling(index))
   }
 
   // In "GET /jobs 200", the path has ended.
-  if @is_in_path(index - 1) and gap.has(' ') { return false }
+  if @is_in_path(index) and gap.has(' ') { return false }
   gap.skip(0, label_glue) == gap.size
 }
 
@@ -103,12 +107,40 @@ fn Line.label_ending_at(self, last: Int, tables: Tables) -> Label? {
   tables.labels.ending(parts)
 }
 
-fn Line.hints(self, index: Int, tables: Tables) -> List<Hint> {
+// What a word's field says of it. The numbers of a key that no table answers to are other values.
+type Role = candidate | other_value
+
+fn Line.roles(self, tables: Tables) -> List<Role> {
+  var roles = List.filled(@words.size, Role.candidate)
+
+  // Where one field is inside another's list, the inner one has the last word.
+  for field in fields.find(@text, @words) {
+    if field.numbers.is_empty() { continue }
+    role = @role_of_numbers(field, tables)
+    for index in field.numbers { roles[index] = role }
+  }
+
+  roles
+}
+
+fn Line.role_of_numbers(self, field: Field, tables: Tables) -> Role {
+  if @key_label(field, tables)?.meaning is some(:id_in(_)) { return :candidate }
+  is_any_id = ["id", "ids", "ref"].any(key => field.key.equals_no_case_ascii(key))
+  if is_any_id { :candidate } else { :other_value }
+}
+
+fn Line.key_label(self, field: Field, tables: Tables) -> Label? {
+  last = try field.key_words.last()
+  is_glued = @is_glue_after(last, @text[@words[last].end..field.value_start])
+  if is_glued { @label_ending_at(last, tables) } else { none }
+}
+
+fn Line.hints(self, index: Int, roles: [Role], tables: Tables) -> List<Hint> {
   var found = List<Hint>()
   for at in max(index - hint_reach, 0)..min(index + hint_reach + 1, @words.size) {
     if at == index { continue }
     label = @label_ending_at(at, tables) else continue
-    if label.meaning is :id_in(table_index) and not @is_spoken_for(at, label, tables) {
+    if label.meaning is :id_in(table_index) and not @is_spoken_for(at, label, roles, tables) {
       found.push(Hint { table_index, nearness: hint_reach + 1 - (at - index).abs() })
     }
   }
@@ -118,9 +150,12 @@ fn Line.hints(self, index: Int, tables: Tables) -> List<Hint> {
 
 // True if the label that ends at this word is about something else: its own ID or value, a count
 // before it, a path, or a longer label that it's the start of.
-fn Line.is_spoken_for(self, last: Int, label: Label, tables: Tables) -> Bool {
+fn Line.is_spoken_for(self, last: Int, label: Label, roles: [Role], tables: Tables) -> Bool {
   if @is_in_path(last) or @gap_before(last + 1).starts_with("=") { return true }
-  if label.is_plural and last > 0 and is_number(@spelling(last - 1)) { return true }
+
+  // The 6 of "workers=6 users" belongs to its key, so it counts no users.
+  follows_number = last > 0 and is_number(@spelling(last - 1)) and roles[last - 1] is :candidate
+  if label.is_plural and follows_number { return true }
   next = last + 1
   if next == @words.size or not @is_glued_to_previous(next) { return false }
   may_be_id(@spelling(next), tables)

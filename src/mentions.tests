@@ -73,7 +73,33 @@ test "numbers that are plainly something else are left out" {
   expect mentioned(text) == ""
 }
 
-expect mentioned(`target=7 "to":8 (9) 10 rows=x`) == "7 8 9 10"
+expect mentioned(`ref=7 "id":8 (9) 10 rows=x`) == "7 8 9 10"
 expect mentioned("job 20270106 and team 12 may fail") == "job:20270106 team:12"
 expect mentioned("status j-7f3 /tmp/a1") == "j-7f3 a1"
 expect mentioned("ops asked team ops") == "team:ops"
+
+test "the numbers of a key that isn't a table's label are left out" {
+  text = each(
+    `target=7 "to":8`,
+    "offset=-7",
+    "job_size=7",
+    `"job": {"priority": 7}`,
+    `"user%": 7`,
+    `"request id": 7`,
+    `"_id": 7`,
+    "refs=7",
+    "ports=[7, 8]",
+    `"tags": ["user", 7]`,
+    "shards=7, 8",
+  )
+  expect mentioned(text) == ""
+}
+
+test "what isn't one of those numbers is still read" {
+  expect mentioned(each("workers=6, 7", "depth: 7", "depth == 7", "a=[[7]]", `a=["7 failed"]`))
+    == "7"
+  expect mentioned(each("a=[id=7, 8]", `"jobs": ["*", 7]`, "--REF=7")) == "7"
+  expect mentioned(each("a=[job 7, 8]", "a=[job=7, b=8]", `"job": {"no": 7}`)) == "job:7"
+  expect mentioned("a=[j-7f3, 8]") == "j-7f3"
+  expect mentioned("job=[7, 8]") == "job:7 8"
+}
