@@ -98,3 +98,19 @@ test "another field's numbers matter no more than a word in their place" (
   field = syntax.field(key, values.map(index => copy numbers[index]))
   expect_no_effect(before, field, syntax.field(key, ["x", "x"]), after)
 }
+
+test "a count isn't named" {
+  line = each("active_users=17", `{"total_jobs":4417,"users":17}`)
+  expect explained(line) == line
+}
+
+test "a count is no evidence" {
+  expect explained("active_teams=12 denied 902") == "active_teams=12 denied 902 [= {acme_or_lee}]"
+}
+
+test "a plural label that isn't a count's key names its IDs" {
+  start = each("user_ids=", "users ", "GET /users/")
+  expect explained("{start}17") == "{start}17 [= {dana}]"
+  expect explained(`{"users":[17]}`) == `{"users":[17` + " [= {dana}]]}"
+  expect explained("users=17, 902") == "users=17 [= {dana}], 902 [= {lee}]"
+}
