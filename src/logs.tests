@@ -114,3 +114,18 @@ test "a plural label that isn't a count's key names its IDs" {
   expect explained(`{"users":[17]}`) == `{"users":[17` + " [= {dana}]]}"
   expect explained("users=17, 902") == "users=17 [= {dana}], 902 [= {lee}]"
 }
+
+test "a count matters no more than a number that's in no table" (
+  before: List<Piece>,
+  any_syntax: Syntax,
+  value: Number,
+  after: List<Piece>,
+) {
+  syntax = Syntax { ..any_syntax, is_list: false }
+  key = each("users", "activeTeams", "total_jobs", "owners")
+
+  // A comma may follow a count without starting a list.
+  rest = each("", ", p95=3", ", 404=3", `, "404 pages":3`, ", 12ms", ", 30 seconds", ", 6 Jan;")
+  field = syntax.field(key, [numbers[value]]) + rest
+  expect_no_effect(before, field, syntax.field(key, ["99"]) + rest, after)
+}

@@ -19,7 +19,16 @@ type Item =
   | decoy(Decoy)
   | filler
 
-type FieldKey = label(Kind) | any_id(AnyId) | other(OtherKey)
+type FieldKey = label(Kind, Wording) | any_id(AnyId) | other(OtherKey)
+
+table Wording | prefix: Str | suffix: Str | can_count: Bool {
+  singular    | ""          | ""          | false
+  plural      | ""          | "s"         | true
+  total       | "total_"    | "s"         | true
+  number_of   | "num_"      | "s"         | true
+  ids         | ""          | "_ids"      | false
+  plural_id   | ""          | "sId"       | false
+}
 
 table AnyId | text: Str {
   id        | "id"
@@ -37,7 +46,7 @@ table OtherKey | text: Str {
 
 fn FieldKey.spelling(self) -> Text {
   match self {
-    :label(kind) => kind.name
+    :label(kind, wording) => "{wording.prefix}{kind.name}{wording.suffix}"
     :any_id(key) => key.text
     :other(key) => key.text
   }
@@ -47,7 +56,8 @@ fn FieldKey.spelling(self) -> Text {
 fn Item.meaning(self) -> Item {
   :field(key, syntax, id) = self else return self
   match key {
-    :label(kind) => :labelled(kind, id)
+    :label(_, wording) if wording.can_count and not syntax.is_list => :filler
+    :label(kind, _) => :labelled(kind, id)
     // A number with no label is left alone before a backslash, as it is in a path.
     :any_id(_) if syntax.quotes_values and syntax.quote.text.has('\\') => :filler
     :any_id(_) => :bare(id)
