@@ -14,8 +14,8 @@
 5. Every name and link that I'm shown is in the tables, and links that go in a circle don't hang the
    filter.
 6. I see each line as soon as it arrives, and it's still one line.
-7. A number that its field says is something else is never named, and never changes which table
-   another number is read from.
+7. A number that its field says is something else, or a count, is never named, and never changes which
+   table another number is read from.
 
 ## Other rules
 - An ID matches only as a whole word, exactly as its table spells it: `0902` isn't `902`.

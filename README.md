@@ -60,12 +60,20 @@ numbers of a flat list in square brackets.
 - **Where the key isn't a table's label,** its numbers are left alone, as in `workers=6`,
   `"priority":17` and `"sizes":[6, 12]`. The keys `id`, `ids` and `ref`, in any case, say only that this
   is some ID, so it's weighed like any number with no label.
+- **Where the key is a table's label in the plural,** with no word such as `id` or `ids` after it, one
+  number that no list goes on from is a count, and is left alone, as in `active_users=17`. These are
+  named: `user_ids=17`, `"users":[17]`, `users=17, 902`, `users 17` and `/users/17`.
 
-A number that's left alone is no evidence for any other. An ID such as `j-7f3` is named under any key.
+A number that's left alone in either way is no evidence for any other. Neither rule touches an ID such
+as `j-7f3`.
 
 A line can't always tell what a key means, so these rules have limits:
 - A real ID under another key, such as `target=902`, `created_by=17` or `"_id":17`, gets no note until
   you add that key to labels.txt.
+- A single ID under a plural key, as in `owners=17`, is taken for a count. A count is taken for an ID
+  under a key such as `user=17`, `users_num=17` or `jobs_per_user=17`, or in `users: 17`.
+- A list goes on if `,`, `&`, `and` or `or` leads to a number or to one of that table's IDs, unless
+  that's a key, a date or a quantity. So `users=17, 3 idle` is taken for a list.
 - Anything with a field's shape is one, even in a sentence or a message: `can't open "x": 4417`. All
   that's between a list's brackets is its value, apart from longer strings, inner fields and
   labelled IDs.

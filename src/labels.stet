@@ -3,8 +3,9 @@
 // A table is known by its position among the tables.
 pub type Meaning = id_in(Size) | not_an_id
 
-// `part_count` is how many name parts the label takes up.
-pub data Label { meaning: Meaning, is_plural: Bool, part_count: Size }
+// `part_count` is how many name parts the label takes up. `has_id_word` is true if the last of them
+// is a word such as "ids" that follows the label's name.
+pub data Label { meaning: Meaning, is_plural: Bool, part_count: Size, has_id_word: Bool = false }
 
 pub type Labels { by_spelling: Map<Text, (Meaning, Bool)> = Map(), most_parts: Size = 1 }
 
@@ -59,7 +60,7 @@ pub fn Labels.ending(self, parts: [Text]) -> Label? {
   if is_id_word(last) {
     label = try @ending_exactly(parts[..parts.size - 1])
     is_plural = label.is_plural or last.ends_with("s")
-    return Label { meaning: label.meaning, is_plural, part_count: label.part_count + 1 }
+    return Label { ..label, is_plural, part_count: label.part_count + 1, has_id_word: true }
   }
 
   none

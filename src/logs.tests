@@ -104,6 +104,8 @@ test "a count isn't named" {
   expect explained(line) == line
 }
 
+expect explained("badge_numbers=17", "users: badge number") == "badge_numbers=17"
+
 test "a count is no evidence" {
   expect explained("active_teams=12 denied 902") == "active_teams=12 denied 902 [= {acme_or_lee}]"
 }

@@ -1,5 +1,5 @@
 // Picks out the words of a line that may be IDs, and reads the labels around them.
-import ./dates { digits }
+import ./dates { Verdict, digits }
 import ./fields { Field }
 import ./labels { Label }
 import ./tables { Tables }
@@ -22,12 +22,13 @@ pub fn find(tables: Tables, text: [u8]) -> List<Mention> {
   all_words = words.split(text)
   line = Line { text, words: all_words }
   verdicts = dates.verdicts(text, all_words)
-  roles = line.roles(tables)
+  roles = line.roles(verdicts, tables)
   var found = List<Mention>(), list: OpenList? = none
   for index, word in all_words {
     spelling = word.in_text(text)
     if not may_be_id(spelling, tables) { continue }
     if verdicts[index] is :date or is_decimal_or_time(spelling) { continue }
+    if roles[index] is :count { continue }
 
     label = line.label_before(index, tables) else line.list_label(index, list, tables)
     list = label.map(its => OpenList { label: its, last_item: index })
@@ -108,25 +109,61 @@ fn Line.label_ending_at(self, last: Int, tables: Tables) -> Label? {
 }
 
 // What a word's field says of it. The numbers of a key that no table answers to are other values.
-type Role = candidate | other_value
+type Role = candidate | other_value | count
 
-fn Line.roles(self, tables: Tables) -> List<Role> {
+fn Line.roles(self, verdicts: [Verdict], tables: Tables) -> List<Role> {
+  all_fields = fields.find(@text, @words)
+
+  // No list goes on to a date, or to the next field's key, as in "users=17, 404=3".
+  var ends_list = verdicts.map(verdict => verdict is :date)
+  for field in all_fields {
+    for index in field.key_words { ends_list[index] = true }
+  }
+
+  // Where one field is inside another's list, the inner one decides.
   var roles = List.filled(@words.size, Role.candidate)
-
-  // Where one field is inside another's list, the inner one has the last word.
-  for field in fields.find(@text, @words) {
+  for field in all_fields {
     if field.numbers.is_empty() { continue }
-    role = @role_of_numbers(field, tables)
+    role = @role_of_numbers(field, ends_list, tables)
     for index in field.numbers { roles[index] = role }
   }
 
   roles
 }
 
-fn Line.role_of_numbers(self, field: Field, tables: Tables) -> Role {
-  if @key_label(field, tables)?.meaning is some(:id_in(_)) { return :candidate }
+fn Line.role_of_numbers(self, field: Field, ends_list: [Bool], tables: Tables) -> Role {
+  if @key_label(field, tables) is some(label) and label.meaning is :id_in(table_index) {
+    is_count = label.is_plural
+      and not label.has_id_word
+      and not field.is_list
+      and not @list_goes_on(
+        OpenList { label, last_item: field.numbers[0] },
+        table_index,
+        ends_list,
+        tables,
+      )
+    return if is_count { :count } else { :candidate }
+  }
+
   is_any_id = ["id", "ids", "ref"].any(key => field.key.equals_no_case_ascii(key))
   if is_any_id { :candidate } else { :other_value }
+}
+
+// True if the list's next item is a number or one of its table's IDs, unlike in "users=17, 12ms".
+fn Line.list_goes_on(
+  self,
+  list: OpenList,
+  table_index: Size,
+  ends_list: [Bool],
+  tables: Tables,
+) -> Bool {
+  for next in list.last_item + 1..min(list.last_item + 3, @words.size) {
+    if ends_list[next] or @list_label(next, list, tables) is none { continue }
+    spelling = @spelling(next)
+    if is_number(spelling) or tables.find_in(table_index, spelling) is not none { return true }
+  }
+
+  false
 }
 
 fn Line.key_label(self, field: Field, tables: Tables) -> Label? {

@@ -103,3 +103,22 @@ test "what isn't one of those numbers is still read" {
   expect mentioned("a=[j-7f3, 8]") == "j-7f3"
   expect mentioned("job=[7, 8]") == "job:7 8"
 }
+
+test "one number after a plural key is a count" {
+  text = each("jobs=7", "numJobs = 7", `"open jobs": "7"`, "/api?owners=7&x", "a=[jobs=7]")
+  expect mentioned(text + each("", ",", ", 1.5", ", 8 ms", ", Jan 8", " and more")) == ""
+}
+
+test "a plural key's number is an ID if it has an ID word, or a list goes on from it" {
+  expect mentioned(each("jobs_id=7", "jobIDs=7", `"jobs": {"id": 7}`, "jobs=[7]", "jobs: 7"))
+    == "job:7"
+  expect mentioned("jobs=7" + each(", 8", " and 8", ", or #8", " & 8")) == "job:7 job:8"
+  expect mentioned("jobs=7, j-7f3") == "job:7 job:j-7f3"
+  expect mentioned("jobs=j-7f3 teams=ops") == "job:j-7f3 team:ops"
+}
+
+test "a count's label doesn't pass to what follows it" {
+  expect mentioned(each(`{"jobs":7,"8":1}`, "jobs=7; 8", "jobs=7 8")) == "8"
+  expect mentioned("users=7, j-7f3") == "j-7f3"
+  expect mentioned(`{"teams":7,"ops":1}`) == ""
+}
