@@ -24,8 +24,19 @@ awk 'BEGIN { for (i = 0; i < 100000; i++) printf "%d; ", i }' > one_line
 round_trip one_line
 [ "$(grep -o ' \[= ' out | wc -l)" -eq 100000 ]
 
+# A long key is read once, and not for each of its numbers.
+awk 'BEGIN {
+  for (i = 0; i < 100000; i++) printf "a_"
+  printf "=["
+  for (i = 0; i < 100000; i++) printf "%d, ", i
+  print "] open_jobs=7"
+}' > long_field
+round_trip long_field
+cmp out long_field
+
 # Each of these would be slow if the program went back over the line for every repeat.
-for piece in ' [= ' 'Jan 1 ' '1 ' 'jobs 1, ' '_ ' '1.' '\033]' '\033[1'; do
+for piece in ' [= ' 'Jan 1 ' '1 ' 'jobs 1, ' '_ ' '1.' '\033]' '\033[1' \
+  'a=[' 'a=["' 'a=["\\\\"' '":' "': " '\\' 'jobs=1, ' 'a=1 '; do
   awk -v piece="$piece" 'BEGIN { for (i = 0; i < 100000; i++) printf "%s", piece }' > repeats
   round_trip repeats
 done
