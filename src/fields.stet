@@ -18,10 +18,13 @@ type Token { symbol: Symbol, start: Size, end: Size }
 
 type Syntax { text: [u8], tokens: [Token] }
 
+// Every field has one of these, and most prose has none.
+const field_marks = ascii_set("=\"'")
+
 // A field that's inside another's list comes after it.
 pub fn find(text: [u8], line: [Word]) -> List<Field> {
   var found = List<Field>()
-  if not text.has('=') and not text.has(':') { return found }
+  if text.find_in(field_marks) is none { return found }
   tokens = tokenize(text, line)
   syntax = Syntax { text, tokens }
   for sign in 1..tokens.size - 1 {
@@ -33,6 +36,7 @@ pub fn find(text: [u8], line: [Word]) -> List<Field> {
 
 fn tokenize(text: [u8], line: [Word]) -> List<Token> {
   var tokens = List<Token>(), done = 0
+  tokens.reserve(line.size * 4)
   for index, word in line {
     add_punctuation(edit tokens, text, done, word.start)
     tokens.push(Token { symbol: :word(index), start: word.start, end: word.end })
