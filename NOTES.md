@@ -1,10 +1,8 @@
 # Notes
 
 ## Open questions
-- The spec doesn't say what a lookup table looks like. I chose a folder of CSV or TSV files, since
-  that is what a database or a spreadsheet exports.
-- Should a number that nothing on its line vouches for be annotated? I chose yes, marked as a guess,
-  since the spec wants unsettled cases to list their candidates.
+- Rules 2 and 7 clash where a field's number could start a date. I kept rule 2, so a number that looks
+  like a year gets no note in `date=6 janvier 2027`, and none in `retries=6 failed 2027` either.
 
 ## Rules that must always hold
 1. Removing the annotations gives me back my input, byte for byte, whatever was in it.
@@ -26,7 +24,9 @@
 - A date outweighs a label, as in `job 6 Jan`. Where the date is doubtful (`20270106`, `12 may`,
   `in 2027`, `6 janvier 2027`), a label outweighs it. Month names, plurals and units are English.
 - A number with no label is left alone in a path, straight after `word:` or `word[`, and after a word
-  such as `order_id` that no table answers to, even outside a field.
+  such as `order_id` that no table answers to, even outside a field. A backslash beside it counts as a
+  path, so `\"id\":\"902\"` gets no note.
+- A field's number may have a sign: `offset=-1` is left alone even if a table lists `-1`.
 - A label belongs to one table. A clash, a blank or repeated ID, or a malformed row stops the program
   before it prints anything.
 - A chain stops at a row that has a settled note of its own on the same line, and follows no row

@@ -95,6 +95,7 @@ Proved, for every call that returns:
 - An ID that was found to have a label is only read from that label's table. Finding labels is only
   tested.
 
-Tested: rules 2 to 5 against a separate model on generated tables and lines, loading tables, following
-links and circles, live output, and large input. Beside a table of a million rows, it took 310 MB and
-about 70,000 lines a second.
+Tested: rules 2 to 5 and the two rules on fields, against a separate model on generated tables and
+lines; that a count or another field's number makes no difference to generated text around it; loading
+tables, following links and circles, live output, and large input. Beside a table of a million rows, it
+took 310 MB and about 70,000 lines a second.
