@@ -3,13 +3,18 @@ import ./explain
 import ./field_syntax { Syntax }
 import ./sample
 
-// Each ant links to a bee, each bee to a cat, and each cat to an ant.
+// Each ant links to a bee, each bee to a cat, and each cat to an ant. Each also links to a spare of
+// its own kind, which may be itself.
 type Kind = ant | bee | cat
 type Id = Int where 1 <= it <= 3
 type Row = (Kind, Id)
 
-// The ID that each row links to, or none if there's no such row.
-type World { links: [Id?; 9] }
+type World { entries: [Entry; 9] }
+type Entry { state: State, next: Id?, spare: Id? }
+type State = named | nameless | missing
+
+type Settings { depth: Depth, shows_guesses: Bool }
+type Depth = Int where 0 <= it <= 6
 
 type Item =
   | labelled(Kind, Id)
@@ -73,25 +78,42 @@ table Decoy | text: Str {
 
 fn Kind.next(self) -> Kind { Kind.all[(Int(self) + 1) % 3] }
 
-fn World.link(self, row: Row) -> Id? { @links[Int(row.0) * 3 + row.1 - 1] }
+fn World.entry(self, row: Row) -> Entry { @entries[Int(row.0) * 3 + row.1 - 1] }
+
+fn World.has(self, row: Row) -> Bool { @entry(row).state is not :missing }
+
+fn World.name(self, row: Row) -> Text {
+  if @entry(row).state is :named { "{row.0.name}{row.1}" } else { "{row.1}" }
+}
+
+// Each link's role, and the row that it asks for, which may be missing.
+fn World.links(self, row: Row) -> List<(Text, Row)> {
+  var links = List<(Text, Row)>()
+  if @entry(row).next is some(id) { links.push((row.0.next().name, (row.0.next(), id))) }
+  if @entry(row).spare is some(id) { links.push(("spare {row.0.name}", (row.0, id))) }
+  links
+}
 
 fn World.file(self, kind: Kind) -> (Text, Text) {
-  var text = "id,name,{kind.next().name}_id"
+  var text = "id,name,{kind.next().name}_id,spare_{kind.name}_id"
   for id in 1..=3 {
-    if @link((kind, id)) is some(target) { text.add("\n{id},{kind.name}{id},{target}") }
+    entry = @entry((kind, id))
+    if entry.state is :missing { continue }
+    name = if entry.state is :named { @name((kind, id)) } else { "" }
+    text.add("\n{id},{name},{cell(entry.next)},{cell(entry.spare)}")
   }
 
   ("{kind.name}s.csv", text)
 }
 
-fn World.leads_to(self, from: Row, to: Row) -> Bool {
-  var row = from
-  for _ in 0..4 {
-    row = (row.0.next(), @link(row) else return false)
-    if row == to { return true }
-  }
+fn cell(link: Id?) -> Text {
+  if link is some(id) { "{id}" } else { "" }
+}
 
-  false
+fn World.leads_to(self, from: Row, to: Row, steps: Int = 4) -> Bool {
+  steps > 0
+    and @links(from)
+      .any(((_, next)) => @has(next) and (next == to or @leads_to(next, to, steps - 1)))
 }
 
 fn World.candidates(self, item: Item) -> List<Row> {
@@ -104,7 +126,7 @@ fn World.candidates(self, item: Item) -> List<Row> {
     }
   }
 
-  rows.filter(row => @link(row) is not none)
+  rows.filter(row => @has(row))
 }
 
 fn World.support(self, items: [Item], row: Row) -> Int {
@@ -133,17 +155,48 @@ fn nearness(items: [Item], at: Int, kind: Kind) -> Int {
   best
 }
 
-fn World.note(self, items: [Item], at: Int) -> Text {
+// The rows that an item is read as. It's a guess if nothing speaks for any of them.
+type Reading { rows: List<Row>, is_labelled: Bool, is_guess: Bool }
+
+fn World.reading(self, items: [Item], at: Int) -> Reading {
   rows = @candidates(items[at])
-  if rows.is_empty() { return "" }
-  if items[at].meaning() is :labelled(kind, id) { return " [= {kind.name}{id} -> ...]" }
   scores = rows.map(row => @support(items, row) * 10 + nearness(items, at, row.0))
-  var best = List<Text>()
-  for index, (kind, id) in rows {
-    if scores[index] == scores.max() { best.push("{kind.name} {kind.name}{id} -> ...") }
+  var best = List<Row>()
+  for index, row in rows {
+    if scores[index] == scores.max() { best.push(row) }
   }
 
-  " [= {if scores == [0] { "maybe " } else { "" }}{best.join(" | ")}]"
+  is_labelled = items[at].meaning() is :labelled(_, _)
+  Reading { rows: best, is_labelled, is_guess: not is_labelled and scores.max() == 0 }
+}
+
+// What's shown after a row's name. `line` has the reading of every item.
+fn World.chain(self, row: Row, depth: Int, line: [Reading], edit followed: List<Row>) -> Text {
+  links = @links(row)
+  if links.is_empty() or followed.has(row) { return "" }
+  if depth == 0 { return " -> ..." }
+  followed.push(row)
+
+  var text = if links.size > 1 { " -> (" } else { " -> " }
+  for index, (role, next) in links {
+    if index > 0 { text.add("; ") }
+    text.add(if @has(next) { "{role} {@name(next)}" } else { "{role} {next.1} (not found)" })
+    is_settled = line.any(reading => reading.rows == [next] and not reading.is_guess)
+    if @has(next) and not is_settled { text.add(@chain(next, depth - 1, line, edit followed)) }
+  }
+
+  if links.size > 1 { text + ")" } else { text }
+}
+
+fn World.note(self, reading: Reading, line: [Reading], settings: Settings) -> Text {
+  if reading.rows.is_empty() or (reading.is_guess and not settings.shows_guesses) { return "" }
+  shown = reading.rows.map(row => {
+    var followed = List<Row>()
+    kind = if reading.is_labelled { "" } else { "{row.0.name} " }
+    "{kind}{@name(row)}{@chain(row, settings.depth, line, edit followed)}"
+  })
+
+  " [= {if reading.is_guess and shown.size == 1 { "maybe " } else { "" }}{shown.join(" | ")}]"
 }
 
 fn Item.spelling(self, note: Str) -> Text {
@@ -157,13 +210,31 @@ fn Item.spelling(self, note: Str) -> Text {
   }
 }
 
-test "lines are annotated as the model says" (world: World, items: List<Item>) {
+fn World.check(self, items: [Item], settings: Settings) {
+  readings = List.filled_by(items.size, at => @reading(items, at))
   var line = "", expected = ""
   for at, item in items {
     line.add("{item.spelling("")}; ")
-    expected.add("{item.spelling(world.note(items, at))}; ")
+    expected.add("{item.spelling(@note(readings[at], readings, settings))}; ")
   }
 
-  tables = sample.load(Kind.all.map(kind => world.file(kind)))
-  expect explain.annotate(tables, explain.Style { depth: 0 }, line).utf8_lossy() == expected
+  tables = sample.load(Kind.all.map(kind => @file(kind)))
+  style = explain.Style { depth: settings.depth, shows_guesses: settings.shows_guesses }
+  expect explain.annotate(tables, style, line).utf8_lossy() == expected
+}
+
+test "lines are annotated as the model says" (world: World, items: List<Item>, settings: Settings) {
+  world.check(items, settings)
+}
+
+// Drawn links seldom make a long chain. These make one circle of all nine rows.
+test "so are two IDs at every distance along a circle" {
+  var world = World { entries: [Entry { state: :named, next: none, spare: none }; 9] }
+  for index in 0..9 {
+    id = index % 3 + 1
+    world.entries[index].next = if index < 6 { id } else { id % 3 + 1 }
+  }
+
+  settings = Settings { depth: each(0, 4, 6), shows_guesses: each(true, false) }
+  world.check([:labelled(each(Kind.all), each(1..=3)), :bare(each(1..=3))], settings)
 }
