@@ -1,3 +1,4 @@
+import ./date_forms { Day, Form, Month }
 import ./sample
 
 const style = Style { depth: 4 }
@@ -65,6 +66,20 @@ test "digits in a date, a decimal or a longer identifier are left alone" {
   )
   line = each("", "team ", "team_id=") + inside + each("", ".", " team")
   expect explained(line) == line
+}
+
+test "no part of a date is named, though a table lists every part" (day: Day, month: Month) {
+  var rows = "id\n2027\n2027{month.zero_pad(2)}{day.zero_pad(2)}"
+  for number in 0..=31 { rows.add("\n{number}") }
+  for number in 0..=9 { rows.add("\n0{number}") }
+  tables = sample.load([("jobs.csv", rows)])
+  for form in Form.all {
+    for (before, after) in [("", ""), ("[", "]"), ("due ", ". Job"), ("job ", ""), ("id=", "")] {
+      if form.is_doubtful and before == "job " { continue }
+      line = before + form.date(day, month) + after
+      expect explained_by(tables, line) == line
+    }
+  }
 }
 
 test "a label saves a number that's only beside a date" {

@@ -1,4 +1,5 @@
 // Compares whole lines with a slow model of README.md's rules, on generated tables.
+import ./date_forms
 import ./explain
 import ./field_syntax { Syntax }
 import ./sample
@@ -21,7 +22,8 @@ type Item =
   | bare(Id)
   | field(FieldKey, Syntax, Id)
   | loose_label(Kind)
-  | decoy(Decoy)
+  | date(date_forms.Form, day: Id, month: Id)
+  | decoy(Decoy, Id)
   | filler
 
 type FieldKey = label(Kind, Wording) | any_id(AnyId) | other(OtherKey)
@@ -70,10 +72,19 @@ fn Item.meaning(self) -> Item {
   }
 }
 
-table Decoy | text: Str {
-  decimal   | "1.2"
-  date      | "2027-01-02"
-  longer    | "x_3"
+// A decimal or a longer identifier, with an ID's digit in it.
+table Decoy | before: Str | after: Str {
+  whole     | ""          | ".2"
+  fraction  | "1."        | ""
+  point     | "."         | ""
+  comma     | "1,"        | ""
+  exponent  | "1e-"       | ""
+  time      | "10:"       | ":00"
+  suffix    | "x_"        | ""
+  dashed    | "x-"        | ""
+  prefix    | ""          | "-x"
+  accented  | ""          | "é"
+  address   | "10.0."     | ".1"
 }
 
 fn Kind.next(self) -> Kind { Kind.all[(Int(self) + 1) % 3] }
@@ -142,7 +153,11 @@ fn World.support(self, items: [Item], row: Row) -> Int {
 }
 
 fn word_count(items: [Item]) -> Int {
-  items.size + items.count(item => item is :labelled(_, _) | :field(_, _, _))
+  items.sum(item => match item {
+    :labelled(_, _) | :field(_, _, _) => 2
+    :date(form, _, _) => form.word_count
+    else => 1
+  })
 }
 
 fn nearness(items: [Item], at: Int, kind: Kind) -> Int {
@@ -205,7 +220,8 @@ fn Item.spelling(self, note: Str) -> Text {
     :bare(id) => "{id}{note}"
     :field(key, syntax, id) => syntax.field(key.spelling(), ["{id}{note}"])
     :loose_label(kind) => kind.name
-    :decoy(decoy) => decoy.text
+    :date(form, day, month) => form.date(day, month)
+    :decoy(decoy, id) => "{decoy.before}{id}{decoy.after}"
     :filler => "then"
   }
 }
