@@ -22,7 +22,8 @@
 - `job-4417`, `4417.log`, `4417:retry` and `4417,4418` are each one word, and the last could be a
   decimal. A date, a time or a decimal is left alone even if a table lists it as an ID.
 - A date outweighs a label, as in `job 6 Jan`. Where the date is doubtful (`20270106`, `12 may`,
-  `in 2027`, `6 janvier 2027`), a label outweighs it. Month names, plurals and units are English.
+  `in 2027`, `6 janvier 2027`, `[2027, 1, 6]`), a label outweighs it. Month names, plurals and units
+  are English. A tab or `|` separates columns, so a date doesn't run across one.
 - A number with no label is left alone in a path, straight after `word:` or `word[`, and after a word
   such as `order_id` that no table answers to, even outside a field. A backslash beside it counts as a
   path, so `\"id\":\"902\"` gets no note.

@@ -47,6 +47,10 @@ pub fn verdicts(text: [u8], line: [Word]) -> List<Verdict> {
           mark(edit found, index, :date_unless_labelled)
         }
 
+        for member in index..index + listed_date_size(text, line, pieces, index) {
+          mark(edit found, member, :date_unless_labelled)
+        }
+
         if year_after_day(text, line, pieces, index) is some(year) {
           for member in [index, year] { mark(edit found, member, :date_unless_labelled) }
         }
@@ -151,6 +155,19 @@ fn is_spaced_date(text: [u8], line: [Word], pieces: [Piece], first: Int) -> Bool
     (:short(a), :short(b), :short(_)) => not gap.trim().is_empty() and is_day_and_month(a, b)
     else => false
   }
+}
+
+// How many words the date that starts here has, if it's written as in [2027, 1, 6], or with an
+// hour, a minute and a second after that. Otherwise this is 0.
+fn listed_date_size(text: [u8], line: [Word], pieces: [Piece], first: Size) -> Int {
+  if pieces[first..] is not [:year, :short(1..=12), :short(1..=31), ..] { return 0 }
+  var size = 1
+  for index in first + 1..min(first + 6, line.size) {
+    if pieces[index] is not :short(0..=59) or gap_before(text, line, index) != ", ".bytes { break }
+    size += 1
+  }
+
+  if size >= 3 { size } else { 0 }
 }
 
 fn is_day_and_month(a: Int, b: Int) -> Bool { 1 <= min(a, b) <= 12 and max(a, b) <= 31 }

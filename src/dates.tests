@@ -51,5 +51,8 @@ expect left_over("20270106, Wed 6, in 2027, 01/06 2027") == "20270106? 6? 2027? 
 expect left_over("job 12, Jan 6; user 17 and Jan") == "12? 17?"
 expect left_over("6 janvier 2027; 12 de enero de 2027") == "6? 2027? 12? 2027?"
 expect left_over("2027-12- 6") == "2027-12 6?"
+expect left_over("[2027, 12, 6], 17") == "2027? 12? 6? 17"
+expect left_over("2027, 12, 6, 0, 59, 1, 17") == "2027? 12? 6? 0? 59? 1? 17"
+expect left_over("2027, 13, 6; 2027, 12, 32; 2027, 12; 6") == "2027 13 6 2027 12 32 2027 12 6"
 
 test "any text can be searched" (text: List<u8>) { _ = verdicts(text, words.split(text)) }

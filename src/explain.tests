@@ -84,6 +84,7 @@ test "no part of a date is named, though a table lists every part" (day: Day, mo
 
 test "a label saves a number that's only beside a date" {
   expect explained("team 12, Dec 6") == "team 12 [= Platform], Dec 6"
+  expect explained("teams 2027, 12, 6") == "teams 2027, 12 [= Platform], 6 [= Payments]"
   line = each("12, Dec 6", "12 de enero de 2027", "week 6 day 12", "2027 年 12 月 6 日")
   expect explained(line) == line
 }
