@@ -24,9 +24,9 @@
 - A date outweighs a label, as in `job 6 Jan`. Where the date is doubtful (`20270106`, `12 may`,
   `in 2027`, `6 janvier 2027`, `[2027, 1, 6]`), a label outweighs it. Month names, plurals and units
   are English. A tab or `|` separates columns, so a date doesn't run across one.
-- A number with no label is left alone in a path, straight after `word:` or `word[`, and after a word
-  such as `order_id` that no table answers to, even outside a field. A backslash beside it counts as a
-  path, so `\"id\":\"902\"` gets no note.
+- A number with no label is left alone in a path, straight after `word:` or `word[`, before `::`, and
+  after a word such as `order_id` that no table answers to, even outside a field. A backslash beside it
+  counts as a path, so `\"id\":\"902\"` gets no note.
 - A field's number may have a sign: `offset=-1` is left alone even if a table lists `-1`.
 - A label belongs to one table. A clash, a blank or repeated ID, or a malformed row stops the program
   before it prints anything.

@@ -260,10 +260,10 @@ fn Line.is_of_between_numbers(self, index: Int) -> Bool {
     and is_number(@spelling(index + 1))
 }
 
-// True for /var/902/x, main.py:902, fe80::902 and sshd[902].
+// True for /var/902/x, main.py:902, fe80::902, 2001::a and sshd[902].
 fn Line.is_part_of_address(self, index: Int) -> Bool {
   is_attached = index > 0 and [":", "::", "["].any(gap => @gap_before(index) == gap.bytes)
-  is_attached or @is_in_path(index) or @gap_before(index + 1).first() is some('/' | '\\')
+  is_attached or @is_in_path(index) or @gap_before(index + 1) is ['/' | '\\', ..] | [':', ':', ..]
 }
 
 // True for order_id=902, where there's no table of orders.

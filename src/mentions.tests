@@ -65,6 +65,7 @@ test "numbers that are plainly something else are left out" {
     "sshd[7]",
     "main.py:7",
     "face::7",
+    "7::face",
     "/var/7",
     "7/x",
     "in 2027",

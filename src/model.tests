@@ -85,6 +85,7 @@ table Decoy | before: Str | after: Str {
   prefix    | ""          | "-x"
   accented  | ""          | "é"
   address   | "10.0."     | ".1"
+  ipv6      | ""          | "::a"
 }
 
 fn Kind.next(self) -> Kind { Kind.all[(Int(self) + 1) % 3] }
@@ -155,6 +156,7 @@ fn World.support(self, items: [Item], row: Row) -> Int {
 fn word_count(items: [Item]) -> Int {
   items.sum(item => match item {
     :labelled(_, _) | :field(_, _, _) => 2
+    :decoy(:ipv6, _) => 2
     :date(form, _, _) => form.word_count
     else => 1
   })
