@@ -9,14 +9,12 @@ const bell: u8 = 7
 pub type Plain { pub readonly text: List<u8>, ends: List<Size> }
 
 pub fn Plain.new(line: [u8]) -> Plain {
-  var text = List<u8>(), ends = List<Size>(), at = 0
+  var text = List<u8>(), ends = List<Size>(), at = skip_hidden(line, 0)
   while at < line.size {
-    (seen, size) = read_one(line, at)
-    at += size
-    if seen is some(byte) {
-      text.push(byte)
-      ends.push(at)
-    }
+    (byte, end) = read_one(line, at, follows_digit: text.last() is some('0'..='9'))
+    text.push(byte)
+    ends.push(end)
+    at = skip_hidden(line, end)
   }
 
   Plain { text, ends }
@@ -25,20 +23,35 @@ pub fn Plain.new(line: [u8]) -> Plain {
 // The offset in the line that's just after `text[..end]`.
 pub fn Plain.offset_in_line(self, end: Size) -> Size { @ends[end - 1] }
 
-// Returns what a reader sees at an offset, if anything, and how many bytes that takes.
-fn read_one(line: [u8], at: Size) -> (u8?, Int) {
-  byte = line[at]
-  if byte == escape { return (none, escape_size(line[at..])) }
-  if byte < 128 { return (byte, 1) }
+// The first offset from `from` on where there's something to see, or else the line's end.
+fn skip_hidden(line: [u8], from: Size) -> Size {
+  var at = from
+  while at < line.size {
+    if line[at] == escape {
+      at += escape_size(line[at..])
+    } else if line[at] >= 128
+        and line.decode_char(at) is some((char, size))
+        and unicode.is_default_ignorable(char) {
+      at += size
+    } else {
+      break
+    }
+  }
 
-  // This is the rest of a letter, or most likely a letter in an older encoding.
-  (char, size) = line.decode_char(at) else return (byte, 1)
-  if unicode.is_default_ignorable(char) { return (none, size) }
-  is_between_digits = is_digit_at(line, at - 1) and is_digit_at(line, at + size)
-  if ascii_lookalike(char, is_between_digits) is some(ascii) { (ascii, size) } else { (byte, 1) }
+  at
 }
 
-fn is_digit_at(line: [u8], at: Int) -> Bool { line.get(at) is some('0'..='9') }
+// Returns what a reader sees at an offset, and where that ends.
+fn read_one(line: [u8], at: Size, follows_digit: Bool) -> (u8, Size) {
+  byte = line[at]
+  if byte < 128 { return (byte, at + 1) }
+
+  // This is the rest of a letter, or most likely a letter in an older encoding.
+  (char, size) = line.decode_char(at) else return (byte, at + 1)
+  is_between_digits = follows_digit and line.get(skip_hidden(line, at + size)) is some('0'..='9')
+  ascii = ascii_lookalike(char, is_between_digits) else return (byte, at + 1)
+  (ascii, at + size)
+}
 
 // Returns none for a character that's part of a word.
 fn ascii_lookalike(char: Char, is_between_digits: Bool) -> u8? {
@@ -71,8 +84,11 @@ const intermediates = ascii_set_where(c => c is ' '..='/')
 fn escape_size(rest: [u8]) -> Int {
   final = match rest.get(1) {
     some('[') => rest.skip(2, csi_parameters)
-    // A title or a hyperlink runs to a bell, or to an escape that's a sequence of its own.
-    some(']') => return 1 + (rest[1..].find_where(b => b == bell or b == escape) else rest.size - 1)
+    // A title or a hyperlink ends with a bell, or before an escape that's a sequence of its own.
+    some(']') => {
+      stop = 1 + (rest[1..].find_where(b => b == bell or b == escape) else return rest.size)
+      return if rest[stop] == bell { stop + 1 } else { stop }
+    }
     else => rest.skip(1, intermediates)
   }
 

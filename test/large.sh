@@ -36,6 +36,7 @@ cmp out long_field
 
 # Each of these would be slow if the program went back over the line for every repeat.
 for piece in ' [= ' 'Jan 1 ' '1 ' 'jobs 1, ' '_ ' '1.' '\033]' '\033[1' \
+  '\033]\007' '\302\255' '1\302\267\033[m' '\302\267\302\255' \
   'a=[' 'a=["' 'a=["\\\\"' '":' "': " '\\' 'jobs=1, ' 'a=1 '; do
   awk -v piece="$piece" 'BEGIN { for (i = 0; i < 100000; i++) printf "%s", piece }' > repeats
   round_trip repeats
