@@ -63,9 +63,11 @@ numbers of a flat list in square brackets.
 - **Where the key is a table's label in the plural,** with no word such as `id` or `ids` after it, one
   number that no list goes on from is a count, and is left alone, as in `active_users=17`. These are
   named: `user_ids=17`, `"users":[17]`, `users=17, 902`, `users 17` and `/users/17`.
+- **Where the key is a table's label and the value is a list,** it labels each number that has no label
+  of its own, as in `job=[4417, 4418]` and `"users":[null, 17]`.
 
-A number that's left alone in either way is no evidence for any other. Neither rule touches an ID such
-as `j-7f3`.
+A number that's left alone is no evidence for any other. None of these rules touches an ID such as
+`j-7f3`.
 
 A line can't always tell what a key means, so these rules have limits:
 - A real ID under another key, such as `target=902`, `created_by=17` or `"_id":17`, gets no note until

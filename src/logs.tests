@@ -61,6 +61,15 @@ test "other IDs, quoted messages and prose are named" {
   expect explained("ticket 17") == "ticket 17 [= maybe user {dana}]"
 }
 
+test "no number in a list under a table's key is named from another table" (syntax: Syntax) {
+  key = each("job", "jobs", "job_ids")
+  before = each("4417,", "4417", "null,", "1.5,", "4417,\t")
+  line = Syntax { ..syntax, is_list: true }.field(key, ["902"]).replace("[", "[{before} ")
+  expect explained(line).replace(" [= {export}]", "") == line
+}
+
+expect explained("users=[null, 902]") == "users=[null, 902 [= {lee}]]"
+
 type Number = Int where 0 <= it < 5
 
 const numbers: List<Text> = ["6", "12", "17", "902", "4417"]

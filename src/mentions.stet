@@ -5,7 +5,7 @@ import ./labels { Label }
 import ./tables { Tables }
 import ./words { Word }
 
-// `table_index` is the table that a label right before the word names, if there's one.
+// `table_index` is the table that the word's label, or the key of its list, names.
 pub data Mention { word: Word, table_index: Size?, hints: List<Hint> = [] }
 
 // A label that's near the word, and has no ID of its own, as in "the account that failed was 902".
@@ -37,9 +37,14 @@ pub fn find(tables: Tables, text: [u8]) -> List<Mention> {
     } else if has_digit(spelling) and verdicts[index] is :not_date {
       is_ruled_out = roles[index] is :other_value
         or (is_number(spelling) and (label is not none or line.is_other_number(index, tables)))
-      if not is_ruled_out {
-        found.push(Mention { word, table_index: none, hints: line.hints(index, roles, tables) })
-      }
+      if is_ruled_out { continue }
+      found.push(
+        if roles[index] is :id_in(table_index) {
+          Mention { word, table_index }
+        } else {
+          Mention { word, table_index: none, hints: line.hints(index, roles, tables) }
+        }
+      )
     }
   }
 
@@ -109,7 +114,7 @@ fn Line.label_ending_at(self, last: Int, tables: Tables) -> Label? {
 }
 
 // What a word's field says of it. The numbers of a key that no table answers to are other values.
-type Role = candidate | other_value | count
+type Role = candidate | id_in(Size) | other_value | count
 
 fn Line.roles(self, verdicts: [Verdict], tables: Tables) -> List<Role> {
   all_fields = fields.find(@text, @words)
@@ -142,7 +147,7 @@ fn Line.role_of_numbers(self, field: Field, ends_list: [Bool], tables: Tables) -
         ends_list,
         tables,
       )
-    return if is_count { :count } else { :candidate }
+    return if is_count { :count } else { :id_in(table_index) }
   }
 
   is_any_id = ["id", "ids", "ref"].any(key => field.key.equals_no_case_ascii(key))
@@ -191,7 +196,8 @@ fn Line.is_spoken_for(self, last: Int, label: Label, roles: [Role], tables: Tabl
   if @is_in_path(last) or @gap_before(last + 1).starts_with("=") { return true }
 
   // The 6 of "workers=6 users" belongs to its key, so it counts no users.
-  follows_number = last > 0 and is_number(@spelling(last - 1)) and roles[last - 1] is :candidate
+  follows_number =
+    last > 0 and is_number(@spelling(last - 1)) and roles[last - 1] is :candidate | :id_in(_)
   if label.is_plural and follows_number { return true }
   next = last + 1
   if next == @words.size or not @is_glued_to_previous(next) { return false }

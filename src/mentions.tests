@@ -99,10 +99,15 @@ test "the numbers of a key that isn't a table's label are left out" {
 test "what isn't one of those numbers is still read" {
   expect mentioned(each("workers=6, 7", "depth: 7", "depth == 7", "a=[[7]]", `a=["7 failed"]`))
     == "7"
-  expect mentioned(each("a=[id=7, 8]", `"jobs": ["*", 7]`, "--REF=7")) == "7"
+  expect mentioned(each("a=[id=7, 8]", "--REF=7")) == "7"
   expect mentioned(each("a=[job 7, 8]", "a=[job=7, b=8]", `"job": {"no": 7}`)) == "job:7"
   expect mentioned("a=[j-7f3, 8]") == "j-7f3"
-  expect mentioned("job=[7, 8]") == "job:7 8"
+}
+
+test "a table's key labels the numbers in its list, unless they're something else" {
+  expect mentioned(`"jobs": ["*", 7]`) == "job:7"
+  expect mentioned(each("job=[7, 8]", "jobs=[7 8]")) == "job:7 job:8"
+  expect mentioned("jobs=[7, owner 8, port 9, 10 ms, a=11]") == "job:7 user:8"
 }
 
 test "one number after a plural key is a count" {
