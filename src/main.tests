@@ -1,4 +1,5 @@
 // These tests run the real main on a simulated machine.
+import tasks
 import server/scenarios { CommandResult, becomes_true, run_command, start_command }
 
 fn with_tool(scene: fn()) {
@@ -77,6 +78,41 @@ test "a line is printed as soon as it's complete" with scenarios {
     expect becomes_true(1s, () => process.stdout() == "7\n8\n")
     process.close_input()
     expect process.wait_for_exit(1m) == 0
+  })
+}
+
+table Piece       | text: Str {
+  id              | "7"
+  label           | "team "
+  other_id        | "3"
+  marker          | " [="
+  space           | " "
+  close           | "]"
+  newline         | "\n"
+  carriage_return | "\r"
+  unclosed_title  | "\u{1b}]"
+}
+
+type Typing = List<(Piece, Bool)> where it.size <= 24
+
+test "input is printed line by line and restored, however it arrives" (typing: Typing)
+    with scenarios {
+  with_tool(() => {
+    process = start_command("-t t")
+    var input = ""
+    for (piece, pauses) in typing {
+      process.type_text(piece.text)
+      input.add(piece.text)
+      if pauses {
+        expect becomes_true(1s, () => process.stdout().count("\n") == input.count("\n"))
+        _ = tasks.sleep(10ms)
+      }
+    }
+
+    process.close_input()
+    expect process.wait_for_exit(1m) == 0
+    expect process.stdout() == run_command("-t t", input: input).stdout
+    expect run_command("--strip", input: process.stdout()).stdout == input
   })
 }
 

@@ -53,6 +53,51 @@ test "the header row decides the separator" {
   expect lookup([("jobs.csv", "id,name\n7,a;b;c")], "7") == ["job a;b;c"]
 }
 
+expect lookup([("jobs.csv", "id\n7")], "7") == ["job "]
+
+// The cell is written in quotes, with a letter at each end so that nothing is trimmed.
+table Awkward | text: Str {
+  comma       | ","
+  semicolon   | ";"
+  tab         | "\t"
+  quote       | `"`
+  newline     | "\n"
+  backslash   | `\`
+  accent      | "é"
+}
+
+type Column = id | name | next_job_id | remark
+type Target = Int where 0 <= it < 6
+
+test "every cell is found in its own row, however the file is laid out" (
+  rows: List<(List<Awkward>, Target)>,
+  shuffle: [u8; 4],
+  is_crlf: Bool,
+) {
+  separator = each(",", ";", "\t")
+  line_end = if is_crlf { "\r\n" } else { "\n" }
+  columns = Column.all.sorted_by(column => shuffle[Int(column)])
+  var text = columns.map(column => copy column.name).join(separator), names = List<Text>()
+  for id, (pieces, target) in rows {
+    names.push("n{pieces.map(piece => copy piece.text).join("")}{id}")
+    cells = columns.map(column => match column {
+      :id => "{id}"
+      :name => `"` + names[id].replace(`"`, `""`) + `"`
+      :next_job_id => "{target}"
+      :remark => "{id + 1}"
+    })
+
+    text.add(line_end + cells.join(separator))
+  }
+
+  for id, (_, target) in rows {
+    expect lookup([("jobs.csv", text)], "{id}")
+      == ["job {names[id]} next job={names.get(target) else "?"}"]
+  }
+
+  expect lookup([("jobs.csv", text)], "{rows.size}") == []
+}
+
 test "other files are ignored" {
   expect lookup([("._jobs.csv", "\""), ("README.md", "\""), ("csv", "\"")], "7") == []
 }

@@ -41,6 +41,17 @@ printf 'job 7\r\n\377' > expected
 expect_exit 0 "$PROGRAM" --strip in
 cmp expected out
 
+if [ -c /dev/full ]; then
+  expect_exit 3 sh -c '"$PROGRAM" --strip in > /dev/full'
+  expect_text err 'the output is incomplete'
+fi
+
+# A table that's a link out of the folder is refused.
+mkdir linked
+ln -s ../tables/jobs.csv linked/jobs.csv
+expect_exit 2 "$PROGRAM" --tables linked in
+expect_text err jobs.csv
+
 expect_exit 2 "$PROGRAM" --strip missing
 expect_text err 'no such file or folder'
 
