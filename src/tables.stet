@@ -24,6 +24,9 @@ type LinkColumn { position: Size, role: Text, table_index: Size }
 
 // `kind` is what one row is called, such as "account".
 type Table { kind: Text, links: List<LinkColumn>, rows: List<Row>, by_id: Map<Text, Size> }
+  // The index has every row under its own ID, and nothing else.
+  claim every index, row in @rows { @by_id.get(row.id) == index }
+  claim every id, index in @by_id { index < @rows.size and @rows[index].id == id }
 
 pub type Tables { tables: List<Table>, pub readonly labels: Labels }
 
@@ -162,14 +165,53 @@ fn link_column(position: Size, title: Str, known: Labels) -> LinkColumn? {
   LinkColumn { position, role, table_index }
 }
 
+pub spec fn Tables.has_row(self, key: RowKey) -> Bool {
+  key.table_index < @tables.size and key.row_index < @tables[key.table_index].rows.size
+}
+
+pub spec fn Tables.has_id(self, key: RowKey, id: [u8]) -> Bool {
+  @has_row(key) and @tables[key.table_index].rows[key.row_index].id.bytes == id
+}
+
+// True if `found` is the table's row with this ID, or is none because there's no such row.
+spec fn Tables.is_lookup(self, found: RowKey?, table_index: Int, id: [u8]) -> Bool {
+  match found {
+    some(key) => key.table_index == table_index and @has_id(key, id)
+    none => every key: RowKey { not (key.table_index == table_index and @has_id(key, id)) }
+  }
+}
+
+// True if the link is in one of the row's cells, and leads to the row that the cell names.
+pub spec fn Tables.has_link(self, key: RowKey, link: Link) -> Bool {
+  if not @has_row(key) { return false }
+  cells = @tables[key.table_index].rows[key.row_index].linked_ids
+  any index, column in @tables[key.table_index].links {
+    index < cells.size
+      and link.role == column.role
+      and link.id == cells[index]
+      and @is_lookup(link.target, column.table_index, link.id.bytes)
+  }
+}
+
 pub fn Tables.find_in(self, table_index: Size, id: [u8]) -> RowKey? {
+  claim @is_lookup(result, table_index, id)
+  claim every key: RowKey {
+    if key.table_index == table_index and @has_id(key, id) { result == key }
+  }
+
   RowKey { table_index, row_index: try @tables[table_index].by_id.get(try id.utf8()) }
 }
 
 // The row with this ID in each table that has one.
 pub fn Tables.find_all(self, id: [u8]) -> List<RowKey> {
+  claim every key: RowKey { result.has(key) == @has_id(key, id) }
+
   var found = List<RowKey>()
   for table_index in 0..@tables.size {
+    invariant every key: RowKey {
+      found.has(key) == (key.table_index < table_index and @has_id(key, id))
+    }
+
     if @find_in(table_index, id) is some(key) { found.push(key) }
   }
 
@@ -187,6 +229,8 @@ pub fn Tables.name(self, key: RowKey) -> Str { @row(key).name }
 
 // The row's links, in the order of its columns, without those that are empty.
 pub fn Tables.links(self, key: RowKey) -> List<Link> {
+  claim every link in result { @has_link(key, link) }
+
   var links = List<Link>()
   for index, column in @tables[key.table_index].links {
     id = @row(key).linked_ids[index]
