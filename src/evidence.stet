@@ -2,6 +2,9 @@
 //
 // A label right before an ID rules out every other table. Among the rest, the rows that are linked
 // to the most other IDs on the line win, and between those, the one with the nearest loose label.
+//
+// This module is given the mentions and not their line, so nothing else on the line can be
+// evidence.
 import ./mentions { Mention }
 import ./tables { RowKey, Tables }
 
@@ -19,22 +22,21 @@ pub data Finding { mention: Mention, readings: List<Reading> }
 
 // True if nothing on the line speaks for any reading. An ID such as j-7f3 speaks for itself, since
 // it's unlikely to be in a table by chance.
-pub fn Finding.is_guess(self, text: [u8]) -> Bool {
+pub fn Finding.is_guess(self) -> Bool {
   @mention.table_index is none
-    and mentions.is_number(@mention.word.in_text(text))
+    and mentions.is_number(@mention.id)
     and @readings.all(reading => reading.strength() == (0, 0))
 }
 
-pub fn weigh(tables: Tables, text: [u8], line: [Mention]) -> List<Finding> {
-  supporters = find_supporters(tables, text, line)
+pub fn weigh(tables: Tables, line: [Mention]) -> List<Finding> {
+  supporters = find_supporters(tables, line)
   line.map(mention => {
-    Finding { mention, readings: best_readings(tables, text, mention, supporters) }
+    Finding { mention, readings: best_readings(tables, mention, supporters) }
   })
 }
 
 fn best_readings(
   tables: Tables,
-  text: [u8],
   mention: Mention,
   supporters: Map<RowKey, Set<Text>>,
 ) -> List<Reading> {
@@ -43,11 +45,11 @@ fn best_readings(
     every reading in result { reading.row.table_index == labelled }
   }
 
-  strongest(candidates(tables, text, mention).map(row => reading_of(row, mention, supporters)))
+  strongest(candidates(tables, mention).map(row => reading_of(row, mention, supporters)))
 }
 
-fn candidates(tables: Tables, text: [u8], mention: Mention) -> List<RowKey> {
-  tables.find_all(mention.word.in_text(text))
+fn candidates(tables: Tables, mention: Mention) -> List<RowKey> {
+  tables.find_all(mention.id)
     .filter(row => mention.table_index is none or mention.table_index == row.table_index)
 }
 
@@ -89,10 +91,10 @@ fn strongest(readings: [Reading]) -> List<Reading> {
 
 // For each row that the line may refer to, the line's IDs that speak for it. An ID counts once,
 // however often it's repeated, and speaks for its own row only where it has a label.
-fn find_supporters(tables: Tables, text: [u8], line: [Mention]) -> Map<RowKey, Set<Text>> {
+fn find_supporters(tables: Tables, line: [Mention]) -> Map<RowKey, Set<Text>> {
   var supporters = Map<RowKey, Set<Text>>(), labelled = Set<RowKey>()
   for mention in line {
-    for row in candidates(tables, text, mention) {
+    for row in candidates(tables, mention) {
       edit ids = supporters.get_or_insert(row, Set())
       if mention.table_index is not none {
         ids.add(tables.id(row))

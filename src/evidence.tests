@@ -2,7 +2,7 @@ import ./sample
 
 // The names that each ID is read as, with "|" between equals.
 fn read_by(tables: Tables, text: Str) -> List<Text> {
-  weigh(tables, text, mentions.find(tables, text))
+  weigh(tables, mentions.find(tables, text))
     .map(finding => finding.readings.map(reading => copy tables.name(reading.row)).join("|"))
 }
 

@@ -16,34 +16,28 @@ pub fn annotate(tables: Tables, style: Style, line: [u8]) -> List<u8> {
 
 fn notes_for(tables: Tables, style: Style, line: [u8]) -> List<Note> {
   seen = Plain(line)
-  findings = evidence.weigh(tables, seen.text, mentions.find(tables, seen.text))
+  findings = evidence.weigh(tables, mentions.find(tables, seen.text))
     .filter(finding => not finding.readings.is_empty())
-    .filter(finding => style.shows_guesses or not finding.is_guess(seen.text))
+    .filter(finding => style.shows_guesses or not finding.is_guess())
 
   var explained = Set<RowKey>()
   for finding in findings {
-    if finding.readings is [only] and not finding.is_guess(seen.text) { explained.add(only.row) }
+    if finding.readings is [only] and not finding.is_guess() { explained.add(only.row) }
   }
 
   findings.map(finding => Note {
     at: seen.offset_in_line(finding.mention.word.end),
-    text: safe_for_note(wording(tables, style, finding, finding.is_guess(seen.text), explained)),
+    text: safe_for_note(wording(tables, style, finding, explained)),
   })
 }
 
-fn wording(
-  tables: Tables,
-  style: Style,
-  finding: Finding,
-  is_guess: Bool,
-  explained: Set<RowKey>,
-) -> Text {
+fn wording(tables: Tables, style: Style, finding: Finding, explained: Set<RowKey>) -> Text {
   readings = finding.readings.map(reading => {
     chain = chains.describe(tables, reading.row, style.depth, explained)
     if finding.mention.table_index is none { "{tables.kind(reading.row)} {chain}" } else { chain }
   })
 
-  if is_guess and readings is [only] { "maybe {only}" } else { readings.join(" | ") }
+  if finding.is_guess() and readings is [only] { "maybe {only}" } else { readings.join(" | ") }
 }
 
 // A name mustn't close its note, break the line or send codes to the terminal.

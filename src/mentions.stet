@@ -6,7 +6,7 @@ import ./tables { Tables }
 import ./words { Word }
 
 // `table_index` is the table that the word's label, or the key of its list, names.
-pub data Mention { word: Word, table_index: Size?, hints: List<Hint> = [] }
+pub data Mention { word: Word, id: [u8], table_index: Size?, hints: List<Hint> = [] }
 
 // A label that's near the word, and has no ID of its own, as in "the account that failed was 902".
 // Its nearness goes from 1, at the greatest distance, up to `hint_reach`.
@@ -18,6 +18,7 @@ type Line { text: [u8], words: [Word] }
 
 pub fn find(tables: Tables, text: [u8]) -> List<Mention> {
   claim every mention in result { words.is_whole(text, mention.word) }
+  claim every mention in result { mention.id == text[mention.word.start..mention.word.end] }
 
   all_words = words.split(text)
   line = Line { text, words: all_words }
@@ -33,16 +34,16 @@ pub fn find(tables: Tables, text: [u8]) -> List<Mention> {
     label = line.label_before(index, tables) else line.list_label(index, list, tables)
     list = label.map(its => OpenList { label: its, last_item: index })
     if label?.meaning is some(:id_in(table_index)) {
-      if not line.has_unit_sign(index) { found.push(Mention { word, table_index }) }
+      if not line.has_unit_sign(index) { found.push(Mention { word, id: spelling, table_index }) }
     } else if has_digit(spelling) and verdicts[index] is :not_date {
       is_ruled_out = roles[index] is :other_value
         or (is_number(spelling) and (label is not none or line.is_other_number(index, tables)))
       if is_ruled_out { continue }
       found.push(
         if roles[index] is :id_in(table_index) {
-          Mention { word, table_index }
+          Mention { word, id: spelling, table_index }
         } else {
-          Mention { word, table_index: none, hints: line.hints(index, roles, tables) }
+          Mention { word, id: spelling, table_index: none, hints: line.hints(index, roles, tables) }
         }
       )
     }
