@@ -5,6 +5,8 @@
 //
 // This module is given the mentions and not their line, so nothing else on the line can be
 // evidence.
+part proofs/evidence
+
 import ./mentions { Mention }
 import ./tables { RowKey, Tables }
 
@@ -28,32 +30,82 @@ pub fn Finding.is_guess(self) -> Bool {
     and @readings.all(reading => reading.strength() == (0, 0))
 }
 
-pub fn weigh(tables: Tables, line: [Mention]) -> List<Finding> {
-  supporters = find_supporters(tables, line)
-  line.map(mention => {
-    Finding { mention, readings: best_readings(tables, mention, supporters) }
-  })
+// For each row that the line may refer to, the IDs that point to it.
+type Supporters = Map<RowKey, Set<Text>>
+
+// True if the row has the mention's ID, and no label rules its table out.
+pub spec fn may_mean(tables: Tables, mention: Mention, row: RowKey) -> Bool {
+  tables.has_id(row, mention.id)
+    and (mention.table_index is none or mention.table_index == row.table_index)
 }
 
-fn best_readings(
-  tables: Tables,
-  mention: Mention,
-  supporters: Map<RowKey, Set<Text>>,
-) -> List<Reading> {
-  // A labelled ID is never named from another table.
-  claim if mention.table_index is some(labelled) {
-    every reading in result { reading.row.table_index == labelled }
+pub spec fn Finding.has_row(self, row: RowKey) -> Bool {
+  any reading in @readings { reading.row == row }
+}
+
+spec fn support_of(supporters: Supporters, row: RowKey) -> Int { supporters.get(row)?.size else 0 }
+
+spec fn nearness_of(mention: Mention, row: RowKey) -> Int {
+  mention.hints.filter(hint => hint.table_index == row.table_index).map(hint => hint.nearness).max()
+    else 0
+}
+
+spec fn fits_better(mention: Mention, supporters: Supporters, a: RowKey, b: RowKey) -> Bool {
+  support_of(supporters, a) > support_of(supporters, b)
+    or (support_of(supporters, a) == support_of(supporters, b)
+      and nearness_of(mention, a) > nearness_of(mention, b))
+}
+
+// Of all the rows that the mention may mean, the finding has just those that no other fits better.
+spec fn is_fair(tables: Tables, supporters: Supporters, finding: Finding) -> Bool {
+  every row: RowKey {
+    finding.has_row(row)
+      == (may_mean(tables, finding.mention, row) and every other: RowKey {
+        not (may_mean(tables, finding.mention, other)
+          and fits_better(finding.mention, supporters, other, row))
+      })
+  }
+}
+
+pub fn weigh(tables: Tables, line: [Mention]) -> List<Finding> {
+  claim result.size == line.size and every at, finding in result { finding.mention == line[at] }
+  claim every finding in result { is_fair(tables, find_supporters(tables, line), finding) }
+
+  // An ID that's in a table is never left with no reading.
+  claim every finding in result {
+    finding.readings.is_empty() == every row: RowKey { not may_mean(tables, finding.mention, row) }
   }
 
-  strongest(candidates(tables, mention).map(row => reading_of(row, mention, supporters)))
+  supporters = find_supporters(tables, line)
+  line.map(mention => weigh_one(tables, mention, supporters))
+}
+
+fn weigh_one(tables: Tables, mention: Mention, supporters: Supporters) -> Finding {
+  from mention
+  claim result.mention == mention and is_fair(tables, supporters, result)
+  claim result.readings.is_empty() == every row: RowKey { not may_mean(tables, mention, row) }
+
+  // A labelled ID is never named from another table.
+  claim if mention.table_index is some(labelled) {
+    every reading in result.readings { reading.row.table_index == labelled }
+  }
+
+  readings = candidates(tables, mention).map(row => reading_of(row, mention, supporters))
+  Finding { mention, readings: strongest(readings) }
 }
 
 fn candidates(tables: Tables, mention: Mention) -> List<RowKey> {
+  claim every row: RowKey { result.has(row) == may_mean(tables, mention, row) }
+
   tables.find_all(mention.id)
     .filter(row => mention.table_index is none or mention.table_index == row.table_index)
 }
 
-fn reading_of(row: RowKey, mention: Mention, supporters: Map<RowKey, Set<Text>>) -> Reading {
+fn reading_of(row: RowKey, mention: Mention, supporters: Supporters) -> Reading {
+  claim result.row == row
+    and result.support == support_of(supporters, row)
+    and result.nearness == nearness_of(mention, row)
+
   ids = supporters.get(row) else panic("every candidate has an entry")
   hints = mention.hints.filter(hint => hint.table_index == row.table_index)
   Reading { row, support: ids.size, nearness: hints.map(hint => hint.nearness).max() else 0 }
@@ -89,41 +141,180 @@ fn strongest(readings: [Reading]) -> List<Reading> {
   readings.filter(reading => reading.strength() == best.strength())
 }
 
-// For each row that the line may refer to, the line's IDs that speak for it. An ID counts once,
-// however often it's repeated, and speaks for its own row only where it has a label.
-fn find_supporters(tables: Tables, line: [Mention]) -> Map<RowKey, Set<Text>> {
-  var supporters = Map<RowKey, Set<Text>>(), labelled = Set<RowKey>()
-  for mention in line {
-    for row in candidates(tables, mention) {
-      edit ids = supporters.get_or_insert(row, Set())
-      if mention.table_index is not none {
-        ids.add(tables.id(row))
-        labelled.add(row)
-      }
-    }
+spec fn is_on_line(tables: Tables, line: [Mention], row: RowKey) -> Bool {
+  opaque
+  any mention in line { may_mean(tables, mention, row) }
+}
+
+spec fn is_labelled(tables: Tables, line: [Mention], row: RowKey) -> Bool {
+  opaque
+  any mention in line {
+    mention.table_index is not none and may_mean(tables, mention, row)
+  }
+}
+
+// True if `id` is on the line, as the ID of a row that's within four links of this one. The row's
+// own ID only counts where it has a label.
+spec fn points_to(tables: Tables, line: [Mention], id: [u8], row: RowKey) -> Bool {
+  any by: RowKey {
+    tables.has_id(by, id)
+      and is_on_line(tables, line, by)
+      and (leads_to(tables, row, by, 4) or leads_to(tables, by, row, 4))
+      and (is_labelled(tables, line, by) or not tables.has_id(row, id))
+  }
+}
+
+// An ID counts once, however often it's repeated.
+fn find_supporters(tables: Tables, line: [Mention]) -> Supporters {
+  claim every row: RowKey { result.has(row) == is_on_line(tables, line, row) }
+  claim every row, ids in result {
+    every id: Text { ids.has(id) == points_to(tables, line, id.bytes, row) }
   }
 
-  for row in supporters.keys() {
-    for linked in reachable(tables, row) {
-      if not supporters.has(linked) { continue }
-      for (supported, by) in [(row, linked), (linked, row)] {
-        if tables.id(by) != tables.id(supported) or labelled.has(by) {
-          supporters.get_or_insert(supported, Set()).add(tables.id(by))
+  var (supporters, labelled) = find_rows(tables, line)
+  rows = supporters.keys()
+  for index, row in rows {
+    invariant every other: RowKey { supporters.has(other) == rows.has(other) }
+    invariant is_sound(tables, line, supporters)
+    invariant every own in labelled { has_support(tables, labelled, supporters, own, own) }
+    invariant every from in rows[..index] {
+      every to in rows {
+        if leads_to(tables, from, to, 4) { are_joined(tables, labelled, supporters, from, to) }
+      }
+    }
+
+    reached = reachable(tables, row)
+    for at, linked in reached {
+      invariant every other: RowKey { supporters.has(other) == rows.has(other) }
+      invariant is_sound(tables, line, supporters)
+      invariant every own in labelled { has_support(tables, labelled, supporters, own, own) }
+      invariant every from in rows[..index] {
+        every to in rows {
+          if leads_to(tables, from, to, 4) { are_joined(tables, labelled, supporters, from, to) }
         }
       }
+
+      invariant every to in reached[..at] {
+        if rows.has(to) { are_joined(tables, labelled, supporters, row, to) }
+      }
+
+      if not supporters.has(linked) { continue }
+      add_support(tables, labelled, edit supporters, row, by: linked)
+      add_support(tables, labelled, edit supporters, linked, by: row)
     }
   }
 
+  proof none_is_missed(tables, line, labelled, supporters)
   supporters
+}
+
+// The rows that the line may refer to, with the support of their own labels, and those that have
+// one.
+fn find_rows(tables: Tables, line: [Mention]) -> (Supporters, Set<RowKey>) {
+  claim every row: RowKey { result.0.has(row) == is_on_line(tables, line, row) }
+  claim every row: RowKey { result.1.has(row) == is_labelled(tables, line, row) }
+  claim every row: RowKey, id: Text {
+    supports(result.0, id, row) == (result.1.has(row) and tables.has_id(row, id.bytes))
+  }
+
+  var supporters = Supporters(), labelled = Set<RowKey>()
+  for index, mention in line {
+    invariant every row: RowKey {
+      supporters.has(row) == is_on_line(tables, line[..index], row)
+    }
+
+    invariant every row: RowKey { labelled.has(row) == is_labelled(tables, line[..index], row) }
+    invariant every row: RowKey, id: Text {
+      supports(supporters, id, row) == (labelled.has(row) and tables.has_id(row, id.bytes))
+    }
+
+    rows = candidates(tables, mention)
+    for at, candidate in rows {
+      invariant every row: RowKey {
+        supporters.has(row) == (is_on_line(tables, line[..index], row) or rows[..at].has(row))
+      }
+
+      invariant every row: RowKey {
+        labelled.has(row)
+          == (is_labelled(tables, line[..index], row)
+            or (mention.table_index is not none and rows[..at].has(row)))
+      }
+
+      invariant every row: RowKey, id: Text {
+        supports(supporters, id, row) == (labelled.has(row) and tables.has_id(row, id.bytes))
+      }
+
+      edit ids = supporters.get_or_insert(candidate, Set())
+      if mention.table_index is not none {
+        ids.add(tables.id(candidate))
+        labelled.add(candidate)
+      }
+    }
+  }
+
+  (supporters, labelled)
+}
+
+fn add_support(
+  tables: Tables,
+  labelled: Set<RowKey>,
+  edit supporters: Supporters,
+  row: RowKey,
+  by: RowKey,
+) {
+  proved require supporters.has(row)
+  claim every other: RowKey { supporters.has(other) == (old supporters).has(other) }
+  claim every other: RowKey, id: Text {
+    supports(supporters, id, other)
+      == (supports(old supporters, id, other)
+        or (other == row and counts_for(tables, labelled, id, row, by)))
+  }
+
+  if tables.id(by) != tables.id(row) or labelled.has(by) {
+    supporters.get_or_insert(row, Set()).add(tables.id(by))
+  }
+}
+
+// True if a chain of up to `steps` links, or of none, leads from one row to the other.
+spec fn leads_to(tables: Tables, from: RowKey, to: RowKey, steps: Int) -> Bool {
+  if steps <= 0 { return from == to }
+  leads_to(tables, from, to, steps - 1) or any via: RowKey {
+    leads_to(tables, from, via, steps - 1) and tables.links_to(via, to)
+  }
 }
 
 // The other rows that a row's links lead to, directly or in a chain.
 fn reachable(tables: Tables, start: RowKey) -> List<RowKey> {
+  claim every row: RowKey {
+    result.has(row) == (row != start and leads_to(tables, start, row, max_distance))
+  }
+
   var found: List<RowKey> = [start], seen = Set.of([start]), done = 0
-  for _ in 0..max_distance {
+  for level in 0..max_distance {
+    invariant found.size > 0 and found[0] == start and not found[1..].has(start)
+    invariant every row: RowKey { seen.has(row) == found.has(row) }
+    invariant every row: RowKey { seen.has(row) == leads_to(tables, start, row, level) }
+    invariant 0 <= done <= found.size
+      and every at in 0..done { has_targets(tables, seen, found[at]) }
+
     level_end = found.size
+    spec earlier = found
     for index in done..level_end {
-      for link in tables.links(found[index]) {
+      invariant earlier.is_prefix_of(found) and not found[1..].has(start)
+      invariant every row: RowKey { seen.has(row) == found.has(row) }
+      invariant every row in found { leads_to(tables, start, row, level + 1) }
+      invariant every at in 0..index { has_targets(tables, seen, found[at]) }
+
+      links = tables.links(found[index])
+      for link_index, link in links {
+        invariant earlier.is_prefix_of(found) and not found[1..].has(start)
+        invariant every row: RowKey { seen.has(row) == found.has(row) }
+        invariant every row in found { leads_to(tables, start, row, level + 1) }
+        invariant every at in 0..index { has_targets(tables, seen, found[at]) }
+        invariant every done_link in links[..link_index] {
+          if done_link.target is some(target) { seen.has(target) }
+        }
+
         if link.target is some(target) and seen.add(target) { found.push(target) }
       }
     }

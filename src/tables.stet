@@ -193,6 +193,18 @@ pub spec fn Tables.has_link(self, key: RowKey, link: Link) -> Bool {
   }
 }
 
+// True if one of the row's link cells has the other row's ID.
+pub spec fn Tables.links_to(self, from: RowKey, to: RowKey) -> Bool {
+  if not @has_row(from) { return false }
+  cells = @tables[from.table_index].rows[from.row_index].linked_ids
+  any index, column in @tables[from.table_index].links {
+    index < cells.size
+      and cells[index] is not "" | "NULL" | "null" | `\N`
+      and column.table_index == to.table_index
+      and @has_id(to, cells[index].bytes)
+  }
+}
+
 pub fn Tables.find_in(self, table_index: Size, id: [u8]) -> RowKey? {
   claim @is_lookup(result, table_index, id)
   claim every key: RowKey {
@@ -230,6 +242,9 @@ pub fn Tables.name(self, key: RowKey) -> Str { @row(key).name }
 // The row's links, in the order of its columns, without those that are empty.
 pub fn Tables.links(self, key: RowKey) -> List<Link> {
   claim every link in result { @has_link(key, link) }
+  claim every to: RowKey {
+    (any link in result { link.target == to }) == @links_to(key, to)
+  }
 
   var links = List<Link>()
   for index, column in @tables[key.table_index].links {
