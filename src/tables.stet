@@ -173,6 +173,13 @@ pub spec fn Tables.has_id(self, key: RowKey, id: [u8]) -> Bool {
   @has_row(key) and @tables[key.table_index].rows[key.row_index].id.bytes == id
 }
 
+// A row with no name is shown by its ID.
+pub spec fn Tables.shown_as(self, key: RowKey) -> [u8] {
+  if not @has_row(key) { return [] }
+  row = @tables[key.table_index].rows[key.row_index]
+  if row.name.size > 0 { row.name.bytes } else { row.id.bytes }
+}
+
 // True if `found` is the table's row with this ID, or is none because there's no such row.
 spec fn Tables.is_lookup(self, found: RowKey?, table_index: Int, id: [u8]) -> Bool {
   match found {
