@@ -16,40 +16,162 @@ const hint_reach = 4
 
 type Line { text: [u8], words: [Word] }
 
-pub fn find(tables: Tables, text: [u8]) -> List<Mention> {
-  claim every mention in result { words.is_whole(text, mention.word) }
-  claim every mention in result { mention.id == text[mention.word.start..mention.word.end] }
+// What's known of each word before any is picked.
+type Survey { line: Line, verdicts: List<Verdict>, roles: List<Role> }
 
-  all_words = words.split(text)
+fn Survey.new(tables: Tables, text: [u8], all_words: [Word]) -> Survey {
+  from text, all_words
+
   line = Line { text, words: all_words }
   verdicts = dates.verdicts(text, all_words)
-  roles = line.roles(verdicts, tables)
-  var found = List<Mention>(), list: OpenList? = none
-  for index, word in all_words {
-    spelling = word.in_text(text)
-    if not may_be_id(spelling, tables) { continue }
-    if verdicts[index] is :date or is_decimal_or_time(spelling) { continue }
-    if roles[index] is :count { continue }
+  Survey { line, verdicts, roles: line.roles(verdicts, tables) }
+}
 
-    label = line.label_before(index, tables) else line.list_label(index, list, tables)
-    list = label.map(its => OpenList { label: its, last_item: index })
-    if label?.meaning is some(:id_in(table_index)) {
-      if not line.has_unit_sign(index) { found.push(Mention { word, id: spelling, table_index }) }
-    } else if has_digit(spelling) and verdicts[index] is :not_date {
-      is_ruled_out = roles[index] is :other_value
-        or (is_number(spelling) and (label is not none or line.is_other_number(index, tables)))
-      if is_ruled_out { continue }
-      found.push(
-        if roles[index] is :id_in(table_index) {
-          Mention { word, id: spelling, table_index }
-        } else {
-          Mention { word, id: spelling, table_index: none, hints: line.hints(index, roles, tables) }
-        }
-      )
+pub fn find(tables: Tables, text: [u8]) -> List<Mention> {
+  spec all = words.split(text)
+  spec known = Survey(tables, text, all)
+
+  claim every mention in result { words.is_whole(text, mention.word) and all.has(mention.word) }
+  claim every mention in result { mention.id == text[mention.word.start..mention.word.end] }
+  claim are_in_order(result)
+  claim every index, word in all {
+    every mention in result {
+      if mention.word == word {
+        known.allows(mention, index, known.line.label_before(index, tables))
+      }
     }
   }
 
+  // A number with a table's label is only left out as a date, a count or an amount.
+  claim every index, word in all {
+    if known.is_plainly_id(index, known.line.label_before(index, tables)) {
+      any mention in result { mention.word == word }
+    }
+  }
+
+  all_words = words.split(text)
+  survey = Survey(tables, text, all_words)
+  line = survey.line
+  var found = List<Mention>(), list: OpenList? = none
+  for index, word in all_words {
+    invariant are_in_order(found)
+    invariant every mention in found {
+      any at in 0..index {
+        mention.word == all_words[at]
+          and mention.id == text[mention.word.start..mention.word.end]
+          and survey.allows(mention, at, line.label_before(at, tables))
+      }
+    }
+
+    invariant every at in 0..index {
+      if survey.is_plainly_id(at, line.label_before(at, tables)) {
+        any mention in found { mention.word == all_words[at] }
+      }
+    }
+
+    if survey.mention_at(index, edit list, tables) is some(mention) { found.push(mention) }
+  }
+
   found
+}
+
+fn Survey.mention_at(self, index: Size, edit list: OpenList?, tables: Tables) -> Mention? {
+  from self
+  proved require index < @line.words.size and @line.words.size == @verdicts.size == @roles.size
+  proved require words.are_in_order(@line.words)
+  proved require every word in @line.words { words.is_whole(@line.text, word) }
+  claim if result is some(mention) {
+    mention.word == @line.words[index]
+      and mention.id == @line.text[mention.word.start..mention.word.end]
+      and @allows(mention, index, @line.label_before(index, tables))
+  }
+
+  claim if @is_plainly_id(index, @line.label_before(index, tables)) { result is not none }
+
+  word = @line.words[index]
+  id = word.in_text(@line.text)
+  if not may_be_id(id, tables) { return none }
+  if @verdicts[index] is :date or is_decimal_or_time(id) { return none }
+  if @roles[index] is :count { return none }
+
+  label = @line.label_before(index, tables) else @line.list_label(index, list, tables)
+  list = label.map(its => OpenList { label: its, last_item: index })
+  if label?.meaning is some(:id_in(table_index)) {
+    return if @line.has_unit_sign(index) { none } else { Mention { word, id, table_index } }
+  }
+
+  if not has_digit(id) or @verdicts[index] is not :not_date { return none }
+  if is_number(id) and (label is not none or @line.is_other_number(index, tables)) { return none }
+  match @roles[index] {
+    :other_value | :count => none
+    :id_in(table_index) => Mention { word, id, table_index }
+    :candidate => Mention { word, id, table_index: none, hints: @line.hints(index, @roles, tables) }
+  }
+}
+
+pub spec fn are_in_order(line: [Mention]) -> Bool {
+  every at in 0..line.size, later in at + 1..line.size {
+    line[at].word.end < line[later].word.start
+  }
+}
+
+// The rules that a mention has to meet, given what was found out about its word.
+spec fn Survey.allows(self, mention: Mention, index: Int, label: Label?) -> Bool {
+  opaque
+  verdict = @verdicts.get(index) else return false
+  role = @roles.get(index) else return false
+  is_labelled = mention.table_index is not none
+  respects_date = match verdict {
+    :date => false
+    :date_unless_labelled => is_labelled
+    :not_date => true
+  }
+
+  // Another field's number needs a label of its own, as in a=[job 7] or a=[jobs 7, 8].
+  respects_field = match role {
+    :count => false
+    :other_value => is_labelled and (label is not none or @line.may_be_in_list(index))
+    :id_in(_) => is_labelled
+    :candidate => true
+  }
+
+  respects_label = match label?.meaning {
+    some(:id_in(table_index)) => mention.table_index == table_index
+    some(:not_an_id) => not is_all_digits(mention.id)
+    none => true
+  }
+
+  respects_date and respects_field and respects_label and not is_decimal(mention.id)
+}
+
+spec fn Line.may_be_in_list(self, index: Int) -> Bool {
+  0 <= index < @words.size
+    and every at in (@words.get(index - 1)?.end else 0)..@words[index].start {
+      @text.get(at) is some(' ' | ',' | '&' | '#' | '"' | '\'' | '\\')
+    }
+}
+
+spec fn Survey.is_plainly_id(self, index: Int, label: Label?) -> Bool {
+  opaque
+  word = @line.words.get(index) else return false
+  text = @line.text
+  word.start < word.end <= text.size
+    and is_all_digits(text[word.start..word.end])
+    and label?.meaning is some(:id_in(_))
+    and @verdicts.get(index) is not some(:date)
+    and @roles.get(index) is not some(:count)
+    and text.get(word.start - 1) is not some('$' | '%')
+    and text.get(word.end) is not some('$' | '%')
+}
+
+spec fn is_all_digits(word: [u8]) -> Bool {
+  every byte in word { '0' <= byte <= '9' }
+}
+
+spec fn is_decimal(word: [u8]) -> Bool {
+  any point in 0..word.size {
+    word[point] is '.' | ',' and is_all_digits(word[..point]) and is_all_digits(word[point + 1..])
+  }
 }
 
 fn has_digit(word: [u8]) -> Bool { word.find_in(digits) is not none }
@@ -64,6 +186,9 @@ const number_bytes = ascii_set("0123456789.,:'+-eE")
 
 // These are left alone even if a table has one as an ID. An IP address has too many dots to be one.
 fn is_decimal_or_time(word: [u8]) -> Bool {
+  claim if is_decimal(word) { result }
+  claim if is_all_digits(word) { not result }
+
   word.skip(0, number_bytes) == word.size
     and (word.has(',') or word.has(':') or word.count(byte => byte == '.') == 1)
 }
@@ -118,6 +243,8 @@ fn Line.label_ending_at(self, last: Int, tables: Tables) -> Label? {
 type Role = candidate | id_in(Size) | other_value | count
 
 fn Line.roles(self, verdicts: [Verdict], tables: Tables) -> List<Role> {
+  claim result.size == @words.size
+
   all_fields = fields.find(@text, @words)
 
   // No list goes on to a date, or to the next field's key, as in "users=17, 404=3".
@@ -213,6 +340,8 @@ type OpenList { label: Label, last_item: Int }
 const list_glue = ascii_set(" ,&#\"'\\")
 
 fn Line.list_label(self, index: Int, list: OpenList?, tables: Tables) -> Label? {
+  claim if result is not none and 0 <= index < @words.size { @may_be_in_list(index) }
+
   open = try list
   if not open.label.is_plural or @is_quantity(index, tables) { return none }
   goes_on = @has_list_glue_before(index) and match index - open.last_item {

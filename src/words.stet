@@ -43,19 +43,28 @@ spec fn runs_on(text: [u8], edge: Int, step: Int) -> Bool {
     or (text[next] is ',' | '/' | ':' and has_digit(text, next + step))
 }
 
-// The word doesn't begin or end with digits that it has cut from something longer.
+// The word doesn't end in punctuation, or begin or end with digits that it has cut from something
+// longer.
 pub spec fn is_whole(text: [u8], word: Word) -> Bool {
   word.start < word.end <= text.size
+    and has_name_byte(text, word.end - 1)
     and not runs_on(text, word.start, -1)
     and not runs_on(text, word.end - 1, 1)
 }
 
+pub spec fn are_in_order(line: [Word]) -> Bool {
+  every at in 0..line.size, later in at + 1..line.size { line[at].end < line[later].start }
+}
+
 pub fn split(text: [u8]) -> List<Word> {
   claim every word in result { is_whole(text, word) }
+  claim are_in_order(result)
 
   var found = List<Word>(), start = 0
   for at in 0..text.size {
     invariant start == 0 or not is_in_word(text, start - 1)
+    invariant every inside in start..at { is_in_word(text, inside) }
+    invariant start <= at and are_in_order(found) and every word in found { word.end < start }
 
     if is_in_word(text, at) { continue }
     if start < at { found.push(Word { start, end: at }) }
