@@ -5,30 +5,75 @@ import ./mentions
 import ./notes { Note, NoteText }
 import ./plain { Plain }
 import ./tables { RowKey, Tables }
+import ./words { Word }
 
 pub data Style { depth: Depth, shows_guesses: Bool = true }
 
 pub fn annotate(tables: Tables, style: Style, line: [u8]) -> List<u8> {
+  claim result == notes.woven(line, 0, notes_for(tables, style, line))
   claim notes.stripped(result) == line
+  claim notes.keeps_lines(line, result)
 
   notes.weave(line, notes_for(tables, style, line))
 }
 
 fn notes_for(tables: Tables, style: Style, line: [u8]) -> List<Note> {
-  seen = Plain(line)
-  findings = evidence.weigh(tables, mentions.find(tables, seen.text))
-    .filter(finding => not finding.readings.is_empty())
-    .filter(finding => style.shows_guesses or not finding.is_guess())
+  spec view = Plain(line)
+  spec shown = findings_to_show(tables, style, view.text)
 
-  var explained = Set<RowKey>()
-  for finding in findings {
-    if finding.readings is [only] and not finding.is_guess() { explained.add(only.row) }
+  // Each finding has one note, right after its word's last byte in the real line.
+  claim result.size == shown.size and notes.fit(line, result)
+  claim every index, note in result { follows_word(line, view, shown[index].mention.word, note.at) }
+
+  // Where there was nothing to clean, that's a whole word of the line itself.
+  claim if plain.is_bare(line) {
+    every note in result {
+      any word: Word { word.end == note.at and words.is_whole(line, word) }
+    }
   }
 
+  seen = Plain(line)
+  findings = findings_to_show(tables, style, seen.text)
+  explained = settled_rows(findings)
   findings.map(finding => Note {
     at: seen.offset_in_line(finding.mention.word.end),
     text: safe_for_note(wording(tables, style, finding, explained)),
   })
+}
+
+spec fn follows_word(line: [u8], seen: Plain, word: Word, at: Int) -> Bool {
+  words.is_whole(seen.text, word)
+    and at == seen.ends[word.end - 1]
+    and 0 < at <= line.size
+    and line[at - 1] == seen.text[word.end - 1]
+}
+
+fn findings_to_show(tables: Tables, style: Style, text: [u8]) -> List<Finding> {
+  from text, tables
+  spec all = evidence.weigh(tables, mentions.find(tables, text))
+
+  // A finding is only left out if no table has its ID, or if it's a guess that isn't wanted.
+  claim result == all.filter(
+    finding => finding.readings.size > 0 and (style.shows_guesses or not finding.is_guess())
+  )
+  claim every finding in result { words.is_whole(text, finding.mention.word) }
+  claim every index in 1..result.size {
+    result[index - 1].mention.word.end < result[index].mention.word.start
+  }
+
+  evidence.weigh(tables, mentions.find(tables, text)).filter(
+    finding => not finding.readings.is_empty() and (style.shows_guesses or not finding.is_guess())
+  )
+}
+
+// The rows that have a note of their own, with no doubt about it.
+fn settled_rows(findings: [Finding]) -> Set<RowKey> {
+  var settled = Set<RowKey>()
+  for finding in findings {
+    if finding.readings is [only] and not finding.is_guess() { settled.add(only.row) }
+  }
+
+  settled
 }
 
 fn wording(tables: Tables, style: Style, finding: Finding, explained: Set<RowKey>) -> Text {

@@ -22,7 +22,7 @@ spec fn escaped(text: [u8]) -> [u8] {
 spec fn bracketed(note: Note) -> [u8] { [' ', '[', '=', ' '] + note.text.bytes + [']'] }
 
 // The line from the offset `from` on, with the notes in it.
-spec fn woven(line: [u8], from: Int, notes: [Note]) -> [u8] {
+pub spec fn woven(line: [u8], from: Int, notes: [Note]) -> [u8] {
   if not 0 <= from <= line.size { return [] }
   if notes.size == 0 or not from <= notes[0].at <= line.size { return escaped(line[from..]) }
   escaped(line[from..notes[0].at]) + (bracketed(notes[0]) + woven(line, notes[0].at, notes[1..]))
@@ -48,9 +48,15 @@ fn starts_with_marker(text: [u8]) -> Bool {
 
 fn add_escaped(edit out: List<u8>, text: [u8]) {
   claim out == old out + escaped(text)
+  claim out.count_of('\n') == (old out).count_of('\n') + text.count_of('\n')
+  claim if text.last() == '\n' { out.last() == '\n' }
 
   var at = 0
   while at < text.size {
+    invariant 0 <= at <= text.size and out + escaped(text[at..]) == old out + escaped(text)
+    invariant out.count_of('\n') == (old out).count_of('\n') + text[..at].count_of('\n')
+    invariant if at > 0 { out.last() == text[at - 1] }
+
     if starts_with_marker(text[at..]) {
       out.extend(" [==")
       at += 3
@@ -61,14 +67,29 @@ fn add_escaped(edit out: List<u8>, text: [u8]) {
   }
 }
 
-// Writes the notes, which have to be in order, into the line.
+// True if the notes are in order, and each comes after one of the line's bytes that isn't a
+// newline.
+pub spec fn fit(line: [u8], notes: [Note]) -> Bool {
+  (every note in notes { 0 < note.at <= line.size and line[note.at - 1] != '\n' })
+    and every index in 1..notes.size { notes[index - 1].at <= notes[index].at }
+}
+
+// True if the output has as many newlines as the line, and ends with one if the line does.
+pub spec fn keeps_lines(line: [u8], output: [u8]) -> Bool {
+  output.count_of('\n') == line.count_of('\n') and (line.last() != '\n' or output.last() == '\n')
+}
+
 pub fn weave(line: [u8], notes: [Note]) -> List<u8> {
+  proved require fit(line, notes)
   claim result == woven(line, 0, notes)
   claim stripped(result) == line
+  claim keeps_lines(line, result)
 
   var out = List<u8>(), done = 0
   for index, note in notes {
     invariant out + woven(line, done, notes[index..]) == woven(line, 0, notes)
+    invariant done == if index > 0 { notes[index - 1].at } else { 0 }
+    invariant out.count_of('\n') == line[..done].count_of('\n')
 
     add_escaped(edit out, line[done..note.at])
     out.extend(" [= ")

@@ -25,7 +25,7 @@ fn is_in_word(text: [u8], at: Size) -> Bool {
 
 spec fn has_digit(text: [u8], at: Int) -> Bool { 0 <= at < text.size and '0' <= text[at] <= '9' }
 
-spec fn has_name_byte(text: [u8], at: Int) -> Bool {
+pub spec fn has_name_byte(text: [u8], at: Int) -> Bool {
   0 <= at < text.size
     and (has_digit(text, at)
       or 'a' <= text[at] <= 'z'
