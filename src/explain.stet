@@ -13,6 +13,7 @@ pub fn annotate(tables: Tables, style: Style, line: [u8]) -> List<u8> {
   claim result == notes.woven(line, 0, notes_for(tables, style, line))
   claim notes.stripped(result) == line
   claim notes.keeps_lines(line, result)
+  claim terminates
 
   notes.weave(line, notes_for(tables, style, line))
 }
@@ -24,6 +25,13 @@ fn notes_for(tables: Tables, style: Style, line: [u8]) -> List<Note> {
   // Each finding has one note, right after its word's last byte in the real line.
   claim result.size == shown.size and notes.fit(line, result)
   claim every index, note in result { follows_word(line, view, shown[index].mention.word, note.at) }
+
+  // It lists every reading, and nothing else.
+  claim every index, note in result {
+    any text: Text {
+      lists_readings(tables, shown[index], text) and is_made_safe(text, note.text)
+    }
+  }
 
   // Where there was nothing to clean, that's a whole word of the line itself.
   claim if plain.is_bare(line) {
@@ -77,6 +85,8 @@ fn settled_rows(findings: [Finding]) -> Set<RowKey> {
 }
 
 fn wording(tables: Tables, style: Style, finding: Finding, explained: Set<RowKey>) -> Text {
+  claim lists_readings(tables, finding, result)
+
   readings = finding.readings.map(reading => {
     chain = chains.describe(tables, reading.row, style.depth, explained)
     if finding.mention.table_index is none { "{tables.kind(reading.row)} {chain}" } else { chain }
@@ -85,16 +95,67 @@ fn wording(tables: Tables, style: Style, finding: Finding, explained: Set<RowKey
   if finding.is_guess() and readings is [only] { "maybe {only}" } else { readings.join(" | ") }
 }
 
+// True if the text has one part for each reading, with " | " between them. Only a lone reading may
+// have "maybe" before it.
+spec fn lists_readings(tables: Tables, finding: Finding, text: Text) -> Bool {
+  any parts: List<Text> {
+    parts.size == finding.readings.size
+      and (text == parts.join(" | ")
+        or (parts.size == 1 and text.bytes == "maybe ".bytes + parts[0].bytes))
+      and every index, reading in finding.readings {
+        shows_row(tables, reading.row, finding.mention.table_index is none, parts[index].bytes)
+      }
+  }
+}
+
+spec fn shows_row(tables: Tables, row: RowKey, shows_kind: Bool, part: [u8]) -> Bool {
+  lead = if shows_kind { tables.kind_of(row) + " ".bytes } else { [] }
+  lead.is_prefix_of(part) and chains.describes(tables, row, part[lead.size..])
+}
+
 // A name mustn't close its note, break the line or send codes to the terminal.
 fn safe_for_note(text: Str) -> NoteText {
+  claim is_made_safe(text, result)
+
   var safe = ""
   for char in text.chars {
-    safe.push_char(match char {
-      '[' => '('
-      ']' => ')'
-      else => if char.is_space() or char.is_unsafe_to_print() { ' ' } else { char }
-    })
+    invariant utf8_chars(safe.bytes).size + utf8_chars(_rest.bytes).size
+      == utf8_chars(text.bytes).size
+    invariant utf8_chars(_rest.bytes) == utf8_chars(text.bytes)[utf8_chars(safe.bytes).size..]
+    invariant every at, made in utf8_chars(safe.bytes) {
+      may_replace(utf8_chars(text.bytes)[at], made)
+    }
+
+    safe.push_char(safe_char(char))
   }
 
   safe
+}
+
+fn safe_char(char: Char) -> Char {
+  claim may_replace(Int(char), Int(result))
+
+  match char {
+    '[' => '('
+    ']' => ')'
+    else => if char.is_space() or char.is_unsafe_to_print() { ' ' } else { char }
+  }
+}
+
+spec fn is_made_safe(text: Str, safe: Str) -> Bool {
+  before = utf8_chars(text.bytes)
+  after = utf8_chars(safe.bytes)
+  before.size == after.size and every at in 0..before.size { may_replace(before[at], after[at]) }
+}
+
+// Square brackets become round, and controls and line breaks become spaces. Other ASCII stays, and
+// any other character stays or becomes a space.
+spec fn may_replace(before: Int, after: Int) -> Bool {
+  match before {
+    91 => after == 40
+    93 => after == 41
+    0..=31 | 127..=159 | 0x2028 | 0x2029 => after == 32
+    32..=126 => after == before
+    else => after == before or after == 32
+  }
 }

@@ -173,6 +173,10 @@ pub spec fn Tables.has_id(self, key: RowKey, id: [u8]) -> Bool {
   @has_row(key) and @tables[key.table_index].rows[key.row_index].id.bytes == id
 }
 
+pub spec fn Tables.kind_of(self, key: RowKey) -> [u8] {
+  if @has_row(key) { @tables[key.table_index].kind.bytes } else { [] }
+}
+
 // A row with no name is shown by its ID.
 pub spec fn Tables.shown_as(self, key: RowKey) -> [u8] {
   if not @has_row(key) { return [] }
