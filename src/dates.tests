@@ -37,6 +37,13 @@ test "every number in a date is found, and none beside it" {
     "6. 1. 2027",
     "1 / 6 / 27",
     "July 4, 1776",
+    "Jan 6 1582",
+    "Jan 6 2199",
+    "Jan 1st 2027",
+    "Jan 22nd 2027",
+    "Jan 3rd 2027",
+    "Jan 6 10:00 AKDT 2027",
+    "Jan 6 10:00 CHAST 2027",
   )
   expect left_over("job 4417 {date} 902 failed") == "4417 902"
   expect left_over(date) == ""
@@ -51,8 +58,24 @@ expect left_over("20270106, Wed 6, in 2027, 01/06 2027") == "20270106? 6? 2027? 
 expect left_over("job 12, Jan 6; user 17 and Jan") == "12? 17?"
 expect left_over("6 janvier 2027; 12 de enero de 2027") == "6? 2027? 12? 2027?"
 expect left_over("2027-12- 6") == "2027-12 6?"
+expect left_over("2027/12/ 6") == "2027/12 6?"
 expect left_over("[2027, 12, 6], 17") == "2027? 12? 6? 17"
 expect left_over("2027, 12, 6, 0, 59, 1, 17") == "2027? 12? 6? 0? 59? 1? 17"
 expect left_over("2027, 13, 6; 2027, 12, 32; 2027, 12; 6") == "2027 13 6 2027 12 32 2027 12 6"
+
+test "every month and weekday is known, in full and cut short" {
+  for month in "January February March April May June July August September October November December".words() {
+    expect left_over("{month} 6; 6 {month[..3]}") == ""
+  }
+
+  for day in "Monday Tuesday Wednesday Thursday Friday Saturday Sunday".words() {
+    expect left_over("{day} 6; {day[..3]} 7") == "6? 7?"
+  }
+}
+
+test "a year is known by the word before it" {
+  lead = each("in", "since", "until", "Q1", "Q2", "Q3", "Q4", "FY")
+  expect left_over("{lead} 2027").ends_with("2027?")
+}
 
 test "any text can be searched" (text: List<u8>) { _ = verdicts(text, words.split(text)) }

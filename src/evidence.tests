@@ -64,6 +64,7 @@ test "a label that's about something else is no hint" {
     "user=bob saw 902",
     "/users saw 902",
     "5 users, 902",
+    "job=5 users, 902",
   )
   expect read_as(text).last() == "Acme|Lee"
 }

@@ -82,6 +82,30 @@ test "no part of a date is named, though a table lists every part" (day: Day, mo
   }
 }
 
+test "a dash, a dot or a tilde of any kind holds a longer identifier together" {
+  joint = each(
+    "\u{2010}",
+    "\u{2011}",
+    "\u{2012}",
+    "\u{2013}",
+    "\u{2212}",
+    "\u{ff0d}",
+    "\u{ff0e}",
+    "\u{b7}",
+    "\u{66b}",
+    "~",
+  )
+  line = each("x{joint}6", "6{joint}x")
+  expect explained(line) == line
+}
+
+test "a guess doesn't stop a chain" {
+  tables =
+    sample.load([("jobs.csv", "id,name,job_id\n1,a,2\n2,b,3\n3,c,4\n4,d,5\n5,e,6\n6,f,7\n7,g,")])
+  expect annotate(tables, Style { depth: 9 }, "job 1; 6").utf8_lossy()
+    == "job 1 [= a -> job b -> job c -> job d -> job e -> job f -> job g]; 6 [= maybe job f -> job g]"
+}
+
 test "a label saves a number that's only beside a date" {
   expect explained("team 12, Dec 6") == "team 12 [= Platform], Dec 6"
   expect explained("teams 2027, 12, 6") == "teams 2027, 12 [= Platform], 6 [= Payments]"

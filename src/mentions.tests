@@ -32,8 +32,24 @@ test "a label right before an ID names its table" {
     "?job=7&x",
     "type=job id=7",
     "job 7 times out",
+    "job\t7",
+    "job `7`",
+    "job '7'",
+    "<job>7</job>",
+    "job <7>",
+    "job nr. 7",
+    "job № 7",
+    "job_uuid=7",
+    "job num 7",
+    "job number 7",
   )
   expect mentioned(text) == "job:7"
+}
+
+test "a label of several words outweighs the shorter one that it ends with" {
+  tables = sample.load([("accounts.csv", "id"), ("service_accounts.csv", "id")])
+  text = each("service account 7", "service account id 7", `"service": {"account_id": 7}`)
+  expect find(tables, text).map(mention => mention.table_index) == [1]
 }
 
 test "a label doesn't reach past punctuation or other words" {
@@ -43,6 +59,7 @@ test "a label doesn't reach past punctuation or other words" {
 test "a plural label covers its list" {
   expect mentioned(each("jobs 1, 2, and 3", "jobs #1 & #2 or #3", `"job_ids": ["1", "2", "3"]`))
     == "job:1 job:2 job:3"
+  expect mentioned(each(`jobs \"1\", \"2\"`, "job uuids 1, 2")) == "job:1 job:2"
   expect mentioned("jobs 1, 2; 3") == "job:1 job:2 3"
   expect mentioned("jobs 1, 2, 30 seconds") == "job:1 job:2"
   expect mentioned("jobs 1 and owner 2, 3") == "job:1 user:2 3"
@@ -56,6 +73,9 @@ test "numbers that are plainly something else are left out" {
     "€7",
     "7%",
     "job 7%",
+    "7°",
+    "7‰",
+    "7％",
     "3 of 7",
     "port 7",
     "pid=7",

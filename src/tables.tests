@@ -48,6 +48,11 @@ test "a column is a link if it's named for a table, or for one of its labels" {
   expect lookup(files, "7") == ["job sync owner=Dana backup user=?"]
 }
 
+test "a cell that says that it's empty is no link" {
+  cell = each("", "NULL", "null", `\N`)
+  expect lookup([("jobs.csv", "id,name,job_id\n7,sync,{cell}")], "7") == ["job sync"]
+}
+
 test "the header row decides the separator" {
   expect lookup([("jobs.csv", "id;name\r\n7;a,b,c")], "7") == ["job a,b,c"]
   expect lookup([("jobs.csv", "id,name\n7,a;b;c")], "7") == ["job a;b;c"]
