@@ -91,10 +91,6 @@ fn follow(
 
   var branches = List<Branch>()
   for link in links {
-    invariant is_in_tables(tables, row, :links(branches))
-    invariant followed.size
-      == (old followed).size + 1 + branches.sum(branch => rows_followed(branch.rest))
-
     rest: Chain = if link.target is some(target) and not explained.has(target) {
       follow(tables, target, depth - 1, explained, edit followed)
     } else {

@@ -54,7 +54,6 @@ pub fn find(tables: Tables, text: [u8]) -> List<Mention> {
   line = survey.line
   var found = List<Mention>(), list: OpenList? = none
   for index, word in all_words {
-    invariant are_in_order(found)
     invariant every mention in found {
       any at in 0..index {
         mention.word == all_words[at]

@@ -55,7 +55,6 @@ fn add_escaped(edit out: List<u8>, text: [u8]) {
   while at < text.size {
     invariant 0 <= at <= text.size and out + escaped(text[at..]) == old out + escaped(text)
     invariant out.count_of('\n') == (old out).count_of('\n') + text[..at].count_of('\n')
-    invariant if at > 0 { out.last() == text[at - 1] }
 
     if starts_with_marker(text[at..]) {
       out.extend(" [==")

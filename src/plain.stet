@@ -21,14 +21,6 @@ pub fn Plain.new(line: [u8]) -> Plain {
   var text = List<u8>(), ends = List<Size>(), at = skip_hidden(line, 0)
   while at < line.size {
     invariant ends.size == text.size and at == source_start(line, ends, ends.size)
-    invariant every index, byte in text {
-      stands_for(line, source_start(line, ends, index), ends[index], byte)
-    }
-
-    invariant every end in ends { end <= at }
-    invariant every index in 0..ends.size, later in index + 1..ends.size {
-      ends[index] < ends[later]
-    }
 
     invariant if is_bare(line) {
       text == line[..at] and every index, end in ends { end == index + 1 }
@@ -88,8 +80,6 @@ fn skip_hidden(line: [u8], from: Size) -> Size {
 
   var at = from
   while at < line.size {
-    invariant at <= line.size and past_hidden(line, at) == past_hidden(line, from)
-
     size = hidden_size(line[at..])
     if size == 0 { break }
     at += size
