@@ -178,6 +178,11 @@ test "a name can't escape from its note" {
   expect explained_by(tables, "7") == "7 [= maybe job a(0)   b]"
 }
 
+test "a name in any script is shown as it is" {
+  tables = sample.load([("users.csv", "id,name\n7,Zoë 陳 — Ωμέγα")])
+  expect explained_by(tables, "user 7") == "user 7 [= Zoë 陳 — Ωμέγα]"
+}
+
 test "any bytes come back as they were" (before: List<u8>, after: List<u8>) {
   line = concat([before, " 4417 ", after])
   expect notes.strip(annotate(sample.load(), style, line)) == line
