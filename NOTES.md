@@ -24,6 +24,10 @@
 - A date outweighs a label, as in `job 6 Jan`. Where the date is doubtful (`20270106`, `12 may`,
   `in 2027`, `6 janvier 2027`, `[2027, 1, 6]`), a label outweighs it. Month names, plurals and units
   are English. A tab or `|` separates columns, so a date doesn't run across one.
+- Some dates aren't known as such, and their day may be named: one in another language with no year
+  (`6 janvier`), a weekday and a comma with no month (`Mon, 6`), and the 12 of `Dec 6 or 12`.
+- Colors, titles, hyperlinks and invisible characters change no note. A note goes before any of them
+  that follow its ID.
 - A number with no label is left alone in a path, straight after `word:` or `word[`, before `::`, and
   after a word such as `order_id` that no table answers to, even outside a field. A backslash beside it
   counts as a path, so `\"id\":\"902\"` gets no note.

@@ -85,19 +85,41 @@ A line can't always tell what a key means, so these rules have limits:
   both numbers are left alone.
 
 ## What's proved and what's tested
-Proved, for every call that returns:
-- Stripping an annotated line gives back its exact bytes, whatever the line and the tables hold.
-  Cutting the stream into lines and writing them out is only tested.
-- No word that's taken for an ID has its first or last digit touching a letter, a digit or `_`, joined to
-  one by `.` or `-`, or joined to a digit by `,`, `/` or `:`. That's proved of the line after colors
-  are removed and punctuation is made ASCII. That cleaning, placing the note, and recognizing dates
-  such as `Jan 6` are only tested.
-- Of an ID's scored readings, just those that no other beats are kept, so a tie is never broken.
-  Finding, scoring and printing the readings is only tested.
-- An ID that was found to have a label is only read from that label's table. Finding labels is only
-  tested.
+Each of these is proved for any line and any loaded tables, as long as the call returns. Indexes are
+checked as the program runs, and it's only tested that no line makes it panic.
 
-Tested: rules 2 to 5 and the two rules on fields, against a separate model on generated tables and
-lines; that a count or another field's number makes no difference to generated text around it; loading
-tables, following links and circles, live output, and large input. Beside a table of a million rows, it
-took 310 MB and about 70,000 lines a second.
+- **The input comes back.** Stripping an annotated line gives its exact bytes. Annotating adds no
+  newline, and leaves the line's own at the end. Cutting the stream into lines, and printing each as
+  it arrives, is only tested.
+- **A note follows a whole word.** It goes right after that word's last byte in the real line. The
+  word's first or last digit never touches a letter, a digit or `_`, is never joined to one by `.` or
+  `-`, and is never joined to a digit by `,`, `/` or `:`. On a line of ASCII with no escapes, that holds
+  of the line itself. On any other, it holds once hidden text is skipped and punctuation is made ASCII,
+  which loses and reorders nothing else. A color code is skipped exactly. Where other escapes end, which
+  characters are invisible, and what each punctuation mark counts as, are only tested.
+- **Decimals and dates get no note.** That covers a word such as `3.14` or `3,14`, even if a table
+  lists it, and any word that was found to be in a date. A doubtful date needs a label to get one.
+  Finding dates is only tested.
+- **Ties are shown.** Every table that has the ID is weighed, unless a label rules it out. Just the rows
+  that no other fits better are kept, and each of them is printed. A row's support is exactly the
+  line's IDs that point to it, as [rule 3](#how-a-number-is-read) says. Only `--no-guesses` drops a note
+  that has a reading. Which words are IDs, which labels are nearby, and what's a guess are only tested.
+- **A label is obeyed.** An ID that was found to have a label right before it is only read from that
+  label's table. A number with such a label is always looked up, unless it's in a date, is a count, or
+  touches a currency or percent sign. Finding labels, and carrying one along a list, are only tested.
+- **Names and links come from the tables.** Beside its fixed words and signs, a note has only its
+  rows' kinds and names, and links that are each in a cell of the row that they're shown after.
+  `(not found)` means that there's no such row. Square brackets and control characters in a name are
+  replaced, and other ASCII is kept. Annotating a line always ends, whatever circles the links make.
+  Reading the files into tables, showing every link up to `--depth`, and keeping the rest of a name
+  are only tested.
+- **Counts and other fields' numbers are left out.** A number that was found to be a count gets no note,
+  and isn't among the IDs that point to a row. Nor is another field's number, unless it has a label of
+  its own, as in `a=[job 7]`. Finding fields and counts is only tested, and so is that their values
+  don't change how the words around them are read, apart from the [limits above](#fields).
+
+The tests compare whole notes with a separate model, on generated lines, on tables with branching,
+broken and circular links, at depths up to 6, and with and without guesses. Others generate dates in
+21 forms, lines full of hidden text, fields, table files, and input that arrives in pieces. Scripts try
+live output, a full disk and large input. Beside a table of a million rows, it took 310 MB and about
+70,000 lines a second.
