@@ -140,3 +140,17 @@ test "a count matters no more than a number that's in no table" (
   field = syntax.field(key, [numbers[value]]) + rest
   expect_no_effect(before, field, syntax.field(key, ["99"]) + rest, after)
 }
+
+test "a key that has a value of its own doesn't settle a number beside it" {
+  start = each(`{"user":"bob","msg":"denied `, "user = bob denied ", `user="" id=`)
+  expect explained("{start}902") == "{start}902 [= {acme_or_lee}]"
+}
+
+test "a key isn't the unit of the number before it" {
+  expect explained("902 rows = 5") == "902 [= {acme_or_lee}] rows = 5"
+}
+
+test "a key still speaks for the numbers inside its own object" {
+  start = `{"user":{"name":"x","id":`
+  expect explained("{start}902") == "{start}902 [= user {lee}]"
+}
