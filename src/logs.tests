@@ -154,3 +154,13 @@ test "a key still speaks for the numbers inside its own object" {
   start = `{"user":{"name":"x","id":`
   expect explained("{start}902") == "{start}902 [= user {lee}]"
 }
+
+test "a label that has a value of its own matters no more than any other key" (
+  before: List<Piece>,
+  syntax: Syntax,
+  after: List<Piece>,
+) {
+  key = each("user", "accounts", "team_id", "rows")
+  value = each("bob", if syntax.quotes_values { "" } else { "null" })
+  expect_no_effect(before, syntax.field(key, [value]), syntax.field("color", [value]), after)
+}
