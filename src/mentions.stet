@@ -215,8 +215,27 @@ fn Line.is_glue_after(self, index: Int, gap: [u8]) -> Bool {
 
   // In "GET /jobs 200", the path has ended.
   if @is_in_path(index) and gap.has(' ') { return false }
+
+  // In user="" id=7, the key has had its value.
+  if after_sign(gap) is some(value) and empty_values.any(empty => value.starts_with(empty)) {
+    return false
+  }
+
   gap.skip(0, label_glue) == gap.size
 }
+
+const empty_values: List<Text> = [`"" `, `'' `, `\"\" `, `\'\' `, `\\\"\\\" `]
+const key_closers = ascii_set("\"'\\")
+
+// If the gap after a word makes it a key, this is the rest of the gap, from where its value starts.
+fn after_sign(gap: [u8]) -> [u8]? {
+  quote_end = gap.skip(0, key_closers)
+  rest = gap[quote_end..].trim_start()
+  is_sign = rest.starts_with("=") or (quote_end > 0 and rest.starts_with(":"))
+  if is_sign { rest[1..].trim_start() } else { none }
+}
+
+fn Line.is_key(self, index: Int) -> Bool { after_sign(@gap_before(index + 1)) is not none }
 
 fn is_abbreviation(word: [u8]) -> Bool {
   word.equals_no_case_ascii("no") or word.equals_no_case_ascii("nr")
@@ -307,7 +326,7 @@ fn Line.key_label(self, field: Field, tables: Tables) -> Label? {
 fn Line.hints(self, index: Int, roles: [Role], tables: Tables) -> List<Hint> {
   var found = List<Hint>()
   for at in max(index - hint_reach, 0)..min(index + hint_reach + 1, @words.size) {
-    if at == index { continue }
+    if at == index or (@is_key(at) and not @is_inside_value(index, at)) { continue }
     label = @label_ending_at(at, tables) else continue
     if label.meaning is :id_in(table_index) and not @is_spoken_for(at, label, roles, tables) {
       found.push(Hint { table_index, nearness: hint_reach + 1 - (at - index).abs() })
@@ -317,10 +336,25 @@ fn Line.hints(self, index: Int, roles: [Role], tables: Tables) -> List<Hint> {
   found
 }
 
-// True if the label that ends at this word is about something else: its own ID or value, a count
-// before it, a path, or a longer label that it's the start of.
+// True if the word is in the object or list that a key opens, as in "user": {"name": "x", "id": 7}.
+fn Line.is_inside_value(self, index: Int, key: Int) -> Bool {
+  if index < key or after_sign(@gap_before(key + 1)) is not some(['{' | '[', ..]) { return false }
+  var depth = 0
+  for byte in @text[@words[key].end..@words[index].start] {
+    if byte is '{' | '[' { depth += 1 }
+    if byte is '}' | ']' {
+      depth -= 1
+      if depth == 0 { return false }
+    }
+  }
+
+  true
+}
+
+// True if the label that ends at this word is about something else: its own ID, a count before it,
+// a path, or a longer label that it's the start of.
 fn Line.is_spoken_for(self, last: Int, label: Label, roles: [Role], tables: Tables) -> Bool {
-  if @is_in_path(last) or @gap_before(last + 1).starts_with("=") { return true }
+  if @is_in_path(last) { return true }
 
   // The 6 of "workers=6 users" belongs to its key, so it counts no users.
   follows_number =
@@ -383,7 +417,7 @@ fn Line.is_quantity(self, index: Int, tables: Tables) -> Bool {
   if index + 1 == @words.size or @gap_before(index + 1) != " ".bytes { return false }
 
   // In "902 rows=5", the next word starts a field of its own.
-  if @gap_before(index + 2).starts_with("=") { return false }
+  if @is_key(index + 1) { return false }
   next = @spelling(index + 1).lower_ascii().utf8_lossy()
   units.has(next) or tables.labels.ending([next]) is some(Label { is_plural: true, .. })
 }
