@@ -187,3 +187,13 @@ test "any bytes come back as they were" (before: List<u8>, after: List<u8>) {
   line = concat([before, " 4417 ", after])
   expect notes.strip(annotate(sample.load(), style, line)) == line
 }
+
+test "an IPv6 address and its port are left alone" {
+  line = each("Accepted from ::17 port 22", "connect [::1]:902 refused", "user ::17", "user 17::a")
+  expect explained(line) == line
+}
+
+test "a label may still be joined to its ID by two colons" {
+  expect explained("team::6::cart") == "team::6 [= Payments]::cart"
+  expect explained("team 6::failed") == "team 6 [= Payments]::failed"
+}
