@@ -244,7 +244,8 @@ fn is_abbreviation(word: [u8]) -> Bool {
 fn Line.is_in_path(self, index: Int) -> Bool { @gap_before(index).last() is some('/' | '\\') }
 
 fn Line.label_before(self, index: Int, tables: Tables) -> Label? {
-  if @is_glued_to_previous(index) { @label_ending_at(index - 1, tables) } else { none }
+  if not @is_glued_to_previous(index) or @is_first_ipv6_group(index) { return none }
+  @label_ending_at(index - 1, tables)
 }
 
 fn Line.label_ending_at(self, last: Int, tables: Tables) -> Label? {
@@ -376,7 +377,10 @@ fn Line.list_label(self, index: Int, list: OpenList?, tables: Tables) -> Label? 
   claim if result is not none and 0 <= index < @words.size { @may_be_in_list(index) }
 
   open = try list
-  if not open.label.is_plural or @is_quantity(index, tables) { return none }
+  if not open.label.is_plural or @is_quantity(index, tables) or @is_first_ipv6_group(index) {
+    return none
+  }
+
   goes_on = @has_list_glue_before(index) and match index - open.last_item {
     1 => @gap_before(index).has(',') or @gap_before(index).has('&')
     2 => @has_list_glue_before(index - 1) and @spelling(index - 1).utf8() is some("and" | "or")
@@ -429,10 +433,25 @@ fn Line.is_of_between_numbers(self, index: Int) -> Bool {
     and is_number(@spelling(index + 1))
 }
 
-// True for /var/902/x, main.py:902, fe80::902, 2001::a and sshd[902].
+// True for /var/902/x, main.py:902, [::1]:902, fe80::902, 2001::a and sshd[902].
 fn Line.is_part_of_address(self, index: Int) -> Bool {
-  is_attached = index > 0 and [":", "::", "["].any(gap => @gap_before(index) == gap.bytes)
+  before = @gap_before(index)
+  is_attached =
+    (index > 0 and before is [':'] | ['[']) or before.ends_with("::") or before.ends_with("]:")
   is_attached or @is_in_path(index) or @gap_before(index + 1) is ['/' | '\\', ..] | [':', ':', ..]
+}
+
+const ipv6_bytes = ascii_set("0123456789abcdefABCDEF:./")
+
+// True for ::1 and 2001::a, which no label makes an ID, but not for the 7 of job::7::log.
+fn Line.is_first_ipv6_group(self, index: Int) -> Bool {
+  before = @gap_before(index)
+  if before.ends_with("::") { return before.size > 2 }
+  after = @gap_before(index + 1)
+  after.starts_with("::")
+    and (after.size > 2
+      or index + 1 == @words.size
+      or @spelling(index + 1).all(byte => ipv6_bytes.has(byte)))
 }
 
 // True for order_id=902, where there's no table of orders.
