@@ -216,3 +216,14 @@ test "no group of an address is named, wherever its zeros are left out" (
   line = each("", "from ", "team ", "account=", "teams 99, ") + open + address + close
   expect explained(line) == line
 }
+
+test "a date in capitals is left alone" {
+  line = each("6 OF DECEMBER", "DECEMBER THE 6", "Dec 6 To 12", "3 OF 12")
+  expect explained(line) == line
+}
+
+test "a label holds in capitals" {
+  expect explained("JOBS 99 AND 902") == "JOBS 99 AND 902"
+  tables = sample.load([("заказ.csv", "id\n8"), ("users.csv", "id\n7")])
+  expect explained_by(tables, "Заказ 7") == "Заказ 7"
+}
