@@ -1,5 +1,5 @@
 // Finds the words that belong to a date, even one that's spread over several words.
-import ./words { Word }
+import ./words { Word, is_one_of }
 
 // A date like 20270106, or the 12 in "12 may", is read as an ID if it has a label.
 pub type Verdict = not_date | date_unless_labelled | date
@@ -96,9 +96,7 @@ fn year_after_day(text: [u8], line: [Word], pieces: [Piece], day: Int) -> Int? {
 fn is_date_gap(gap: [u8]) -> Bool { gap.all(byte => separators.has(byte) or byte == ',') }
 
 fn introduces_year(word: [u8]) -> Bool {
-  ["in", "since", "until", "q1", "q2", "q3", "q4", "fy"].any(
-    lead => word.equals_no_case_ascii(lead)
-  )
+  is_one_of(word, ["in", "since", "until", "q1", "q2", "q3", "q4", "fy"])
 }
 
 fn mark_around_month(text: [u8], line: [Word], pieces: [Piece], month: Int, edit found: [Verdict]) {
@@ -111,9 +109,7 @@ fn mark_around_month(text: [u8], line: [Word], pieces: [Piece], month: Int, edit
       word = line[index].in_text(text)
 
       // The 12 of "job 12, Jan 6" and of "job 12 and Jan" needn't be a day.
-      if step < 0 and (gap.has(',') or word == "and".bytes or word == "at".bytes) {
-        is_loose = true
-      }
+      if step < 0 and (gap.has(',') or is_one_of(word, ["and", "at"])) { is_loose = true }
 
       // Only a year can still come after the time and its zone, as in Jan 6 10:00:00 UTC 2027.
       match pieces[index] {
@@ -140,7 +136,10 @@ fn mark_around_month(text: [u8], line: [Word], pieces: [Piece], month: Int, edit
   for index in loose_members { mark(edit found, index, :date_unless_labelled) }
 }
 
-fn is_time_zone(word: [u8]) -> Bool { word.size <= 5 and word.all(byte => byte is 'A'..='Z') }
+fn is_time_zone(word: [u8]) -> Bool {
+  is_one_of(word, ["am", "pm", "utc", "gmt"])
+    or (word.size <= 5 and word.all(byte => byte is 'A'..='Z'))
+}
 
 // True if a date such as "2027 01 06" or "6. 1. 27" starts at this word.
 fn is_spaced_date(text: [u8], line: [Word], pieces: [Piece], first: Int) -> Bool {
@@ -187,13 +186,12 @@ fn piece_of(word: [u8]) -> Piece {
   if word[letters_end..].find_in(letters) is not none { return :other }
   if months.any(month => abbreviates(name, month)) { return :month }
   if letters_start > 0 {
-    is_ordinal = word.size <= 4 and ["st", "nd", "rd", "th"].any(end => word.ends_with(end))
+    is_ordinal = word.size <= 4 and is_one_of(word[letters_start..], ["st", "nd", "rd", "th"])
     return if is_ordinal { :day_phrase } else { :other }
   }
 
   if weekdays.any(day => abbreviates(word, day)) { return :weekday }
-  is_connector = ["of", "the", "to", "and", "at"].any(connector => word == connector.bytes)
-  if is_connector { :connector } else { :other }
+  if is_one_of(word, ["of", "the", "to", "and", "at"]) { :connector } else { :other }
 }
 
 fn abbreviates(word: [u8], name: Str) -> Bool {

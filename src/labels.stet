@@ -1,4 +1,5 @@
 // The words that say what a number is, such as "job", "accountId" or "port".
+import unicode
 
 // A table is known by its position among the tables.
 pub type Meaning = id_in(Size) | not_an_id
@@ -88,12 +89,14 @@ pub fn name_parts(name: [u8]) -> List<Text> {
     is_break = name.get(at) is not some('0'..='9' | 'a'..='z' | 'A'..='Z' | 128..=255)
     is_hump = name.get(at) is some('A'..='Z') and name.get(at - 1) is some('a'..='z')
     if not is_break and not is_hump { continue }
-    if start < at { parts.push(name[start..at].lower_ascii().utf8_lossy()) }
+    if start < at { parts.push(lower_case(name[start..at])) }
     start = if is_break { at + 1 } else { at }
   }
 
   parts
 }
+
+pub fn lower_case(word: [u8]) -> Text { unicode.lower(word.utf8_lossy()) }
 
 // The parts of a name, with the last in the singular: "service_accounts" has service and account.
 pub fn singular_parts(name: Str) -> List<Text> {

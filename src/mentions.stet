@@ -3,7 +3,7 @@ import ./dates { Verdict, digits }
 import ./fields { Field }
 import ./labels { Label }
 import ./tables { Tables }
-import ./words { Word }
+import ./words { Word, is_one_of }
 
 // `table_index` is the table that the word's label, or the key of its list, names.
 pub data Mention { word: Word, id: [u8], table_index: Size?, hints: List<Hint> = [] }
@@ -210,7 +210,7 @@ fn Line.is_glued_to_previous(self, index: Int) -> Bool {
 
 fn Line.is_glue_after(self, index: Int, gap: [u8]) -> Bool {
   if gap.starts_with(".") {
-    return gap.trim() == ".".bytes and is_abbreviation(@spelling(index))
+    return gap.trim() == ".".bytes and is_one_of(@spelling(index), ["no", "nr"])
   }
 
   // In "GET /jobs 200", the path has ended.
@@ -236,10 +236,6 @@ fn after_sign(gap: [u8]) -> [u8]? {
 }
 
 fn Line.is_key(self, index: Int) -> Bool { after_sign(@gap_before(index + 1)) is not none }
-
-fn is_abbreviation(word: [u8]) -> Bool {
-  word.equals_no_case_ascii("no") or word.equals_no_case_ascii("nr")
-}
 
 fn Line.is_in_path(self, index: Int) -> Bool { @gap_before(index).last() is some('/' | '\\') }
 
@@ -297,8 +293,7 @@ fn Line.role_of_numbers(self, field: Field, ends_list: [Bool], tables: Tables) -
     return if is_count { :count } else { :id_in(table_index) }
   }
 
-  is_any_id = ["id", "ids", "ref"].any(key => field.key.equals_no_case_ascii(key))
-  if is_any_id { :candidate } else { :other_value }
+  if is_one_of(field.key, ["id", "ids", "ref"]) { :candidate } else { :other_value }
 }
 
 // True if the list's next item is a number or one of its table's IDs, unlike in "users=17, 12ms".
@@ -383,7 +378,7 @@ fn Line.list_label(self, index: Int, list: OpenList?, tables: Tables) -> Label? 
 
   goes_on = @has_list_glue_before(index) and match index - open.last_item {
     1 => @gap_before(index).has(',') or @gap_before(index).has('&')
-    2 => @has_list_glue_before(index - 1) and @spelling(index - 1).utf8() is some("and" | "or")
+    2 => @has_list_glue_before(index - 1) and is_one_of(@spelling(index - 1), ["and", "or"])
     else => false
   }
 
@@ -422,13 +417,13 @@ fn Line.is_quantity(self, index: Int, tables: Tables) -> Bool {
 
   // In "902 rows=5", the next word starts a field of its own.
   if @is_key(index + 1) { return false }
-  next = @spelling(index + 1).lower_ascii().utf8_lossy()
+  next = labels.lower_case(@spelling(index + 1))
   units.has(next) or tables.labels.ending([next]) is some(Label { is_plural: true, .. })
 }
 
 fn Line.is_of_between_numbers(self, index: Int) -> Bool {
   0 < index < @words.size - 1
-    and @spelling(index) == "of".bytes
+    and @spelling(index).equals_no_case_ascii("of")
     and is_number(@spelling(index - 1))
     and is_number(@spelling(index + 1))
 }

@@ -5,6 +5,11 @@ pub data Word { start: Size, end: Size }
 
 pub fn Word.in_text(self, text: [u8]) -> [u8] { text[@start..@end] }
 
+// Capitals make no difference.
+pub fn is_one_of(word: [u8], choices: [Str]) -> Bool {
+  choices.any(choice => word.equals_no_case_ascii(choice))
+}
+
 fn is_digit_at(text: [u8], at: Int) -> Bool { text.get(at) is some('0'..='9') }
 
 fn is_word_byte_at(text: [u8], at: Int) -> Bool {
