@@ -254,3 +254,9 @@ test "a line is read the same in capitals and in small letters" {
     }
   }
 }
+
+test "a label is obeyed after an acronym, and when it's run together" {
+  expect explained("AWSAccountId=902") == "AWSAccountId=902 [= Acme -> owner Dana -> team Payments]"
+  line = each("CIJob 902", "S3Job 902", "jobids 902, 17")
+  expect explained(line) == line
+}
