@@ -60,3 +60,35 @@ test "a label has one meaning" {
   expect not labels.add("Job", :id_in(1))
   expect labels.ending(["job"])?.meaning == :id_in(0)
 }
+
+table Qualifier | small: Str | capital: Str {
+  word          | "parent"   | "Parent"
+  acronym       | "aws"      | "AWS"
+  short_acronym | "ci"       | "CI"
+  numbered      | "ec2"      | "EC2"
+  mixed         | "oauth"    | "OAuth"
+  version       | "ipv4"     | "IPv4"
+}
+
+test "a name means the same in camel case as with underscores" (qualifiers: List<Qualifier>) {
+  (small, capital) = each(
+    ("job", "Job"),
+    ("jobs", "Jobs"),
+    ("job_id", "JobId"),
+    ("job_id", "JobID"),
+    ("job_ids", "JobIDs"),
+    ("job_uuids", "JobUUIDs"),
+    ("service_account", "ServiceAccount"),
+    ("port", "Port"),
+  )
+  snake = qualifiers.map(qualifier => "{qualifier.small}_").join("") + small
+  camel = qualifiers.map(qualifier => copy qualifier.capital).join("") + capital
+  expect read_label(snake) is not none and read_label(camel) == read_label(snake)
+}
+
+test "a label means the same with its ID word run on" {
+  name = each("job", "account", "service_account") + each("_id", "_ids")
+  joined = sample().ending([name.replace("_", "")]) else panic("it's no label")
+  apart = sample().ending(name_parts(name)) else panic("it's no label")
+  expect Label { ..joined, part_count: apart.part_count } == apart
+}
