@@ -4,11 +4,13 @@ import unicode
 // A table is known by its position among the tables.
 pub type Meaning = id_in(Size) | not_an_id
 
-// `part_count` is how many name parts the label takes up. `has_id_word` is true if the last of them
-// is a word such as "ids" that follows the label's name.
+// `part_count` is how many name parts the label takes up. `has_id_word` is true if a word such as
+// "ids" follows the label's name.
 pub data Label { meaning: Meaning, is_plural: Bool, part_count: Size, has_id_word: Bool = false }
 
-pub type Labels { by_spelling: Map<Text, (Meaning, Bool)> = Map(), most_parts: Size = 1 }
+type Spelling { meaning: Meaning, is_plural: Bool = false, has_id_word: Bool = false }
+
+pub type Labels { by_spelling: Map<Text, Spelling> = Map(), most_parts: Size = 1 }
 
 pub fn Labels.new() -> Labels { Labels {} }
 
@@ -28,26 +30,25 @@ pub fn Labels.add(edit self, name: Str, meaning: Meaning) -> Bool {
   last = parts.last() else return true
   stem = parts[..parts.size - 1].join("")
   spellings = [
-    (name_parts(name).join(""), true),
-    (stem + plural(last), true),
-    (stem + last, false),
-    (stem + last + "id", false),
+    (name_parts(name).join(""), Spelling { meaning, is_plural: true }),
+    (stem + plural(last), Spelling { meaning, is_plural: true }),
+    (stem + last, Spelling { meaning }),
+    (stem + last + "id", Spelling { meaning, has_id_word: true }),
+    (stem + last + "ids", Spelling { meaning, is_plural: true, has_id_word: true }),
   ]
-  if spellings.any(
-    ((spelling, _)) => @by_spelling.get(spelling) is some((had, _)) and had != meaning
-  ) {
+  if spellings.any(((text, _)) => @by_spelling.get(text) is some(had) and had.meaning != meaning) {
     return false
   }
 
-  for (spelling, is_plural) in spellings { @by_spelling[spelling] = (meaning, is_plural) }
+  for (text, spelling) in spellings { @by_spelling[text] = spelling }
   @most_parts = max(@most_parts, parts.size)
   true
 }
 
 // The table that has just this name as a label.
 pub fn Labels.table_named(self, name: Str) -> Size? {
-  (meaning, _) = try @by_spelling.get(name_parts(name).join(""))
-  :id_in(position) = meaning else return none
+  spelling = try @by_spelling.get(name_parts(name).join(""))
+  :id_in(position) = spelling.meaning else return none
   position
 }
 
@@ -69,8 +70,9 @@ pub fn Labels.ending(self, parts: [Text]) -> Label? {
 
 fn Labels.ending_exactly(self, parts: [Text]) -> Label? {
   for part_count in reverse 1..min(parts.size, @reach()) + 1 {
-    if @by_spelling.get(parts.last_items(part_count).join("")) is some((meaning, is_plural)) {
-      return Label { meaning, is_plural, part_count }
+    if @by_spelling.get(parts.last_items(part_count).join(""))
+        is some(Spelling { meaning, is_plural, has_id_word }) {
+      return Label { meaning, is_plural, part_count, has_id_word }
     }
   }
 
@@ -87,13 +89,21 @@ pub fn name_parts(name: [u8]) -> List<Text> {
   var parts = List<Text>(), start = 0
   for at in 0..=name.size {
     is_break = name.get(at) is not some('0'..='9' | 'a'..='z' | 'A'..='Z' | 128..=255)
-    is_hump = name.get(at) is some('A'..='Z') and name.get(at - 1) is some('a'..='z')
-    if not is_break and not is_hump { continue }
+    if not is_break and not is_hump(name, at) { continue }
     if start < at { parts.push(lower_case(name[start..at])) }
     start = if is_break { at + 1 } else { at }
   }
 
   parts
+}
+
+// True at the J of parentJob, S3Job and CIJob, but not inside OAuth or UUIDs.
+fn is_hump(name: [u8], at: Size) -> Bool {
+  if name[at] is not 'A'..='Z' { return false }
+  if name[..at] is [.., 'a'..='z'] { return true }
+  name[..at] is [.., '0'..='9'] | [.., 'A'..='Z', 'A'..='Z']
+    and name.get(at + 1) is some('a'..='z')
+    and (name[at + 1] != 's' or name.get(at + 2) is some('a'..='z'))
 }
 
 pub fn lower_case(word: [u8]) -> Text { unicode.lower(word.utf8_lossy()) }
