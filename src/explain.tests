@@ -260,3 +260,9 @@ test "a label is obeyed after an acronym, and when it's run together" {
   line = each("CIJob 902", "S3Job 902", "jobids 902, 17")
   expect explained(line) == line
 }
+
+test "a table answers to its name in the singular" {
+  (file, label) = each(("gpus", "gpu"), ("tranches", "tranche"), ("heroes", "hero"))
+  tables = sample.load([("{file}.csv", "id,name\n7,right"), ("users.csv", "id,name\n8,wrong")])
+  expect explained_by(tables, "{label}_id=7 {label} 8") == "{label}_id=7 [= right] {label} 8"
+}
