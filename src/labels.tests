@@ -92,3 +92,44 @@ test "a label means the same with its ID word run on" {
   apart = sample().ending(name_parts(name)) else panic("it's no label")
   expect Label { ..joined, part_count: apart.part_count } == apart
 }
+
+type Letter = u8 where 'a' <= it <= 'z'
+type Letters = List<Letter> where it.size <= 3
+
+// A plural doesn't say which ending it was made with: compare "buses" with "fuses".
+test "a table with a regular plural for a name answers to its singular" (start: Letters) {
+  (end, suffix) = each(
+    ("a", "s"),
+    ("e", "s"),
+    ("i", "s"),
+    ("o", "s"),
+    ("pu", "s"),
+    ("tu", "s"),
+    ("ia", "s"),
+    ("ie", "s"),
+    ("che", "s"),
+    ("she", "s"),
+    ("use", "s"),
+    ("sse", "s"),
+    ("xe", "s"),
+    ("o", "es"),
+    ("ns", "es"),
+    ("ss", "es"),
+    ("us", "es"),
+    ("x", "es"),
+    ("z", "es"),
+    ("ch", "es"),
+  )
+  one = "q{start.map(letter => u8(letter)).utf8_lossy()}{end}"
+  var labels = Labels()
+  expect labels.add("{one}{suffix}", :id_in(0))
+  label = labels.ending(name_parts(one + each("", "_id", "id")))
+  expect label is some(Label { meaning: :id_in(0), is_plural: false, .. })
+}
+
+test "a name's own spelling outranks one that's only possible for another" {
+  var labels = Labels()
+  names = each(["bases", "bas"], ["bas", "bases"])
+  expect labels.add(names[0], :id_in(0)) and labels.add(names[1], :id_in(1))
+  expect labels.table_named(names[0]) == 0 and labels.table_named(names[1]) == 1
+}
