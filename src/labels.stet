@@ -10,7 +10,13 @@ pub data Label { meaning: Meaning, is_plural: Bool, part_count: Size, has_id_wor
 
 type Spelling { meaning: Meaning, is_plural: Bool = false, has_id_word: Bool = false }
 
-pub type Labels { by_spelling: Map<Text, Spelling> = Map(), most_parts: Size = 1 }
+// `by_other_singular` has the singulars that a name might also have. They give way to
+// `by_spelling`.
+pub type Labels {
+  by_spelling: Map<Text, Spelling> = Map(),
+  by_other_singular: Map<Text, Spelling> = Map(),
+  most_parts: Size = 1,
+}
 
 pub fn Labels.new() -> Labels { Labels {} }
 
@@ -29,25 +35,41 @@ pub fn Labels.add(edit self, name: Str, meaning: Meaning) -> Bool {
   parts = singular_parts(name)
   last = parts.last() else return true
   stem = parts[..parts.size - 1].join("")
-  spellings = [
+  plurals: List<(Text, Spelling)> = [
     (name_parts(name).join(""), Spelling { meaning, is_plural: true }),
     (stem + plural(last), Spelling { meaning, is_plural: true }),
-    (stem + last, Spelling { meaning }),
-    (stem + last + "id", Spelling { meaning, has_id_word: true }),
-    (stem + last + "ids", Spelling { meaning, is_plural: true, has_id_word: true }),
   ]
+  spellings = plurals + spellings_of_singular(stem + last, meaning)
   if spellings.any(((text, _)) => @by_spelling.get(text) is some(had) and had.meaning != meaning) {
     return false
   }
 
   for (text, spelling) in spellings { @by_spelling[text] = spelling }
+  for other in other_singulars(name) {
+    for (text, spelling) in spellings_of_singular(other, meaning) {
+      @by_other_singular[text] = spelling
+    }
+  }
+
   @most_parts = max(@most_parts, parts.size)
   true
 }
 
+fn spellings_of_singular(one: Str, meaning: Meaning) -> List<(Text, Spelling)> {
+  [
+    (one, Spelling { meaning }),
+    (one + "id", Spelling { meaning, has_id_word: true }),
+    (one + "ids", Spelling { meaning, is_plural: true, has_id_word: true }),
+  ]
+}
+
+fn Labels.spelled(self, text: Str) -> Spelling? {
+  @by_spelling.get(text) else @by_other_singular.get(text)
+}
+
 // The table that has just this name as a label.
 pub fn Labels.table_named(self, name: Str) -> Size? {
-  spelling = try @by_spelling.get(name_parts(name).join(""))
+  spelling = try @spelled(name_parts(name).join(""))
   :id_in(position) = spelling.meaning else return none
   position
 }
@@ -70,7 +92,7 @@ pub fn Labels.ending(self, parts: [Text]) -> Label? {
 
 fn Labels.ending_exactly(self, parts: [Text]) -> Label? {
   for part_count in reverse 1..min(parts.size, @reach()) + 1 {
-    if @by_spelling.get(parts.last_items(part_count).join(""))
+    if @spelled(parts.last_items(part_count).join(""))
         is some(Spelling { meaning, is_plural, has_id_word }) {
       return Label { meaning, is_plural, part_count, has_id_word }
     }
@@ -143,8 +165,23 @@ fn singular(word: Str) -> Text {
     if word.strip_suffix(many) is some(stem) { return stem + one }
   }
 
-  is_singular = word.size < 3 or ["ss", "tus", "bus", "pus", "ias"].any(end => word.ends_with(end))
+  is_singular = word.size < 3
+    or ["ss", "tus", "bus", "mpus", "opus", "rpus", "ias"].any(end => word.ends_with(end))
   if is_singular { word } else { word.trim_suffix("s") }
+}
+
+// A plural doesn't show how it was made: "buses" has lost "es" in the singular, and "fuses" only
+// "s".
+fn other_singulars(name: Str) -> List<Text> {
+  joined = name_parts(name).join("")
+  var found = List<Text>()
+  if joined.size < 3 or joined.ends_with("ss") { return found }
+  if joined.strip_suffix("s") is some(stem) { found.push(stem) }
+  if ["ses", "oes", "zes", "ches"].any(end => joined.ends_with(end)) {
+    found.push(joined.trim_suffix("es"))
+  }
+
+  found
 }
 
 fn plural(word: Str) -> Text {
