@@ -132,3 +132,9 @@ test "a damaged table is loaded or refused" (position: u8, new_byte: Ascii) {
   text[Int(position) % text.size] = new_byte
   _ = lookup([("jobs.csv", text.utf8_lossy())], "7") catch _ { return }
 }
+
+test "a column is known by its table's name in any spelling" {
+  expect lookup([("jobs.csv", "SLOT,JOBID,JOBNAME\n1,7,sync")], "7") == ["job sync"]
+  files = [("jobs.csv", "id,name,news_id\n7,sync,4"), ("news.csv", "id,name\n4,Launch")]
+  expect lookup(files, "7") == ["job sync news=Launch"]
+}
