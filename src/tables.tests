@@ -138,3 +138,22 @@ test "a column is known by its table's name in any spelling" {
   files = [("jobs.csv", "id,name,news_id\n7,sync,4"), ("news.csv", "id,name\n4,Launch")]
   expect lookup(files, "7") == ["job sync news=Launch"]
 }
+
+test "whatever labels an ID in the text also names its column" {
+  (file, one) = each(
+    ("jobs", "job"),
+    ("news", "news"),
+    ("heroes", "hero"),
+    ("service_accounts", "service_account"),
+  )
+  name: Text = each(one, file, one.replace("_", ""), one.upper_ascii())
+  joint = each("_", " ", "")
+  files: List<(Text, Text)> = [
+    ("{file}.csv", "slot,state,{name}{joint}id,{name}{joint}name\n1,ok,7,sync"),
+    ("tasks.csv", "id,name,{name}_id\n8,run,7"),
+  ]
+  sources = files.map(((path, text)) => (path[..], text[..]))
+  expect lookup(sources, "1") == []
+  expect lookup(sources, "7") is [own] and own.ends_with(" sync")
+  expect lookup(sources, "8") is [linked] and linked.ends_with("=sync")
+}
