@@ -137,6 +137,11 @@ pub fn singular_parts(name: Str) -> List<Text> {
   parts
 }
 
+// A name as it's given and in each singular that it could have, with its parts run together.
+pub fn name_forms(name: Str) -> List<Text> {
+  other_singulars(name) + [singular_parts(name).join(""), name_parts(name).join("")]
+}
+
 // Singular and plural endings. The first that fits is used.
 const endings: List<(Text, Text)> = [
   ("person", "people"),

@@ -109,7 +109,7 @@ fn read_table(file: SourceFile, name: Str, known: Labels) -> Table {
   }
 
   kind = labels.singular_parts(name).join(" ")
-  columns = choose_columns(reader.names, kind, known)
+  columns = choose_columns(reader.names, name, known)
   var rows = List<Row>(), by_id = Map<Text, Size>()
   while reader.next() {
     cells = reader.row
@@ -133,11 +133,15 @@ fn read_table(file: SourceFile, name: Str, known: Labels) -> Table {
 
 type Columns { id: Size, name: Size?, links: List<LinkColumn> }
 
-fn choose_columns(header: [Text], kind: Str, known: Labels) -> Columns {
-  titles = header.map(title => labels.name_parts(title).join(" "))
-  id = titles.find("id") else titles.find("{kind} id") else 0
+fn choose_columns(header: [Text], name: Str, known: Labels) -> Columns {
+  titles = header.map(title => labels.name_parts(title).join(""))
+  kind = labels.singular_parts(name).join("")
+  own_names = labels.name_forms(name)
+  id = titles.find("id")
+    else titles.find_where(title => own_names.any(own => title == "{own}id"))
+    else 0
   preferred_name = titles.find("name")
-    else titles.find("{kind} name")
+    else titles.find_where(title => own_names.any(own => title == "{own}name"))
     else titles.find("title")
     else titles.find_where(title => title == kind and title != titles[id])
 
@@ -154,13 +158,14 @@ fn choose_columns(header: [Text], kind: Str, known: Labels) -> Columns {
   Columns { id, name: preferred_name else spare.first(), links }
 }
 
-// The columns owner, owner_id and backup_owner_id are links, but owners and is_owner aren't.
+// The columns owner, owners_id and backup_owner_id are links, but owners and is_owner aren't.
 fn link_column(position: Size, title: Str, known: Labels) -> LinkColumn? {
   parts = labels.name_parts(title)
   label = try known.ending(parts)
   :id_in(table_index) = label.meaning else return none
   says_id = parts.size > 1 and labels.is_id_word(parts[parts.size - 1])
-  if label.is_plural or (not says_id and label.part_count < parts.size) { return none }
+  is_one = not label.is_plural or parts[parts.size - 1] is "id" | "uuid"
+  if not is_one or (not says_id and label.part_count < parts.size) { return none }
   role = parts[..if says_id { parts.size - 1 } else { parts.size }].join(" ")
   LinkColumn { position, role, table_index }
 }
