@@ -157,3 +157,9 @@ test "whatever labels an ID in the text also names its column" {
   expect lookup(sources, "7") is [own] and own.ends_with(" sync")
   expect lookup(sources, "8") is [linked] and linked.ends_with("=sync")
 }
+
+test "commas and quotes in a .tsv file are only text" {
+  expect lookup([("users.tsv", "id\tname (last, first, title)\n7\tOkafor, Dana, Dr")], "7")
+    == ["user Okafor, Dana, Dr"]
+  expect lookup([("users.tsv", "id\tname\n7\t\"Big\" Al")], "7") == [`user "Big" Al`]
+}
