@@ -163,3 +163,25 @@ test "commas and quotes in a .tsv file are only text" {
     == ["user Okafor, Dana, Dr"]
   expect lookup([("users.tsv", "id\tname\n7\t\"Big\" Al")], "7") == [`user "Big" Al`]
 }
+
+table Phrase | text: Str {
+  word       | "a"
+  comma      | "b,"
+  semicolon  | "c;"
+  bar        | "|"
+  nickname   | `"Big" Al`
+  inches     | `5" pipe`
+}
+
+fn phrase(pieces: [Phrase]) -> Text { pieces.map(piece => copy piece.text).join(" ") }
+
+test "a .tsv file with no quoting is cut at its tabs and nowhere else" (
+  heading: List<Phrase>,
+  names: List<List<Phrase>>,
+) {
+  var text = "id\t{phrase(heading)}"
+  for id, name in names { text.add("\n{id}\t{phrase(name)}") }
+  for id, name in names {
+    expect lookup([("jobs.tsv", text)], "{id}") == ["job {phrase(name)}"]
+  }
+}
