@@ -98,10 +98,12 @@ fn read_label_line(line: Str, edit known: Labels) -> Text? {
 
 fn read_table(file: SourceFile, name: Str, known: Labels) -> Table {
   // Spreadsheets in many countries put semicolons in a .csv file.
-  separator = csv.guess_separator(file.text.trim_start().cut('\n').0)
+  header = file.text.trim_start().cut('\n').0
+  is_tsv = file.name.lower_ascii().ends_with(".tsv") and header.has('\t')
+  separator: csv.Separator = if is_tsv { '\t' } else { csv.guess_separator(header) }
 
   // Programs that write TSV don't quote a cell just because it has a quote in it.
-  quotes: csv.QuoteMode = if separator == '\t' { :allow_bare } else { :strict }
+  quotes: csv.QuoteMode = if separator == '\t' { :allow_stray } else { :strict }
   text = csv.repair(file.text, separator, csv.Leniency { quotes })
   var reader = csv.named_reader(text, separator)
   if reader.names.is_empty() {
