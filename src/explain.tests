@@ -266,3 +266,10 @@ test "a table answers to its name in the singular" {
   tables = sample.load([("{file}.csv", "id,name\n7,right"), ("users.csv", "id,name\n8,wrong")])
   expect explained_by(tables, "{label}_id=7 {label} 8") == "{label}_id=7 [= right] {label} 8"
 }
+
+test "an ID that only has a month's letters in it is named" {
+  id = each("SEP-4417", "MAR-902", "3dec4417", "12-34-56")
+  tables = sample.load([("tickets.csv", "id,name\n{id},Crash"), ("users.csv", "id,name\n17,Dana")])
+  expect explained_by(tables, "ticket {id}") == "ticket {id} [= Crash]"
+  expect explained_by(tables, "user 17 {id}") == "user 17 [= Dana] {id} [= ticket Crash]"
+}
