@@ -79,3 +79,8 @@ test "a year is known by the word before it" {
 }
 
 test "any text can be searched" (text: List<u8>) { _ = verdicts(text, words.split(text)) }
+
+test "a date is known in one word, whatever its year or order" {
+  date = each("06JAN2027", "Jan062027", "2027Jan06", "6jan", "0000-00-00", "9999-12-31", "99-12-31")
+  expect left_over(date) == ""
+}

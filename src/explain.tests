@@ -273,3 +273,28 @@ test "an ID that only has a month's letters in it is named" {
   expect explained_by(tables, "ticket {id}") == "ticket {id} [= Crash]"
   expect explained_by(tables, "user 17 {id}") == "user 17 [= Dana] {id} [= ticket Crash]"
 }
+
+// No day, month or year of ours is written like this.
+type Serial = Int where 100 <= it < 1500
+type OutOfRange = Int where 32 <= it <= 99
+
+test "a listed ID is named if its numbers can't be a date's" (
+  serial: Serial,
+  pair: [OutOfRange; 2],
+  day: Day,
+) {
+  letters = each("SEP", "dec", "March", "OPS")
+  joint = each("-", "", "_")
+  for id in [
+    "{letters}{joint}{serial}",
+    "{serial}{joint}{letters}",
+    "{day}{joint}{letters}{joint}{serial}",
+    "{letters}{joint}{serial}{serial}{serial}",
+    "{day}-{pair[0]}-{pair[1]}",
+    "2027-{pair[0]}-{day}",
+  ] {
+    tables = sample.load([("tickets.csv", "id,name\n{id},Crash\n{day},Hang")])
+    expect explained_by(tables, "ticket {day} {id}")
+      == "ticket {day} [= Hang] {id} [= ticket Crash]"
+  }
+}
