@@ -184,7 +184,13 @@ fn piece_of(word: [u8]) -> Piece {
   letters_end = word.skip(letters_start, letters)
   name = word[letters_start..letters_end]
   if word[letters_end..].find_in(letters) is not none { return :other }
-  if months.any(month => abbreviates(name, month)) { return :month }
+  if months.any(month => abbreviates(name, month)) {
+    before = word[..letters_start].split_where(byte => not digits.has(byte))
+    after = word[letters_end..].split_where(byte => not digits.has(byte))
+    nearest = [before.last_where(run => run.size > 0), after.first_where(run => run.size > 0)]
+    return if nearest.all(run => may_go_with_month(run else [])) { :month } else { :other }
+  }
+
   if letters_start > 0 {
     is_ordinal = word.size <= 4 and is_one_of(word[letters_start..], ["st", "nd", "rd", "th"])
     return if is_ordinal { :day_phrase } else { :other }
@@ -193,6 +199,13 @@ fn piece_of(word: [u8]) -> Piece {
   if weekdays.any(day => abbreviates(word, day)) { return :weekday }
   if is_one_of(word, ["of", "the", "to", "and", "at"]) { :connector } else { :other }
 }
+
+// True for the numbers of 6Jan, Jan-2027 and Jan062027, but not for that of SEP-4417.
+fn may_go_with_month(number: [u8]) -> Bool {
+  number.size <= 2 or (number.size <= 6 and is_year(value_of(number.last_items(4))))
+}
+
+fn value_of(number: [u8]) -> Int { number.parse_digits(10) else panic("it's a few digits") }
 
 fn abbreviates(word: [u8], name: Str) -> Bool {
   word.size >= 3 and name.bytes.starts_with_no_case_ascii(word)
@@ -210,7 +223,7 @@ fn piece_of_number(word: [u8]) -> Piece {
   if is_compact { :compact } else { :other }
 }
 
-// True for 2027-01-06T10:00Z and 6.1.27, but not for the address 10.1.10.7.
+// True for 2027-01-06T10:00Z and 6.1.27, but not for 12-34-56 or the address 10.1.10.7.
 fn starts_with_date(word: [u8]) -> Bool {
   first_end = word.skip(0, digits)
   separator = word.get(first_end) else return false
@@ -219,6 +232,17 @@ fn starts_with_date(word: [u8]) -> Bool {
   if word.get(second_end) != separator { return false }
   third_end = word.skip(second_end + 1, digits)
   if word.get(third_end) == separator { return false }
-  (first_end, second_end - first_end - 1, third_end - second_end - 1) is (4, 1..=2, 1..=2)
-    | (1..=2, 1..=2, 2 | 4)
+  (first, second, third) =
+    (word[..first_end], word[first_end + 1..second_end], word[second_end + 1..third_end])
+  match (first.size, second.size, third.size) {
+    (4, 1..=2, 1..=2) => may_be_day_and_month(second, third)
+    (1..=2, 1..=2, 4) => may_be_day_and_month(first, second)
+    (1..=2, 1..=2, 2) => may_be_day_and_month(first, second) or may_be_day_and_month(second, third)
+    else => false
+  }
+}
+
+// Either may be 0, as in 0000-00-00.
+fn may_be_day_and_month(a: [u8], b: [u8]) -> Bool {
+  is_day_and_month(max(value_of(a), 1), max(value_of(b), 1))
 }
