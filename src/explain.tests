@@ -298,3 +298,21 @@ test "a listed ID is named if its numbers can't be a date's" (
       == "ticket {day} [= Hang] {id} [= ticket Crash]"
   }
 }
+
+test "a date is left alone when it's padded, or has more words in it" {
+  line = each(
+    "2027 12  6",
+    "6. 12.2027",
+    "Mon, 6",
+    "Monday the 6",
+    "Dec 6 or 12",
+    "6 & 12 December 2027",
+    "Dec 6 through 12",
+  )
+  expect explained(line) == line
+}
+
+test "a year is left alone after an ordinal or a zone's offset" {
+  line = each("the 12th of 2027", "Wed Dec 06 12:00:00 GMT+01:00 2027", "Date(2027, 0, 6)")
+  expect explained_by(sample.load([("jobs.csv", "id\n2027")]), line) == line
+}
