@@ -83,6 +83,32 @@ test "no part of a date is named, though a table lists every part" (day: Day, mo
   }
 }
 
+fn every_part() -> Tables {
+  var rows = "id\n2027"
+  for number in 0..=31 { rows.add("\n{number}") }
+  sample.load([("jobs.csv", rows)])
+}
+
+type Padding = Int where 0 <= it <= 2
+
+test "no part of a date is named, however it's padded" (
+  day: Day,
+  month: Month,
+  padding: [Padding; 2],
+) {
+  mark = each(" ", ".", "-", "/")
+  [a, b, c] = each([2027, month, day], [day, month, 2027], [month, day, 2027])
+  line = "{a}{mark}{" ".repeat(padding[0])}{b}{mark}{" ".repeat(padding[1])}{c}"
+  expect explained_by(every_part(), line) == line
+}
+
+test "neither of two days is named, whatever joins them" (days: [Day; 2]) {
+  joint = each("to", "and", "or", "through", "thru", "until", "till", "&", "-", "and the")
+  both = "{days[0]} {joint} {days[1]}"
+  line = each("Dec {both}", "{both} Dec") + each("", " 2027", ", 2027")
+  expect explained_by(every_part(), line) == line
+}
+
 test "a dash, a dot or a tilde of any kind holds a longer identifier together" {
   joint = each(
     "\u{2010}",
