@@ -43,7 +43,8 @@ pub fn verdicts(text: [u8], line: [Word]) -> List<Verdict> {
       :short(_) | :year => {
         if is_spaced_date(text, line, pieces, index) {
           for member in index..index + 3 { mark(edit found, member, :date) }
-        } else if follows_date_word(text, line, pieces, index) {
+        } else if follows_date_word(text, line, pieces, index)
+            or completes_date(text, line, pieces, index) {
           mark(edit found, index, :date_unless_labelled)
         }
 
@@ -70,15 +71,32 @@ fn gap_before(text: [u8], line: [Word], index: Int) -> [u8] {
   text[line[index - 1].end..line[index].start]
 }
 
-// True for the last number of "in 2027", "01/06 2027", "Wed 6" and "2027-01- 6".
+// True for the last number of "in 2027", "01/06 2027", "Wed 6" and "Wed, the 6".
 fn follows_date_word(text: [u8], line: [Word], pieces: [Piece], index: Int) -> Bool {
   if index == 0 { return false }
   match (pieces[index - 1], gap_before(text, line, index).utf8(), pieces[index]) {
-    (:numeric | :day_phrase, some(" "), :year) | (:weekday, some(" "), :short(_)) => true
-    (:numeric, some("- " | "/ "), _) => true
+    (:numeric | :day_phrase, some(" "), :year) | (:weekday, some(" " | ", "), :short(_)) => true
+    (:connector, some(" "), :short(_)) => {
+      pieces[..index - 1] is [.., :weekday] and is_one_of(line[index - 1].in_text(text), ["the"])
+    }
     (_, some(" "), :year) => introduces_year(line[index - 1].in_text(text))
     else => false
   }
+}
+
+// True if only padding parts this number from the rest of a date, as in "2027-01- 6" or "6.
+// 1.2027".
+fn completes_date(text: [u8], line: [Word], pieces: [Piece], index: Int) -> Bool {
+  [index - 1, index + 1].any(other => {
+    if pieces.get(other) is not some(:numeric | :day_phrase) { return false }
+    second = max(index, other)
+    gap = gap_before(text, line, second)
+    is_date_gap(gap) and gap.trim().size == 1 and starts_with_date(concat([
+      line[second - 1].in_text(text),
+      gap.trim(),
+      line[second].in_text(text),
+    ]))
+  })
 }
 
 // A day, a few words and a year are how most languages write a date, as in "6 de enero de 2027".
@@ -96,7 +114,7 @@ fn year_after_day(text: [u8], line: [Word], pieces: [Piece], day: Int) -> Int? {
 fn is_date_gap(gap: [u8]) -> Bool { gap.all(byte => separators.has(byte) or byte == ',') }
 
 fn introduces_year(word: [u8]) -> Bool {
-  is_one_of(word, ["in", "since", "until", "q1", "q2", "q3", "q4", "fy"])
+  is_one_of(word, ["in", "of", "since", "until", "q1", "q2", "q3", "q4", "fy"])
 }
 
 fn mark_around_month(text: [u8], line: [Word], pieces: [Piece], month: Int, edit found: [Verdict]) {
@@ -105,11 +123,12 @@ fn mark_around_month(text: [u8], line: [Word], pieces: [Piece], month: Int, edit
     var index = month + step, is_past_time = false, is_loose = false
     while 0 <= index < line.size {
       gap = gap_before(text, line, max(index, index - step))
-      if not is_date_gap(gap) { break }
+      is_and = gap == " & ".bytes
+      if not is_and and not is_date_gap(gap) { break }
       word = line[index].in_text(text)
 
       // The 12 of "job 12, Jan 6" and of "job 12 and Jan" needn't be a day.
-      if step < 0 and (gap.has(',') or is_one_of(word, ["and", "at"])) { is_loose = true }
+      if step < 0 and (is_and or gap.has(',') or is_loose_connector(word)) { is_loose = true }
 
       // Only a year can still come after the time and its zone, as in Jan 6 10:00:00 UTC 2027.
       match pieces[index] {
@@ -136,30 +155,34 @@ fn mark_around_month(text: [u8], line: [Word], pieces: [Piece], month: Int, edit
   for index in loose_members { mark(edit found, index, :date_unless_labelled) }
 }
 
+fn is_loose_connector(word: [u8]) -> Bool {
+  is_one_of(word, ["and", "or", "at", "until", "till", "through", "thru"])
+}
+
 fn is_time_zone(word: [u8]) -> Bool {
-  is_one_of(word, ["am", "pm", "utc", "gmt"])
+  is_one_of(word, ["am", "pm"])
+    or is_one_of(word[..word.skip(0, letters)], ["utc", "gmt"])
     or (word.size <= 5 and word.all(byte => byte is 'A'..='Z'))
 }
 
 // True if a date such as "2027 01 06" or "6. 1. 27" starts at this word.
 fn is_spaced_date(text: [u8], line: [Word], pieces: [Piece], first: Int) -> Bool {
   if first + 3 > line.size { return false }
-  gap = gap_before(text, line, first + 1)
-  if gap != gap_before(text, line, first + 2) or not gap.all(byte => separators.has(byte)) {
-    return false
-  }
+  gap = gap_before(text, line, first + 1).trim_chars(" ")
+  next_gap = gap_before(text, line, first + 2).trim_chars(" ")
+  if gap != next_gap or not gap.all(byte => separators.has(byte)) { return false }
 
   match (pieces[first], pieces[first + 1], pieces[first + 2]) {
     (:year, :short(a), :short(b)) | (:short(a), :short(b), :year) => is_day_and_month(a, b)
-    (:short(a), :short(b), :short(_)) => not gap.trim().is_empty() and is_day_and_month(a, b)
+    (:short(a), :short(b), :short(_)) => not gap.is_empty() and is_day_and_month(a, b)
     else => false
   }
 }
 
 // How many words the date that starts here has, if it's written as in [2027, 1, 6], or with an
-// hour, a minute and a second after that. Otherwise this is 0.
+// hour, a minute and a second after that. Otherwise this is 0. Some languages count months from 0.
 fn listed_date_size(text: [u8], line: [Word], pieces: [Piece], first: Size) -> Int {
-  if pieces[first..] is not [:year, :short(1..=12), :short(1..=31), ..] { return 0 }
+  if pieces[first..] is not [:year, :short(0..=12), :short(1..=31), ..] { return 0 }
   var size = 1
   for index in first + 1..min(first + 6, line.size) {
     if pieces[index] is not :short(0..=59) or gap_before(text, line, index) != ", ".bytes { break }
@@ -197,7 +220,7 @@ fn piece_of(word: [u8]) -> Piece {
   }
 
   if weekdays.any(day => abbreviates(word, day)) { return :weekday }
-  if is_one_of(word, ["of", "the", "to", "and", "at"]) { :connector } else { :other }
+  if is_one_of(word, ["of", "the", "to"]) or is_loose_connector(word) { :connector } else { :other }
 }
 
 // True for the numbers of 6Jan, Jan-2027 and Jan062027, but not for that of SEP-4417.

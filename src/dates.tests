@@ -84,3 +84,5 @@ test "a date is known in one word, whatever its year or order" {
   date = each("06JAN2027", "Jan062027", "2027Jan06", "6jan", "0000-00-00", "9999-12-31", "99-12-31")
   expect left_over(date) == ""
 }
+
+expect left_over("user 17 until Jan 6; user 12 & Jan; 1.2.3 4") == "17? 12? 1.2.3 4"
