@@ -342,3 +342,9 @@ test "a year is left alone after an ordinal or a zone's offset" {
   line = each("the 12th of 2027", "Wed Dec 06 12:00:00 GMT+01:00 2027", "Date(2027, 0, 6)")
   expect explained_by(sample.load([("jobs.csv", "id\n2027")]), line) == line
 }
+
+test "a label is obeyed in a form, a query, a comparison and a list with no commas" {
+  line =
+    each("job[id]=902", "job_ids[]=902", "GET /jobs?id=902", "job_id != 902", "\{JobIDs:[99 902]}")
+  expect explained(line) == line
+}
