@@ -164,3 +164,40 @@ test "a label that has a value of its own matters no more than any other key" (
   value = each("bob", if syntax.quotes_values { "" } else { "null" })
   expect_no_effect(before, syntax.field(key, [value]), syntax.field("color", [value]), after)
 }
+
+// How programs print an ID or a list of them. Each N is the ID.
+const printed: List<Text> = [
+  "kind[id]=N",
+  "kind_ids[]=N&kind_ids[]=N",
+  "filter[kind]=N",
+  "filter[kind_id]=N",
+  "GET /kinds?id=N",
+  "GET /api/kinds/?id=N&x",
+  "GET /kinds/N/logs",
+  "GET /x?kind=N",
+  "kind_id != N",
+  "kind_id <> N",
+  "kind_id >= N",
+  "kind_id !== N",
+  "kind_id := N",
+  `{:kind_id=>N}`,
+  `{"kind_id"=>"N"}`,
+  `{kindIDs:[N N N]}`,
+  "kinds [N N]",
+  "kinds: [N, N]",
+  `kinds: ["N" "N"]`,
+  "kinds (N, N)",
+  "--kind-id N",
+  `<kind id="N">`,
+]
+
+test "however a program prints a labelled ID, it's read just as it is in prose" {
+  kind = each("job", "account", "user", "team")
+  for number in numbers {
+    in_prose = explained("{kind} {number}").trim_prefix("{kind} ")
+    for pattern in printed {
+      line = pattern.replace("kind", kind)
+      expect explained(line.replace("N", number)) == line.replace("N", in_prose)
+    }
+  }
+}
