@@ -93,8 +93,15 @@ fn Survey.mention_at(self, index: Size, edit list: OpenList?, tables: Tables) ->
   if @verdicts[index] is :date or is_decimal_or_time(id) { return none }
   if @roles[index] is :count { return none }
 
-  label = @line.label_before(index, tables) else @line.list_label(index, list, tables)
-  list = label.map(its => OpenList { label: its, last_item: index })
+  own_label = @line.label_before(index, tables)
+  label = own_label else @line.list_label(index, list, tables)
+  is_bracketed = if own_label is none {
+    list?.is_bracketed else false
+  } else {
+    @line.gap_before(index).has('[')
+  }
+
+  list = label.map(its => OpenList { label: its, last_item: index, is_bracketed })
   if label?.meaning is some(:id_in(table_index)) {
     return if @line.has_unit_sign(index) { none } else { Mention { word, id, table_index } }
   }
@@ -213,15 +220,22 @@ fn Line.is_glue_after(self, index: Int, gap: [u8]) -> Bool {
     return gap.trim() == ".".bytes and is_one_of(@spelling(index), ["no", "nr"])
   }
 
-  // In "GET /jobs 200", the path has ended.
-  if @is_in_path(index) and gap.has(' ') { return false }
+  // In "GET /jobs 200", the path has ended. In "GET /jobs?id=7", it says what the ID is.
+  if @is_in_path(index) {
+    if gap.has(' ') { return false }
+    if gap is ['?'] | ['/', '?'] { return is_one_of(@spelling(index + 1), ["id", "ids"]) }
+  }
 
   // In user="" id=7, the key has had its value.
   if after_sign(gap) is some(value) and empty_values.any(empty => value.starts_with(empty)) {
     return false
   }
 
-  gap.skip(0, label_glue) == gap.size
+  // The rest of the sign may come after all of that, as in job[id]=7 and job != 7.
+  glue_end = gap.skip(0, label_glue)
+  sign = gap[glue_end..]
+  sign.is_empty()
+    or (sign is [']' | '!', '=', ..] and gap.skip(glue_end + 1, label_glue) == gap.size)
 }
 
 const empty_values: List<Text> = [`"" `, `'' `, `\"\" `, `\'\' `, `\\\"\\\" `]
@@ -363,8 +377,9 @@ fn Line.is_spoken_for(self, last: Int, label: Label, roles: [Role], tables: Tabl
       and longer.part_count > labels.name_parts(@spelling(next)).size)
 }
 
-// The latest labelled word, which a list such as "jobs 1, 2 and 3" may go on from.
-type OpenList { label: Label, last_item: Int }
+// The latest labelled word, which a list such as "jobs 1, 2 and 3" may go on from. One that's in
+// square brackets needs no commas.
+type OpenList { label: Label, last_item: Int, is_bracketed: Bool = false }
 
 const list_glue = ascii_set(" ,&#\"'\\")
 
@@ -377,7 +392,7 @@ fn Line.list_label(self, index: Int, list: OpenList?, tables: Tables) -> Label? 
   }
 
   goes_on = @has_list_glue_before(index) and match index - open.last_item {
-    1 => @gap_before(index).has(',') or @gap_before(index).has('&')
+    1 => open.is_bracketed or @gap_before(index).has(',') or @gap_before(index).has('&')
     2 => @has_list_glue_before(index - 1) and is_one_of(@spelling(index - 1), ["and", "or"])
     else => false
   }
