@@ -348,3 +348,8 @@ test "a label is obeyed in a form, a query, a comparison and a list with no comm
     each("job[id]=902", "job_ids[]=902", "GET /jobs?id=902", "job_id != 902", "\{JobIDs:[99 902]}")
   expect explained(line) == line
 }
+
+test "no note goes inside a picture that's sent to the terminal" {
+  line = each("\u{1b}P0;6;12q#6;2;17\u{1b}\\", "\u{1b}_Ga=T;902\u{1b}\\")
+  expect explained(line) == line
+}
