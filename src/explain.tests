@@ -174,6 +174,10 @@ table Hidden     | text: Str {
   charset        | "\u{1b}(B"
   title          | "\u{1b}]0;team 6\u{7}"
   link           | "\u{1b}]8;;/jobs/4417\u{1b}\\"
+  device_control | "\u{1b}P0;6;12q\u{1b}\\"
+  application    | "\u{1b}_Ga=T;902\u{1b}\\"
+  private        | "\u{1b}^ team 6\u{1b}\\"
+  other_string   | "\u{1b}X 902 \u{1b}\\"
   direction_mark | "\u{200e}"
   soft_hyphen    | "\u{ad}"
 }
