@@ -161,8 +161,9 @@ const intermediates = ascii_set_where(c => c is ' '..='/')
 fn escape_size(rest: [u8]) -> Int {
   final = match rest.get(1) {
     some('[') => rest.skip(2, csi_parameters)
-    // A title or a hyperlink ends with a bell, or before an escape that's a sequence of its own.
-    some(']') => {
+    // A string, such as a title, a hyperlink or a picture, ends with a bell, or before an escape
+    // that's a sequence of its own.
+    some(']' | 'P' | 'X' | '^' | '_') => {
       stop = 1 + (rest[1..].find_where(b => b == bell or b == escape) else return rest.size)
       return if rest[stop] == bell { stop + 1 } else { stop }
     }
