@@ -84,8 +84,7 @@ fn follows_date_word(text: [u8], line: [Word], pieces: [Piece], index: Int) -> B
   }
 }
 
-// True if only padding parts this number from the rest of a date, as in "2027-01- 6" or "6.
-// 1.2027".
+// True if only padding parts this number from the rest of a date, as in "2027-01- 6".
 fn completes_date(text: [u8], line: [Word], pieces: [Piece], index: Int) -> Bool {
   [index - 1, index + 1].any(other => {
     if pieces.get(other) is not some(:numeric | :day_phrase) { return false }

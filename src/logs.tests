@@ -201,3 +201,8 @@ test "however a program prints a labelled ID, it's read just as it is in prose" 
     }
   }
 }
+
+test "a quantity inside a quoted key is still one" {
+  line = each(`{"17 ms": 4}`, `{'17 users' = 4}`)
+  expect explained(line) == line
+}

@@ -430,8 +430,8 @@ fn Line.is_quantity(self, index: Int, tables: Tables) -> Bool {
 
   if index + 1 == @words.size or @gap_before(index + 1) != " ".bytes { return false }
 
-  // In "902 rows=5", the next word starts a field of its own.
-  if @is_key(index + 1) { return false }
+  // In "902 rows=5", the next word starts a field of its own. In "17 ms": 4, it only ends a key.
+  if @gap_before(index + 2).trim_start().starts_with("=") { return false }
   next = labels.lower_case(@spelling(index + 1))
   units.has(next) or tables.labels.ending([next]) is some(Label { is_plural: true, .. })
 }
