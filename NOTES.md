@@ -3,6 +3,11 @@
 ## Open questions
 - Rules 2 and 7 clash where a field's number could start a date. I kept rule 2, so a number that looks
   like a year gets no note in `date=6 janvier 2027`, and none in `retries=6 failed 2027` either.
+- Should the IDs in compact JSON, `"job_ids":[4417,4418]`, be named? They aren't, since `4417,4418`
+  could be a decimal. Inside a JSON list it can't be one.
+- How far do rules 2 and 4 reach where a line is unclear? A label after a slash or a written `\n`
+  (`scheduler/job 902`) is taken for the end of a path, and `INV#17` and `auth0|17` are two words.
+  REVIEWS.md lists these and the other cases to decide.
 
 ## Rules that must always hold
 1. Removing the annotations gives me back my input, byte for byte, whatever was in it.
@@ -22,18 +27,25 @@
 - `job-4417`, `4417.log`, `4417:retry` and `4417,4418` are each one word, and the last could be a
   decimal. A date, a time or a decimal is left alone even if a table lists it as an ID.
 - A date outweighs a label, as in `job 6 Jan`. Where the date is doubtful (`20270106`, `12 may`,
-  `in 2027`, `6 janvier 2027`, `[2027, 1, 6]`), a label outweighs it. Month names, plurals and units
-  are English. A tab or `|` separates columns, so a date doesn't run across one.
-- Some dates aren't known as such, and their day may be named: one in another language with no year
-  (`6 janvier`), a weekday and a comma with no month (`Mon, 6`), and the 12 of `Dec 6 or 12`.
-- Colors, titles, hyperlinks and invisible characters change no note. A note goes before any of them
-  that follow its ID.
-- A number with no label is left alone in a path, straight after `word:` or `word[`, before `::`, and
-  after a word such as `order_id` that no table answers to, even outside a field. A backslash beside it
-  counts as a path, so `\"id\":\"902\"` gets no note.
+  `in 2027`, `6 janvier 2027`, `[2027, 1, 6]`, `17 until Jan 6`), a label outweighs it. Month names,
+  plurals and units are English. A tab or `|` separates columns, so a date doesn't run across one.
+- A word is only a date if its numbers could be one's. `SEP-4417` and `12-34-56` may be IDs, but
+  `SEP-17`, `SEP-2027` and `1.2.10` may not. Beside a month's name, years go from 1500 to 2199.
+- Some dates aren't known as such, and their parts may be named: one in another language with no year
+  (`6 janvier`), one with no month's name and only two numbers (`12 / 2027`), a time written with
+  spaces, a year after a zone such as `Europe/Paris`, and Go's `time.Date(2027, time.December, 6)`.
+- Colors, titles, hyperlinks, inline pictures and invisible characters change no note. A note goes
+  before any of them that follow its ID.
+- A number with no label is left alone in a path, straight after `word:`, `]:` or `word[`, beside `::`,
+  and after a word such as `order_id` that no table answers to, even outside a field. A backslash beside
+  it counts as a path, so `\"id\":\"902\"` gets no note.
+- No label reaches into an IPv6 address, as in `host ::1`, but `job::7` is a labelled ID.
 - A field's number may have a sign: `offset=-1` is left alone even if a table lists `-1`.
 - A label belongs to one table. A clash, a blank or repeated ID, or a malformed row stops the program
   before it prints anything.
+- A .tsv file is cut at its tabs if its header has one. Otherwise a table's header decides between
+  commas, semicolons, tabs and bars. In either, a cell may be put in quotes.
+- A note shows a table's name in the singular, and may guess a rare one wrongly, as `heroe` for heroes.
 - A chain stops at a row that has a settled note of its own on the same line, and follows no row
   twice. Several links are shown as `-> (a; b)`, and a broken one as `owner 9 (not found)`.
 - A link cell that's empty, `NULL`, `null` or `\N` is no link. A row with no name is shown by its ID.

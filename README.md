@@ -28,9 +28,11 @@ output was lost.
 Each UTF-8 `.csv` or `.tsv` file in the folder is a table with a header row. See example/tables.
 
 - The file's name is its **label**. accounts.csv answers to `account`, `accounts`, `account_id`,
-  `billingAccountId` and so on.
+  `AWSAccountId` and so on, in capitals or not. Put an irregular singular, such as `analysis`, in
+  labels.txt.
 - The **ID** is in the column `id` or `account_id`, or else the first. The **name** is in `name`,
-  `account_name`, `title` or `account`, or else the first other column that isn't a link.
+  `account_name`, `title` or `account`, or else the first other column that isn't a link. `ACCOUNTID`
+  and `accounts_id` count as `account_id`.
 - A column that's named for a label, such as `team` or `backup_team_id`, is a **link** to that table.
 - An optional labels.txt adds labels, and words whose numbers aren't IDs:
 
@@ -41,11 +43,13 @@ Each UTF-8 `.csv` or `.tsv` file in the folder is a table with a header row. See
 1. Digits in a date, a decimal or a longer identifier are left alone. So are numbers that are plainly
    something else, such as `17 ms`, `port 902` and `sshd[902]`, and those that a [field](#fields)
    rules out.
-2. A label right before an ID decides its table, as in `job 4417`, `"job_id":4417`, `/jobs/4417` and
-   `jobs 4417, 4418`. If that table doesn't have the ID, there's no annotation.
+2. A label right before an ID decides its table, as in `job 4417`, `"job_id":4417`, `/jobs/4417`,
+   `job[id]=4417`, `jobs 4417, 4418` and `jobs [4417 4418]`. If that table doesn't have the ID, there's
+   no annotation.
 3. Otherwise, the row that the most IDs on the line point to wins. Another ID points to a row if one
    leads to the other within four links, and the same ID does if it's labelled elsewhere on the line.
-4. Between equals, the nearest label within four words wins, unless it has a value of its own.
+4. Between equals, the nearest label within four words wins, unless it has an ID of its own or is a
+   field's key. A key does count for the numbers inside its own object.
 5. Readings that are still equal are all shown, with `|` between them. A number that's in one table
    and has no evidence is marked `maybe`.
 
@@ -96,7 +100,8 @@ checked as the program runs, and it's only tested that no line makes it panic.
   `-`, and is never joined to a digit by `,`, `/` or `:`. On a line of ASCII with no escapes, that holds
   of the line itself. On any other, it holds once hidden text is skipped and punctuation is made ASCII,
   which loses and reorders nothing else. A color code is skipped exactly. Where other escapes end, which
-  characters are invisible, and what each punctuation mark counts as, are only tested.
+  characters are invisible, and what each punctuation mark counts as, are only tested. Other signs may
+  part a word, so the 17 of `INV#17` or `auth0|17` can get a note.
 - **Decimals and dates get no note.** That covers a word such as `3.14` or `3,14`, even if a table
   lists it, and any word that was found to be in a date. A doubtful date needs a label to get one.
   Finding dates is only tested.
@@ -107,6 +112,7 @@ checked as the program runs, and it's only tested that no line makes it panic.
 - **A label is obeyed.** An ID that was found to have a label right before it is only read from that
   label's table. A number with such a label is always looked up, unless it's in a date, is a count, or
   touches a currency or percent sign. Finding labels, and carrying one along a list, are only tested.
+  Where a label is missed, as in `scheduler/job 902`, the number may be named from another table.
 - **Names and links come from the tables.** Beside its fixed words and signs, a note has only its
   rows' kinds and names, and links that are each in a cell of the row that they're shown after.
   `(not found)` means that there's no such row. Square brackets and control characters in a name are
@@ -120,6 +126,6 @@ checked as the program runs, and it's only tested that no line makes it panic.
 
 The tests compare whole notes with a separate model, on generated lines, on tables with branching,
 broken and circular links, at depths up to 6, and with and without guesses. Others generate dates in
-21 forms, lines full of hidden text, fields, table files, and input that arrives in pieces. Scripts try
-live output, a full disk and large input. Beside a table of a million rows, it took 310 MB and about
-70,000 lines a second.
+28 forms, IPv6 addresses, spellings of labels, lines full of hidden text, fields, table files, and input
+that arrives in pieces. Scripts try live output, a full disk and large input. Beside a table of a million
+rows, it took 310 MB and about 70,000 lines a second.
