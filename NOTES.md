@@ -1,13 +1,7 @@
 # Notes
 
 ## Open questions
-- Rules 2 and 7 clash where a field's number could start a date. I kept rule 2, so a number that looks
-  like a year gets no note in `date=6 janvier 2027`, and none in `retries=6 failed 2027` either.
-- Should the IDs in compact JSON, `"job_ids":[4417,4418]`, be named? They aren't, since `4417,4418`
-  could be a decimal. Inside a JSON list it can't be one.
-- How far do rules 2 and 4 reach where a line is unclear? A label after a slash or a written `\n`
-  (`scheduler/job 902`) is taken for the end of a path, and `INV#17` and `auth0|17` are two words.
-  REVIEWS.md lists these and the other cases to decide.
+None.
 
 ## Rules that must always hold
 1. Removing the annotations gives me back my input, byte for byte, whatever was in it.
@@ -18,7 +12,7 @@
    filter.
 6. I see each line as soon as it arrives, and it's still one line.
 7. A number that its field says is something else, or a count, is never named, and never changes which
-   table another number is read from.
+   table another number is read from. Where it could start a date, rule 2 wins.
 
 ## Other rules
 - An ID matches only as a whole word, exactly as its table spells it: `0902` isn't `902`.

@@ -85,8 +85,21 @@ A line can't always tell what a key means, so these rules have limits:
   labelled IDs.
 - Anything else is prose, and may still get a false name: `workers: 6`, `workers == 6`, `ticket=#17`,
   `"msg":"6 idle"`, the 12 of `workers=6, 12`, and a list that's nested or cut off.
-- A field's number can still be part of a date or a phrase. In `day=6 janvier 2027` and `try=3 of 12`,
-  both numbers are left alone.
+- A field's number can still be part of a date or a phrase. In `date=6 janvier 2027` and `try=3 of 12`,
+  both numbers are left alone, and so are those of `retries=6 failed 2027`.
+
+## Other limits
+- A date outweighs a label, so `user 17 Jan Smith`, `release 1.2.10` and `ticket SEP-17` get no note.
+- Other forms of label, such as `scheduler/job 902`, `job_ids[0]=902` and `**job** 902`, aren't known,
+  so their numbers may be named from another table.
+- `#` and `|` part words. The 17 of `INV#17` or `auth0|17` may get a note, and an ID that has either
+  sign is never found.
+- Month names are English, so the 6 of `6 janvier` may get a note if no year follows. So may a part of
+  a date that's split by tabs, and a number in a color code that's written out, as in `\x1b[1;31;17m`.
+- Names keep their `|` and `->`, which can look like a tie or a link.
+- Only a newline ends a line, so progress lines that end in a lone CR wait for one.
+- Lines and notes have no limit on length. A line of 49 MB can take 2 GB of memory, and only `--depth`
+  shortens the notes of rows with many links.
 
 ## What's proved and what's tested
 Each of these is proved for any line and any loaded tables, as long as the call returns. Indexes are
@@ -100,8 +113,8 @@ checked as the program runs, and it's only tested that no line makes it panic.
   `-`, and is never joined to a digit by `,`, `/` or `:`. On a line of ASCII with no escapes, that holds
   of the line itself. On any other, it holds once hidden text is skipped and punctuation is made ASCII,
   which loses and reorders nothing else. A color code is skipped exactly. Where other escapes end, which
-  characters are invisible, and what each punctuation mark counts as, are only tested. Other signs may
-  part a word, so the 17 of `INV#17` or `auth0|17` can get a note.
+  characters are invisible, and what each punctuation mark counts as, are only tested. Other signs,
+  such as `#` and `|`, may part a word.
 - **Decimals and dates get no note.** That covers a word such as `3.14` or `3,14`, even if a table
   lists it, and any word that was found to be in a date. A doubtful date needs a label to get one.
   Finding dates is only tested.
