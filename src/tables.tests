@@ -185,3 +185,15 @@ test "a .tsv file with no quoting is cut at its tabs and nowhere else" (
     expect lookup([("jobs.tsv", text)], "{id}") == ["job {phrase(name)}"]
   }
 }
+
+test "a .tsv table whose stray quotes would swallow rows is refused" {
+  text = "id\tname\n1\t\"Big Al\n2\tBea\n3\tMonitor 27\"\n4\tDee\n"
+  expect problem([("users.tsv", text)])
+    == "users.tsv:2: a quoted cell has both a tab and a line break, so it may hide other rows"
+}
+
+test "a quoted cell with only a tab or only a line break is loaded" {
+  files = [("users.tsv", "id\tname\n1\t\"Big\nAl\"\n2\t\"Bea\tRay\"\n3\tMonitor 27\"\n")]
+  expect ["1", "2", "3"].flat_map(id => lookup(files, id))
+    == ["user Big\nAl", "user Bea\tRay", `user Monitor 27"`]
+}
