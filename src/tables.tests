@@ -197,3 +197,33 @@ test "a quoted cell with only a tab or only a line break is loaded" {
   expect ["1", "2", "3"].flat_map(id => lookup(files, id))
     == ["user Big\nAl", "user Bea\tRay", `user Monitor 27"`]
 }
+
+table Stray | text: Str {
+  neither   | "Bea"
+  opens     | `"Big Al`
+  closes    | `Monitor 27"`
+}
+
+test "a table with stray quotes has all of its rows, or is refused where a quote opens" {
+  file = each("users.tsv", "users.csv")
+  line_end = each("\n", "\r\n")
+  is_id_first = each(true, false)
+  rows = [each(Stray.all), each(Stray.all), each(Stray.all), each(Stray.all)]
+  var text: Text = line_end
+  for index, name in rows {
+    id = if index == 0 { "id" } else { "{index}" }
+    text.add(if is_id_first { "{id}\t{name.text}" } else { "{name.text}\t{id}" })
+    text.add(line_end)
+  }
+
+  if rows.find(:opens) is some(open) {
+    // A quote that opens a second cell is itself the mistake that's reported.
+    next = rows[open + 1..].find_where(name => name is not :neither).map(at => open + 1 + at)
+    faulty = if next is some(at) and rows[at] is :opens { at } else { open }
+    expect problem([(file, text)]).starts_with("{file}:{faulty + 2}: ")
+  } else {
+    for index, name in rows[1..] {
+      expect lookup([(file, text)], "{index + 1}") == ["user {name.text}"]
+    }
+  }
+}
