@@ -10,6 +10,7 @@ fn with_tool(scene: fn()) {
       ("t/jobs.csv", "id,name,team_id\n7,sync,3\n"),
       ("t/teams.csv", "id,name\n3,Ops\n"),
       ("bad/jobs.csv", "id,name\n7,a\n7,b\n"),
+      ("stray/users.tsv", "id\tname\n1\t\"Big Al\n2\tBea\n3\tMonitor 27\"\n4\tDee\n"),
       ("empty/README", ""),
       ("annotated", "job 7 [= sync]\r\nend [= x]"),
     ],
@@ -44,6 +45,7 @@ test "text that was annotated twice is restored by stripping it twice" with scen
 test "a mistake in the tables or the options stops the tool before it prints" with scenarios {
   (arguments, message) = each(
     ("-t bad", "explain-ids: jobs.csv:3: the ID 7 is listed twice\n"),
+    ("-t stray", "explain-ids: users.tsv:2: a quoted cell has both a tab and a line break"),
     ("-t empty", "explain-ids: the folder of tables has no .csv or .tsv file\n"),
     ("-t x", "explain-ids: x: no such file or folder\n"),
     ("", "give --tables DIR, or --strip"),

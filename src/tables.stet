@@ -110,11 +110,13 @@ fn read_table(file: SourceFile, name: Str, known: Labels) -> Table {
     fail LoadError { file: file.name, line: none, message: "there's no header row" }
   }
 
+  if separator == '\t' { refuse_hidden_rows(file, reader.names, reader.line) }
   kind = labels.singular_parts(name).join(" ")
   columns = choose_columns(reader.names, name, known)
   var rows = List<Row>(), by_id = Map<Text, Size>()
   while reader.next() {
     cells = reader.row
+    if separator == '\t' { refuse_hidden_rows(file, cells, reader.line) }
     if cells.all(cell => cell.is_blank()) { continue }
     id = cells[columns.id].trim()
     if id.is_empty() or by_id.has(id) {
@@ -131,6 +133,14 @@ fn read_table(file: SourceFile, name: Str, known: Labels) -> Table {
   }
 
   Table { kind, links: columns.links, rows, by_id }
+}
+
+// A stray quote that opens a cell takes in every row up to the next that ends in one.
+fn refuse_hidden_rows(file: SourceFile, cells: [Text], line: Int) {
+  if cells.any(cell => cell.has('\t') and cell.has('\n')) {
+    message = "a quoted cell has both a tab and a line break, so it may hide other rows"
+    fail LoadError { file: file.name, line, message }
+  }
 }
 
 type Columns { id: Size, name: Size?, links: List<LinkColumn> }

@@ -95,6 +95,13 @@ test "every cell is found in its own row, however the file is laid out" (
     text.add(line_end + cells.join(separator))
   }
 
+  if separator == "\t"
+      and names.find_where(name => name.has('\t') and name.has('\n')) is some(bad) {
+    line = 2 + bad + names[..bad].sum(name => name.count("\n"))
+    expect problem([("jobs.csv", text)]).starts_with("jobs.csv:{line}: a quoted cell has both")
+    return
+  }
+
   for id, (_, target) in rows {
     expect lookup([("jobs.csv", text)], "{id}")
       == ["job {names[id]} next job={names.get(target) else "?"}"]
@@ -216,7 +223,11 @@ test "a table with stray quotes has all of its rows, or is refused where a quote
     text.add(line_end)
   }
 
-  if rows.find(:opens) is some(open) {
+  if file == "users.csv" and rows[0] is :opens {
+    // This header isn't taken for a tab-separated one, so the file is refused as any CSV would be.
+    refusal = problem([(file, text.replace("\t", "x"))])
+    expect refusal != "none" and problem([(file, text)]) == refusal
+  } else if rows.find(:opens) is some(open) {
     // A quote that opens a second cell is itself the mistake that's reported.
     next = rows[open + 1..].find_where(name => name is not :neither).map(at => open + 1 + at)
     faulty = if next is some(at) and rows[at] is :opens { at } else { open }
