@@ -238,3 +238,17 @@ test "a table with stray quotes has all of its rows, or is refused where a quote
     }
   }
 }
+
+test "a column of names beside its column of IDs is no second link" {
+  files = [
+    ("accounts.csv", "id,name\n902,Acme Corp\n903,Globex\n"),
+    (
+      "jobs.csv",
+      "id,account,account_id,summary\n4417,Acme Corp,902,nightly\n4418,Globex,,invoices",
+    ),
+    ("sites.csv", "id,name,account,backup_account_id\n5,Leeds,902,903\n"),
+  ]
+  expect lookup(files, "4417") == ["job nightly account=Acme Corp"]
+  expect lookup(files, "4418") == ["job invoices"]
+  expect lookup(files, "5") == ["site Leeds account=Acme Corp backup account=Globex"]
+}
