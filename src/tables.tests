@@ -252,3 +252,34 @@ test "a column of names beside its column of IDs is no second link" {
   expect lookup(files, "4418") == ["job invoices"]
   expect lookup(files, "5") == ["site Leeds account=Acme Corp backup account=Globex"]
 }
+
+test "a column that's a link's name without its word for ID changes nothing" {
+  stem = each("account", "Owner", "service account")
+  word = each("_id", "ID", " No", "-uuid", "_nr", "Num", "_number", "id")
+  cell = each("902", "", "NULL", "9")
+  others = [
+    ("accounts.csv", "id,name\n902,Acme"),
+    ("labels.txt", "accounts: owner"),
+    ("service_accounts.csv", "id,name\n902,Robot"),
+  ]
+  var header: List<Text> = ["id", "{stem}{word}", "backup_account_id", "summary"]
+  var row: List<Text> = ["7", cell, "902", "sync"]
+  without = "{header.join(",")}\n{row.join(",")}"
+  position = each(0..=4)
+  header.insert(position, stem)
+  row.insert(position, "Acme")
+  with_both = "{header.join(",")}\n{row.join(",")}"
+  expect lookup(others + [("jobs.csv", with_both[..])], "7")
+    == lookup(others + [("jobs.csv", without[..])], "7")
+}
+
+test "columns that differ in any other way are two links" {
+  columns = each("account_id,account_uuid", "account,owner_id", "domi,domino")
+  jobs = "id,name,{columns}\n7,sync,902,902"
+  files = [
+    ("accounts.csv", "id,name\n902,Acme"),
+    ("jobs.csv", jobs[..]),
+    ("labels.txt", "accounts: owner, domi, domino"),
+  ]
+  expect lookup(files, "7") is [job] and job.count("=Acme") == 2
+}
