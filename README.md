@@ -34,6 +34,8 @@ Each UTF-8 `.csv` or `.tsv` file in the folder is a table with a header row. See
   `account_name`, `title` or `account`, or else the first other column that isn't a link. `ACCOUNTID`
   and `accounts_id` count as `account_id`.
 - A column that's named for a label, such as `team` or `backup_team_id`, is a **link** to that table.
+  If two links' names differ only by a word for ID, as `team` and `team_id` do, the one without it is
+  ignored.
 - A tab-separated table is refused if a quoted cell has both a tab and a line break, since that's how
   a stray quote swallows rows.
 - An optional labels.txt adds labels, and words whose numbers aren't IDs:

@@ -20,7 +20,7 @@ pub data Link { role: Str, id: Str, target: RowKey? }
 
 // `linked_ids` has a cell for each of its table's link columns.
 type Row { id: Text, name: Text, linked_ids: List<Text> }
-type LinkColumn { position: Size, role: Text, table_index: Size }
+type LinkColumn { position: Size, role: Text, table_index: Size, has_id_word: Bool }
 
 // `kind` is what one row is called, such as "account".
 type Table { kind: Text, links: List<LinkColumn>, rows: List<Row>, by_id: Map<Text, Size> }
@@ -167,7 +167,18 @@ fn choose_columns(header: [Text], name: Str, known: Labels) -> Columns {
     }
   }
 
-  Columns { id, name: preferred_name else spare.first(), links }
+  Columns {
+    id,
+    name: preferred_name else spare.first(),
+    links: links.filter(link => not links.any(other => other.replaces(link, titles))),
+  }
+}
+
+// Beside account_id, the column account most likely has the account's name.
+fn LinkColumn.replaces(self, other: LinkColumn, titles: [Text]) -> Bool {
+  @has_id_word
+    and titles[@position].strip_prefix(titles[other.position]) is some(rest)
+    and labels.is_id_word(rest)
 }
 
 // The columns owner, owners_id and backup_owner_id are links, but owners and is_owner aren't.
@@ -179,7 +190,7 @@ fn link_column(position: Size, title: Str, known: Labels) -> LinkColumn? {
   is_one = not label.is_plural or parts[parts.size - 1] is "id" | "uuid"
   if not is_one or (not says_id and label.part_count < parts.size) { return none }
   role = parts[..if says_id { parts.size - 1 } else { parts.size }].join(" ")
-  LinkColumn { position, role, table_index }
+  LinkColumn { position, role, table_index, has_id_word: says_id or label.has_id_word }
 }
 
 pub spec fn Tables.has_row(self, key: RowKey) -> Bool {
