@@ -40,3 +40,70 @@ test "a label before IN labels each item of its list" {
     )
   )
 }
+
+table Id  | text: Str {
+  team    | "6"
+  user    | "17"
+  several | "902"
+  job     | "4417"
+  unknown | "99"
+  letters | "ops"
+  mixed   | "j-7f3"
+  compact | "20270106"
+  date    | "2027-12-06"
+  decimal | "6.12"
+  null    | "NULL"
+}
+
+table Kind | label: Str {
+  job      | "job"
+  account  | "account"
+  owner    | "owner"
+  team     | "team"
+  service  | "service account"
+}
+
+// The ID with the note that it has right after its label, if any.
+fn Kind.noted(self, id: Id) -> Text { explained("{@label} {id.text}").trim_prefix("{@label} ") }
+
+type Ids = List<Id> where 1 <= it.size <= 6
+
+test "each item after IN is read just as it is right after the label" (kind: Kind, ids: Ids) {
+  for subject in ["K", "K id", "t.K_id", `"t"."K_id"`, `\"K_id\"`, "`K_id`", "[K_id]", "Ks"] {
+    for operator in ["IN (", "in(", "NOT IN ( ", "Not\tin  ("] {
+      for (quote, comma) in [("", ", "), ("", " , "), ("'", ","), (`"`, ", "), (`\'`, ",")] {
+        start = "{subject.replace("K", kind.label)} {operator}{quote}"
+        joint = quote + comma + quote
+        items = ids.map(id => copy id.text).join(joint)
+        noted = ids.map(id => kind.noted(id)).join(joint)
+        expect explained("job 4417 {start}{items}{quote})").ends_with("] {start}{noted}{quote})")
+      }
+    }
+  }
+}
+
+test "IN is like any other word unless it's between a table's label and such a list" {
+  line = each(
+    "job IN (SELECT 902)",
+    "job IN (SELECT 6, 902 FROM x)",
+    "job IN (902, 6 + 12)",
+    "job IN ('902, 17')",
+    "job IN ('902', 'a b')",
+    "job IN ((902, 17))",
+    "job IN (902, 17",
+    "job IN [902, 17]",
+    "job IN 902",
+    "job, IN (902)",
+    "job=IN (902)",
+    "GET /jobs IN (902)",
+    "status IN (902, 17)",
+    "NOT IN (902)",
+  )
+  expect explained(line) == explained(line.replace("IN", "XX")).replace("XX", "IN")
+}
+
+test "a label with a list of its own settles no number outside it" {
+  (_, some(tie)) = explained("saw 902").cut(' ') else panic("it has a space")
+  list = each("(31 [= Priya Nair])", "(NULL, 99)")
+  expect_notes("{tie} where {each("user_ids IN", "user id in", "user NOT IN")} {list} and {tie}")
+}
