@@ -50,6 +50,8 @@ Each UTF-8 `.csv` or `.tsv` file in the folder is a table with a header row. See
 2. A label right before an ID decides its table, as in `job 4417`, `"job_id":4417`, `/jobs/4417`,
    `job[id]=4417`, `jobs 4417, 4418` and `jobs [4417 4418]`. If that table doesn't have the ID, there's
    no annotation.
+   - A label before `IN` or `NOT IN` labels each item of a list of single words, bare or quoted, as in
+     `owner_id IN (902, '31')`. A subquery isn't such a list, and nor is one that's cut off.
 3. Otherwise, the row that the most IDs on the line point to wins. Another ID points to a row if one
    leads to the other within four links, and the same ID does if it's labelled elsewhere on the line.
 4. Between equals, the nearest label within four words wins, unless it has an ID of its own or is a

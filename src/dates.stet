@@ -1,5 +1,5 @@
 // Finds the words that belong to a date, even one that's spread over several words.
-import ./words { Word, is_one_of }
+import ./words { Word, gap_before, is_one_of }
 
 // A date like 20270106, or the 12 in "12 may", is read as an ID if it has a label.
 pub type Verdict = not_date | date_unless_labelled | date
@@ -65,10 +65,6 @@ pub fn verdicts(text: [u8], line: [Word]) -> List<Verdict> {
 
 fn mark(edit found: [Verdict], index: Int, verdict: Verdict) {
   if found[index] is not :date { found[index] = verdict }
-}
-
-fn gap_before(text: [u8], line: [Word], index: Int) -> [u8] {
-  text[line[index - 1].end..line[index].start]
 }
 
 // True for the last number of "in 2027", "01/06 2027", "Wed 6" and "Wed, the 6".

@@ -2,6 +2,7 @@
 import ./dates { Verdict, digits }
 import ./fields { Field }
 import ./labels { Label }
+import ./sql_lists
 import ./tables { Tables }
 import ./words { Word, is_one_of }
 
@@ -14,7 +15,31 @@ pub data Hint { table_index: Size, nearness: Size }
 
 const hint_reach = 4
 
-type Line { text: [u8], words: [Word] }
+// `item_labels` has the label of each item in a list such as job IN (7, 8). `list_owners` has the
+// last word of each such label whose list has an ID.
+type Line {
+  text: [u8],
+  words: [Word],
+  item_labels: Map<Int, Label> = Map(),
+  list_owners: Set<Int> = Set(),
+}
+
+fn Line.new(tables: Tables, text: [u8], all_words: [Word]) -> Line {
+  from text, all_words
+  claim result.text == text and result.words == all_words
+
+  var line = Line { text, words: all_words }
+  for list in sql_lists.find(text, all_words) {
+    label = line.label_ending_at(list.subject, tables) else continue
+    if label.meaning is :not_an_id or line.is_in_path(list.subject) { continue }
+    for item in list.items {
+      line.item_labels[item] = label
+      if may_be_id(line.spelling(item), tables) { line.list_owners.add(list.subject) }
+    }
+  }
+
+  line
+}
 
 // What's known of each word before any is picked.
 type Survey { line: Line, verdicts: List<Verdict>, roles: List<Role> }
@@ -22,7 +47,7 @@ type Survey { line: Line, verdicts: List<Verdict>, roles: List<Role> }
 fn Survey.new(tables: Tables, text: [u8], all_words: [Word]) -> Survey {
   from text, all_words
 
-  line = Line { text, words: all_words }
+  line = Line(tables, text, all_words)
   verdicts = dates.verdicts(text, all_words)
   Survey { line, verdicts, roles: line.roles(verdicts, tables) }
 }
@@ -201,12 +226,7 @@ fn is_decimal_or_time(word: [u8]) -> Bool {
 
 fn Line.spelling(self, index: Int) -> [u8] { @words[index].in_text(@text) }
 
-// What lies between a word and the one before it. `index` may be one past the last word.
-fn Line.gap_before(self, index: Int) -> [u8] {
-  start = if index > 0 { @words[index - 1].end } else { 0 }
-  end = if index < @words.size { @words[index].start } else { @text.size }
-  @text[start..end]
-}
+fn Line.gap_before(self, index: Int) -> [u8] { words.gap_before(@text, @words, index) }
 
 // What may stand between a label and its ID, as in job #7, "job": {"id": 7} or /jobs/7.
 const label_glue = ascii_set(" \t=:#/\\\"'`([\{<>")
@@ -254,6 +274,7 @@ fn Line.is_key(self, index: Int) -> Bool { after_sign(@gap_before(index + 1)) is
 fn Line.is_in_path(self, index: Int) -> Bool { @gap_before(index).last() is some('/' | '\\') }
 
 fn Line.label_before(self, index: Int, tables: Tables) -> Label? {
+  if @item_labels.get(index) is some(label) { return label }
   if not @is_glued_to_previous(index) or @is_first_ipv6_group(index) { return none }
   @label_ending_at(index - 1, tables)
 }
@@ -364,7 +385,7 @@ fn Line.is_inside_value(self, index: Int, key: Int) -> Bool {
 // True if the label that ends at this word is about something else: its own ID, a count before it,
 // a path, or a longer label that it's the start of.
 fn Line.is_spoken_for(self, last: Int, label: Label, roles: [Role], tables: Tables) -> Bool {
-  if @is_in_path(last) { return true }
+  if @is_in_path(last) or @list_owners.has(last) { return true }
 
   // The 6 of "workers=6 users" belongs to its key, so it counts no users.
   follows_number =

@@ -5,6 +5,24 @@ pub data Word { start: Size, end: Size }
 
 pub fn Word.in_text(self, text: [u8]) -> [u8] { text[@start..@end] }
 
+const quote_bytes = ascii_set("\"'`\\")
+
+// Takes in the quotes around a word that's alone in them, and any backslashes that escape them.
+pub fn Word.with_quotes(self, text: [u8]) -> Word {
+  start = text[..@start].trim_end_chars(quote_bytes).size
+  quote = text[start..@start]
+  if text[@end..].starts_with(quote) { Word { start, end: @end + quote.size } } else { self }
+}
+
+// What lies between a word and the one before it. `index` may be one past the last word.
+pub fn gap_before(text: [u8], line: [Word], index: Int) -> [u8] {
+  from text
+
+  start = if index > 0 { line[index - 1].end } else { 0 }
+  end = if index < line.size { line[index].start } else { text.size }
+  text[start..end]
+}
+
 // Capitals make no difference.
 pub fn is_one_of(word: [u8], choices: [Str]) -> Bool {
   choices.any(choice => word.equals_no_case_ascii(choice))
