@@ -107,3 +107,14 @@ test "a label with a list of its own settles no number outside it" {
   list = each("(31 [= Priya Nair])", "(NULL, 99)")
   expect_notes("{tie} where {each("user_ids IN", "user id in", "user NOT IN")} {list} and {tie}")
 }
+
+test "a label counts after a written newline, return or tab" {
+  expect_notes(
+    each(
+      `{"msg":"job 4417 [= nightly -> account Acme Corp] failed\nuser 902 [= Lee Chen] told"}`,
+      `{"msg":"failed\r\njob 902"}`,
+      `{"msg":"failed\tuser=902 [= Lee Chen]"}`,
+      `C:\teams\6 [= Payments]`,
+    )
+  )
+}
