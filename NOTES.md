@@ -33,6 +33,9 @@ None.
 - A number with no label is left alone in a path, straight after `word:`, `]:` or `word[`, beside `::`,
   and after a word such as `order_id` that no table answers to, even outside a field. A backslash beside
   it counts as a path, so `\"id\":\"902\"` gets no note.
+- A written `\n`, `\r` or `\t` before a table's label is an escape, however many backslashes it has,
+  unless a folder follows, as in `music\tracks\5`. In a path that starts with a drive, the label must
+  also be all that's left of the path: `C:\nuser 902` is labelled, and `C:\new_user 902` isn't.
 - No label reaches into an IPv6 address, as in `host ::1`, but `job::7` is a labelled ID.
 - A field's number may have a sign: `offset=-1` is left alone even if a table lists `-1`.
 - A label belongs to one table. A clash, a blank or repeated ID, or a malformed row stops the program

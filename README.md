@@ -52,6 +52,8 @@ Each UTF-8 `.csv` or `.tsv` file in the folder is a table with a header row. See
    no annotation.
    - A label before `IN` or `NOT IN` labels each item of a list of single words, bare or quoted, as in
      `owner_id IN (902, '31')`. A subquery isn't such a list, and nor is one that's cut off.
+   - A table's label straight after a written `\n`, `\r` or `\t` counts as it would after a space, as in
+     `"failed\nuser 902"`. The folders of a path such as `C:\teams\6` keep their first letters.
 3. Otherwise, the row that the most IDs on the line point to wins. Another ID points to a row if one
    leads to the other within four links, and the same ID does if it's labelled elsewhere on the line.
 4. Between equals, the nearest label within four words wins, unless it has an ID of its own or is a

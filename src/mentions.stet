@@ -1,5 +1,6 @@
 // Picks out the words of a line that may be IDs, and reads the labels around them.
 import ./dates { Verdict, digits }
+import ./escapes
 import ./fields { Field }
 import ./labels { Label }
 import ./sql_lists
@@ -16,10 +17,12 @@ pub data Hint { table_index: Size, nearness: Size }
 const hint_reach = 4
 
 // `item_labels` has the label of each item in a list such as job IN (7, 8). `list_owners` has the
-// last word of each such label whose list has an ID.
+// last word of each such label whose list has an ID. `escaped` has the words that start with an
+// escape's letter and then a label, as in \nuser.
 type Line {
   text: [u8],
   words: [Word],
+  escaped: Set<Int>,
   item_labels: Map<Int, Label> = Map(),
   list_owners: Set<Int> = Set(),
 }
@@ -28,7 +31,8 @@ fn Line.new(tables: Tables, text: [u8], all_words: [Word]) -> Line {
   from text, all_words
   claim result.text == text and result.words == all_words
 
-  var line = Line { text, words: all_words }
+  escaped = escapes.before_labels(tables.labels, text, all_words)
+  var line = Line { text, words: all_words, escaped }
   for list in sql_lists.find(text, all_words) {
     label = line.label_ending_at(list.subject, tables) else continue
     if label.meaning is :not_an_id or line.is_in_path(list.subject) { continue }
@@ -271,7 +275,13 @@ fn after_sign(gap: [u8]) -> [u8]? {
 
 fn Line.is_key(self, index: Int) -> Bool { after_sign(@gap_before(index + 1)) is not none }
 
-fn Line.is_in_path(self, index: Int) -> Bool { @gap_before(index).last() is some('/' | '\\') }
+fn Line.is_in_path(self, index: Int) -> Bool {
+  @gap_before(index).last() is some('/' | '\\') and not @escaped.has(index)
+}
+
+fn Line.name_parts(self, index: Int) -> List<Text> {
+  labels.name_parts(@spelling(index)[if @escaped.has(index) { 1 } else { 0 }..])
+}
 
 fn Line.label_before(self, index: Int, tables: Tables) -> Label? {
   if @item_labels.get(index) is some(label) { return label }
@@ -280,10 +290,10 @@ fn Line.label_before(self, index: Int, tables: Tables) -> Label? {
 }
 
 fn Line.label_ending_at(self, last: Int, tables: Tables) -> Label? {
-  var parts = labels.name_parts(@spelling(last)), first = last
+  var parts = @name_parts(last), first = last
   while parts.size < tables.labels.reach() and @is_glued_to_previous(first) {
     first -= 1
-    parts = labels.name_parts(@spelling(first)) + parts
+    parts = @name_parts(first) + parts
   }
 
   tables.labels.ending(parts)
@@ -395,7 +405,7 @@ fn Line.is_spoken_for(self, last: Int, label: Label, roles: [Role], tables: Tabl
   if next == @words.size or not @is_glued_to_previous(next) { return false }
   may_be_id(@spelling(next), tables)
     or (@label_ending_at(next, tables) is some(longer)
-      and longer.part_count > labels.name_parts(@spelling(next)).size)
+      and longer.part_count > @name_parts(next).size)
 }
 
 // The latest labelled word, which a list such as "jobs 1, 2 and 3" may go on from. One that's in
@@ -488,6 +498,6 @@ fn Line.is_first_ipv6_group(self, index: Int) -> Bool {
 // True for order_id=902, where there's no table of orders.
 fn Line.has_foreign_label(self, index: Int) -> Bool {
   if not @is_glued_to_previous(index) { return false }
-  parts = labels.name_parts(@spelling(index - 1))
+  parts = @name_parts(index - 1)
   parts.size > 1 and labels.is_id_word(parts[parts.size - 1])
 }
