@@ -190,3 +190,13 @@ test "the end of a path is still no label, and nor is anything else after an esc
   )
   expect_notes("{start} 902 [= account Acme Corp | user Lee Chen | service account Robot]")
 }
+
+test "a label or a key reaches into Some" {
+  expect_notes(
+    each(
+      `Event { job_id: 4417 [= nightly -> account Acme Corp], user_id: Some(902 [= Lee Chen]) }`,
+      "job_id: Some(902)",
+      "workers=Some(6) users=Some(17)",
+    )
+  )
+}
