@@ -200,3 +200,79 @@ test "a label or a key reaches into Some" {
     )
   )
 }
+
+// What may stand around a field or a list.
+table Neighbor | text: Str {
+  several      | " 902 "
+  job          | " 4417 "
+  user         | " user "
+  accounts     | " accounts "
+  word         | " denied "
+  unit         | " ms "
+  month        | " Dec "
+  year         | " 2027 "
+  comma        | ", "
+  semicolon    | "; "
+}
+
+type Neighbors = List<Neighbor> where it.size <= 5
+
+fn prose(neighbors: [Neighbor]) -> Text {
+  neighbors.map(neighbor => copy neighbor.text).join("").replace("  ", " ")
+}
+
+// V is right after a label, or is a field's value.
+const value_places: List<Text> = [
+  "user_id: V",
+  "job V",
+  "/teams/V/x",
+  "service_account=V",
+  "users: V",
+  "users=V",
+  "workers = V",
+  `"workers":"V"`,
+  `\"users\":V`,
+  "ref=V",
+  `"id": V`,
+  `User { id: V }`,
+  "port: V",
+  "order_id: V",
+  `x\nuser V`,
+  "a=V user=V",
+]
+
+test "after a label or as a field's value, Some changes no note on the line" (
+  before: Neighbors,
+  id: Id,
+  after: Neighbors,
+) {
+  for place in value_places {
+    for (open, close) in [("Some(", ")"), ("Some(Some(", "))")] {
+      for quote in ["", "'", `\'`] {
+        value = quote + id.text + quote
+        line = prose(before) + place + prose(after)
+        wrapped = line.replace("V", open + value + close)
+        expect explained(wrapped).replace(open, "").replace(close, "")
+          == explained(line.replace("V", value))
+        expect not explained(wrapped).contains(") [= ")
+      }
+    }
+  }
+}
+
+test "anywhere else, Some is like any other word" {
+  line = each(
+    "saw Some(902)",
+    "workers: Some(6)",
+    "job, Some(902)",
+    "job Some 902",
+    "job Some(902",
+    "job Some(902, 17)",
+    "job AndSome(902)",
+  )
+  expect explained(line) == explained(line.replace("Some", "Many")).replace("Many", "Some")
+}
+
+test "what's in Some doesn't run into the word after it" {
+  expect_notes("user Some(17 [= Dana Okafor])job Some(902)x")
+}

@@ -21,6 +21,7 @@ type Item =
   | labelled(Kind, Id)
   | bare(Id)
   | field(FieldKey, Syntax, Id)
+  | optional_field(FieldKey, Syntax, Id)
   | loose_label(Kind)
   | date(date_forms.Form, day: Id, month: Id)
   | decoy(Decoy, Id)
@@ -61,6 +62,10 @@ fn FieldKey.spelling(self) -> Text {
 
 // The item that means the same in prose.
 fn Item.meaning(self) -> Item {
+  if self is :optional_field(key, syntax, id) {
+    return Item.field(key, Syntax { ..syntax, is_list: false }, id).meaning()
+  }
+
   :field(key, syntax, id) = self else return self
   match key {
     :label(_, wording) if wording.can_count and not syntax.is_list => :filler
@@ -155,7 +160,7 @@ fn World.support(self, items: [Item], row: Row) -> Int {
 
 fn word_count(items: [Item]) -> Int {
   items.sum(item => match item {
-    :labelled(_, _) | :field(_, _, _) => 2
+    :labelled(_, _) | :field(_, _, _) | :optional_field(_, _, _) => 2
     :decoy(:ipv6, _) => 2
     :date(form, _, _) => form.word_count
     else => 1
@@ -221,6 +226,9 @@ fn Item.spelling(self, note: Str) -> Text {
     :labelled(kind, id) => "{kind.name} {id}{note}"
     :bare(id) => "{id}{note}"
     :field(key, syntax, id) => syntax.field(key.spelling(), ["{id}{note}"])
+    :optional_field(key, syntax, id) => {
+      Syntax { ..syntax, is_list: false }.field(key.spelling(), ["Some({id}{note})"])
+    }
     :loose_label(kind) => kind.name
     :date(form, day, month) => form.date(day, month)
     :decoy(decoy, id) => "{decoy.before}{id}{decoy.after}"
