@@ -36,6 +36,8 @@ None.
 - A written `\n`, `\r` or `\t` before a table's label is an escape, however many backslashes it has,
   unless a folder follows, as in `music\tracks\5`. In a path that starts with a drive, the label must
   also be all that's left of the path: `C:\nuser 902` is labelled, and `C:\new_user 902` isn't.
+- `Some(…)` is only seen through if it's spelled just so, and holds one word, bare or quoted, or another
+  such `Some`. Any label will do before it, so `port: Some(902)` and `order_id: Some(902)` get no note.
 - No label reaches into an IPv6 address, as in `host ::1`, but `job::7` is a labelled ID.
 - A field's number may have a sign: `offset=-1` is left alone even if a table lists `-1`.
 - A label belongs to one table. A clash, a blank or repeated ID, or a malformed row stops the program

@@ -54,6 +54,8 @@ Each UTF-8 `.csv` or `.tsv` file in the folder is a table with a header row. See
      `owner_id IN (902, '31')`. A subquery isn't such a list, and nor is one that's cut off.
    - A table's label straight after a written `\n`, `\r` or `\t` counts as it would after a space, as in
      `"failed\nuser 902"`. The folders of a path such as `C:\teams\6` keep their first letters.
+   - Right after a label or as a field's value, `Some(902)` reads as `902` does. So `user_id: Some(902)`
+     is a user, and `workers=Some(6)` is left alone.
 3. Otherwise, the row that the most IDs on the line point to wins. Another ID points to a row if one
    leads to the other within four links, and the same ID does if it's labelled elsewhere on the line.
 4. Between equals, the nearest label within four words wins, unless it has an ID of its own or is a
@@ -99,7 +101,8 @@ A line can't always tell what a key means, so these rules have limits:
 ## Other limits
 - A date outweighs a label, so `user 17 Jan Smith`, `release 1.2.10` and `ticket SEP-17` get no note.
 - Other forms of label, such as `scheduler/job 902`, `job_ids[0]=902` and `**job** 902`, aren't known,
-  so their numbers may be named from another table.
+  so their numbers may be named from another table. So may the 902 of `jobs: Some([902])` and
+  `jobs: [Some(7), Some(902)]`.
 - `#` and `|` part words. The 17 of `INV#17` or `auth0|17` may get a note, and an ID that has either
   sign is never found.
 - Month names are English, so the 6 of `6 janvier` may get a note if no year follows. So may a part of

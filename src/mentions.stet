@@ -5,6 +5,7 @@ import ./fields { Field }
 import ./labels { Label }
 import ./sql_lists
 import ./tables { Tables }
+import ./tidy { Tidy }
 import ./words { Word, is_one_of }
 
 // `table_index` is the table that the word's label, or the key of its list, names.
@@ -56,14 +57,34 @@ fn Survey.new(tables: Tables, text: [u8], all_words: [Word]) -> Survey {
   Survey { line, verdicts, roles: line.roles(verdicts, tables) }
 }
 
+// Some(902) is read as 902 where it's right after a label, or is a field's value.
+fn tidied(tables: Tables, text: [u8]) -> Tidy {
+  claim result.keeps_words(text, words.split(text))
+
+  all_words = words.split(text)
+  var wrappers = tidy.find_wrappers(text, all_words)
+  if not wrappers.is_empty() {
+    line = Line(tables, text, all_words)
+    value_starts = Set.of(fields.find(text, all_words).map(field => field.value_start))
+    wrappers.retain(wrapper => {
+      value_starts.has(wrapper.whole.with_quotes(text).start)
+        or line.label_before(wrapper.first, tables) is not none
+        or line.has_foreign_label(wrapper.first)
+    })
+  }
+
+  Tidy(text, all_words, wrappers)
+}
+
 pub fn find(tables: Tables, text: [u8]) -> List<Mention> {
   spec all = words.split(text)
-  spec known = Survey(tables, text, all)
+  spec view = tidied(tables, text)
+  spec known = Survey(tables, view.text, view.words)
 
   claim every mention in result { words.is_whole(text, mention.word) and all.has(mention.word) }
   claim every mention in result { mention.id == text[mention.word.start..mention.word.end] }
   claim are_in_order(result)
-  claim every index, word in all {
+  claim every index, word in view.sources {
     every mention in result {
       if mention.word == word {
         known.allows(mention, index, known.line.label_before(index, tables))
@@ -71,21 +92,24 @@ pub fn find(tables: Tables, text: [u8]) -> List<Mention> {
     }
   }
 
+  // Every mention is one of those words.
+  claim every mention in result { view.sources.has(mention.word) }
+
   // A number with a table's label is only left out as a date, a count or an amount.
-  claim every index, word in all {
+  claim every index, word in view.sources {
     if known.is_plainly_id(index, known.line.label_before(index, tables)) {
       any mention in result { mention.word == word }
     }
   }
 
-  all_words = words.split(text)
-  survey = Survey(tables, text, all_words)
+  seen = tidied(tables, text)
+  survey = Survey(tables, seen.text, seen.words)
   line = survey.line
   var found = List<Mention>(), list: OpenList? = none
-  for index, word in all_words {
+  for index, word in seen.sources {
     invariant every mention in found {
       any at in 0..index {
-        mention.word == all_words[at]
+        mention.word == seen.sources[at]
           and mention.id == text[mention.word.start..mention.word.end]
           and survey.allows(mention, at, line.label_before(at, tables))
       }
@@ -93,11 +117,12 @@ pub fn find(tables: Tables, text: [u8]) -> List<Mention> {
 
     invariant every at in 0..index {
       if survey.is_plainly_id(at, line.label_before(at, tables)) {
-        any mention in found { mention.word == all_words[at] }
+        any mention in found { mention.word == seen.sources[at] }
       }
     }
 
-    if survey.mention_at(index, edit list, tables) is some(mention) { found.push(mention) }
+    Mention { table_index, hints, .. } = survey.mention_at(index, edit list, tables) else continue
+    found.push(Mention { word, id: word.in_text(text), table_index, hints })
   }
 
   found
@@ -107,7 +132,7 @@ fn Survey.mention_at(self, index: Size, edit list: OpenList?, tables: Tables) ->
   from self
   proved require index < @line.words.size and @line.words.size == @verdicts.size == @roles.size
   proved require words.are_in_order(@line.words)
-  proved require every word in @line.words { words.is_whole(@line.text, word) }
+  proved require words.are_within(@line.text, @line.words)
   claim if result is some(mention) {
     mention.word == @line.words[index]
       and mention.id == @line.text[mention.word.start..mention.word.end]

@@ -75,6 +75,10 @@ pub spec fn is_whole(text: [u8], word: Word) -> Bool {
     and not runs_on(text, word.end - 1, 1)
 }
 
+pub spec fn are_within(text: [u8], line: [Word]) -> Bool {
+  every word in line { word.start < word.end <= text.size }
+}
+
 pub spec fn are_in_order(line: [Word]) -> Bool {
   every at in 0..line.size, later in at + 1..line.size { line[at].end < line[later].start }
 }

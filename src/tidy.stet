@@ -1,0 +1,108 @@
+// A line rewritten in the form that it's read in, so that user_id: Some(902) needs no rules of its
+// own for labels, fields, lists or dates.
+import ./words { Word }
+
+// The Some( and ) around a value. `first` is the position of the outermost Some among the words.
+pub data Wrapper { first: Int, whole: Word, value: Word }
+
+// Finds each value that's one word, bare or quoted, and has one or more wrappers.
+pub fn find_wrappers(text: [u8], line: [Word]) -> List<Wrapper> {
+  var found = List<Wrapper>()
+  if not text.contains("Some(") { return found }
+  for index, word in line {
+    value = word.with_quotes(text)
+    var first = index, whole = value
+    while first > 0
+        and text[line[first - 1].start..whole.start] == "Some(".bytes
+        and text.get(whole.end) is some(')') {
+      first -= 1
+      whole = Word { start: line[first].start, end: whole.end + 1 }
+    }
+
+    if first < index { found.push(Wrapper { first, whole, value }) }
+  }
+
+  found
+}
+
+// `sources[i]` is where `words[i]` was before the line was rewritten.
+pub type Tidy {
+  pub readonly text: List<u8>,
+  pub readonly words: List<Word>,
+  pub readonly sources: List<Word>,
+}
+
+// True if it has the line's words, in order and spelled as they were. Only a Some may be missing.
+pub spec fn Tidy.keeps_words(self, text: [u8], line: [Word]) -> Bool {
+  @words.size == @sources.size
+    and words.are_within(@text, @words)
+    and words.are_within(text, @sources)
+    and words.are_in_order(@words)
+    and words.are_in_order(@sources)
+    and (every source in @sources { line.has(source) })
+    and (every index, source in @sources {
+      @text[@words[index].start..@words[index].end] == text[source.start..source.end]
+    })
+    and every word in line { @sources.has(word) or is_some(text, word) }
+}
+
+spec fn is_some(text: [u8], word: Word) -> Bool {
+  word.start <= word.end <= text.size and text[word.start..word.end] == "Some".bytes
+}
+
+// Leaves out the wrappers.
+pub fn Tidy.new(text: [u8], line: [Word], wrappers: [Wrapper]) -> Tidy {
+  proved require words.are_within(text, line) and words.are_in_order(line)
+  claim result.keeps_words(text, line)
+
+  if wrappers.is_empty() { return Tidy { text, words: line, sources: line } }
+
+  var edits = List.filled(text.size, Edit.keep)
+  for wrapper in wrappers {
+    for at in wrapper.whole.start..wrapper.value.start { edits[at] = :drop }
+    for at in wrapper.value.end..wrapper.whole.end { edits[at] = :drop }
+  }
+
+  rewrite(text, line, edits)
+}
+
+// What's done with one byte.
+type Edit = keep | drop
+
+fn rewrite(text: [u8], line: [Word], edits: [Edit]) -> Tidy {
+  proved require words.are_within(text, line) and words.are_in_order(line)
+  claim result.keeps_words(text, line)
+
+  var tidy = Tidy { text: [], words: [], sources: [] }, done = 0
+  for index, word in line {
+    invariant tidy.keeps_words(text, line[..index])
+    invariant every source in tidy.sources { source.end <= done }
+
+    spelling = word.in_text(text)
+    if spelling == "Some".bytes and edits[word.start] is :drop { continue }
+    gap = edited(text[done..word.start], edits[done..word.start])
+
+    // Two words stay apart, even where only a wrapper was between them.
+    if gap.is_empty() and done > 0 { tidy.text.push(' ') }
+    tidy.text.extend(gap)
+    tidy.words.push(Word { start: tidy.text.size, end: tidy.text.size + spelling.size })
+    tidy.text.extend(spelling)
+    tidy.sources.push(word)
+    done = word.end
+  }
+
+  tidy.text.extend(edited(text[done..], edits[done..]))
+  tidy
+}
+
+fn edited(gap: [u8], edits: [Edit]) -> List<u8> {
+  var made = List<u8>()
+  for at, byte in gap {
+    match edits[at] {
+      :keep => made.push(byte)
+      :drop => {}
+    }
+  }
+
+  made
+}
