@@ -276,3 +276,19 @@ test "anywhere else, Some is like any other word" {
 test "what's in Some doesn't run into the word after it" {
   expect_notes("user Some(17 [= Dana Okafor])job Some(902)x")
 }
+
+test "the IDs in a compact JSON list are named" {
+  expect_notes(
+    each(
+      `{"job_ids":[4417 [= nightly -> account Acme Corp],4418 [= invoices]]}`,
+      `{"users":[null,17 [= Dana Okafor],99,902 [= Lee Chen]]}`,
+      `{"log":"{\"user_ids\":[17 [= Dana Okafor],31 [= Priya Nair]]}"}`,
+      `{"user_ids":[17.31,902 [= Lee Chen],"17,31"]}`,
+      `{"sizes":[6,12]}`,
+      `{"id":[2027,12,6]}`,
+      "jobs=[4417,4418]",
+      `{"job_ids":[4417,4418`,
+      "date=6 janvier 2027",
+    )
+  )
+}
