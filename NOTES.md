@@ -18,8 +18,8 @@ None.
 - An ID matches only as a whole word, exactly as its table spells it: `0902` isn't `902`.
 - An ID with no digit, such as `ops`, is annotated only right after its label. One such as `j-7f3`
   needs no evidence, and is never marked `maybe`.
-- `job-4417`, `4417.log`, `4417:retry` and `4417,4418` are each one word, and the last could be a
-  decimal. A date, a time or a decimal is left alone even if a table lists it as an ID.
+- `job-4417`, `4417.log` and `4417:retry` are each one word. A date, a time or a decimal is left alone
+  even if a table lists it as an ID.
 - A date outweighs a label, as in `job 6 Jan`. Where the date is doubtful (`20270106`, `12 may`,
   `in 2027`, `6 janvier 2027`, `[2027, 1, 6]`, `17 until Jan 6`), a label outweighs it. Month names,
   plurals and units are English. A tab or `|` separates columns, so a date doesn't run across one.

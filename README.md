@@ -71,6 +71,10 @@ the sign. Quotes may be double or single, and may have backslashes before them, 
 string. A field's numbers are its value, if that's one number, bare or alone in quotes, or else the
 numbers of a flat list in square brackets.
 
+In such a list after a quoted key, each comma outside a string parts two items, so
+`"job_ids":[4417,4418]` reads as it would with a space after the comma. Anywhere else `4417,4418` could
+be a decimal, and gets no note, even in `jobs=[4417,4418]`, `IN (4417,4418)` or a list that's cut off.
+
 - **Where the key isn't a table's label,** its numbers are left alone, as in `workers=6`,
   `"priority":17` and `"sizes":[6, 12]`. The keys `id`, `ids` and `ref`, in any case, say only that this
   is some ID, so it's weighed like any number with no label.
@@ -121,8 +125,11 @@ checked as the program runs, and it's only tested that no line makes it panic.
   it arrives, is only tested.
 - **A note follows a whole word.** It goes right after that word's last byte in the real line. The
   word's first or last digit never touches a letter, a digit or `_`, is never joined to one by `.` or
-  `-`, and is never joined to a digit by `,`, `/` or `:`. On a line of ASCII with no escapes, that holds
-  of the line itself. On any other, it holds once hidden text is skipped and punctuation is made ASCII,
+  `-`, and is never joined to a digit by `,`, `/` or `:`. The one exception is a comma outside any
+  string, in a flat, closed list that follows a quote and then `:` or `=`. Which quotes match each other,
+  that the key has an opening quote, and that every such comma does part two items, are only tested.
+  On a line of ASCII with no escapes, all that holds of the line itself.
+  On any other, it holds once hidden text is skipped and punctuation is made ASCII,
   which loses and reorders nothing else. A color code is skipped exactly. Where other escapes end, which
   characters are invisible, and what each punctuation mark counts as, are only tested. Other signs,
   such as `#` and `|`, may part a word.

@@ -1,5 +1,6 @@
 // Finds the fields of a line, such as workers=6, "threads": "6" and "sizes":[6, 12].
 import ./dates { digits }
+import ./json_lists { quote_depth }
 import ./words { Word }
 
 // `key` has no quotes. `key_words` and `numbers` are positions among the line's words, and
@@ -66,10 +67,6 @@ fn add_punctuation(edit tokens: List<Token>, text: [u8], from: Size, to: Size) {
     start = at + 1
   }
 }
-
-// Each level of escaping doubles the backslashes and adds one. The quote that closes "C:\\" has
-// two, and isn't escaped.
-fn quote_depth(backslashes: Int) -> Int { (backslashes + 1).trailing_zeros() }
 
 fn Syntax.symbol(self, at: Int) -> Symbol? { @tokens.get(at)?.symbol }
 

@@ -1,5 +1,6 @@
-// A line rewritten in the form that it's read in, so that user_id: Some(902) needs no rules of its
-// own for labels, fields, lists or dates.
+// A line rewritten in the form that it's read in, so that user_id: Some(902) and "id":[2027,12,6]
+// need no rules of their own for labels, fields, lists or dates.
+import ./json_lists
 import ./words { Word }
 
 // The Some( and ) around a value. `first` is the position of the outermost Some among the words.
@@ -50,12 +51,13 @@ spec fn is_some(text: [u8], word: Word) -> Bool {
   word.start <= word.end <= text.size and text[word.start..word.end] == "Some".bytes
 }
 
-// Leaves out the wrappers.
+// Leaves out the wrappers, and puts a space after each comma that parts a JSON list's items.
 pub fn Tidy.new(text: [u8], line: [Word], wrappers: [Wrapper]) -> Tidy {
   proved require words.are_within(text, line) and words.are_in_order(line)
   claim result.keeps_words(text, line)
 
-  if wrappers.is_empty() { return Tidy { text, words: line, sources: line } }
+  commas = json_lists.commas(text)
+  if wrappers.is_empty() and commas.is_empty() { return Tidy { text, words: line, sources: line } }
 
   var edits = List.filled(text.size, Edit.keep)
   for wrapper in wrappers {
@@ -63,11 +65,15 @@ pub fn Tidy.new(text: [u8], line: [Word], wrappers: [Wrapper]) -> Tidy {
     for at in wrapper.value.end..wrapper.whole.end { edits[at] = :drop }
   }
 
+  for at in commas {
+    if text[at + 1] != ' ' { edits[at] = :add_space }
+  }
+
   rewrite(text, line, edits)
 }
 
 // What's done with one byte.
-type Edit = keep | drop
+type Edit = keep | drop | add_space
 
 fn rewrite(text: [u8], line: [Word], edits: [Edit]) -> Tidy {
   proved require words.are_within(text, line) and words.are_in_order(line)
@@ -101,6 +107,7 @@ fn edited(gap: [u8], edits: [Edit]) -> List<u8> {
     match edits[at] {
       :keep => made.push(byte)
       :drop => {}
+      :add_space => made.extend([byte, ' '])
     }
   }
 

@@ -1,5 +1,6 @@
 // Cuts plain text into words. Only a whole word is ever looked up, so this is what keeps the digits
 // of 3.14, 2027-01-06 or job-4417 from being taken for an ID.
+import ./json_lists
 
 pub data Word { start: Size, end: Size }
 
@@ -35,12 +36,13 @@ fn is_word_byte_at(text: [u8], at: Int) -> Bool {
 }
 
 // Punctuation is part of a word where it holds one together.
-fn is_in_word(text: [u8], at: Size) -> Bool {
+fn is_in_word(text: [u8], list_commas: Set<Int>, at: Size) -> Bool {
   is_inner = is_word_byte_at(text, at - 1) and is_word_byte_at(text, at + 1)
   match text[at] {
     '.' | '-' | '+' => is_inner or is_digit_at(text, at + 1)  // v1.2, 1e+5, .5 and -3
     '@' | '~' => is_inner
     ':' => is_inner and is_digit_at(text, at - 1)  // 12:30, but not job:4417
+    ',' if list_commas.has(at) => false
     ',' | '/' | '\'' => is_digit_at(text, at - 1) and is_digit_at(text, at + 1)
     else => is_word_byte_at(text, at)
   }
@@ -63,7 +65,10 @@ spec fn runs_on(text: [u8], edge: Int, step: Int) -> Bool {
   if not has_digit(text, edge) or not 0 <= next < text.size { return false }
   has_name_byte(text, next)
     or (text[next] is '.' | '-' and has_name_byte(text, next + step))
-    or (text[next] is ',' | '/' | ':' and has_digit(text, next + step))
+    or (text[next] is '/' | ':' and has_digit(text, next + step))
+    or (text[next] == ','
+      and has_digit(text, next + step)
+      and not json_lists.parts_items(text, next))
 }
 
 // The word doesn't end in punctuation, or begin or end with digits that it has cut from something
@@ -87,13 +92,14 @@ pub fn split(text: [u8]) -> List<Word> {
   claim every word in result { is_whole(text, word) }
   claim are_in_order(result)
 
+  list_commas = json_lists.commas(text)
   var found = List<Word>(), start = 0
   for at in 0..text.size {
-    invariant start == 0 or not is_in_word(text, start - 1)
-    invariant every inside in start..at { is_in_word(text, inside) }
+    invariant start == 0 or not is_in_word(text, list_commas, start - 1)
+    invariant every inside in start..at { is_in_word(text, list_commas, inside) }
     invariant start <= at and are_in_order(found) and every word in found { word.end < start }
 
-    if is_in_word(text, at) { continue }
+    if is_in_word(text, list_commas, at) { continue }
     if start < at { found.push(Word { start, end: at }) }
     start = at + 1
   }
