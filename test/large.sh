@@ -34,10 +34,25 @@ awk 'BEGIN {
 round_trip long_field
 cmp out long_field
 
+# So is a long label, for a list in SQL or in compact JSON. Every item is named.
+for list in 'job IN (|, |)' 'jobs":[|,|]'; do
+  awk -v list="$list" 'BEGIN {
+    split(list, part, "|")
+    printf "\""
+    for (i = 0; i < 100000; i++) printf "a_"
+    printf "%s0", part[1]
+    for (i = 1; i < 100000; i++) printf "%s%d", part[2], i
+    print part[3]
+  }' > long_list
+  round_trip long_list
+  [ "$(grep -o ' \[= run' out | wc -l)" -eq 100000 ]
+done
+
 # Each of these would be slow if the program went back over the line for every repeat.
 for piece in ' [= ' 'Jan 1 ' '1 ' 'jobs 1, ' '_ ' '1.' '\033]' '\033[1' \
   '\033]\007' '\302\255' '1\302\267\033[m' '\302\267\302\255' \
-  'a=[' 'a=["' 'a=["\\\\"' '":' "': " '\\' 'jobs=1, ' 'a=1 '; do
+  'a=[' 'a=["' 'a=["\\\\"' '":' "': " '\\' 'jobs=1, ' 'a=1 ' \
+  'job in (' 'in (1,' '\\njob ' 'C:\\t' 'Some(' 'a=Some(1)' '"a":[' '"a":["' "':[1,2" '"a":[1,2]'; do
   awk -v piece="$piece" 'BEGIN { for (i = 0; i < 100000; i++) printf "%s", piece }' > repeats
   round_trip repeats
 done
