@@ -62,6 +62,7 @@ pub fn commas(text: [u8]) -> Set<Int> {
   claim every at in result { parts_items(text, at) }
 
   var found = Set<Int>()
+  if not text.has('[') { return found }
   for open, byte in text {
     if byte == '[' and follows_quoted_key(text, open) { found.extend(commas_of_list(text, open)) }
   }

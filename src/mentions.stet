@@ -17,29 +17,31 @@ pub data Hint { table_index: Size, nearness: Size }
 
 const hint_reach = 4
 
-// `item_labels` has the label of each item in a list such as job IN (7, 8). `list_owners` has the
-// last word of each such label whose list has an ID. `escaped` has the words that start with an
-// escape's letter and then a label, as in \nuser.
-type Line {
-  text: [u8],
-  words: [Word],
-  escaped: Set<Int>,
-  item_labels: Map<Int, Label> = Map(),
-  list_owners: Set<Int> = Set(),
+// There's one context for each word.
+type Line { text: [u8], words: [Word], contexts: List<Context> }
+
+// What can't be told from a word and its neighbors alone.
+type Context {
+  is_escaped: Bool = false,     // It starts with an escape's letter and then a label, as in \nuser.
+  item_label: Label? = none,    // It's an item of a list such as job IN (7, 8).
+  has_listed_id: Bool = false,  // It ends the label of such a list, and an item may be an ID.
 }
 
 fn Line.new(tables: Tables, text: [u8], all_words: [Word]) -> Line {
   from text, all_words
   claim result.text == text and result.words == all_words
 
-  escaped = escapes.before_labels(tables.labels, text, all_words)
-  var line = Line { text, words: all_words, escaped }
+  var line = Line { text, words: all_words, contexts: List.filled(all_words.size, Context {}) }
+  for index in escapes.before_labels(tables.labels, text, all_words) {
+    line.contexts[index].is_escaped = true
+  }
+
   for list in sql_lists.find(text, all_words) {
     label = line.label_ending_at(list.subject, tables) else continue
     if label.meaning is :not_an_id or line.is_in_path(list.subject) { continue }
     for item in list.items {
-      line.item_labels[item] = label
-      if may_be_id(line.spelling(item), tables) { line.list_owners.add(list.subject) }
+      line.contexts[item].item_label = label
+      if may_be_id(line.spelling(item), tables) { line.contexts[list.subject].has_listed_id = true }
     }
   }
 
@@ -301,15 +303,15 @@ fn after_sign(gap: [u8]) -> [u8]? {
 fn Line.is_key(self, index: Int) -> Bool { after_sign(@gap_before(index + 1)) is not none }
 
 fn Line.is_in_path(self, index: Int) -> Bool {
-  @gap_before(index).last() is some('/' | '\\') and not @escaped.has(index)
+  @gap_before(index).last() is some('/' | '\\') and not @contexts[index].is_escaped
 }
 
 fn Line.name_parts(self, index: Int) -> List<Text> {
-  labels.name_parts(@spelling(index)[if @escaped.has(index) { 1 } else { 0 }..])
+  labels.name_parts(@spelling(index)[if @contexts[index].is_escaped { 1 } else { 0 }..])
 }
 
 fn Line.label_before(self, index: Int, tables: Tables) -> Label? {
-  if @item_labels.get(index) is some(label) { return label }
+  if @contexts[index].item_label is some(label) { return label }
   if not @is_glued_to_previous(index) or @is_first_ipv6_group(index) { return none }
   @label_ending_at(index - 1, tables)
 }
@@ -420,7 +422,7 @@ fn Line.is_inside_value(self, index: Int, key: Int) -> Bool {
 // True if the label that ends at this word is about something else: its own ID, a count before it,
 // a path, or a longer label that it's the start of.
 fn Line.is_spoken_for(self, last: Int, label: Label, roles: [Role], tables: Tables) -> Bool {
-  if @is_in_path(last) or @list_owners.has(last) { return true }
+  if @is_in_path(last) or @contexts[last].has_listed_id { return true }
 
   // The 6 of "workers=6 users" belongs to its key, so it counts no users.
   follows_number =

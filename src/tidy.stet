@@ -79,30 +79,33 @@ fn rewrite(text: [u8], line: [Word], edits: [Edit]) -> Tidy {
   proved require words.are_within(text, line) and words.are_in_order(line)
   claim result.keeps_words(text, line)
 
-  var tidy = Tidy { text: [], words: [], sources: [] }, done = 0
+  var made = List<u8>(), moved = List<Word>(), sources = List<Word>(), done = 0
+  made.reserve(text.size + line.size)
+  moved.reserve(line.size)
+  sources.reserve(line.size)
   for index, word in line {
-    invariant tidy.keeps_words(text, line[..index])
-    invariant every source in tidy.sources { source.end <= done }
+    invariant Tidy { text: made, words: moved, sources }.keeps_words(text, line[..index])
+    invariant every source in sources { source.end <= done }
 
     spelling = word.in_text(text)
-    if spelling == "Some".bytes and edits[word.start] is :drop { continue }
-    gap = edited(text[done..word.start], edits[done..word.start])
+    if edits[word.start] is :drop and spelling == "Some".bytes { continue }
+    add_edited(edit made, text[done..word.start], edits[done..word.start])
 
     // Two words stay apart, even where only a wrapper was between them.
-    if gap.is_empty() and done > 0 { tidy.text.push(' ') }
-    tidy.text.extend(gap)
-    tidy.words.push(Word { start: tidy.text.size, end: tidy.text.size + spelling.size })
-    tidy.text.extend(spelling)
-    tidy.sources.push(word)
+    if moved.last()?.end == made.size { made.push(' ') }
+    moved.push(Word { start: made.size, end: made.size + spelling.size })
+    made.extend(spelling)
+    sources.push(word)
     done = word.end
   }
 
-  tidy.text.extend(edited(text[done..], edits[done..]))
-  tidy
+  add_edited(edit made, text[done..], edits[done..])
+  Tidy { text: made, words: moved, sources }
 }
 
-fn edited(gap: [u8], edits: [Edit]) -> List<u8> {
-  var made = List<u8>()
+fn add_edited(edit made: List<u8>, gap: [u8], edits: [Edit]) {
+  claim (old made).is_prefix_of(made)
+
   for at, byte in gap {
     match edits[at] {
       :keep => made.push(byte)
@@ -110,6 +113,4 @@ fn edited(gap: [u8], edits: [Edit]) -> List<u8> {
       :add_space => made.extend([byte, ' '])
     }
   }
-
-  made
 }

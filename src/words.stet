@@ -42,8 +42,8 @@ fn is_in_word(text: [u8], list_commas: Set<Int>, at: Size) -> Bool {
     '.' | '-' | '+' => is_inner or is_digit_at(text, at + 1)  // v1.2, 1e+5, .5 and -3
     '@' | '~' => is_inner
     ':' => is_inner and is_digit_at(text, at - 1)  // 12:30, but not job:4417
-    ',' if list_commas.has(at) => false
-    ',' | '/' | '\'' => is_digit_at(text, at - 1) and is_digit_at(text, at + 1)
+    ',' => is_digit_at(text, at - 1) and is_digit_at(text, at + 1) and not list_commas.has(at)
+    '/' | '\'' => is_digit_at(text, at - 1) and is_digit_at(text, at + 1)
     else => is_word_byte_at(text, at)
   }
 }
