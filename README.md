@@ -125,14 +125,14 @@ checked as the program runs, and it's only tested that no line makes it panic.
   it arrives, is only tested.
 - **A note follows a whole word.** It goes right after that word's last byte in the real line. The
   word's first or last digit never touches a letter, a digit or `_`, is never joined to one by `.` or
-  `-`, and is never joined to a digit by `,`, `/` or `:`. The one exception is a comma outside any
-  string, in a flat, closed list that follows a quote and then `:` or `=`. Which quotes match each other,
-  that the key has an opening quote, and that every such comma does part two items, are only tested.
-  On a line of ASCII with no escapes, all that holds of the line itself.
-  On any other, it holds once hidden text is skipped and punctuation is made ASCII,
-  which loses and reorders nothing else. A color code is skipped exactly. Where other escapes end, which
-  characters are invisible, and what each punctuation mark counts as, are only tested. Other signs,
-  such as `#` and `|`, may part a word.
+  `-`, and is never joined to a digit by `,`, `/` or `:`. Other signs, such as `#`, may part a word.
+  - The one exception is a comma outside any string, in a flat, closed list that follows a quote and
+    then `:` or `=`. Which quotes open and close a string, that the key has an opening quote, and that
+    every such comma does part two items, are only tested.
+  - On a line of ASCII with no terminal escapes, that holds of the line itself. On any other, it holds
+    once hidden text is skipped and punctuation is made ASCII, which loses and reorders nothing else. A
+    color code is skipped exactly. Where other escapes end, which characters are invisible, and what
+    each punctuation mark counts as, are only tested.
 - **Decimals and dates get no note.** That covers a word such as `3.14` or `3,14`, even if a table
   lists it, and any word that was found to be in a date. A doubtful date needs a label to get one.
   Finding dates is only tested.
@@ -142,8 +142,9 @@ checked as the program runs, and it's only tested that no line makes it panic.
   that has a reading. Which words are IDs, which labels are nearby, and what's a guess are only tested.
 - **A label is obeyed.** An ID that was found to have a label right before it is only read from that
   label's table. A number with such a label is always looked up, unless it's in a date, is a count, or
-  touches a currency or percent sign. Finding labels, and carrying one along a list, are only tested.
-  Where a label is missed, as in `scheduler/job 902`, the number may be named from another table.
+  touches a currency or percent sign. Finding labels, including those before `IN` or `Some` and after a
+  written `\n`, and carrying one along a list, are only tested. Where a label is missed, as in
+  `scheduler/job 902`, the number may be named from another table.
 - **Names and links come from the tables.** Beside its fixed words and signs, a note has only its
   rows' kinds and names, and links that are each in a cell of the row that they're shown after.
   `(not found)` means that there's no such row. Square brackets and control characters in a name are
@@ -158,5 +159,6 @@ checked as the program runs, and it's only tested that no line makes it panic.
 The tests compare whole notes with a separate model, on generated lines, on tables with branching,
 broken and circular links, at depths up to 6, and with and without guesses. Others generate dates in
 28 forms, IPv6 addresses, spellings of labels, lines full of hidden text, fields, table files, and input
-that arrives in pieces. Scripts try live output, a full disk and large input. Beside a table of a million
-rows, it took 310 MB and about 70,000 lines a second.
+that arrives in pieces. SQL lists, written escapes, `Some` and compact JSON lists are each compared with
+the plain way to write the same line. Scripts try live output, a full disk and large input. Beside a
+table of a million rows, it took 310 MB and about 70,000 lines a second.
