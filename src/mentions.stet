@@ -17,8 +17,8 @@ pub data Hint { table_index: Size, nearness: Size }
 
 const hint_reach = 4
 
-// There's one context for each word.
 type Line { text: [u8], words: [Word], contexts: List<Context> }
+  claim @contexts.size == @words.size
 
 // What can't be told from a word and its neighbors alone.
 type Context {

@@ -22,6 +22,7 @@ pub fn Plain.new(line: [u8]) -> Plain {
   while at < line.size {
     invariant ends.size == text.size and at == source_start(line, ends, ends.size)
 
+    // A bare line is copied byte for byte.
     invariant if is_bare(line) {
       text == line[..at] and every index, end in ends { end == index + 1 }
     }

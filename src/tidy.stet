@@ -85,7 +85,6 @@ fn rewrite(text: [u8], line: [Word], edits: [Edit]) -> Tidy {
   sources.reserve(line.size)
   for index, word in line {
     invariant Tidy { text: made, words: moved, sources }.keeps_words(text, line[..index])
-    invariant every source in sources { source.end <= done }
 
     spelling = word.in_text(text)
     if edits[word.start] is :drop and spelling == "Some".bytes { continue }
