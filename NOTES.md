@@ -1,18 +1,23 @@
 # Notes
 
 ## Open questions
-None.
+- Should an `also` column stop being guessed as a link? The ticket changes only two guesses, so it
+  doesn't. With `also: old_account_id`, an account is shown as `Acme -> old account 17 (not found)`, or
+  linked to the account whose main ID is 17. An `account_id` that `id` passes over becomes such a link
+  too. `link: old_account_id -> accounts by old_account_id` makes it true, but can't hide it.
 
 ## Rules that must always hold
 1. Removing the annotations gives me back my input, byte for byte, whatever was in it.
 2. Digits inside a date, a decimal or a longer identifier are never annotated.
-3. When two tables fit the evidence equally well, I see both readings.
+3. When two rows fit the evidence equally well, I see both, even if they're in one table.
 4. A number that is labelled as one thing is never named as another.
 5. Every name and link that I'm shown is in the tables, and links that go in a circle don't hang the
    filter.
 6. I see each line as soon as it arrives, and it's still one line.
 7. A number that its field says is something else, or a count, is never named, and never changes which
    table another number is read from. Where it could start a date, rule 2 wins.
+8. What's in an ignored column never appears in a note, and never changes one.
+9. Every name that I'm shown is made only of its own row's cells and its pattern's text.
 
 ## Other rules
 - An ID matches only as a whole word, exactly as its table spells it: `0902` isn't `902`.
@@ -48,6 +53,17 @@ None.
 - A chain stops at a row that has a settled note of its own on the same line, and follows no row
   twice. Several links are shown as `-> (a; b)`, and a broken one as `owner 9 (not found)`.
 - A link cell that's empty, `NULL`, `null` or `\N` is no link. A row with no name is shown by its ID.
+- Two IDs of one row count as two for a row that it's linked to, and as one for each other.
+- In columns.txt, settings and `by` are in small letters. A line may be indented, and a `#` after its
+  start is only text. A column with a blank title can't be named, nor one with a brace in a pattern.
+- Where titles differ only in case or in the spaces around them, `ignore` covers them all, and any other
+  setting means the first.
+- An ignored column must still be well formed. A title that's repeated exactly is refused, and so is a
+  tab-separated cell with both a tab and a line break, which could hide rows.
+- A column that `link` names is a link even beside a twin that ends in a word for ID. It isn't the last
+  resort for a name.
+- A column whose title would make it the name isn't guessed as a link, even if a pattern names the row
+  or the title is a secret's, as `token` is in tokens.csv.
 - In a name, square brackets are shown as round ones, and control characters as spaces.
 - The tables are read once, at the start. Hidden files and subfolders' files are ignored, and a
   symbolic link that leads out of the folder is refused.
