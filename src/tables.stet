@@ -1,6 +1,7 @@
 // The lookup tables, their labels, and the links between their rows.
 import csv
 import ./labels { Labels }
+import ./layouts { LinkColumn }
 
 pub const labels_file = "labels.txt"
 
@@ -20,7 +21,6 @@ pub data Link { role: Str, id: Str, target: RowKey? }
 
 // `linked_ids` has a cell for each of its table's link columns.
 type Row { id: Text, name: Text, linked_ids: List<Text> }
-type LinkColumn { position: Size, role: Text, table_index: Size, has_id_word: Bool }
 
 // `kind` is what one row is called, such as "account".
 type Table { kind: Text, links: List<LinkColumn>, rows: List<Row>, by_id: Map<Text, Size> }
@@ -112,13 +112,13 @@ fn read_table(file: SourceFile, name: Str, known: Labels) -> Table {
 
   if separator == '\t' { refuse_hidden_rows(file, reader.names, reader.line) }
   kind = labels.singular_parts(name).join(" ")
-  columns = choose_columns(reader.names, name, known)
+  layout = layouts.choose(reader.names, name, known)
   var rows = List<Row>(), by_id = Map<Text, Size>()
   while reader.next() {
     cells = reader.row
     if separator == '\t' { refuse_hidden_rows(file, cells, reader.line) }
     if cells.all(cell => cell.is_blank()) { continue }
-    id = cells[columns.id].trim()
+    id = cells[layout.id].trim()
     if id.is_empty() or by_id.has(id) {
       message = if id.is_empty() { "the ID is blank" } else { "the ID {id} is listed twice" }
       fail LoadError { file: file.name, line: reader.line, message }
@@ -127,12 +127,12 @@ fn read_table(file: SourceFile, name: Str, known: Labels) -> Table {
     by_id[id] = rows.size
     rows.push(Row {
       id,
-      name: if columns.name is some(position) { cells[position].trim() } else { "" },
-      linked_ids: columns.links.map(link => copy cells[link.position].trim()),
+      name: if layout.name is some(position) { cells[position].trim() } else { "" },
+      linked_ids: layout.links.map(link => copy cells[link.position].trim()),
     })
   }
 
-  Table { kind, links: columns.links, rows, by_id }
+  Table { kind, links: layout.links, rows, by_id }
 }
 
 // A stray quote that opens a cell takes in every row up to the next that ends in one.
@@ -141,56 +141,6 @@ fn refuse_hidden_rows(file: SourceFile, cells: [Text], line: Int) {
     message = "a quoted cell has both a tab and a line break, so it may hide other rows"
     fail LoadError { file: file.name, line, message }
   }
-}
-
-type Columns { id: Size, name: Size?, links: List<LinkColumn> }
-
-fn choose_columns(header: [Text], name: Str, known: Labels) -> Columns {
-  titles = header.map(title => labels.name_parts(title).join(""))
-  kind = labels.singular_parts(name).join("")
-  own_names = labels.name_forms(name)
-  id = titles.find("id")
-    else titles.find_where(title => own_names.any(own => title == "{own}id"))
-    else 0
-  preferred_name = titles.find("name")
-    else titles.find_where(title => own_names.any(own => title == "{own}name"))
-    else titles.find("title")
-    else titles.find_where(title => title == kind and title != titles[id])
-
-  var links = List<LinkColumn>(), spare = List<Size>()
-  for position, title in header {
-    if position == id or position == preferred_name { continue }
-    if link_column(position, title, known) is some(link) {
-      links.push(link)
-    } else {
-      spare.push(position)
-    }
-  }
-
-  Columns {
-    id,
-    name: preferred_name else spare.first(),
-    links: links.filter(link => not links.any(other => other.replaces(link, titles))),
-  }
-}
-
-// Beside account_id, the column account most likely has the account's name.
-fn LinkColumn.replaces(self, other: LinkColumn, titles: [Text]) -> Bool {
-  @has_id_word
-    and titles[@position].strip_prefix(titles[other.position]) is some(rest)
-    and labels.is_id_word(rest)
-}
-
-// The columns owner, owners_id and backup_owner_id are links, but owners and is_owner aren't.
-fn link_column(position: Size, title: Str, known: Labels) -> LinkColumn? {
-  parts = labels.name_parts(title)
-  label = try known.ending(parts)
-  :id_in(table_index) = label.meaning else return none
-  says_id = parts.size > 1 and labels.is_id_word(parts[parts.size - 1])
-  is_one = not label.is_plural or parts[parts.size - 1] is "id" | "uuid"
-  if not is_one or (not says_id and label.part_count < parts.size) { return none }
-  role = parts[..if says_id { parts.size - 1 } else { parts.size }].join(" ")
-  LinkColumn { position, role, table_index, has_id_word: says_id or label.has_id_word }
 }
 
 pub spec fn Tables.has_row(self, key: RowKey) -> Bool {
