@@ -5,32 +5,50 @@ pub data LinkColumn { position: Size, role: Text, table_index: Size, has_id_word
 pub data Layout { id: Size, name: Size?, links: List<LinkColumn> }
 
 pub fn choose(header: [Text], name: Str, known: Labels) -> Layout {
+  // No name is guessed from a secret's column.
+  claim if result.name is some(position) { not is_secret(header[position]) }
+
   titles = header.map(title => labels.name_parts(title).join(""))
-  kind = labels.singular_parts(name).join("")
+  positions: List<Size> = List.filled_by(header.size, position => Size(position))
   own_names = labels.name_forms(name)
   id = titles.find("id")
     else titles.find_where(title => own_names.any(own => title == "{own}id"))
     else 0
-  preferred_name = titles.find("name")
-    else titles.find_where(title => own_names.any(own => title == "{own}name"))
-    else titles.find("title")
-    else titles.find_where(title => title == kind and title != titles[id])
 
+  // This is no link even if it's a secret, since a broken link would show its cell.
+  titled_name = titled_as_name(positions, titles, name, id)
   var links = List<LinkColumn>(), spare = List<Size>()
-  for position, title in header {
-    if position == id or position == preferred_name { continue }
-    if link_column(position, title, known) is some(link) {
+  for position in positions {
+    if position == id or position == titled_name { continue }
+    if link_column(position, header[position], known) is some(link) {
       links.push(link)
     } else {
       spare.push(position)
     }
   }
 
+  showable = positions.filter(position => not is_secret(header[position]))
   Layout {
     id,
-    name: preferred_name else spare.first(),
+    name: titled_as_name(showable, titles, name, id)
+      else spare.first_where(position => not is_secret(header[position])),
     links: links.filter(link => not links.any(other => other.replaces(link, titles))),
   }
+}
+
+// The one of these columns whose title best says that it has the rows' names.
+fn titled_as_name(positions: [Size], titles: [Text], table_name: Str, id: Size) -> Size? {
+  kind = labels.singular_parts(table_name).join("")
+  own_names = labels.name_forms(table_name)
+  positions.first_where(at => titles[at] == "name")
+    else positions.first_where(at => own_names.any(own => titles[at] == "{own}name"))
+    else positions.first_where(at => titles[at] == "title")
+    else positions.first_where(at => titles[at] == kind and titles[at] != titles[id])
+}
+
+fn is_secret(title: Str) -> Bool {
+  lower = title.trim().lower_ascii()
+  ["password", "secret", "token"].any(word => lower.contains(word)) and not lower.ends_with("name")
 }
 
 // Beside account_id, the column account most likely has the account's name.

@@ -283,3 +283,19 @@ test "columns that differ in any other way are two links" {
   ]
   expect lookup(files, "7") is [job] and job.count("=Acme") == 2
 }
+
+test "no name is guessed from a secret's column" {
+  title = each("password", "Password_Hash", "apiToken", "CLIENT_SECRET", "tokens", "name_token")
+  expect lookup([("users.csv", "id,{title},username\n5,s3cr3t,dana")], "5") == ["user dana"]
+  expect lookup([("users.csv", "id,{title}\n5,s3cr3t")], "5") == ["user "]
+}
+
+test "a title that ends in name, or only runs together as a secret's, may give the name" {
+  title = each("token_name", "SecretName", " PASSWORD NAME ", "sent_to_ken")
+  expect lookup([(each("tokens.csv", "keys.csv"), "id,{title}\n9,deploy")], "9") is [row]
+    and row.ends_with(" deploy")
+}
+
+test "a secret that's titled for its own table is neither a name nor a link" {
+  expect lookup([("tokens.csv", "id,token,use\n9,s3cr3t,deploy")], "9") == ["token deploy"]
+}
