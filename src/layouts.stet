@@ -1,39 +1,57 @@
 // Decides which of a table's columns hold its IDs, its names and its links.
+import ./columns { Header, Settings }
 import ./labels { Labels }
 
 pub data LinkColumn { position: Size, role: Text, table_index: Size, has_id_word: Bool }
-pub data Layout { id: Size, name: Size?, links: List<LinkColumn> }
+pub data Layout { id: Size, name: Size?, links: List<LinkColumn>, ignored: Set<Size> }
 
-pub fn choose(header: [Text], name: Str, known: Labels) -> Layout {
+pub fn choose(header: Header, said: Settings, known: Labels) -> Layout {
   // No name is guessed from a secret's column.
-  claim if result.name is some(position) { not is_secret(header[position]) }
+  claim if result.name is some(position) { not is_secret(header.titles[position]) }
 
-  titles = header.map(title => labels.name_parts(title).join(""))
-  positions: List<Size> = List.filled_by(header.size, position => Size(position))
-  own_names = labels.name_forms(name)
-  id = titles.find("id")
-    else titles.find_where(title => own_names.any(own => title == "{own}id"))
-    else 0
+  titles = plain_titles(header)
+  positions = kept_positions(header, said)
+  id = main_id(header, said)
 
   // This is no link even if it's a secret, since a broken link would show its cell.
-  titled_name = titled_as_name(positions, titles, name, id)
+  titled_name = titled_as_name(positions, titles, header.name, id)
   var links = List<LinkColumn>(), spare = List<Size>()
   for position in positions {
     if position == id or position == titled_name { continue }
-    if link_column(position, header[position], known) is some(link) {
+    if link_column(position, header.titles[position], known) is some(link) {
       links.push(link)
     } else {
       spare.push(position)
     }
   }
 
-  showable = positions.filter(position => not is_secret(header[position]))
+  showable = positions.filter(position => not is_secret(header.titles[position]))
   Layout {
     id,
-    name: titled_as_name(showable, titles, name, id)
-      else spare.first_where(position => not is_secret(header[position])),
+    name: titled_as_name(showable, titles, header.name, id)
+      else spare.first_where(position => not is_secret(header.titles[position])),
     links: links.filter(link => not links.any(other => other.replaces(link, titles))),
+    ignored: said.ignored,
   }
+}
+
+// The titles in small letters, with their parts run together.
+fn plain_titles(header: Header) -> List<Text> {
+  header.titles.map(title => labels.name_parts(title).join(""))
+}
+
+fn kept_positions(header: Header, said: Settings) -> List<Size> {
+  List.filled_by(header.titles.size, at => Size(at)).filter(at => not said.ignored.has(at))
+}
+
+fn main_id(header: Header, said: Settings) -> Size {
+  titles = plain_titles(header)
+  positions = kept_positions(header, said)
+  own_names = labels.name_forms(header.name)
+  said.id
+    else positions.first_where(at => titles[at] == "id")
+    else positions.first_where(at => own_names.any(own => titles[at] == "{own}id"))
+    else positions[0]
 }
 
 // The one of these columns whose title best says that it has the rows' names.
@@ -68,4 +86,26 @@ fn link_column(position: Size, title: Str, known: Labels) -> LinkColumn? {
   if not is_one or (not says_id and label.part_count < parts.size) { return none }
   role = parts[..if says_id { parts.size - 1 } else { parts.size }].join(" ")
   LinkColumn { position, role, table_index, has_id_word: says_id or label.has_id_word }
+}
+
+// All that a table keeps of a row. `linked_ids` has a cell for each link column.
+pub data Record { id: Text, name: Text, linked_ids: List<Text> }
+
+// Returns none for a blank row.
+pub fn Layout.read_row(self, row: [Text]) -> Record? { @record(@visible_cells(row)) }
+
+// The cells are trimmed, and those of ignored columns are emptied.
+fn Layout.visible_cells(self, row: [Text]) -> List<Str> {
+  from row
+
+  List.filled_by(row.size, at => if @ignored.has(at) { "" } else { row[at].trim() })
+}
+
+fn Layout.record(self, cells: [Str]) -> Record? {
+  if cells.all(cell => cell.is_blank()) { return none }
+  Record {
+    id: cells[@id],
+    name: if @name is some(position) { cells[position] } else { "" },
+    linked_ids: @links.map(link => copy cells[link.position]),
+  }
 }

@@ -11,7 +11,7 @@ import ./tables
 // Adds readable names beside the IDs in a text.
 data Options {
   file: cli.FileOrDash?,    // the text to read, or standard input if there's none
-  tables: cli.File?,        // the folder of lookup tables: .csv and .tsv files, and labels.txt
+  tables: cli.File?,        // the folder of .csv and .tsv tables, labels.txt and columns.txt
   depth: chains.Depth = 4,  // how many links in a row to show
   no_guesses: Bool,         // leave a number alone if nothing on its line says what it is
   strip: Bool,              // remove the annotations, and print the original text
@@ -52,7 +52,7 @@ fn filter_lines(file: Path?, convert: fn([u8]) -> List<u8>) {
 fn load_tables(folder: Path) -> tables.Tables {
   var files = List<tables.SourceFile>()
   for name in io.list_names(folder) {
-    if tables.is_table_file(name) or name == tables.labels_file {
+    if tables.is_table_file(name) or name == tables.labels_file or name == tables.columns_file {
       files.push(tables.SourceFile { name, text: io.read_text("{folder}/{name}") })
     }
   }

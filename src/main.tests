@@ -11,6 +11,8 @@ fn with_tool(scene: fn()) {
       ("t/teams.csv", "id,name\n3,Ops\n"),
       ("bad/jobs.csv", "id,name\n7,a\n7,b\n"),
       ("stray/users.tsv", "id\tname\n1\t\"Big Al\n2\tBea\n3\tMonitor 27\"\n4\tDee\n"),
+      ("clash/users.csv", "id,name,email\n17,Dana,dana@example.com\n"),
+      ("clash/columns.txt", "[users]\nid: email\n\nignore: email\n"),
       ("empty/README", ""),
       ("annotated", "job 7 [= sync]\r\nend [= x]"),
     ],
@@ -46,6 +48,7 @@ test "a mistake in the tables or the options stops the tool before it prints" wi
   (arguments, message) = each(
     ("-t bad", "explain-ids: jobs.csv:3: the ID 7 is listed twice\n"),
     ("-t stray", "explain-ids: users.tsv:2: a quoted cell has both a tab and a line break"),
+    ("-t clash", "explain-ids: columns.txt:4: the column 'email' is both ignored and used\n"),
     ("-t empty", "explain-ids: the folder of tables has no .csv or .tsv file\n"),
     ("-t x", "explain-ids: x: no such file or folder\n"),
     ("", "give --tables DIR, or --strip"),

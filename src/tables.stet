@@ -1,9 +1,11 @@
 // The lookup tables, their labels, and the links between their rows.
 import csv
+import ./columns { Header, Settings }
 import ./labels { Labels }
-import ./layouts { LinkColumn }
+import ./layouts { LinkColumn, Record }
 
 pub const labels_file = "labels.txt"
+pub const columns_file = "columns.txt"
 
 pub data SourceFile { name: Text, text: Text }
 pub data LoadError { file: Text, line: Int?, message: Text }
@@ -39,7 +41,7 @@ fn table_name(file_name: Str) -> Str? {
 
 pub fn is_table_file(file_name: Str) -> Bool { table_name(file_name) is not none }
 
-// Reads the tables' files and the labels file, and ignores any others.
+// Reads the tables' files, the labels file and the columns file, and ignores any others.
 pub fn load(files: [SourceFile]) -> Tables {
   // A column is a link if its name is a label, so every label has to be known before any row is.
   var known = Labels(), table_count = 0
@@ -56,11 +58,17 @@ pub fn load(files: [SourceFile]) -> Tables {
     read_labels(file, edit known)
   }
 
+  settings = if files.first_where(file => file.name == columns_file) is some(file) {
+    read_columns(file, files, known)
+  } else {
+    List.filled(table_count, Settings {})
+  }
+
   var tables = List<Table>()
   for file in files {
     name = table_name(file.name) else continue
-    table = read_table(file, name, known) catch csv.ParseError(e) {
-      fail LoadError { file: file.name, line: e.line, message: "{e.kind.message()}" }
+    table = read_table(file, name, settings[tables.size], known) catch csv.ParseError(e) {
+      fail malformed(file, e)
     }
 
     tables.push(table)
@@ -96,7 +104,25 @@ fn read_label_line(line: Str, edit known: Labels) -> Text? {
   none
 }
 
-fn read_table(file: SourceFile, name: Str, known: Labels) -> Table {
+fn read_columns(said: SourceFile, files: [SourceFile], known: Labels) -> List<Settings> {
+  var headers = List<Header>()
+  for file in files {
+    name = table_name(file.name) else continue
+    (text, separator) = as_strict_csv(file)
+    reader = csv.named_reader(text, separator) catch e { fail malformed(file, e) }
+    headers.push(Header { name, titles: reader.names })
+  }
+
+  columns.parse(said.text, headers, known) catch e {
+    fail LoadError { file: said.name, line: e.line, message: e.message }
+  }
+}
+
+fn malformed(file: SourceFile, error: csv.ParseError) -> LoadError {
+  LoadError { file: file.name, line: error.line, message: "{error.kind.message()}" }
+}
+
+fn as_strict_csv(file: SourceFile) -> (Text, csv.Separator) {
   // Spreadsheets in many countries put semicolons in a .csv file.
   header = file.text.trim_start().cut('\n').0
   is_tsv = file.name.lower_ascii().ends_with(".tsv") and header.has('\t')
@@ -104,7 +130,11 @@ fn read_table(file: SourceFile, name: Str, known: Labels) -> Table {
 
   // Programs that write TSV don't quote a cell just because it has a quote in it.
   quotes: csv.QuoteMode = if separator == '\t' { :allow_stray } else { :strict }
-  text = csv.repair(file.text, separator, csv.Leniency { quotes })
+  (csv.repair(file.text, separator, csv.Leniency { quotes }), separator)
+}
+
+fn read_table(file: SourceFile, name: Str, said: Settings, known: Labels) -> Table {
+  (text, separator) = as_strict_csv(file)
   var reader = csv.named_reader(text, separator)
   if reader.names.is_empty() {
     fail LoadError { file: file.name, line: none, message: "there's no header row" }
@@ -112,24 +142,18 @@ fn read_table(file: SourceFile, name: Str, known: Labels) -> Table {
 
   if separator == '\t' { refuse_hidden_rows(file, reader.names, reader.line) }
   kind = labels.singular_parts(name).join(" ")
-  layout = layouts.choose(reader.names, name, known)
+  layout = layouts.choose(Header { name, titles: reader.names }, said, known)
   var rows = List<Row>(), by_id = Map<Text, Size>()
   while reader.next() {
-    cells = reader.row
-    if separator == '\t' { refuse_hidden_rows(file, cells, reader.line) }
-    if cells.all(cell => cell.is_blank()) { continue }
-    id = cells[layout.id].trim()
+    if separator == '\t' { refuse_hidden_rows(file, reader.row, reader.line) }
+    Record { id, name: row_name, linked_ids } = layout.read_row(reader.row) else continue
     if id.is_empty() or by_id.has(id) {
       message = if id.is_empty() { "the ID is blank" } else { "the ID {id} is listed twice" }
       fail LoadError { file: file.name, line: reader.line, message }
     }
 
     by_id[id] = rows.size
-    rows.push(Row {
-      id,
-      name: if layout.name is some(position) { cells[position].trim() } else { "" },
-      linked_ids: layout.links.map(link => copy cells[link.position].trim()),
-    })
+    rows.push(Row { id, name: row_name, linked_ids })
   }
 
   Table { kind, links: layout.links, rows, by_id }

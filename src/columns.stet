@@ -1,0 +1,106 @@
+// Reads columns.txt, in which the user says what a table's columns mean.
+import ./labels { Labels }
+
+// What's said of one table. A column is known by its position in the header.
+pub data Settings { id: Size? = none, ignored: Set<Size> = Set() }
+
+// `name` is that of the table's file, without its extension.
+pub data Header { name: Text, titles: List<Text> }
+
+pub data Mistake { line: Int, message: Text }
+
+// A mistake in the line that's being read.
+type Problem { message: Text }
+
+// `used` has the columns that any setting but `ignore` has named so far.
+type Section {
+  header: Header,
+  settings: Settings = Settings {},
+  used: Set<Size> = Set(),
+  has_heading: Bool = false,
+}
+
+// There's a section for every table, and `current` is the one with the latest heading.
+type Parser { sections: List<Section>, current: Size? = none }
+
+// Returns the settings of each table, in the order of their headers.
+pub fn parse(text: Str, headers: [Header], known: Labels) -> List<Settings> {
+  var parser = Parser { sections: headers.map(header => Section { header }) }
+  for index, line in text.lines() {
+    content = line.trim()
+    if content.is_blank() or content.starts_with("#") { continue }
+    parser.read_line(content, known) catch e {
+      fail Mistake { line: index + 1, message: e.message }
+    }
+  }
+
+  parser.sections.map(section => copy section.settings)
+}
+
+fn Parser.read_line(edit self, line: Str, known: Labels) {
+  if line.strip_prefix("[")?.strip_suffix("]") is some(name) {
+    table_index = table_named(name, known)
+    if @sections[table_index].has_heading {
+      fail Problem { message: "this table already has a heading" }
+    }
+
+    @sections[table_index].has_heading = true
+    @current = table_index
+    return
+  }
+
+  (setting, some(value)) = line.cut(':')
+    else fail Problem { message: "expected a line such as '[users]' or 'id: number'" }
+  current = @current else fail Problem { message: "expected a heading such as '[users]' first" }
+  match setting.trim() {
+    "id" => @sections[current].set_id(value)
+    "ignore" => @sections[current].ignore(value)
+    else => fail Problem { message: "there's no setting called '{setting.trim()}'" }
+  }
+}
+
+fn table_named(name: Str, known: Labels) -> Size {
+  known.table_named(name) else fail Problem { message: "there's no table called '{name.trim()}'" }
+}
+
+// Two titles may differ only in case, or in the spaces around them.
+fn Section.columns_titled(self, title: Str) -> List<Size> {
+  if title.is_blank() { fail Problem { message: "a column's title is missing" } }
+  var found = List<Size>()
+  for position, own in @header.titles {
+    if own.trim().equals_no_case_ascii(title.trim()) { found.push(position) }
+  }
+
+  if found.is_empty() {
+    fail Problem { message: "{@header.name} has no column called '{title.trim()}'" }
+  }
+
+  found
+}
+
+fn ignored_and_used(title: Str) -> Problem {
+  Problem { message: "the column '{title.trim()}' is both ignored and used" }
+}
+
+fn Section.use_column(edit self, title: Str) -> Size {
+  position = @columns_titled(title)[0]
+  if @settings.ignored.has(position) { fail ignored_and_used(title) }
+  @used.add(position)
+  position
+}
+
+fn Section.set_id(edit self, title: Str) {
+  if @settings.id is not none { fail Problem { message: "this table already has an id" } }
+  @settings.id = @use_column(title)
+}
+
+fn Section.ignore(edit self, title: Str) {
+  for position in @columns_titled(title) {
+    if @used.has(position) { fail ignored_and_used(title) }
+    @settings.ignored.add(position)
+  }
+
+  if @settings.ignored.size == @header.titles.size {
+    fail Problem { message: "every column of {@header.name} is ignored" }
+  }
+}

@@ -1,0 +1,106 @@
+// These tests load whole folders that have a columns.txt, and annotate lines with them.
+import ./explain
+import ./sample
+
+fn annotated(files: [(Text, Text)], said: Str, input: Str, shows_guesses: Bool = true) -> Text {
+  tables = sample.load(files + [("columns.txt", "{said}")])
+  style = explain.Style { depth: 4, shows_guesses }
+  input.lines().map(line => explain.annotate(tables, style, line).utf8_lossy()).join("\n")
+}
+
+fn problem(files: [(Text, Text)], said: Str) -> Text {
+  _ = annotated(files, said, "") catch e { return e.text() }
+  "none"
+}
+
+const exports: List<(Text, Text)> = [
+  ("accounts.csv", "name,company, Number ,owner_id\nprivate,Acme Corp,902,17"),
+  ("labels.txt", "users: owner"),
+  ("users.csv", "id,name,email\n17,Dana,dana@example.com"),
+]
+
+fn expect_mistake(said: Str, message: Str) {
+  expect problem(exports, said) == "columns.txt:{message}"
+}
+
+test "a table is named by any label, and a column in any case" {
+  said = each(
+    "[accounts]\nid: number\nignore: name\n[users]\nignore: name",
+    "\u{feff}# Ours\r\n\r\n [ Owner ] \r\nignore:NAME\r\n[account]\r\n\t# id: x\r\n"
+      + "ignore : Name\r\nignore: name\r\n  id:  NUMBER \r\n",
+  )
+  expect annotated(exports, said, "account 902")
+    == "account 902 [= Acme Corp -> owner dana@example.com]"
+}
+
+test "a mistake is reported at its line, or at the later of two that clash" {
+  expect_mistake("\n[teams]", "2: there's no table called 'teams'")
+  expect_mistake("[users]\nid: mail", "2: users has no column called 'mail'")
+  expect_mistake("[accounts]\nid: ownerid", "2: accounts has no column called 'ownerid'")
+  expect_mistake("[users]\nid: id # main", "2: users has no column called 'id # main'")
+  expect_mistake("[users]\nignore:", "2: a column's title is missing")
+  expect_mistake("[users]\nhide: email", "2: there's no setting called 'hide'")
+  expect_mistake("id: email\n[users]", "1: expected a heading such as '[users]' first")
+  expect_mistake("[users", "1: expected a line such as '[users]' or 'id: number'")
+  expect_mistake("[users]\nid email", "2: expected a line such as '[users]' or 'id: number'")
+  expect_mistake("[users]\n[accounts]\n[owner]", "3: this table already has a heading")
+  expect_mistake("[users]\nid: id\nid: id", "3: this table already has an id")
+  expect_mistake("[users]\nid: id\nignore: ID", "3: the column 'ID' is both ignored and used")
+  expect_mistake("[users]\nignore: id\n\nid: id", "4: the column 'id' is both ignored and used")
+  expect_mistake(
+    "[users]\nignore: id\nignore: id\nignore: name\nignore: email",
+    "5: every column of users is ignored",
+  )
+}
+
+test "ignore covers every column with that title" {
+  files: List<(Text, Text)> = [("users.csv", "id,pin,PIN ,login\n17,1234,5678,dana")]
+  expect annotated(files, "[users]\nignore: pin", "user 17") == "user 17 [= dana]"
+}
+
+test "a stray quote in an ignored column still can't hide rows" {
+  files: List<(Text, Text)> = [("users.tsv", "id\tbio\n1\t\"Big Al\n2\tBea\n3\t27\"")]
+  expect problem(files, "[users]\nignore: bio").starts_with("users.tsv:2: a quoted cell has both")
+}
+
+type Title = id | job_id | name | title | job | user | user_id | token | remark
+type Column { title: Title, cells: [Cell; 3], is_ignored: Bool }
+
+table Cell | text: Str {
+  blank    | ""
+  null     | "NULL"
+  one      | "1"
+  two      | "2"
+  three    | "3"
+  code     | "j-4"
+}
+
+// The notes that a table of jobs gives, or why it's refused.
+fn outcome(columns: [Column]) -> Text {
+  var jobs = columns.map(column => copy column.title.name).join(",")
+  for row in 0..3 {
+    jobs.add("\n" + columns.map(column => copy column.cells[row].text).join(","))
+  }
+
+  var said = "[jobs]"
+  for column in columns {
+    if column.is_ignored { said.add("\nignore: {column.title.name}") }
+  }
+
+  files: List<(Text, Text)> = [("jobs.csv", jobs), ("users.csv", "id,name\n1,Dana\n2,Lee")]
+  annotated(files, said, "job 1\njob 2\n3\nj-4\nuser 1 saw 2\njob NULL") catch e { e.text() }
+}
+
+test "a table reads as it would without its ignored columns" (drawn: List<Column>) {
+  var columns = List<Column>()
+  for column in drawn {
+    if not columns.any(other => other.title == column.title) { columns.push(column) }
+  }
+
+  kept = columns.filter(column => not column.is_ignored)
+  if kept.is_empty() and not columns.is_empty() {
+    expect outcome(columns) == "columns.txt:{columns.size + 1}: every column of jobs is ignored"
+  } else {
+    expect outcome(columns) == outcome(kept)
+  }
+}
