@@ -1,8 +1,9 @@
 // Reads columns.txt, in which the user says what a table's columns mean.
 import ./labels { Labels }
+import ./patterns { Pattern }
 
 // What's said of one table. A column is known by its position in the header.
-pub data Settings { id: Size? = none, ignored: Set<Size> = Set() }
+pub data Settings { id: Size? = none, patterns: List<Pattern> = [], ignored: Set<Size> = Set() }
 
 // `name` is that of the table's file, without its extension.
 pub data Header { name: Text, titles: List<Text> }
@@ -54,6 +55,7 @@ fn Parser.read_line(edit self, line: Str, known: Labels) {
   current = @current else fail Problem { message: "expected a heading such as '[users]' first" }
   match setting.trim() {
     "id" => @sections[current].set_id(value)
+    "name" => @sections[current].add_pattern(value.trim())
     "ignore" => @sections[current].ignore(value)
     else => fail Problem { message: "there's no setting called '{setting.trim()}'" }
   }
@@ -92,6 +94,24 @@ fn Section.use_column(edit self, title: Str) -> Size {
 fn Section.set_id(edit self, title: Str) {
   if @settings.id is not none { fail Problem { message: "this table already has an id" } }
   @settings.id = @use_column(title)
+}
+
+fn Section.add_pattern(edit self, text: Str) {
+  unmatched = Problem { message: "the pattern has an unmatched brace" }
+  parts = text.split('{').list()
+  if parts[0].has('}') { fail unmatched }
+  if parts.size == 1 {
+    fail Problem { message: "the pattern has no column, such as \{name}" }
+  }
+
+  var pattern: Pattern = [:text(parts[0])]
+  for part in parts[1..] {
+    [title, after] = part.split('}').list() else fail unmatched
+    pattern.push(:cell(@use_column(title)))
+    pattern.push(:text(after))
+  }
+
+  @settings.patterns.push(pattern)
 }
 
 fn Section.ignore(edit self, title: Str) {

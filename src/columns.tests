@@ -53,6 +53,40 @@ test "a mistake is reported at its line, or at the later of two that clash" {
   )
 }
 
+test "the first pattern with no missing cell names a row, or else its main ID does" {
+  missing = each("", "  ", "\u{a0}", "NULL", " null ", `\N`)
+  users = "id,name,first,last,email\n17,x, Dana ,Okafor,d@x\n31,x,Priya,{missing},p@x\n"
+    + "40,x,{missing},Chen,{missing}"
+  said = "[users]\nname: \{first} \{ LAST }\nname:\{Email}"
+  expect annotated([("users.csv", users)], said, "user 17\nuser 31\nuser 40")
+    == "user 17 [= Dana Okafor]\nuser 31 [= p@x]\nuser 40 [= 40]"
+}
+
+test "a pattern's text and cells are kept as they are, but for brackets and controls" {
+  files: List<(Text, Text)> = [("users.csv", "id,a,b,token\n17,\{b},\"Null]\n\",t0k")]
+  expect annotated(files, "[users]\nname: #\{id}: [\{a}]\t\{b}\{token} -> é", "user 17")
+    == "user 17 [= #17: (\{b}) Null)t0k -> é]"
+}
+
+test "a guessed name is still shown if it's NULL" {
+  expect annotated([("users.csv", "id,name\n17,NULL")], "[users]", "user 17") == "user 17 [= NULL]"
+}
+
+test "a pattern needs a column, and braces that match" {
+  unmatched = each(`{name`, `name}`, `}{name}`, `{name}}`, `{{name}}`, `{name} {`, `{id{name}`)
+  expect_mistake("[users]\nname: {unmatched}", "2: the pattern has an unmatched brace")
+  expect_mistake(
+    "[users]\nname: {each("", "name")}",
+    "2: the pattern has no column, such as \{name}",
+  )
+  expect_mistake("[users]\nname: \{}", "2: a column's title is missing")
+  expect_mistake("[users]\nname: \{mail}", "2: users has no column called 'mail'")
+  expect_mistake(
+    "[users]\nignore: email\nname: \{name} <\{email}>",
+    "3: the column 'email' is both ignored and used",
+  )
+}
+
 test "ignore covers every column with that title" {
   files: List<(Text, Text)> = [("users.csv", "id,pin,PIN ,login\n17,1234,5678,dana")]
   expect annotated(files, "[users]\nignore: pin", "user 17") == "user 17 [= dana]"

@@ -1,13 +1,18 @@
 // Decides which of a table's columns hold its IDs, its names and its links.
 import ./columns { Header, Settings }
 import ./labels { Labels }
+import ./patterns { Pattern }
 
 pub data LinkColumn { position: Size, role: Text, table_index: Size, has_id_word: Bool }
-pub data Layout { id: Size, name: Size?, links: List<LinkColumn>, ignored: Set<Size> }
+pub data Layout { id: Size, naming: Naming, links: List<LinkColumn>, ignored: Set<Size> }
+
+// A guessed column's cell is the name even if it's NULL, so that's not the same as a pattern.
+pub type Naming = guessed(Size) | patterns(List<Pattern>)
 
 pub fn choose(header: Header, said: Settings, known: Labels) -> Layout {
   // No name is guessed from a secret's column.
-  claim if result.name is some(position) { not is_secret(header.titles[position]) }
+  claim if result.naming is :guessed(position) { not is_secret(header.titles[position]) }
+  claim if said.patterns.size > 0 { result.naming == :patterns(said.patterns) }
 
   titles = plain_titles(header)
   positions = kept_positions(header, said)
@@ -26,10 +31,15 @@ pub fn choose(header: Header, said: Settings, known: Labels) -> Layout {
   }
 
   showable = positions.filter(position => not is_secret(header.titles[position]))
+  guessed_name = titled_as_name(showable, titles, header.name, id)
+    else spare.first_where(position => not is_secret(header.titles[position]))
   Layout {
     id,
-    name: titled_as_name(showable, titles, header.name, id)
-      else spare.first_where(position => not is_secret(header.titles[position])),
+    naming: if said.patterns.is_empty() and guessed_name is some(position) {
+      :guessed(position)
+    } else {
+      :patterns(said.patterns)
+    },
     links: links.filter(link => not links.any(other => other.replaces(link, titles))),
     ignored: said.ignored,
   }
@@ -105,7 +115,10 @@ fn Layout.record(self, cells: [Str]) -> Record? {
   if cells.all(cell => cell.is_blank()) { return none }
   Record {
     id: cells[@id],
-    name: if @name is some(position) { cells[position] } else { "" },
+    name: match @naming {
+      :guessed(position) => cells[position]
+      :patterns(said) => patterns.name(said, cells)
+    },
     linked_ids: @links.map(link => copy cells[link.position]),
   }
 }

@@ -12,7 +12,7 @@ fn with_tool(scene: fn()) {
       ("bad/jobs.csv", "id,name\n7,a\n7,b\n"),
       ("stray/users.tsv", "id\tname\n1\t\"Big Al\n2\tBea\n3\tMonitor 27\"\n4\tDee\n"),
       ("clash/users.csv", "id,name,email\n17,Dana,dana@example.com\n"),
-      ("clash/columns.txt", "[users]\nid: email\n\nignore: email\n"),
+      ("clash/columns.txt", "[users]\nname: \{name} <\{email}>\n\nignore: email\n"),
       ("empty/README", ""),
       ("annotated", "job 7 [= sync]\r\nend [= x]"),
     ],
