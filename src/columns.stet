@@ -3,7 +3,15 @@ import ./labels { Labels }
 import ./patterns { Pattern }
 
 // What's said of one table. A column is known by its position in the header.
-pub data Settings { id: Size? = none, patterns: List<Pattern> = [], ignored: Set<Size> = Set() }
+pub data Settings {
+  id: Size? = none,
+  patterns: List<Pattern> = [],
+  links: Map<Size, Target> = Map(),
+  ignored: Set<Size> = Set(),
+}
+
+// Where a link's cells are looked up.
+pub data Target { table_index: Size }
 
 // `name` is that of the table's file, without its extension.
 pub data Header { name: Text, titles: List<Text> }
@@ -56,9 +64,23 @@ fn Parser.read_line(edit self, line: Str, known: Labels) {
   match setting.trim() {
     "id" => @sections[current].set_id(value)
     "name" => @sections[current].add_pattern(value.trim())
+    "link" => @add_link(current, value, known)
     "ignore" => @sections[current].ignore(value)
     else => fail Problem { message: "there's no setting called '{setting.trim()}'" }
   }
+}
+
+// Reads "payer -> accounts".
+fn Parser.add_link(edit self, current: Size, text: Str, known: Labels) {
+  // A title may have an arrow of its own, as data->>owner does.
+  (title, some(target)) = text.cut_text(if text.contains(" -> ") { " -> " } else { "->" })
+    else fail Problem { message: "expected a line such as 'link: created_by -> users'" }
+  position = @sections[current].use_column(title)
+  if @sections[current].settings.links.has(position) {
+    fail Problem { message: "the column '{title.trim()}' already has a link" }
+  }
+
+  @sections[current].settings.links[position] = Target { table_index: table_named(target, known) }
 }
 
 fn table_named(name: Str, known: Labels) -> Size {

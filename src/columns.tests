@@ -87,6 +87,85 @@ test "a pattern needs a column, and braces that match" {
   )
 }
 
+test "a link may lead to its own table, and its title is no label" {
+  files: List<(Text, Text)> = [
+    ("teams.csv", "id,name,region\n6,Payments,EU"),
+    (
+      "users.csv",
+      "id,created_at,email,first_name,last_name,manager_id,team_id\n"
+        + "17,2025-03-01,dana@example.com, Dana ,Okafor,31,6\n"
+        + "31,2025-03-02,priya@example.com,Priya,NULL,,\n40,2025-03-03,\\N,,,,",
+    ),
+  ]
+  said = "# Our exports\n[users]\nname: \{first_name} \{last_name}\nname: \{Email}\n"
+    + "link: manager_id -> users\n\n[teams]\nname: #\{name} [\{region}]\n"
+  expect annotated(files, said, "user 17\nuser 31\nuser 40\nmanager_id=31") == """
+    user 17 [= Dana Okafor -> (manager priya@example.com; team #Payments (EU))]
+    user 31 [= priya@example.com]
+    user 40 [= 40]
+    manager_id=31
+    """
+}
+
+test "a link is evidence, and an ignored one isn't" {
+  files: List<(Text, Text)> = [
+    ("accounts.csv", "name,company,number,stripe_user_id,created_by\nprivate,Acme Corp,902,31,17"),
+    ("users.csv", "id,name\n17,Dana Okafor\n31,Priya Nair\n902,Lee Chen"),
+  ]
+  said = "[accounts]\nid: number\nignore: name\nignore: stripe_user_id\nlink: created_by -> users"
+  acme = "Acme Corp -> created by Dana Okafor"
+  expect annotated(files, said, "account 902\nuser 17 opened 902\nuser 31 opened 902") == """
+    account 902 [= {acme}]
+    user 17 [= Dana Okafor] opened 902 [= account {acme}]
+    user 31 [= Priya Nair] opened 902 [= account {acme} | user Lee Chen]
+    """
+}
+
+// The note of job 7, beside a team and a user that both have the ID 1.
+fn job_note(jobs: Str, said: Str) -> Text {
+  files: List<(Text, Text)> = [
+    ("jobs.csv", jobs),
+    ("teams.csv", "id,name\n1,Ops"),
+    ("users.csv", "id,name\n1,Dana\n7,Lee"),
+  ]
+  annotated(files, "[jobs]\n{said}", "job 7").trim_prefix("job 7 [= ").trim_suffix("]")
+}
+
+test "links are shown in the order of their columns, in place of any guess" {
+  expect job_note("id,a,team_id,b,what\n7,1,1,2,sync", "link: b->teams\nlink: A -> User")
+    == "sync -> (a Dana; team Ops; b 2 (not found))"
+  expect job_note("id,name,team_id\n7,sync,1", "link: team_id -> users") == "sync -> team Dana"
+}
+
+test "any column can be a link, even the ID's or the name's" {
+  expect job_note("id,name\n7,1", "link: id -> users\nlink: name -> teams")
+    == "1 -> (id Lee; name Ops)"
+  expect job_note("id,#,data->>by\n7,1,1", "link: # -> teams\nlink: data->>by -> users")
+    == "7 -> (# Ops; data by Dana)"
+}
+
+test "only a guessed link gives way to its twin with a word for ID" {
+  jobs = "id,user,{each("user_id", "User No")}\n7,7,1"
+  expect job_note(jobs, "link: user -> users") == "7 -> (user Lee; user Dana)"
+  expect job_note("id,user,user_id\n7,7,1", "link: user_id -> teams") == "7 -> user Ops"
+  expect job_note("id,user,userid\n7,7,1", "link: userid -> teams") == "7 -> userid Ops"
+}
+
+test "a link needs a column of its own, and a table" {
+  expect_mistake("[users]\nlink: email", "2: expected a line such as 'link: created_by -> users'")
+  expect_mistake("[users]\nlink: -> users", "2: a column's title is missing")
+  expect_mistake("[users]\nlink: email -> teams", "2: there's no table called 'teams'")
+  expect_mistake("[users]\nlink: email ->", "2: there's no table called ''")
+  expect_mistake(
+    "[users]\nlink: email -> users\nlink: EMAIL -> users",
+    "3: the column 'EMAIL' already has a link",
+  )
+  expect_mistake(
+    "[users]\nlink: email -> users\nignore: email",
+    "3: the column 'email' is both ignored and used",
+  )
+}
+
 test "ignore covers every column with that title" {
   files: List<(Text, Text)> = [("users.csv", "id,pin,PIN ,login\n17,1234,5678,dana")]
   expect annotated(files, "[users]\nignore: pin", "user 17") == "user 17 [= dana]"

@@ -1,9 +1,9 @@
 // Decides which of a table's columns hold its IDs, its names and its links.
-import ./columns { Header, Settings }
+import ./columns { Header, Settings, Target }
 import ./labels { Labels }
 import ./patterns { Pattern }
 
-pub data LinkColumn { position: Size, role: Text, table_index: Size, has_id_word: Bool }
+pub data LinkColumn { position: Size, role: Text, target: Target, has_id_word: Bool }
 pub data Layout { id: Size, naming: Naming, links: List<LinkColumn>, ignored: Set<Size> }
 
 // A guessed column's cell is the name even if it's NULL, so that's not the same as a pattern.
@@ -18,13 +18,15 @@ pub fn choose(header: Header, said: Settings, known: Labels) -> Layout {
   positions = kept_positions(header, said)
   id = main_id(header, said)
 
-  // This is no link even if it's a secret, since a broken link would show its cell.
+  // This isn't guessed to be a link even if it's a secret, since a broken link would show its cell.
   titled_name = titled_as_name(positions, titles, header.name, id)
   var links = List<LinkColumn>(), spare = List<Size>()
   for position in positions {
-    if position == id or position == titled_name { continue }
-    if link_column(position, header.titles[position], known) is some(link) {
-      links.push(link)
+    title = header.titles[position]
+    is_taken = position == id or position == titled_name
+    if is_taken and not said.links.has(position) { continue }
+    if (said.links.get(position) else guessed_target(title, known)) is some(target) {
+      links.push(link_column(position, title, target, known))
     } else {
       spare.push(position)
     }
@@ -40,7 +42,9 @@ pub fn choose(header: Header, said: Settings, known: Labels) -> Layout {
     } else {
       :patterns(said.patterns)
     },
-    links: links.filter(link => not links.any(other => other.replaces(link, titles))),
+    links: links.filter(
+      link => said.links.has(link.position) or not links.any(other => other.replaces(link, titles))
+    ),
     ignored: said.ignored,
   }
 }
@@ -87,15 +91,29 @@ fn LinkColumn.replaces(self, other: LinkColumn, titles: [Text]) -> Bool {
 }
 
 // The columns owner, owners_id and backup_owner_id are links, but owners and is_owner aren't.
-fn link_column(position: Size, title: Str, known: Labels) -> LinkColumn? {
+fn guessed_target(title: Str, known: Labels) -> Target? {
   parts = labels.name_parts(title)
   label = try known.ending(parts)
   :id_in(table_index) = label.meaning else return none
-  says_id = parts.size > 1 and labels.is_id_word(parts[parts.size - 1])
   is_one = not label.is_plural or parts[parts.size - 1] is "id" | "uuid"
-  if not is_one or (not says_id and label.part_count < parts.size) { return none }
+  if not is_one or (not ends_in_id_word(parts) and label.part_count < parts.size) { return none }
+  Target { table_index }
+}
+
+fn link_column(position: Size, title: Str, target: Target, known: Labels) -> LinkColumn {
+  parts = labels.name_parts(title)
+  says_id = ends_in_id_word(parts)
   role = parts[..if says_id { parts.size - 1 } else { parts.size }].join(" ")
-  LinkColumn { position, role, table_index, has_id_word: says_id or label.has_id_word }
+  LinkColumn {
+    position,
+    role: if role.is_empty() { title.trim() } else { role },
+    target,
+    has_id_word: says_id or known.ending(parts)?.has_id_word == true,
+  }
+}
+
+fn ends_in_id_word(parts: [Text]) -> Bool {
+  parts.size > 1 and labels.is_id_word(parts[parts.size - 1])
 }
 
 // All that a table keeps of a row. `linked_ids` has a cell for each link column.

@@ -202,7 +202,7 @@ pub spec fn Tables.has_link(self, key: RowKey, link: Link) -> Bool {
     index < cells.size
       and link.role == column.role
       and link.id == cells[index]
-      and @is_lookup(link.target, column.table_index, link.id.bytes)
+      and @is_lookup(link.target, column.target.table_index, link.id.bytes)
   }
 }
 
@@ -213,7 +213,7 @@ pub spec fn Tables.links_to(self, from: RowKey, to: RowKey) -> Bool {
   any index, column in @tables[from.table_index].links {
     index < cells.size
       and cells[index] is not "" | "NULL" | "null" | `\N`
-      and column.table_index == to.table_index
+      and column.target.table_index == to.table_index
       and @has_id(to, cells[index].bytes)
   }
 }
@@ -263,7 +263,7 @@ pub fn Tables.links(self, key: RowKey) -> List<Link> {
   for index, column in @tables[key.table_index].links {
     id = @row(key).linked_ids[index]
     if id is "" | "NULL" | "null" | `\N` { continue }
-    links.push(Link { role: column.role, id, target: @find_in(column.table_index, id) })
+    links.push(Link { role: column.role, id, target: @find_in(column.target.table_index, id) })
   }
 
   links
