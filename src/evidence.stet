@@ -30,8 +30,11 @@ pub fn Finding.is_guess(self) -> Bool {
     and @readings.all(reading => reading.strength() == (0, 0))
 }
 
-// For each row that the line may refer to, the IDs that point to it.
-type Supporters = Map<RowKey, Set<Text>>
+// The line's IDs that point to a row. `labelled` has those that do so where they have a label.
+type Pointers { ids: Set<[u8]> = Set(), labelled: Set<[u8]> = Set() }
+
+// There's an entry for each row that the line may refer to.
+type Supporters = Map<RowKey, Pointers>
 
 // True if the row has the mention's ID, and no label rules its table out.
 pub spec fn may_mean(tables: Tables, mention: Mention, row: RowKey) -> Bool {
@@ -43,7 +46,12 @@ pub spec fn Finding.has_row(self, row: RowKey) -> Bool {
   any reading in @readings { reading.row == row }
 }
 
-spec fn support_of(supporters: Supporters, row: RowKey) -> Int { supporters.get(row)?.size else 0 }
+// An ID is only evidence for its own reading where it has a label.
+spec fn support_of(mention: Mention, supporters: Supporters, row: RowKey) -> Int {
+  found = supporters.get(row) else return 0
+  found.ids.size
+    - if found.ids.has(mention.id) and not found.labelled.has(mention.id) { 1 } else { 0 }
+}
 
 spec fn nearness_of(mention: Mention, row: RowKey) -> Int {
   mention.hints.filter(hint => hint.table_index == row.table_index).map(hint => hint.nearness).max()
@@ -51,8 +59,8 @@ spec fn nearness_of(mention: Mention, row: RowKey) -> Int {
 }
 
 spec fn fits_better(mention: Mention, supporters: Supporters, a: RowKey, b: RowKey) -> Bool {
-  support_of(supporters, a) > support_of(supporters, b)
-    or (support_of(supporters, a) == support_of(supporters, b)
+  support_of(mention, supporters, a) > support_of(mention, supporters, b)
+    or (support_of(mention, supporters, a) == support_of(mention, supporters, b)
       and nearness_of(mention, a) > nearness_of(mention, b))
 }
 
@@ -103,12 +111,14 @@ fn candidates(tables: Tables, mention: Mention) -> List<RowKey> {
 
 fn reading_of(row: RowKey, mention: Mention, supporters: Supporters) -> Reading {
   claim result.row == row
-    and result.support == support_of(supporters, row)
+    and result.support == support_of(mention, supporters, row)
     and result.nearness == nearness_of(mention, row)
 
-  ids = supporters.get(row) else panic("every candidate has an entry")
+  found = supporters.get(row) else panic("every candidate has an entry")
+  counts_itself = found.ids.has(mention.id) and not found.labelled.has(mention.id)
+  support = found.ids.size - if counts_itself { 1 } else { 0 }
   hints = mention.hints.filter(hint => hint.table_index == row.table_index)
-  Reading { row, support: ids.size, nearness: hints.map(hint => hint.nearness).max() else 0 }
+  Reading { row, support, nearness: hints.map(hint => hint.nearness).max() else 0 }
 }
 
 spec fn beats(a: Reading, b: Reading) -> Bool {
@@ -146,133 +156,134 @@ spec fn is_on_line(tables: Tables, line: [Mention], row: RowKey) -> Bool {
   any mention in line { may_mean(tables, mention, row) }
 }
 
-spec fn is_labelled(tables: Tables, line: [Mention], row: RowKey) -> Bool {
+// True if the line has this ID where it may mean the row, and with a label if one is needed.
+spec fn names(tables: Tables, line: [Mention], id: [u8], row: RowKey, needs_label: Bool) -> Bool {
   opaque
   any mention in line {
-    mention.table_index is not none and may_mean(tables, mention, row)
+    mention.id == id
+      and may_mean(tables, mention, row)
+      and (mention.table_index is not none or not needs_label)
   }
 }
 
-// True if `id` is on the line, as the ID of a row that's within four links of this one. The row's
-// own ID only counts where it has a label.
-spec fn points_to(tables: Tables, line: [Mention], id: [u8], row: RowKey) -> Bool {
+// True if `id` is on the line, as an ID of this row or of one that's within four links of it.
+spec fn points_to(
+  tables: Tables,
+  line: [Mention],
+  id: [u8],
+  row: RowKey,
+  needs_label: Bool,
+) -> Bool {
   any by: RowKey {
-    tables.has_id(by, id)
-      and is_on_line(tables, line, by)
+    names(tables, line, id, by, needs_label)
       and (leads_to(tables, row, by, 4) or leads_to(tables, by, row, 4))
-      and (is_labelled(tables, line, by) or not tables.has_id(row, id))
   }
+}
+
+spec fn supports(supporters: Supporters, id: [u8], row: RowKey, needs_label: Bool) -> Bool {
+  supporters.get(row) is some(found)
+    and if needs_label { found.labelled.has(id) } else { found.ids.has(id) }
 }
 
 // An ID counts once, however often it's repeated.
 fn find_supporters(tables: Tables, line: [Mention]) -> Supporters {
+  from line
   claim every row: RowKey { result.has(row) == is_on_line(tables, line, row) }
-  claim every row, ids in result {
-    every id: Text { ids.has(id) == points_to(tables, line, id.bytes, row) }
+  claim every row: RowKey, id: [u8], needs_label: Bool {
+    supports(result, id, row, needs_label)
+      == (is_on_line(tables, line, row) and points_to(tables, line, id, row, needs_label))
   }
 
-  var (supporters, labelled) = find_rows(tables, line)
-  rows = supporters.keys()
+  own = find_rows(tables, line)
+  var supporters = copy own
+  rows = own.keys()
   for index, row in rows {
-    invariant every other: RowKey { supporters.has(other) == rows.has(other) }
+    invariant every other: RowKey { supporters.has(other) == own.has(other) }
     invariant is_sound(tables, line, supporters)
-    invariant every own in labelled { has_support(tables, labelled, supporters, own, own) }
+    invariant every same: RowKey { has_support(own, supporters, same, same) }
     invariant every from in rows[..index] {
       every to in rows {
-        if leads_to(tables, from, to, 4) { are_joined(tables, labelled, supporters, from, to) }
+        if leads_to(tables, from, to, 4) { are_joined(own, supporters, from, to) }
       }
     }
 
     reached = reachable(tables, row)
     for at, linked in reached {
-      invariant every other: RowKey { supporters.has(other) == rows.has(other) }
+      invariant every other: RowKey { supporters.has(other) == own.has(other) }
       invariant is_sound(tables, line, supporters)
-      invariant every own in labelled { has_support(tables, labelled, supporters, own, own) }
+      invariant every same: RowKey { has_support(own, supporters, same, same) }
       invariant every from in rows[..index] {
         every to in rows {
-          if leads_to(tables, from, to, 4) { are_joined(tables, labelled, supporters, from, to) }
+          if leads_to(tables, from, to, 4) { are_joined(own, supporters, from, to) }
         }
       }
 
       invariant every to in reached[..at] {
-        if rows.has(to) { are_joined(tables, labelled, supporters, row, to) }
+        if rows.has(to) { are_joined(own, supporters, row, to) }
       }
 
-      if not supporters.has(linked) { continue }
-      add_support(tables, labelled, edit supporters, row, by: linked)
-      add_support(tables, labelled, edit supporters, linked, by: row)
+      if not own.has(linked) { continue }
+      add_support(own, edit supporters, row, by: linked)
+      add_support(own, edit supporters, linked, by: row)
     }
   }
 
-  proof none_is_missed(tables, line, labelled, supporters)
+  proof none_is_missed(tables, line, own, supporters)
   supporters
 }
 
-// The rows that the line may refer to, with the support of their own labels, and those that have
-// one.
-fn find_rows(tables: Tables, line: [Mention]) -> (Supporters, Set<RowKey>) {
-  claim every row: RowKey { result.0.has(row) == is_on_line(tables, line, row) }
-  claim every row: RowKey { result.1.has(row) == is_labelled(tables, line, row) }
-  claim every row: RowKey, id: Text {
-    supports(result.0, id, row) == (result.1.has(row) and tables.has_id(row, id.bytes))
+// The rows that the line may refer to, each with just the IDs that the line calls it by.
+fn find_rows(tables: Tables, line: [Mention]) -> Supporters {
+  from line
+  claim every row: RowKey { result.has(row) == is_on_line(tables, line, row) }
+  claim every row: RowKey, id: [u8], needs_label: Bool {
+    supports(result, id, row, needs_label) == names(tables, line, id, row, needs_label)
   }
 
-  var supporters = Supporters(), labelled = Set<RowKey>()
+  var own = Supporters()
   for index, mention in line {
-    invariant every row: RowKey {
-      supporters.has(row) == is_on_line(tables, line[..index], row)
-    }
-
-    invariant every row: RowKey { labelled.has(row) == is_labelled(tables, line[..index], row) }
-    invariant every row: RowKey, id: Text {
-      supports(supporters, id, row) == (labelled.has(row) and tables.has_id(row, id.bytes))
+    invariant every row: RowKey { own.has(row) == is_on_line(tables, line[..index], row) }
+    invariant every row: RowKey, id: [u8], needs_label: Bool {
+      supports(own, id, row, needs_label) == names(tables, line[..index], id, row, needs_label)
     }
 
     rows = candidates(tables, mention)
     for at, candidate in rows {
       invariant every row: RowKey {
-        supporters.has(row) == (is_on_line(tables, line[..index], row) or rows[..at].has(row))
+        own.has(row) == (is_on_line(tables, line[..index], row) or rows[..at].has(row))
       }
 
-      invariant every row: RowKey {
-        labelled.has(row)
-          == (is_labelled(tables, line[..index], row)
-            or (mention.table_index is not none and rows[..at].has(row)))
+      invariant every row: RowKey, id: [u8], needs_label: Bool {
+        supports(own, id, row, needs_label)
+          == (names(tables, line[..index], id, row, needs_label)
+            or (rows[..at].has(row)
+              and id == mention.id
+              and (mention.table_index is not none or not needs_label)))
       }
 
-      invariant every row: RowKey, id: Text {
-        supports(supporters, id, row) == (labelled.has(row) and tables.has_id(row, id.bytes))
-      }
-
-      edit ids = supporters.get_or_insert(candidate, Set())
-      if mention.table_index is not none {
-        ids.add(tables.id(candidate))
-        labelled.add(candidate)
-      }
+      edit found = own.get_or_insert(candidate, Pointers {})
+      found.ids.add(mention.id)
+      if mention.table_index is not none { found.labelled.add(mention.id) }
     }
   }
 
-  (supporters, labelled)
+  own
 }
 
-fn add_support(
-  tables: Tables,
-  labelled: Set<RowKey>,
-  edit supporters: Supporters,
-  row: RowKey,
-  by: RowKey,
-) {
-  proved require supporters.has(row)
+fn add_support(own: Supporters, edit supporters: Supporters, row: RowKey, by: RowKey) {
+  from own
+  proved require supporters.has(row) and own.has(by)
   claim every other: RowKey { supporters.has(other) == (old supporters).has(other) }
-  claim every other: RowKey, id: Text {
-    supports(supporters, id, other)
-      == (supports(old supporters, id, other)
-        or (other == row and counts_for(tables, labelled, id, row, by)))
+  claim every other: RowKey, id: [u8], needs_label: Bool {
+    supports(supporters, id, other, needs_label)
+      == (supports(old supporters, id, other, needs_label)
+        or (other == row and supports(own, id, by, needs_label)))
   }
 
-  if tables.id(by) != tables.id(row) or labelled.has(by) {
-    supporters.get_or_insert(row, Set()).add(tables.id(by))
-  }
+  added = own.get(by) else panic("the row is on the line")
+  edit found = supporters.get_or_insert(row, Pointers {})
+  found.ids.add_all(added.ids)
+  found.labelled.add_all(added.labelled)
 }
 
 // True if a chain of up to `steps` links, or of none, leads from one row to the other.
