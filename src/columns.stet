@@ -5,10 +5,14 @@ import ./patterns { Pattern }
 // What's said of one table. A column is known by its position in the header.
 pub data Settings {
   id: Size? = none,
+  also: List<Size> = [],
   patterns: List<Pattern> = [],
   links: Map<Size, Target> = Map(),
   ignored: Set<Size> = Set(),
 }
+
+// One of a table's columns of IDs. An `also` column is known by its place in `Settings.also`.
+pub type IdColumn = main | also(Size)
 
 // Where a link's cells are looked up.
 pub data Target { table_index: Size }
@@ -63,6 +67,7 @@ fn Parser.read_line(edit self, line: Str, known: Labels) {
   current = @current else fail Problem { message: "expected a heading such as '[users]' first" }
   match setting.trim() {
     "id" => @sections[current].set_id(value)
+    "also" => @sections[current].add_other_id(value)
     "name" => @sections[current].add_pattern(value.trim())
     "link" => @add_link(current, value, known)
     "ignore" => @sections[current].ignore(value)
@@ -116,6 +121,11 @@ fn Section.use_column(edit self, title: Str) -> Size {
 fn Section.set_id(edit self, title: Str) {
   if @settings.id is not none { fail Problem { message: "this table already has an id" } }
   @settings.id = @use_column(title)
+}
+
+fn Section.add_other_id(edit self, title: Str) {
+  position = @use_column(title)
+  @settings.also.push_unique(position)
 }
 
 fn Section.add_pattern(edit self, text: Str) {

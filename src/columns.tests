@@ -166,6 +166,85 @@ test "a link needs a column of its own, and a table" {
   )
 }
 
+const renumbered: List<(Text, Text)> = [
+  (
+    "accounts.csv",
+    "id,name,old_number,stripe_id\n902,Acme Corp,17,cus_9XkQ2\n17,Initech,555,cus_1Ab\n"
+      + "903,Globex,903,",
+  ),
+  ("jobs.csv", "id,name,account_id\n4417,nightly,902\n4418,reindex,17"),
+]
+
+const other_ids = "[accounts]\nalso: old_number\nalso: stripe_id"
+
+test "each row that has an ID is one reading, weighed as usual" {
+  input = """
+    account 17
+    account 903
+    job 4417 for account 17
+    job 4418
+    saw 17
+    saw 555
+    saw 17 as cus_9XkQ2
+    workers=555 took 555.5
+    """
+  expect annotated(renumbered, other_ids, input) == """
+    account 17 [= Initech | Acme Corp]
+    account 903 [= Globex]
+    job 4417 [= nightly -> account Acme Corp] for account 17 [= Acme Corp]
+    job 4418 [= reindex -> account Initech]
+    saw 17 [= account Initech | account Acme Corp]
+    saw 555 [= maybe account Initech]
+    saw 17 [= account Acme Corp] as cus_9XkQ2 [= account Acme Corp]
+    workers=555 took 555.5
+    """
+}
+
+test "--no-guesses keeps a tie after a label, and two IDs of one row" {
+  input = "account 17\nsaw 17\nsaw 555\nsaw cus_1Ab\n902 was 17\n903 is 903"
+  expect annotated(renumbered, other_ids, input, shows_guesses: false) == """
+    account 17 [= Initech | Acme Corp]
+    saw 17
+    saw 555
+    saw cus_1Ab [= account Initech]
+    902 [= account Acme Corp] was 17 [= account Acme Corp]
+    903 is 903
+    """
+}
+
+test "tied rows come in the order of the also lines, after the main ID's" {
+  files: List<(Text, Text)> = [("users.csv", "id,a,b,name\n1,7,,A\n2,,7,B\n7,,,Main")]
+  expect annotated(files, "[users]\nalso: b\nalso: a\nalso: id\nalso: b", "user 7")
+    == "user 7 [= Main | B | A]"
+}
+
+test "another ID with no digit needs a label, and goes on a list" {
+  files: List<(Text, Text)> = [("users.csv", "id,login,name\n17,dana,Dana\n31,pn,Priya")]
+  expect annotated(files, "[users]\nalso: login", "dana saw user pn\nusers=17, pn")
+    == "dana saw user pn [= Priya]\nusers=17 [= Dana], pn [= Priya]"
+}
+
+test "a missing cell is no ID, and a repeated one is refused" {
+  cell = each("", "\u{a0}", "NULL", "null", `\N`)
+  files: List<(Text, Text)> = [("users.csv", "id,old\n1,{cell}\n2,{cell}")]
+  expect annotated(files, "[users]\nalso: old", "user {cell}") == "user {cell}"
+  expect problem([("users.csv", "id,old\n1,cus_9\n2, cus_9")], "[users]\nalso: old")
+    == "users.csv:3: the ID cus_9 is listed twice"
+}
+
+test "an also column is no last resort for a name, but its title may make it the name" {
+  expect job_note("id,old,what\n7,8,sync", "also: old") == "sync"
+  expect job_note("id,old\n7,8", "also: old") == "7"
+  expect job_note("id,what,name\n7,x,sync", "also: name") == "sync"
+}
+
+test "an also column can't be ignored" {
+  expect_mistake(
+    "[users]\nalso: email\nignore: email",
+    "3: the column 'email' is both ignored and used",
+  )
+}
+
 test "ignore covers every column with that title" {
   files: List<(Text, Text)> = [("users.csv", "id,pin,PIN ,login\n17,1234,5678,dana")]
   expect annotated(files, "[users]\nignore: pin", "user 17") == "user 17 [= dana]"

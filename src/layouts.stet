@@ -4,7 +4,14 @@ import ./labels { Labels }
 import ./patterns { Pattern }
 
 pub data LinkColumn { position: Size, role: Text, target: Target, has_id_word: Bool }
-pub data Layout { id: Size, naming: Naming, links: List<LinkColumn>, ignored: Set<Size> }
+
+pub data Layout {
+  id: Size,
+  also: List<Size>,
+  naming: Naming,
+  links: List<LinkColumn>,
+  ignored: Set<Size>,
+}
 
 // A guessed column's cell is the name even if it's NULL, so that's not the same as a pattern.
 pub type Naming = guessed(Size) | patterns(List<Pattern>)
@@ -27,7 +34,7 @@ pub fn choose(header: Header, said: Settings, known: Labels) -> Layout {
     if is_taken and not said.links.has(position) { continue }
     if (said.links.get(position) else guessed_target(title, known)) is some(target) {
       links.push(link_column(position, title, target, known))
-    } else {
+    } else if not said.also.has(position) {
       spare.push(position)
     }
   }
@@ -37,6 +44,7 @@ pub fn choose(header: Header, said: Settings, known: Labels) -> Layout {
     else spare.first_where(position => not is_secret(header.titles[position]))
   Layout {
     id,
+    also: said.also,
     naming: if said.patterns.is_empty() and guessed_name is some(position) {
       :guessed(position)
     } else {
@@ -116,8 +124,9 @@ fn ends_in_id_word(parts: [Text]) -> Bool {
   parts.size > 1 and labels.is_id_word(parts[parts.size - 1])
 }
 
-// All that a table keeps of a row. `linked_ids` has a cell for each link column.
-pub data Record { id: Text, name: Text, linked_ids: List<Text> }
+// All that a table keeps of a row. `other_ids` has a cell for each `also` column, and `linked_ids`
+// has one for each link column.
+pub data Record { id: Text, other_ids: List<Text>, name: Text, linked_ids: List<Text> }
 
 // Returns none for a blank row.
 pub fn Layout.read_row(self, row: [Text]) -> Record? { @record(@visible_cells(row)) }
@@ -133,6 +142,7 @@ fn Layout.record(self, cells: [Str]) -> Record? {
   if cells.all(cell => cell.is_blank()) { return none }
   Record {
     id: cells[@id],
+    other_ids: @also.map(position => copy cells[position]),
     name: match @naming {
       :guessed(position) => cells[position]
       :patterns(said) => patterns.name(said, cells)

@@ -379,7 +379,9 @@ fn Line.list_goes_on(
   for next in list.last_item + 1..min(list.last_item + 3, @words.size) {
     if ends_list[next] or @list_label(next, list, tables) is none { continue }
     spelling = @spelling(next)
-    if is_number(spelling) or tables.find_in(table_index, spelling) is not none { return true }
+    if is_number(spelling) or tables.find_all(spelling).any(row => row.table_index == table_index) {
+      return true
+    }
   }
 
   false

@@ -1,8 +1,9 @@
 // The lookup tables, their labels, and the links between their rows.
 import csv
-import ./columns { Header, Settings }
+import ./columns { Header, IdColumn, Settings }
 import ./labels { Labels }
 import ./layouts { LinkColumn, Record }
+import ./patterns
 
 pub const labels_file = "labels.txt"
 pub const columns_file = "columns.txt"
@@ -24,11 +25,24 @@ pub data Link { role: Str, id: Str, target: RowKey? }
 // `linked_ids` has a cell for each of its table's link columns.
 type Row { id: Text, name: Text, linked_ids: List<Text> }
 
-// `kind` is what one row is called, such as "account".
-type Table { kind: Text, links: List<LinkColumn>, rows: List<Row>, by_id: Map<Text, Size> }
+// Gives the position of the row that has each ID.
+type Index = Map<Text, Size>
+
+// `kind` is what one row is called, such as "account". `by_other_id` has an index for each `also`
+// column, and those IDs are kept nowhere else.
+type Table {
+  kind: Text,
+  links: List<LinkColumn>,
+  rows: List<Row>,
+  by_id: Index,
+  by_other_id: List<Index>,
+}
   // The index has every row under its own ID, and nothing else.
   claim every index, row in @rows { @by_id.get(row.id) == index }
   claim every id, index in @by_id { index < @rows.size and @rows[index].id == id }
+  claim every column in @by_other_id {
+    every _, index in column { index < @rows.size }
+  }
 
 pub type Tables { tables: List<Table>, pub readonly labels: Labels }
 
@@ -143,20 +157,31 @@ fn read_table(file: SourceFile, name: Str, said: Settings, known: Labels) -> Tab
   if separator == '\t' { refuse_hidden_rows(file, reader.names, reader.line) }
   kind = labels.singular_parts(name).join(" ")
   layout = layouts.choose(Header { name, titles: reader.names }, said, known)
-  var rows = List<Row>(), by_id = Map<Text, Size>()
+  var rows = List<Row>(), by_id = Index()
+  var by_other_id = List.filled(layout.also.size, Index())
   while reader.next() {
     if separator == '\t' { refuse_hidden_rows(file, reader.row, reader.line) }
-    Record { id, name: row_name, linked_ids } = layout.read_row(reader.row) else continue
-    if id.is_empty() or by_id.has(id) {
-      message = if id.is_empty() { "the ID is blank" } else { "the ID {id} is listed twice" }
-      fail LoadError { file: file.name, line: reader.line, message }
+    Record { id, other_ids, name: row_name, linked_ids } = layout.read_row(reader.row) else continue
+    if id.is_empty() {
+      fail LoadError { file: file.name, line: reader.line, message: "the ID is blank" }
     }
 
+    if by_id.has(id) { fail listed_twice(file, reader.line, id) }
     by_id[id] = rows.size
+    for column, other in other_ids {
+      if patterns.is_missing(other) { continue }
+      if by_other_id[column].has(other) { fail listed_twice(file, reader.line, other) }
+      by_other_id[column][other] = rows.size
+    }
+
     rows.push(Row { id, name: row_name, linked_ids })
   }
 
-  Table { kind, links: layout.links, rows, by_id }
+  Table { kind, links: layout.links, rows, by_id, by_other_id }
+}
+
+fn listed_twice(file: SourceFile, line: Int, id: Str) -> LoadError {
+  LoadError { file: file.name, line, message: "the ID {id} is listed twice" }
 }
 
 // A stray quote that opens a cell takes in every row up to the next that ends in one.
@@ -171,8 +196,19 @@ pub spec fn Tables.has_row(self, key: RowKey) -> Bool {
   key.table_index < @tables.size and key.row_index < @tables[key.table_index].rows.size
 }
 
+spec fn Tables.has_id_in(self, key: RowKey, column: IdColumn, id: [u8]) -> Bool {
+  if not @has_row(key) { return false }
+  table = @tables[key.table_index]
+  match column {
+    :main => table.rows[key.row_index].id.bytes == id
+    :also(at) => at < table.by_other_id.size
+      and id.utf8() is some(text)
+      and table.by_other_id[at].get(text) == key.row_index
+  }
+}
+
 pub spec fn Tables.has_id(self, key: RowKey, id: [u8]) -> Bool {
-  @has_row(key) and @tables[key.table_index].rows[key.row_index].id.bytes == id
+  any column: IdColumn { @has_id_in(key, column, id) }
 }
 
 pub spec fn Tables.kind_of(self, key: RowKey) -> [u8] {
@@ -186,11 +222,20 @@ pub spec fn Tables.shown_as(self, key: RowKey) -> [u8] {
   if row.name.size > 0 { row.name.bytes } else { row.id.bytes }
 }
 
-// True if `found` is the table's row with this ID, or is none because there's no such row.
-spec fn Tables.is_lookup(self, found: RowKey?, table_index: Int, id: [u8]) -> Bool {
+// True if `found` is the table's row with this ID in the column, or is none because there's no such
+// row.
+spec fn Tables.is_lookup(
+  self,
+  found: RowKey?,
+  table_index: Int,
+  column: IdColumn,
+  id: [u8],
+) -> Bool {
   match found {
-    some(key) => key.table_index == table_index and @has_id(key, id)
-    none => every key: RowKey { not (key.table_index == table_index and @has_id(key, id)) }
+    some(key) => key.table_index == table_index and @has_id_in(key, column, id)
+    none => every key: RowKey {
+      not (key.table_index == table_index and @has_id_in(key, column, id))
+    }
   }
 }
 
@@ -202,7 +247,7 @@ pub spec fn Tables.has_link(self, key: RowKey, link: Link) -> Bool {
     index < cells.size
       and link.role == column.role
       and link.id == cells[index]
-      and @is_lookup(link.target, column.target.table_index, link.id.bytes)
+      and @is_lookup(link.target, column.target.table_index, :main, link.id.bytes)
   }
 }
 
@@ -214,30 +259,49 @@ pub spec fn Tables.links_to(self, from: RowKey, to: RowKey) -> Bool {
     index < cells.size
       and cells[index] is not "" | "NULL" | "null" | `\N`
       and column.target.table_index == to.table_index
-      and @has_id(to, cells[index].bytes)
+      and @has_id_in(to, :main, cells[index].bytes)
   }
 }
 
-pub fn Tables.find_in(self, table_index: Size, id: [u8]) -> RowKey? {
-  claim @is_lookup(result, table_index, id)
+fn Tables.find_in(self, table_index: Size, column: IdColumn, id: [u8]) -> RowKey? {
+  claim @is_lookup(result, table_index, column, id)
   claim every key: RowKey {
-    if key.table_index == table_index and @has_id(key, id) { result == key }
+    if key.table_index == table_index and @has_id_in(key, column, id) { result == key }
   }
 
-  RowKey { table_index, row_index: try @tables[table_index].by_id.get(try id.utf8()) }
+  table = @tables[table_index]
+  text = try id.utf8()
+  row_index = try match column {
+    :main => table.by_id.get(text)
+    :also(at) => table.by_other_id[at].get(text)
+  }
+
+  RowKey { table_index, row_index }
 }
 
-// The row with this ID in each table that has one.
+// Each row that has this ID, once. Within a table, the row whose main ID it is comes first, and the
+// rest are in the order of the `also` lines.
 pub fn Tables.find_all(self, id: [u8]) -> List<RowKey> {
   claim every key: RowKey { result.has(key) == @has_id(key, id) }
 
   var found = List<RowKey>()
-  for table_index in 0..@tables.size {
+  for table_index, table in @tables {
     invariant every key: RowKey {
       found.has(key) == (key.table_index < table_index and @has_id(key, id))
     }
 
-    if @find_in(table_index, id) is some(key) { found.push(key) }
+    if @find_in(table_index, :main, id) is some(key) { found.push(key) }
+    for at in 0..table.by_other_id.size {
+      invariant every key: RowKey {
+        found.has(key)
+          == ((key.table_index < table_index and @has_id(key, id))
+            or (key.table_index == table_index
+              and (@has_id_in(key, :main, id)
+                or any done in 0..at { @has_id_in(key, :also(done), id) })))
+      }
+
+      if @find_in(table_index, :also(at), id) is some(key) { found.push_unique(key) }
+    }
   }
 
   found
@@ -263,7 +327,11 @@ pub fn Tables.links(self, key: RowKey) -> List<Link> {
   for index, column in @tables[key.table_index].links {
     id = @row(key).linked_ids[index]
     if id is "" | "NULL" | "null" | `\N` { continue }
-    links.push(Link { role: column.role, id, target: @find_in(column.target.table_index, id) })
+    links.push(Link {
+      role: column.role,
+      id,
+      target: @find_in(column.target.table_index, :main, id),
+    })
   }
 
   links
