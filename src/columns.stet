@@ -1,5 +1,6 @@
 // Reads columns.txt, in which the user says what a table's columns mean.
 import ./labels { Labels }
+import ./layouts
 import ./patterns { Pattern }
 
 // What's said of one table. A column is known by its position in the header.
@@ -15,7 +16,7 @@ pub data Settings {
 pub type IdColumn = main | also(Size)
 
 // Where a link's cells are looked up.
-pub data Target { table_index: Size }
+pub data Target { table_index: Size, by: IdColumn = :main }
 
 // `name` is that of the table's file, without its extension.
 pub data Header { name: Text, titles: List<Text> }
@@ -34,7 +35,10 @@ type Section {
 }
 
 // There's a section for every table, and `current` is the one with the latest heading.
-type Parser { sections: List<Section>, current: Size? = none }
+type Parser { sections: List<Section>, current: Size? = none, pending: List<PendingLink> = [] }
+
+// A link with `by`. Whether that column has IDs is only known once every line is read.
+type PendingLink { line: Int, from_table: Size, position: Size, to_table: Size, by_position: Size }
 
 // Returns the settings of each table, in the order of their headers.
 pub fn parse(text: Str, headers: [Header], known: Labels) -> List<Settings> {
@@ -42,15 +46,16 @@ pub fn parse(text: Str, headers: [Header], known: Labels) -> List<Settings> {
   for index, line in text.lines() {
     content = line.trim()
     if content.is_blank() or content.starts_with("#") { continue }
-    parser.read_line(content, known) catch e {
+    parser.read_line(index + 1, content, known) catch e {
       fail Mistake { line: index + 1, message: e.message }
     }
   }
 
+  parser.resolve_links()
   parser.sections.map(section => copy section.settings)
 }
 
-fn Parser.read_line(edit self, line: Str, known: Labels) {
+fn Parser.read_line(edit self, line_number: Int, line: Str, known: Labels) {
   if line.strip_prefix("[")?.strip_suffix("]") is some(name) {
     table_index = table_named(name, known)
     if @sections[table_index].has_heading {
@@ -69,14 +74,14 @@ fn Parser.read_line(edit self, line: Str, known: Labels) {
     "id" => @sections[current].set_id(value)
     "also" => @sections[current].add_other_id(value)
     "name" => @sections[current].add_pattern(value.trim())
-    "link" => @add_link(current, value, known)
+    "link" => @add_link(line_number, current, value, known)
     "ignore" => @sections[current].ignore(value)
     else => fail Problem { message: "there's no setting called '{setting.trim()}'" }
   }
 }
 
-// Reads "payer -> accounts".
-fn Parser.add_link(edit self, current: Size, text: Str, known: Labels) {
+// Reads "payer -> accounts", which may go on with "by stripe_id".
+fn Parser.add_link(edit self, line: Int, current: Size, text: Str, known: Labels) {
   // A title may have an arrow of its own, as data->>owner does.
   (title, some(target)) = text.cut_text(if text.contains(" -> ") { " -> " } else { "->" })
     else fail Problem { message: "expected a line such as 'link: created_by -> users'" }
@@ -85,7 +90,40 @@ fn Parser.add_link(edit self, current: Size, text: Str, known: Labels) {
     fail Problem { message: "the column '{title.trim()}' already has a link" }
   }
 
-  @sections[current].settings.links[position] = Target { table_index: table_named(target, known) }
+  (name, by) = cut_at_by(target, known)
+  to_table = table_named(name, known)
+  @sections[current].settings.links[position] = Target { table_index: to_table }
+  if by is some(by_title) {
+    by_position = @sections[to_table].use_column(by_title)
+    @pending.push(PendingLink { line, from_table: current, position, to_table, by_position })
+  }
+}
+
+// A table's name and a column's title may each have a "by" of their own.
+fn cut_at_by(text: Str, known: Labels) -> (Str, Str?) {
+  from text
+
+  for at in 0..text.size {
+    if text.bytes[at..] is [' ' | '\t', 'b', 'y', ' ' | '\t', ..]
+        and known.table_named(text[..at]) is not none {
+      return (text[..at], text[at + 4..])
+    }
+  }
+
+  (text, none)
+}
+
+fn Parser.resolve_links(edit self) {
+  for link in @pending {
+    by = @sections[link.to_table].id_column(link.by_position) catch e {
+      fail Mistake { line: link.line, message: e.message }
+    }
+
+    @sections[link.from_table].settings.links[link.position] = Target {
+      table_index: link.to_table,
+      by,
+    }
+  }
 }
 
 fn table_named(name: Str, known: Labels) -> Size {
@@ -105,6 +143,13 @@ fn Section.columns_titled(self, title: Str) -> List<Size> {
   }
 
   found
+}
+
+fn Section.id_column(self, position: Size) -> IdColumn {
+  if position == layouts.main_id(@header, @settings) { return :main }
+  if @settings.also.find(position) is some(at) { return :also(at) }
+  title = @header.titles[position].trim()
+  fail Problem { message: "'{title}' is neither the main ID of {@header.name} nor an also column" }
 }
 
 fn ignored_and_used(title: Str) -> Problem {

@@ -245,6 +245,69 @@ test "an also column can't be ignored" {
   )
 }
 
+test "a link with by is looked up in that column alone" {
+  files: List<(Text, Text)> = [
+    (
+      "accounts.csv",
+      "id,stripe_id,company\n902,cus_9XkQ2,Acme Corp\n903,NULL,Globex\n904,NULL,Initech",
+    ),
+    ("invoices.csv", "id,title,payer\n7,Setup,cus_9XkQ2\n8,Support,902"),
+  ]
+  said = "[invoices]\nlink: payer -> accounts by stripe_id\n[accounts]\nalso: stripe_id"
+  input = """
+    charge failed for cus_9XkQ2
+    account cus_9XkQ2
+    account 902
+    invoice cus_9XkQ2
+    wrote cus_9XkQ2.log
+    account NULL
+    invoice 7
+    invoice 8
+    """
+  expect annotated(files, said, input) == """
+    charge failed for cus_9XkQ2 [= account Acme Corp]
+    account cus_9XkQ2 [= Acme Corp]
+    account 902 [= Acme Corp]
+    invoice cus_9XkQ2
+    wrote cus_9XkQ2.log
+    account NULL
+    invoice 7 [= Setup -> payer Acme Corp]
+    invoice 8 [= Support -> payer 902 (not found)]
+    """
+}
+
+test "by may name the main ID, whether that's guessed or said later" {
+  (by, later, name) = each(
+    ("", "", "Initech"),
+    (" by ID", "", "Initech"),
+    ("\tby\told_number", "", "Acme Corp"),
+    (" by stripe_id", "", "17 (not found)"),
+    (" by old_number", "id: old_number", "Acme Corp"),
+  )
+  said = "[jobs]\nlink: account_id -> accounts{by}\n{other_ids}\n{later}"
+  expect annotated(renumbered, said, "job 4418") == "job 4418 [= reindex -> account {name}]"
+}
+
+test "a table's name or a column's title may have the word by" {
+  files: List<(Text, Text)> = [("sales by day.csv", "id,set by hand,next by id,last\n1,a,1,a")]
+  said = "[sales by day]\nalso: set by hand\nlink: next by id -> sales by day\n"
+    + "link: last -> sales by day by set by hand"
+  expect annotated(files, said, "sales_by_day 1") == "sales_by_day 1 [= 1 -> (next by 1; last 1)]"
+}
+
+test "by needs a column of IDs that isn't ignored" {
+  link = "[accounts]\nlink: owner_id -> users by"
+  expect_mistake(link, "2: there's no table called 'users by'")
+  expect_mistake("{link} mail", "2: users has no column called 'mail'")
+  expect_mistake("{link} email", "2: 'email' is neither the main ID of users nor an also column")
+  expect_mistake(
+    "{link} id\n[users]\nid: email",
+    "2: 'id' is neither the main ID of users nor an also column",
+  )
+  expect_mistake("{link} id\n[users]\nignore: id", "4: the column 'id' is both ignored and used")
+  expect_mistake("[users]\nignore: id\n{link} id", "4: the column 'id' is both ignored and used")
+}
+
 test "ignore covers every column with that title" {
   files: List<(Text, Text)> = [("users.csv", "id,pin,PIN ,login\n17,1234,5678,dana")]
   expect annotated(files, "[users]\nignore: pin", "user 17") == "user 17 [= dana]"

@@ -66,7 +66,7 @@ fn kept_positions(header: Header, said: Settings) -> List<Size> {
   List.filled_by(header.titles.size, at => Size(at)).filter(at => not said.ignored.has(at))
 }
 
-fn main_id(header: Header, said: Settings) -> Size {
+pub fn main_id(header: Header, said: Settings) -> Size {
   titles = plain_titles(header)
   positions = kept_positions(header, said)
   own_names = labels.name_forms(header.name)

@@ -247,11 +247,11 @@ pub spec fn Tables.has_link(self, key: RowKey, link: Link) -> Bool {
     index < cells.size
       and link.role == column.role
       and link.id == cells[index]
-      and @is_lookup(link.target, column.target.table_index, :main, link.id.bytes)
+      and @is_lookup(link.target, column.target.table_index, column.target.by, link.id.bytes)
   }
 }
 
-// True if one of the row's link cells has the other row's ID.
+// True if one of the row's link cells has the other row's ID, in the column that it's looked up in.
 pub spec fn Tables.links_to(self, from: RowKey, to: RowKey) -> Bool {
   if not @has_row(from) { return false }
   cells = @tables[from.table_index].rows[from.row_index].linked_ids
@@ -259,7 +259,7 @@ pub spec fn Tables.links_to(self, from: RowKey, to: RowKey) -> Bool {
     index < cells.size
       and cells[index] is not "" | "NULL" | "null" | `\N`
       and column.target.table_index == to.table_index
-      and @has_id_in(to, :main, cells[index].bytes)
+      and @has_id_in(to, column.target.by, cells[index].bytes)
   }
 }
 
@@ -327,11 +327,8 @@ pub fn Tables.links(self, key: RowKey) -> List<Link> {
   for index, column in @tables[key.table_index].links {
     id = @row(key).linked_ids[index]
     if id is "" | "NULL" | "null" | `\N` { continue }
-    links.push(Link {
-      role: column.role,
-      id,
-      target: @find_in(column.target.table_index, :main, id),
-    })
+    target = @find_in(column.target.table_index, column.target.by, id)
+    links.push(Link { role: column.role, id, target })
   }
 
   links
