@@ -10,9 +10,13 @@ type Kind = ant | bee | cat
 type Id = Int where 1 <= it <= 3
 type Row = (Kind, Id)
 
-type World { entries: [Entry; 9] }
+type World { entries: [Entry; 9], columns: Columns? = none }
 type Entry { state: State, next: Id?, spare: Id? }
 type State = named | nameless | missing
+
+// With a columns.txt, each row may have two other IDs, and a spare may be known by either.
+type Columns { other_ids: [[Id?; 2]; 9], spare_by: IdColumn }
+type IdColumn = id | old | older
 
 type Settings { depth: Depth, shows_guesses: Bool }
 type Depth = Int where 0 <= it <= 6
@@ -99,28 +103,72 @@ fn World.entry(self, row: Row) -> Entry { @entries[Int(row.0) * 3 + row.1 - 1] }
 
 fn World.has(self, row: Row) -> Bool { @entry(row).state is not :missing }
 
-fn World.name(self, row: Row) -> Text {
-  if @entry(row).state is :named { "{row.0.name}{row.1}" } else { "{row.1}" }
+fn World.drawn_id(self, row: Row, column: IdColumn) -> Id? {
+  if not @has(row) { return none }
+  if column is :id { return row.1 }
+  (try @columns).other_ids[Int(row.0) * 3 + row.1 - 1][Int(column) - 1]
 }
 
-// Each link's role, and the row that it asks for, which may be missing.
-fn World.links(self, row: Row) -> List<(Text, Row)> {
-  var links = List<(Text, Row)>()
-  if @entry(row).next is some(id) { links.push((row.0.next().name, (row.0.next(), id))) }
-  if @entry(row).spare is some(id) { links.push(("spare {row.0.name}", (row.0, id))) }
+// A table can't repeat an ID in one column, so it goes to the first row that drew it.
+fn World.find(self, kind: Kind, column: IdColumn, id: Id) -> Row? {
+  for main in 1..=3 {
+    if @drawn_id((kind, main), column) == id { return (kind, main) }
+  }
+
+  none
+}
+
+fn World.id_in(self, row: Row, column: IdColumn) -> Id? {
+  id = try @drawn_id(row, column)
+  if @find(row.0, column, id) == row { id } else { none }
+}
+
+fn World.name(self, row: Row) -> Text {
+  if @entry(row).state is :named { return "{row.0.name}{row.1}" }
+  if (@id_in(row, :old), @id_in(row, :older)) is (some(a), some(b)) { return "was {a}/{b}" }
+  "{row.1}"
+}
+
+// Each link's role, the ID that it asks for, and the row that has it.
+fn World.links(self, row: Row) -> List<(Text, Id, Row?)> {
+  var links = List<(Text, Id, Row?)>()
+  if @entry(row).next is some(id) {
+    links.push((row.0.next().name, id, @find(row.0.next(), :id, id)))
+  }
+
+  if @entry(row).spare is some(id) {
+    links.push(("spare {row.0.name}", id, @find(row.0, @columns?.spare_by else :id, id)))
+  }
+
   links
 }
 
 fn World.file(self, kind: Kind) -> (Text, Text) {
   var text = "id,name,{kind.next().name}_id,spare_{kind.name}_id"
+  if @columns is not none { text.add(",older,old,twin_{kind.name}_id") }
   for id in 1..=3 {
     entry = @entry((kind, id))
     if entry.state is :missing { continue }
     name = if entry.state is :named { @name((kind, id)) } else { "" }
     text.add("\n{id},{name},{cell(entry.next)},{cell(entry.spare)}")
+    if @columns is not none {
+      text.add(",{cell(@id_in((kind, id), :older))},{cell(@id_in((kind, id), :old))},1")
+    }
   }
 
   ("{kind.name}s.csv", text)
+}
+
+fn Columns.section(self, kind: Kind) -> Text {
+  """
+    [{kind.name}s]
+    link: spare_{kind.name}_id -> {kind.name}s by {@spare_by.name}
+    also: old
+    also: older
+    name: \{name}
+    name: was \{old}/\{older}
+    ignore: twin_{kind.name}_id
+    """
 }
 
 fn cell(link: Id?) -> Text {
@@ -129,29 +177,36 @@ fn cell(link: Id?) -> Text {
 
 fn World.leads_to(self, from: Row, to: Row, steps: Int = 4) -> Bool {
   steps > 0
-    and @links(from)
-      .any(((_, next)) => @has(next) and (next == to or @leads_to(next, to, steps - 1)))
+    and @links(from).any(
+      ((_, _, found)) => found is some(next) and (next == to or @leads_to(next, to, steps - 1))
+    )
+}
+
+fn Item.id(self) -> Id? {
+  if @meaning() is :labelled(_, id) | :bare(id) { id } else { none }
 }
 
 fn World.candidates(self, item: Item) -> List<Row> {
+  id = item.id() else return []
   var rows = List<Row>()
   for kind in Kind.all {
-    match item.meaning() {
-      :labelled(label, id) if label == kind => rows.push((kind, id))
-      :bare(id) => rows.push((kind, id))
-      else => {}
+    if item.meaning() is :labelled(label, _) and label != kind { continue }
+    for column in IdColumn.all {
+      if @find(kind, column, id) is some(row) { rows.push_unique(row) }
     }
   }
 
-  rows.filter(row => @has(row))
+  rows
 }
 
-fn World.support(self, items: [Item], row: Row) -> Int {
+// How many IDs speak for reading `weighed` as this row.
+fn World.support(self, items: [Item], weighed: Item, row: Row) -> Int {
   var ids = Set<Int>()
   for item in items {
+    id = item.id() else continue
     for other in @candidates(item) {
       is_related = other == row or @leads_to(row, other) or @leads_to(other, row)
-      if is_related and (item.meaning() is :labelled(_, _) or other.1 != row.1) { ids.add(other.1) }
+      if is_related and (item.meaning() is :labelled(_, _) or id != weighed.id()) { ids.add(id) }
     }
   }
 
@@ -182,7 +237,7 @@ type Reading { rows: List<Row>, is_labelled: Bool, is_guess: Bool }
 
 fn World.reading(self, items: [Item], at: Int) -> Reading {
   rows = @candidates(items[at])
-  scores = rows.map(row => @support(items, row) * 10 + nearness(items, at, row.0))
+  scores = rows.map(row => @support(items, items[at], row) * 10 + nearness(items, at, row.0))
   var best = List<Row>()
   for index, row in rows {
     if scores[index] == scores.max() { best.push(row) }
@@ -200,11 +255,16 @@ fn World.chain(self, row: Row, depth: Int, line: [Reading], edit followed: List<
   followed.push(row)
 
   var text = if links.size > 1 { " -> (" } else { " -> " }
-  for index, (role, next) in links {
+  for index, (role, id, found) in links {
     if index > 0 { text.add("; ") }
-    text.add(if @has(next) { "{role} {@name(next)}" } else { "{role} {next.1} (not found)" })
+    next = found else {
+      text.add("{role} {id} (not found)")
+      continue
+    }
+
+    text.add("{role} {@name(next)}")
     is_settled = line.any(reading => reading.rows == [next] and not reading.is_guess)
-    if @has(next) and not is_settled { text.add(@chain(next, depth - 1, line, edit followed)) }
+    if not is_settled { text.add(@chain(next, depth - 1, line, edit followed)) }
   }
 
   if links.size > 1 { text + ")" } else { text }
@@ -244,13 +304,43 @@ fn World.check(self, items: [Item], settings: Settings) {
     expected.add("{item.spelling(@note(readings[at], readings, settings))}; ")
   }
 
-  tables = sample.load(Kind.all.map(kind => @file(kind)))
+  var files = Kind.all.map(kind => @file(kind))
+  if @columns is some(columns) {
+    files.push(("columns.txt", Kind.all.map(kind => columns.section(kind)).join("\n")))
+  }
+
+  tables = sample.load(files)
   style = explain.Style { depth: settings.depth, shows_guesses: settings.shows_guesses }
   expect explain.annotate(tables, style, line).utf8_lossy() == expected
 }
 
-test "lines are annotated as the model says" (world: World, items: List<Item>, settings: Settings) {
-  world.check(items, settings)
+test "lines are annotated as the model says" (
+  entries: [Entry; 9],
+  items: List<Item>,
+  settings: Settings,
+) {
+  World { entries }.check(items, settings)
+}
+
+test "so are lines whose rows have several IDs" (
+  entries: [Entry; 9],
+  columns: Columns,
+  items: List<Item>,
+  settings: Settings,
+) {
+  World { entries, columns }.check(items, settings)
+}
+
+// Drawn lines seldom have just two IDs, where it matters most what each says of the other.
+test "so is each pair of those IDs" (
+  entries: [Entry; 9],
+  columns: Columns,
+  label: Kind?,
+  ids: [Id; 2],
+  settings: Settings,
+) {
+  first: Item = if label is some(kind) { :labelled(kind, ids[0]) } else { :bare(ids[0]) }
+  World { entries, columns }.check([first, :bare(ids[1])], settings)
 }
 
 // Drawn links seldom make a long chain. These make one circle of all nine rows.
