@@ -19,7 +19,11 @@ pub type Naming = guessed(Size) | patterns(List<Pattern>)
 pub fn choose(header: Header, said: Settings, known: Labels) -> Layout {
   // No name is guessed from a secret's column.
   claim if result.naming is :guessed(position) { not is_secret(header.titles[position]) }
+
+  // What columns.txt says is obeyed.
   claim if said.patterns.size > 0 { result.naming == :patterns(said.patterns) }
+  claim identical(result.ignored, said.ignored) and result.also == said.also
+  claim if said.id is some(position) { result.id == position }
 
   titles = plain_titles(header)
   positions = kept_positions(header, said)
@@ -129,11 +133,34 @@ fn ends_in_id_word(parts: [Text]) -> Bool {
 pub data Record { id: Text, other_ids: List<Text>, name: Text, linked_ids: List<Text> }
 
 // Returns none for a blank row.
-pub fn Layout.read_row(self, row: [Text]) -> Record? { @record(@visible_cells(row)) }
+pub fn Layout.read_row(self, row: [Text]) -> Record? {
+  spec cells = @visible_cells(row)
+
+  // A name is made only of its own row's cells and its pattern's text.
+  claim if result is some(record) {
+    match @naming {
+      :guessed(position) => record.name == cells[position]
+      :patterns(said) => patterns.is_name(said, cells, record.name.bytes)
+    }
+  }
+
+  @record(@visible_cells(row))
+}
+
+// What's in an ignored column changes nothing that a table keeps.
+pub proof fn ignored_cells_change_nothing(layout: Layout, a: [Text], b: [Text]) {
+  require a.size == b.size
+  require every at in 0..a.size { layout.ignored.has(at) or a[at] == b[at] }
+  claim layout.read_row(a) == layout.read_row(b)
+}
 
 // The cells are trimmed, and those of ignored columns are emptied.
 fn Layout.visible_cells(self, row: [Text]) -> List<Str> {
   from row
+  claim result.size == row.size
+  claim every at, cell in result {
+    cell == if @ignored.has(at) { "" } else { row[at].trim() }
+  }
 
   List.filled_by(row.size, at => if @ignored.has(at) { "" } else { row[at].trim() })
 }

@@ -40,9 +40,13 @@ type Table {
   // The index has every row under its own ID, and nothing else.
   claim every index, row in @rows { @by_id.get(row.id) == index }
   claim every id, index in @by_id { index < @rows.size and @rows[index].id == id }
-  claim every column in @by_other_id {
-    every _, index in column { index < @rows.size }
+  claim are_below(@by_other_id, @rows.size)
+
+spec fn are_below(indexes: [Index], row_count: Int) -> Bool {
+  every index in indexes {
+    every _, position in index { position < row_count }
   }
+}
 
 pub type Tables { tables: List<Table>, pub readonly labels: Labels }
 
@@ -160,6 +164,8 @@ fn read_table(file: SourceFile, name: Str, said: Settings, known: Labels) -> Tab
   var rows = List<Row>(), by_id = Index()
   var by_other_id = List.filled(layout.also.size, Index())
   while reader.next() {
+    invariant are_below(by_other_id, rows.size)
+
     if separator == '\t' { refuse_hidden_rows(file, reader.row, reader.line) }
     Record { id, other_ids, name: row_name, linked_ids } = layout.read_row(reader.row) else continue
     if id.is_empty() {
@@ -169,6 +175,8 @@ fn read_table(file: SourceFile, name: Str, said: Settings, known: Labels) -> Tab
     if by_id.has(id) { fail listed_twice(file, reader.line, id) }
     by_id[id] = rows.size
     for column, other in other_ids {
+      invariant are_below(by_other_id, rows.size + 1)
+
       if patterns.is_missing(other) { continue }
       if by_other_id[column].has(other) { fail listed_twice(file, reader.line, other) }
       by_other_id[column][other] = rows.size
