@@ -63,3 +63,29 @@ grep -qF 'next job run999 -> ...' out
 
 head -c 1000000 "$PROGRAM" > binary
 round_trip binary
+
+# Large exports whose rows have three IDs, and one long line that has them all.
+rm -r tables
+mkdir tables
+awk 'BEGIN {
+  print "hash,number,old,stripe_id,company,region,payer"
+  for (i = 0; i < 300000; i++) print "x," i "," i + 1 ",cus_" i ",firm" i ",EU,cus_0"
+}' > tables/accounts.csv
+cat > tables/columns.txt <<'END'
+[accounts]
+id: number
+also: old
+also: stripe_id
+name: {company} ({region})
+link: payer -> accounts by stripe_id
+ignore: hash
+END
+
+awk 'BEGIN { for (i = 1; i <= 100000; i++) print "account " i }' > log
+round_trip log --depth 0
+[ "$(grep -c '^account [0-9]* \[= firm[0-9]* (EU) -> \.\.\. | firm[0-9]* (EU) -> \.\.\.\]$' out)" = 100000 ]
+
+# Each number is also the row before's old one, and only the ID beside it tells them apart.
+awk 'BEGIN { for (i = 2; i <= 100000; i += 2) printf "%d as cus_%d for cus_0; ", i, i }' > one_line
+round_trip one_line
+[ "$(grep -o ' \[= account firm[0-9]*[02468] (EU) -> payer firm0 (EU)\]' out | wc -l)" -eq 150000 ]
