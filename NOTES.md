@@ -61,7 +61,11 @@
 - An ignored column must still be well formed. A title that's repeated exactly is refused, and so is a
   tab-separated cell with both a tab and a line break, which could hide rows.
 - A column that `link` names is a link even beside a twin that ends in a word for ID. It isn't the last
-  resort for a name.
+  resort for a name. Its title is shown as a guessed link's is, so `manager_id` is `manager`.
+- A link's arrow needs no spaces, unless a title has an arrow of its own, as `data->>owner` does. A `by`
+  column that isn't an ID is reported at the link's line, after every other kind of mistake.
+- A pattern loses the spaces at its ends. A guessed name, unlike a pattern's cell, is shown even if it's
+  `NULL`.
 - A column whose title would make it the name isn't guessed as a link, even if a pattern names the row
   or the title is a secret's, as `token` is in tokens.csv.
 - In a name, square brackets are shown as round ones, and control characters as spaces.

@@ -32,7 +32,8 @@ Each UTF-8 `.csv` or `.tsv` file in the folder is a table with a header row. See
   labels.txt.
 - The **ID** is in the column `id` or `account_id`, or else the first. The **name** is in `name`,
   `account_name`, `title` or `account`, or else the first other column that isn't a link. `ACCOUNTID`
-  and `accounts_id` count as `account_id`.
+  and `accounts_id` count as `account_id`. No name is guessed from a title that has `password`, `secret`
+  or `token` in it, unless it ends in `name`.
 - A column that's named for a label, such as `team` or `backup_team_id`, is a **link** to that table.
   If two links' names differ only by a word for ID, as `team` and `team_id` do, the one without it is
   ignored.
@@ -42,6 +43,53 @@ Each UTF-8 `.csv` or `.tsv` file in the folder is a table with a header row. See
 
       users: owner, assignee
       not ids: shard
+
+### Saying what the columns mean
+An optional columns.txt corrects those guesses, so that an export can be used as it is. This is
+example/exports/columns.txt:
+
+    [accounts]
+    id: number
+    also: old_number
+    also: stripe_id
+    name: {company} ({region})
+    name: {company}
+    link: created_by -> users
+    ignore: tax_code
+
+    [invoices]
+    link: payer -> accounts by stripe_id
+
+    [users]
+    name: {first_name} {last_name}
+
+There, 17 is Initech's number and Acme's old one:
+
+    $ printf 'charge failed for cus_9XkQ2\naccount 17\ninvoice 7 is for account 17\n' | explain-ids -t example/exports
+    charge failed for cus_9XkQ2 [= account Acme Corp (EU) -> created by Priya Nair]
+    account 17 [= Initech | Acme Corp (EU) -> created by Priya Nair]
+    invoice 7 [= Setup -> payer Acme Corp (EU)] is for account 17 [= Acme Corp (EU) -> created by Priya Nair]
+
+A heading names a table by any of its labels. A column is named by its whole title, ignoring ASCII case
+and the spaces around it. Blank lines, and lines that start with `#`, are skipped. Every setting but `id`
+may repeat, and a column may have several uses. A cell is missing if it's blank, `NULL`, `null` or `\N`.
+
+- **`id`** chooses the main ID.
+- **`also`** gives each row another ID, unless its cell is missing. A value can't repeat within the
+  column, but may belong to other rows through other columns. Rows that fit equally well are all shown,
+  even after a label: the main ID's first, and the rest in the order of the `also` lines. The column
+  isn't the last resort for a name.
+- **`name`** is a pattern, in which each `{column}` stands for its trimmed cell. The first pattern with no
+  missing cell names the row. If none fits, the row is shown by its main ID.
+- **`link`** makes a column a link, in place of any that was guessed for it. Its cells are looked up among
+  the table's main IDs alone, or with `by` in that column alone, which must be the main ID or an `also`
+  column. Its title doesn't become a label in the text.
+- **`ignore`** reads the table as if it didn't have the column.
+
+A mistake stops the program before it prints anything, and is reported with its line, or the later of two
+that clash. Beside an unknown name or a malformed line, these are mistakes: a second heading or `id` for
+a table, a second `link` for a column, a pattern with no column or an unmatched brace, a column that's
+both ignored and used, and ignoring every column.
 
 ## How a number is read
 1. Digits in a date, a decimal or a longer identifier are left alone. So are numbers that are plainly
@@ -57,11 +105,12 @@ Each UTF-8 `.csv` or `.tsv` file in the folder is a table with a header row. See
    - Right after a label or as a field's value, `Some(902)` reads as `902` does. So `user_id: Some(902)`
      is a user, and `workers=Some(6)` is left alone.
 3. Otherwise, the row that the most IDs on the line point to wins. Another ID points to a row if one
-   leads to the other within four links, and the same ID does if it's labelled elsewhere on the line.
+   leads to the other within four links, or if it's another ID of that row. The same ID does if it's
+   labelled elsewhere on the line.
 4. Between equals, the nearest label within four words wins, unless it has an ID of its own or is a
    field's key. A key does count for the numbers inside its own object.
-5. Readings that are still equal are all shown, with `|` between them. A number that's in one table
-   and has no evidence is marked `maybe`.
+5. Readings that are still equal are all shown, with `|` between them. A number that only one row has,
+   with no evidence, is marked `maybe`.
 
 Where the input itself has ` [=`, it's printed as ` [==`, so that `--strip` can tell it from a note.
 
@@ -136,10 +185,12 @@ checked as the program runs, and it's only tested that no line makes it panic.
 - **Decimals and dates get no note.** That covers a word such as `3.14` or `3,14`, even if a table
   lists it, and any word that was found to be in a date. A doubtful date needs a label to get one.
   Finding dates is only tested.
-- **Ties are shown.** Every table that has the ID is weighed, unless a label rules it out. Just the rows
-  that no other fits better are kept, and each of them is printed. A row's support is exactly the
-  line's IDs that point to it, as [rule 3](#how-a-number-is-read) says. Only `--no-guesses` drops a note
-  that has a reading. Which words are IDs, which labels are nearby, and what's a guess are only tested.
+- **Ties are shown.** Every row that has the ID, as its main one or another, is weighed, unless a label
+  rules its table out. Just the rows that no other fits better are kept, even in one table, and each of
+  them is printed. A row's support is exactly the line's IDs that point to it, as
+  [rule 3](#how-a-number-is-read) says. Only `--no-guesses` drops a note that has a reading. Which words
+  are IDs, which labels are nearby, what's a guess, and that tied rows come in order and once each, are
+  only tested.
 - **A label is obeyed.** An ID that was found to have a label right before it is only read from that
   label's table. A number with such a label is always looked up, unless it's in a date, is a count, or
   touches a currency or percent sign. Finding labels, including those before `IN` or `Some` and after a
@@ -147,18 +198,25 @@ checked as the program runs, and it's only tested that no line makes it panic.
   `scheduler/job 902`, the number may be named from another table.
 - **Names and links come from the tables.** Beside its fixed words and signs, a note has only its
   rows' kinds and names, and links that are each in a cell of the row that they're shown after.
-  `(not found)` means that there's no such row. Square brackets and control characters in a name are
-  replaced, and other ASCII is kept. Annotating a line always ends, whatever circles the links make.
-  Reading the files into tables, showing every link up to `--depth`, and keeping the rest of a name
-  are only tested.
+  `(not found)` means that no row has that ID in the column where the link is looked up. Square brackets
+  and control characters in a name are replaced, and other ASCII is kept. Annotating a line always ends,
+  whatever circles the links make. Reading the files into tables, showing every link up to `--depth`, and
+  keeping the rest of a name are only tested.
+- **A name is made from its own row.** The name that's read from a row is one of its trimmed cells, or
+  the first pattern with no missing cell, filled with that row's cells, or is left out if none fits.
+  Reading columns.txt, cutting a file into cells, and storing each name with its own row are only tested.
+- **Ignored cells change nothing.** The IDs, the name and the links that are read from a row are the same
+  whatever its ignored cells hold. That an ignored column's title changes no guess is only tested, and so
+  is which titles are taken for a secret's.
 - **Counts and other fields' numbers are left out.** A number that was found to be a count gets no note,
   and isn't among the IDs that point to a row. Nor is another field's number, unless it has a label of
   its own, as in `a=[job 7]`. Finding fields and counts is only tested, and so is that their values
   don't change how the words around them are read, apart from the [limits above](#fields).
 
 The tests compare whole notes with a separate model, on generated lines, on tables with branching,
-broken and circular links, at depths up to 6, and with and without guesses. Others generate dates in
-28 forms, IPv6 addresses, spellings of labels, lines full of hidden text, fields, table files, and input
-that arrives in pieces. SQL lists, written escapes, `Some` and compact JSON lists are each compared with
-the plain way to write the same line. Scripts try live output, a full disk and large input. Beside a
-table of a million rows, it took 310 MB and about 70,000 lines a second.
+broken and circular links, at depths up to 6, and with and without guesses or a columns.txt. Others
+generate dates in 28 forms, IPv6 addresses, spellings of labels, lines full of hidden text, fields, table
+files, and input that arrives in pieces. SQL lists, written escapes, `Some` and compact JSON lists are
+each compared with the plain way to write the same line, and a table with ignored columns is compared
+with one that lacks them. Scripts try live output, a full disk and large input. Beside a table of a
+million rows, it took 310 MB and about 70,000 lines a second.

@@ -1,0 +1,2 @@
+id,title,payer
+7,Setup,cus_9XkQ2
