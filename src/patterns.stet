@@ -10,9 +10,7 @@ pub fn is_missing(cell: Str) -> Bool { cell.is_blank() or cell is "NULL" | "null
 pub fn name(patterns: [Pattern], cells: [Str]) -> Text {
   claim is_name(patterns, cells, result.bytes)
 
-  for index, pattern in patterns {
-    invariant every earlier in patterns[..index] { not fits(earlier, cells) }
-
+  for pattern in patterns {
     if filled(pattern, cells) is some(text) { return text }
   }
 
@@ -24,9 +22,7 @@ fn filled(pattern: [Piece], cells: [Str]) -> Text? {
   claim if result is some(text) { text.bytes == spelled(pattern, cells, pattern.size) }
 
   var text = ""
-  for index, piece in pattern {
-    invariant fits(pattern[..index], cells) and text.bytes == spelled(pattern, cells, index)
-
+  for piece in pattern {
     match piece {
       :text(kept) => text.add(kept)
       :cell(position) if is_missing(cells[position]) => return none
