@@ -1,10 +1,12 @@
 # Notes
 
 ## Open questions
-- Should an `also` column stop being guessed as a link? The ticket changes only two guesses, so it
-  doesn't. With `also: old_account_id`, an account is shown as `Acme -> old account 17 (not found)`, or
-  linked to the account whose main ID is 17. An `account_id` that `id` passes over becomes such a link
-  too. `link: old_account_id -> accounts by old_account_id` makes it true, but can't hide it.
+- Should `--only` hide a tie's readings from the other tables? It doesn't, since rule 3 outranks it. A
+  902 that's as likely a user as an account keeps both readings under `--only accounts`. So a user's
+  name may be shown, but an account is never missed, or shown as if it were certain.
+- With `also: user_id`, should a column `user` beside it still be ignored? That rule is for two links,
+  and `user_id` is no longer one, so `user` is now guessed to be the link. If it holds names, it shows
+  `-> user Dana (not found)` until columns.txt says `ignore: user`.
 
 ## Rules that must always hold
 1. Removing the annotations gives me back my input, byte for byte, whatever was in it.
@@ -18,6 +20,8 @@
    table another number is read from. Where it could start a date, rule 2 wins.
 8. What's in an ignored column never appears in a note, and never changes one.
 9. Every name that I'm shown is made only of its own row's cells and its pattern's text.
+10. `--only` never gives a note to a word that has none without it.
+11. Choosing every table with `--only` gives the same output as leaving the option out.
 
 ## Other rules
 - An ID matches only as a whole word, exactly as its table spells it: `0902` isn't `902`.
@@ -50,8 +54,10 @@
 - A .tsv file is cut at its tabs if its header has one. Otherwise a table's header decides between
   commas, semicolons, tabs and bars. In either, a cell may be put in quotes.
 - A note shows a table's name in the singular, and may guess a rare one wrongly, as `heroe` for heroes.
-- A chain stops at a row that has a settled note of its own on the same line, and follows no row
-  twice. Several links are shown as `-> (a; b)`, and a broken one as `owner 9 (not found)`.
+- A chain stops at a row whose own settled note is printed on the same line, and follows no row twice.
+  Several links are shown as `-> (a; b)`, and a broken one as `owner 9 (not found)`.
+- `--only` goes by what an ID is read as. One that a chosen table has gets no note if another table's
+  row fits it better. A word under `not ids` names no table.
 - A link cell that's empty, `NULL`, `null` or `\N` is no link. A row with no name is shown by its ID.
 - Two IDs of one row count as two for a row that it's linked to, and as one for each other.
 - In columns.txt, settings and `by` are in small letters. A line may be indented, and a `#` after its
@@ -60,6 +66,8 @@
   setting means the first.
 - An ignored column must still be well formed. A title that's repeated exactly is refused, and so is a
   tab-separated cell with both a tab and a line break, which could hide rows.
+- An `also` column is a link only if a `link` line says so. A column that `id` passes over is guessed
+  like any other, so `account_id` may become a link.
 - A column that `link` names is a link even beside a twin that ends in a word for ID. It isn't the last
   resort for a name. Its title is shown as a guessed link's is, so `manager_id` is `manager`.
 - A link's arrow needs no spaces, unless a title has an arrow of its own, as `data->>owner` does. A `by`
