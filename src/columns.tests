@@ -238,6 +238,40 @@ test "an also column is no last resort for a name, but its title may make it the
   expect job_note("id,what,name\n7,x,sync", "also: name") == "sync"
 }
 
+test "an also column isn't guessed to be a link" {
+  files: List<(Text, Text)> = [
+    ("accounts.csv", "id,name,old_account_id\n902,Acme Corp,17\n17,Initech,555"),
+  ]
+  expect annotated(files, "[accounts]\nalso: old_account_id", "account 902\naccount 555")
+    == "account 902 [= Acme Corp]\naccount 555 [= Initech]"
+}
+
+test "a link line still makes an also column a link" {
+  files: List<(Text, Text)> = [
+    ("badges.csv", "id,name,user_id\n40,Front door,17"),
+    ("desks.csv", "id,name,user_id\n50,Window seat,17"),
+    ("users.csv", "id,name\n17,Dana Okafor"),
+  ]
+  said = "[badges]\nalso: user_id\nlink: user_id -> users\n[desks]\nalso: user_id"
+  expect annotated(files, said, "badge 40\ndesk 50\ndesk 17") == """
+    badge 40 [= Front door -> user Dana Okafor]
+    desk 50 [= Window seat]
+    desk 17 [= Window seat]
+    """
+}
+
+test "an also column that's no link doesn't replace its twin" {
+  jobs = "id,user,user_id\n7,7,1"
+  expect job_note(jobs, "also: user_id") == "7 -> user Lee"
+  expect job_note(jobs, "also: user_id\nlink: user_id -> users") == "7 -> user Dana"
+}
+
+test "a column that id passes over is still guessed to be a link" {
+  jobs = "job_id,number,name\n8,7,sync"
+  expect job_note(jobs, "id: number") == "sync -> job 8 (not found)"
+  expect job_note(jobs, "id: number\n{each("also", "ignore")}: job_id") == "sync"
+}
+
 test "an also column can't be ignored" {
   expect_mistake(
     "[users]\nalso: email\nignore: email",

@@ -34,11 +34,11 @@ pub fn choose(header: Header, said: Settings, known: Labels) -> Layout {
   var links = List<LinkColumn>(), spare = List<Size>()
   for position in positions {
     title = header.titles[position]
-    is_taken = position == id or position == titled_name
+    is_taken = position == id or position == titled_name or said.also.has(position)
     if is_taken and not said.links.has(position) { continue }
     if (said.links.get(position) else guessed_target(title, known)) is some(target) {
       links.push(link_column(position, title, target, known))
-    } else if not said.also.has(position) {
+    } else {
       spare.push(position)
     }
   }

@@ -143,9 +143,14 @@ fn World.links(self, row: Row) -> List<(Text, Id, Row?)> {
   links
 }
 
+// The title of `older` looks like a link's, but an also column isn't guessed to be one.
+fn IdColumn.title(self, kind: Kind) -> Text {
+  if self is :older { "older_{kind.name}_id" } else { @name }
+}
+
 fn World.file(self, kind: Kind) -> (Text, Text) {
   var text = "id,name,{kind.next().name}_id,spare_{kind.name}_id"
-  if @columns is not none { text.add(",older,old,twin_{kind.name}_id") }
+  if @columns is not none { text.add(",older_{kind.name}_id,old,twin_{kind.name}_id") }
   for id in 1..=3 {
     entry = @entry((kind, id))
     if entry.state is :missing { continue }
@@ -162,11 +167,11 @@ fn World.file(self, kind: Kind) -> (Text, Text) {
 fn Columns.section(self, kind: Kind) -> Text {
   """
     [{kind.name}s]
-    link: spare_{kind.name}_id -> {kind.name}s by {@spare_by.name}
+    link: spare_{kind.name}_id -> {kind.name}s by {@spare_by.title(kind)}
     also: old
-    also: older
+    also: older_{kind.name}_id
     name: \{name}
-    name: was \{old}/\{older}
+    name: was \{old}/\{older_{kind.name}_id}
     ignore: twin_{kind.name}_id
     """
 }
