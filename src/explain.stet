@@ -7,7 +7,8 @@ import ./plain { Plain }
 import ./tables { RowKey, Tables }
 import ./words { Word }
 
-pub data Style { depth: Depth, shows_guesses: Bool = true }
+// `only` has the positions of the tables whose IDs get notes, or is none if they all do.
+pub data Style { depth: Depth, shows_guesses: Bool = true, only: Set<Size>? = none }
 
 pub fn annotate(tables: Tables, style: Style, line: [u8]) -> List<u8> {
   claim result == notes.woven(line, 0, notes_for(tables, style, line))
@@ -60,18 +61,31 @@ fn findings_to_show(tables: Tables, style: Style, text: [u8]) -> List<Finding> {
   from text, tables
   spec all = evidence.weigh(tables, mentions.find(tables, text))
 
-  // A finding is only left out if no table has its ID, or if it's a guess that isn't wanted.
-  claim result == all.filter(
-    finding => finding.readings.size > 0 and (style.shows_guesses or not finding.is_guess())
-  )
+  // A finding is only left out if no chosen table has a reading of it, or if it's a guess that
+  // isn't wanted.
+  claim result == all.filter(finding => is_wanted(style, finding))
   claim every finding in result { words.is_whole(text, finding.mention.word) }
   claim every index in 1..result.size {
     result[index - 1].mention.word.end < result[index].mention.word.start
   }
 
   evidence.weigh(tables, mentions.find(tables, text)).filter(
-    finding => not finding.readings.is_empty() and (style.shows_guesses or not finding.is_guess())
+    finding => finding.readings.any(reading => style.has_chosen(reading.row))
+      and (style.shows_guesses or not finding.is_guess())
   )
+}
+
+// A tie is wanted whole if any of its rows is in a chosen table.
+spec fn is_wanted(style: Style, finding: Finding) -> Bool {
+  (style.shows_guesses or not finding.is_guess()) and match style.only {
+    some(chosen) => any reading in finding.readings { chosen.has(reading.row.table_index) }
+    none => finding.readings.size > 0
+  }
+}
+
+fn Style.has_chosen(self, row: RowKey) -> Bool {
+  chosen = @only else return true
+  chosen.has(row.table_index)
 }
 
 // The rows that have a note of their own, with no doubt about it.

@@ -133,6 +133,28 @@ test "a guess doesn't stop a chain" {
     == "job 1 [= a -> job b -> job c -> job d -> job e -> job f -> job g]; 6 [= maybe job f -> job g]"
 }
 
+fn explained_only(name: Str, line: Str) -> Text {
+  tables = sample.load()
+  position = tables.labels.table_named(name) else panic("the sample has this table")
+  annotate(tables, Style { ..style, only: Set.of([position]) }, line).utf8_lossy()
+}
+
+test "a tie is shown whole if one of its tables is chosen" {
+  expect explained_only(each("accounts", "users"), "saw 17")
+    == "saw 17 [= account Initech -> owner Lee -> team Platform | user Dana -> team Payments]"
+  expect explained_only("jobs", "saw 17") == "saw 17"
+}
+
+test "an ID that's read from another table isn't named from the chosen one" {
+  line = each("user 902", "team 12 paged 902", "902 is a user")
+  expect explained_only("accounts", line) == line
+}
+
+test "a chain goes on past a row whose note isn't printed" {
+  expect explained_only("jobs", "job 4417 for account 902")
+    == "job 4417 [= export -> account Acme -> owner Dana -> team Payments] for account 902"
+}
+
 test "a label saves a number that's only beside a date" {
   expect explained("team 12, Dec 6") == "team 12 [= Platform], Dec 6"
   expect explained("teams 2027, 12, 6") == "teams 2027, 12 [= Platform], 6 [= Payments]"

@@ -18,7 +18,7 @@ type State = named | nameless | missing
 type Columns { other_ids: [[Id?; 2]; 9], spare_by: IdColumn }
 type IdColumn = id | old | older
 
-type Settings { depth: Depth, shows_guesses: Bool }
+type Settings { depth: Depth, shows_guesses: Bool, only: List<Kind>? = none }
 type Depth = Int where 0 <= it <= 6
 
 type Item =
@@ -252,7 +252,13 @@ fn World.reading(self, items: [Item], at: Int) -> Reading {
   Reading { rows: best, is_labelled, is_guess: not is_labelled and scores.max() == 0 }
 }
 
-// What's shown after a row's name. `line` has the reading of every item.
+fn Reading.is_printed(self, settings: Settings) -> Bool {
+  if @rows.is_empty() or (@is_guess and not settings.shows_guesses) { return false }
+  kinds = settings.only else return true
+  kinds.any(kind => @rows.any(row => row.0 == kind))
+}
+
+// What's shown after a row's name. `line` has the readings whose notes are printed.
 fn World.chain(self, row: Row, depth: Int, line: [Reading], edit followed: List<Row>) -> Text {
   links = @links(row)
   if links.is_empty() or followed.has(row) { return "" }
@@ -276,7 +282,7 @@ fn World.chain(self, row: Row, depth: Int, line: [Reading], edit followed: List<
 }
 
 fn World.note(self, reading: Reading, line: [Reading], settings: Settings) -> Text {
-  if reading.rows.is_empty() or (reading.is_guess and not settings.shows_guesses) { return "" }
+  if not reading.is_printed(settings) { return "" }
   shown = reading.rows.map(row => {
     var followed = List<Row>()
     kind = if reading.is_labelled { "" } else { "{row.0.name} " }
@@ -303,10 +309,11 @@ fn Item.spelling(self, note: Str) -> Text {
 
 fn World.check(self, items: [Item], settings: Settings) {
   readings = List.filled_by(items.size, at => @reading(items, at))
+  printed = readings.filter(reading => reading.is_printed(settings))
   var line = "", expected = ""
   for at, item in items {
     line.add("{item.spelling("")}; ")
-    expected.add("{item.spelling(@note(readings[at], readings, settings))}; ")
+    expected.add("{item.spelling(@note(readings[at], printed, settings))}; ")
   }
 
   var files = Kind.all.map(kind => @file(kind))
@@ -315,7 +322,12 @@ fn World.check(self, items: [Item], settings: Settings) {
   }
 
   tables = sample.load(files)
-  style = explain.Style { depth: settings.depth, shows_guesses: settings.shows_guesses }
+  style = explain.Style {
+    depth: settings.depth,
+    shows_guesses: settings.shows_guesses,
+    only: settings.only.map(kinds => Set.of(kinds.map(kind => Size(Int(kind))))),
+  }
+
   expect explain.annotate(tables, style, line).utf8_lossy() == expected
 }
 
@@ -356,6 +368,7 @@ test "so are two IDs at every distance along a circle" {
     world.entries[index].next = if index < 6 { id } else { id % 3 + 1 }
   }
 
-  settings = Settings { depth: each(0, 4, 6), shows_guesses: each(true, false) }
+  only: List<Kind>? = if each(true, false) { [:ant] } else { none }
+  settings = Settings { depth: each(0, 4, 6), shows_guesses: each(true, false), only }
   world.check([:labelled(each(Kind.all), each(1..=3)), :bare(each(1..=3))], settings)
 }
