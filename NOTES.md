@@ -57,7 +57,8 @@
 - A chain stops at a row whose own settled note is printed on the same line, and follows no row twice.
   Several links are shown as `-> (a; b)`, and a broken one as `owner 9 (not found)`.
 - `--only` goes by what an ID is read as. One that a chosen table has gets no note if another table's
-  row fits it better. A word under `not ids` names no table.
+  row fits it better. A word under `not ids` names no table. If the option is repeated, the last one
+  counts.
 - A link cell that's empty, `NULL`, `null` or `\N` is no link. A row with no name is shown by its ID.
 - Two IDs of one row count as two for a row that it's linked to, and as one for each other.
 - In columns.txt, settings and `by` are in small letters. A line may be indented, and a `#` after its

@@ -18,11 +18,27 @@ It reads a file or standard input, and prints each line as it arrives, so it can
 |-|-|
 | `-t`, `--tables DIR` | The folder of lookup tables. |
 | `-d`, `--depth N` | How many links in a row to show, from 0 to 1000. The default is 4, and `-> ...` marks a cut. |
+| `--only TABLES` | Give notes only to the IDs of [these tables](#choosing-which-tables-get-notes), as in `--only accounts,jobs`. |
 | `--no-guesses` | Leave a number alone if nothing on its line says what it is. |
-| `--strip` | Remove the annotations. This needs no tables. |
+| `--strip` | Remove the annotations. This needs no tables, and ignores `--only`. |
 
 It exits with 2 for a mistake in the options, or tables or input that can't be read, and with 3 if
 output was lost.
+
+### Choosing which tables get notes
+
+    $ echo 'job 4417 failed for 902' | explain-ids -t example/tables --only accounts
+    job 4417 failed for 902 [= account Acme Corp -> owner Dana Okafor -> team Payments]
+
+Name each table by any of its labels, with commas between. Spaces around a name, and naming a table
+twice, make no difference. An unknown or empty name stops the program before it prints anything.
+
+- Each ID is read as it is without the option. The other tables' IDs still count as evidence, and links
+  still lead to their rows.
+- A tie is shown whole if any of its readings is from a chosen table. So `access denied to 902` keeps
+  both the account and the user under `--only accounts`.
+- A chain stops at a row with a settled note of its own only if that note is printed. Otherwise it goes
+  on, up to `--depth`.
 
 ## Tables
 Each UTF-8 `.csv` or `.tsv` file in the folder is a table with a header row. See example/tables.

@@ -1,4 +1,4 @@
-// explain-ids --tables DIR [FILE]
+// explain-ids --tables DIR [--only TABLES] [FILE]
 // explain-ids --strip [FILE]
 import cli
 import io
@@ -13,16 +13,17 @@ data Options {
   file: cli.FileOrDash?,    // the text to read, or standard input if there's none
   tables: cli.File?,        // the folder of .csv and .tsv tables, labels.txt and columns.txt
   depth: chains.Depth = 4,  // how many links in a row to show
+  only: Text?,              // give notes only to the IDs of these tables, as in accounts,jobs
   no_guesses: Bool,         // leave a number alone if nothing on its line says what it is
   strip: Bool,              // remove the annotations, and print the original text
 } where strip or tables is not none, "give --tables DIR, or --strip"
 
 Options is cli.Cli {
-  file as "FILE", tables as "-t --tables DIR", depth as "-d --depth N"
+  file as "FILE", tables as "-t --tables DIR", depth as "-d --depth N", only as "--only TABLES"
 }
 
 // The ways that a run can fail. Each one holds the message for the user.
-type Failure = bad_tables(Text) | write_failed(Text) | output_closed
+type Failure = bad_tables(Text) | bad_choice(Text) | write_failed(Text) | output_closed
 
 fn write(output: [u8]) {
   io.write_stdout(output) catch e {
@@ -64,11 +65,25 @@ fn load_tables(folder: Path) -> tables.Tables {
   tables.load(files) catch e { fail Failure.bad_tables(e.text()) }
 }
 
+// Reads the value of --only, such as "accounts, jobs".
+fn chosen_tables(loaded: tables.Tables, names: Str) -> Set<Size> {
+  var chosen = Set<Size>()
+  for name in names.split(',') {
+    if name.is_blank() { fail Failure.bad_choice("a table's name is missing") }
+    position = loaded.labels.table_named(name)
+      else fail Failure.bad_choice("there's no table called '{name.trim()}'")
+    chosen.add(position)
+  }
+
+  chosen
+}
+
 fn run(options: Options) {
   file = options.file?.path()
   if options.tables is some(folder) and not options.strip {
     loaded = load_tables(folder.path())
-    style = explain.Style { depth: options.depth, shows_guesses: not options.no_guesses }
+    only = options.only.map(names => chosen_tables(loaded, names))
+    style = explain.Style { depth: options.depth, shows_guesses: not options.no_guesses, only }
     filter_lines(file, line => explain.annotate(loaded, style, line))
   } else {
     filter_lines(file, notes.strip)
@@ -85,6 +100,7 @@ fn main() -> u8 {
     return match e {
       io.Error(unreadable) => report_error(2, unreadable.unquoted())
       Failure(:bad_tables(message)) => report_error(2, message)
+      Failure(:bad_choice(message)) => report_error(2, "--only: {message}")
       Failure(:write_failed(message)) => report_error(3, message)
       Failure(:output_closed) => 141  // As if by SIGPIPE, and as quietly.
     }

@@ -13,6 +13,11 @@ fn with_tool(scene: fn()) {
       ("stray/users.tsv", "id\tname\n1\t\"Big Al\n2\tBea\n3\tMonitor 27\"\n4\tDee\n"),
       ("clash/users.csv", "id,name,email\n17,Dana,dana@example.com\n"),
       ("clash/columns.txt", "[users]\nname: \{name} <\{email}>\n\nignore: email\n"),
+      ("firm/accounts.csv", "id,name,owner_id\n902,Acme Corp,17\n903,Globex,31\n"),
+      ("firm/jobs.csv", "id,name,account_id\n4417,nightly-export,902\n4418,invoice-run,903\n"),
+      ("firm/labels.txt", "users: owner\nnot ids: shard\n"),
+      ("firm/teams.csv", "id,name\n6,Payments\n12,Platform\n"),
+      ("firm/users.csv", "id,name,team_id\n17,Dana Okafor,6\n31,Priya Nair,12\n902,Lee Chen,12\n"),
       ("empty/README", ""),
       ("annotated", "job 7 [= sync]\r\nend [= x]"),
     ],
@@ -32,6 +37,73 @@ test "--no-guesses keeps only the numbers that have evidence" with scenarios {
   with_tool(() => {
     expect run_command("-t t --no-guesses", input: "3\nteam 3\n3 is a team\n").stdout
       == "3\nteam 3 [= Ops]\n3 [= team Ops] is a team\n"
+  })
+}
+
+test "--only gives notes to a table's IDs, and the others are still evidence" with scenarios {
+  input = "job 4417 failed for 902\nuser 902 logged in\nteam 12 paged 902\nsaw 903\nsaw 4418"
+  stdout = """
+    job 4417 failed for 902 [= account Acme Corp -> owner Dana Okafor -> team Payments]
+    user 902 logged in
+    team 12 paged 902
+    saw 903 [= maybe account Globex -> owner Priya Nair -> team Platform]
+    saw 4418
+    """
+  with_tool(() => {
+    expect run_command("-t firm --only accounts", input: input) == CommandResult { stdout }
+  })
+}
+
+test "with --only, a chain stops only at a note that's printed" with scenarios {
+  with_tool(() => {
+    input = "job 4417 failed for account 902\nuser 17 joined team 6\n"
+    expect run_command("-t firm --only jobs", input: input).stdout
+      == "job 4417 [= nightly-export -> account Acme Corp -> owner Dana Okafor -> team Payments] "
+        + "failed for account 902\nuser 17 joined team 6\n"
+  })
+}
+
+test "--only takes any label, with spaces around it and more than once" with scenarios {
+  names = each("Job, owner,jobs", " users ,\tjob_id ")
+  with_tool(() => {
+    input = "job 4417 for account 902 by user 17\n"
+    expect run_command("-t firm --only '{names}'", input: input).stdout
+      == "job 4417 [= nightly-export -> account Acme Corp -> owner Dana Okafor] for account 902 "
+        + "by user 17 [= Dana Okafor -> team Payments]\n"
+  })
+}
+
+test "--only works beside --no-guesses and --depth" with scenarios {
+  with_tool(() => {
+    input = "saw 903\nretrying 4418 for 903\n"
+    expect run_command("-t firm --only accounts --no-guesses -d 1", input: input).stdout
+      == "saw 903\nretrying 4418 for 903 [= account Globex -> owner Priya Nair -> ...]\n"
+  })
+}
+
+test "choosing every table is the same as leaving --only out" with scenarios {
+  with_tool(() => {
+    input = "job 4417 for account 902 by user 17\nsaw 902\nsaw 6\njob 5\n"
+    expect run_command("-t firm --only teams,users,accounts,jobs", input: input)
+      == run_command("-t firm", input: input)
+  })
+}
+
+test "an unknown or empty name stops the tool, unless it's stripping" with scenarios {
+  (names, message) = each(
+    ("jobs,widgets", "there's no table called 'widgets'"),
+    (" shard ,jobs", "there's no table called 'shard'"),
+    ("jobs users", "there's no table called 'jobs users'"),
+    ("-", "there's no table called '-'"),
+    ("jobs,", "a table's name is missing"),
+    ("jobs, ,users", "a table's name is missing"),
+    ("", "a table's name is missing"),
+  )
+  with_tool(() => {
+    expect run_command("-t firm --only '{names}'", input: "job 4417\n")
+      == CommandResult { exit_code: 2, stderr: "explain-ids: --only: {message}\n" }
+    expect run_command("--strip {each("", "-t firm")} --only '{names}' annotated")
+      == CommandResult { stdout: "job 7\r\nend" }
   })
 }
 
