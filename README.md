@@ -204,9 +204,13 @@ checked as the program runs, and it's only tested that no line makes it panic.
 - **Ties are shown.** Every row that has the ID, as its main one or another, is weighed, unless a label
   rules its table out. Just the rows that no other fits better are kept, even in one table, and each of
   them is printed. A row's support is exactly the line's IDs that point to it, as
-  [rule 3](#how-a-number-is-read) says. Only `--no-guesses` drops a note that has a reading. Which words
-  are IDs, which labels are nearby, what's a guess, and that tied rows come in order and once each, are
-  only tested.
+  [rule 3](#how-a-number-is-read) says. Only `--no-guesses` and `--only` drop a note that has a reading.
+  Which words are IDs, which labels are nearby, what's a guess, and that tied rows come in order and once
+  each, are only tested.
+- **`--only` just takes notes away.** It drops exactly the notes that have no reading from a chosen
+  table. It gives no note to a word that has none without it, and changes no word's readings. Choosing
+  every table gives the same output as leaving it out. Finding the tables by their names, and how far
+  each chain then goes, are only tested.
 - **A label is obeyed.** An ID that was found to have a label right before it is only read from that
   label's table. A number with such a label is always looked up, unless it's in a date, is a count, or
   touches a currency or percent sign. Finding labels, including those before `IN` or `Some` and after a
@@ -230,9 +234,9 @@ checked as the program runs, and it's only tested that no line makes it panic.
   don't change how the words around them are read, apart from the [limits above](#fields).
 
 The tests compare whole notes with a separate model, on generated lines, on tables with branching,
-broken and circular links, at depths up to 6, and with and without guesses or a columns.txt. Others
-generate dates in 28 forms, IPv6 addresses, spellings of labels, lines full of hidden text, fields, table
-files, and input that arrives in pieces. SQL lists, written escapes, `Some` and compact JSON lists are
-each compared with the plain way to write the same line, and a table with ignored columns is compared
+broken and circular links, at depths up to 6, and with and without guesses, `--only` or a columns.txt.
+Others generate dates in 28 forms, IPv6 addresses, spellings of labels, lines full of hidden text, fields,
+table files, and input that arrives in pieces. SQL lists, written escapes, `Some` and compact JSON lists
+are each compared with the plain way to write the same line, and a table with ignored columns is compared
 with one that lacks them. Scripts try live output, a full disk and large input. Beside a table of a
 million rows, it took 310 MB and about 70,000 lines a second.

@@ -19,9 +19,70 @@ pub fn annotate(tables: Tables, style: Style, line: [u8]) -> List<u8> {
   notes.weave(line, notes_for(tables, style, line))
 }
 
+// --only never gives a note to a word that has none without it.
+pub proof fn only_adds_no_note(tables: Tables, style: Style, line: [u8]) {
+  claim if notes_for(tables, Style { ..style, only: none }, line) returns usual {
+    if notes_for(tables, style, line) returns chosen {
+      every note in chosen {
+        any other in usual { other.at == note.at }
+      }
+    }
+  }
+}
+
+// Nor does it change what a word is read as, or hide a reading of a tie.
+pub proof fn only_changes_no_reading(tables: Tables, style: Style, text: [u8]) {
+  claim every finding in findings_to_show(tables, style, text) {
+    findings_to_show(tables, Style { ..style, only: none }, text).has(finding)
+  }
+}
+
+// Choosing every table gives the same output as leaving --only out.
+pub proof fn choosing_all_changes_nothing(tables: Tables, style: Style, line: [u8]) {
+  require chooses_all(tables, style)
+  claim annotate(tables, style, line) == annotate(tables, Style { ..style, only: none }, line)
+
+  choosing_all_hides_nothing(tables, style, Plain(line).text)
+}
+
+spec fn chooses_all(tables: Tables, style: Style) -> Bool {
+  style.only is some(chosen) and every row: RowKey {
+    if tables.has_row(row) { chosen.has(row.table_index) }
+  }
+}
+
+proof fn choosing_all_hides_nothing(tables: Tables, style: Style, text: [u8]) {
+  require chooses_all(tables, style)
+
+  spec usual = Style { ..style, only: none }
+  claim findings_to_show(tables, style, text) == findings_to_show(tables, usual, text)
+
+  choosing_all_wants_all(tables, style, evidence.weigh(tables, mentions.find(tables, text)))
+}
+
+proof fn choosing_all_wants_all(tables: Tables, style: Style, all: [Finding]) {
+  require chooses_all(tables, style)
+  require every finding in all {
+    every reading in finding.readings { tables.has_row(reading.row) }
+  }
+
+  spec usual = Style { ..style, only: none }
+  claim all.filter(finding => is_wanted(style, finding))
+    == all.filter(finding => is_wanted(usual, finding))
+
+  prove every finding in all {
+    if finding.readings.size > 0 { tables.has_row(finding.readings[0].row) }
+  }
+
+  prove every finding in all { is_wanted(style, finding) == is_wanted(usual, finding) }
+  filter_same(all, finding => is_wanted(style, finding), finding => is_wanted(usual, finding))
+}
+
 fn notes_for(tables: Tables, style: Style, line: [u8]) -> List<Note> {
   spec view = Plain(line)
   spec shown = findings_to_show(tables, style, view.text)
+
+  claim result == notes_on(tables, style.depth, view, shown)
 
   // Each finding has one note, right after its word's last byte in the real line.
   claim result.size == shown.size and notes.fit(line, result)
@@ -42,11 +103,15 @@ fn notes_for(tables: Tables, style: Style, line: [u8]) -> List<Note> {
   }
 
   seen = Plain(line)
-  findings = findings_to_show(tables, style, seen.text)
+  notes_on(tables, style.depth, seen, findings_to_show(tables, style, seen.text))
+}
+
+// A note for each of the findings. Those that aren't shown don't stop a chain.
+fn notes_on(tables: Tables, depth: Depth, seen: Plain, findings: [Finding]) -> List<Note> {
   explained = settled_rows(findings)
   findings.map(finding => Note {
     at: seen.offset_in_line(finding.mention.word.end),
-    text: safe_for_note(wording(tables, style, finding, explained)),
+    text: safe_for_note(wording(tables, depth, finding, explained)),
   })
 }
 
@@ -69,10 +134,7 @@ fn findings_to_show(tables: Tables, style: Style, text: [u8]) -> List<Finding> {
     result[index - 1].mention.word.end < result[index].mention.word.start
   }
 
-  evidence.weigh(tables, mentions.find(tables, text)).filter(
-    finding => finding.readings.any(reading => style.has_chosen(reading.row))
-      and (style.shows_guesses or not finding.is_guess())
-  )
+  evidence.weigh(tables, mentions.find(tables, text)).filter(finding => style.wants(finding))
 }
 
 // A tie is wanted whole if any of its rows is in a chosen table.
@@ -83,9 +145,12 @@ spec fn is_wanted(style: Style, finding: Finding) -> Bool {
   }
 }
 
-fn Style.has_chosen(self, row: RowKey) -> Bool {
+fn Style.wants(self, finding: Finding) -> Bool {
+  claim result == is_wanted(self, finding)
+
+  if finding.readings.is_empty() or (not @shows_guesses and finding.is_guess()) { return false }
   chosen = @only else return true
-  chosen.has(row.table_index)
+  finding.readings.any(reading => chosen.has(reading.row.table_index))
 }
 
 // The rows that have a note of their own, with no doubt about it.
@@ -98,11 +163,11 @@ fn settled_rows(findings: [Finding]) -> Set<RowKey> {
   settled
 }
 
-fn wording(tables: Tables, style: Style, finding: Finding, explained: Set<RowKey>) -> Text {
+fn wording(tables: Tables, depth: Depth, finding: Finding, explained: Set<RowKey>) -> Text {
   claim lists_readings(tables, finding, result)
 
   readings = finding.readings.map(reading => {
-    chain = chains.describe(tables, reading.row, style.depth, explained)
+    chain = chains.describe(tables, reading.row, depth, explained)
     if finding.mention.table_index is none { "{tables.kind(reading.row)} {chain}" } else { chain }
   })
 

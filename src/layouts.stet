@@ -25,6 +25,11 @@ pub fn choose(header: Header, said: Settings, known: Labels) -> Layout {
   claim identical(result.ignored, said.ignored) and result.also == said.also
   claim if said.id is some(position) { result.id == position }
 
+  // An also column is never guessed to be a link.
+  claim every link in result.links {
+    said.links.has(link.position) or not said.also.has(link.position)
+  }
+
   titles = plain_titles(header)
   positions = kept_positions(header, said)
   id = main_id(header, said)
