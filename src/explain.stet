@@ -70,12 +70,7 @@ proof fn choosing_all_wants_all(tables: Tables, style: Style, all: [Finding]) {
   claim all.filter(finding => is_wanted(style, finding))
     == all.filter(finding => is_wanted(usual, finding))
 
-  prove every finding in all {
-    if finding.readings.size > 0 { tables.has_row(finding.readings[0].row) }
-  }
-
   prove every finding in all { is_wanted(style, finding) == is_wanted(usual, finding) }
-  filter_same(all, finding => is_wanted(style, finding), finding => is_wanted(usual, finding))
 }
 
 fn notes_for(tables: Tables, style: Style, line: [u8]) -> List<Note> {
