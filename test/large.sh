@@ -24,6 +24,13 @@ awk 'BEGIN { for (i = 0; i < 100000; i++) printf "%d; ", i }' > one_line
 round_trip one_line
 [ "$(grep -o ' \[= ' out | wc -l)" -eq 100000 ]
 
+# With --only, the other table's IDs get no notes, and choosing both changes nothing.
+mv out unchosen
+round_trip one_line --only accounts,jobs
+cmp out unchosen
+round_trip log --only accounts
+[ "$(grep -c '^job [0-9]* failed for account [0-9]* \[= firm[0-9]*\]$' out)" = 100000 ]
+
 # A long key is read once, and not for each of its numbers.
 awk 'BEGIN {
   for (i = 0; i < 100000; i++) printf "a_"
