@@ -207,7 +207,7 @@ checked as the program runs, and it's only tested that no line makes it panic.
   [rule 3](#how-a-number-is-read) says. Only `--no-guesses` and `--only` drop a note that has a reading.
   Which words are IDs, which labels are nearby, what's a guess, and that tied rows come in order and once
   each, are only tested.
-- **`--only` just takes notes away.** It drops exactly the notes that have no reading from a chosen
+- **`--only` adds no note.** It drops exactly the notes that have no reading from a chosen
   table. It gives no note to a word that has none without it, and changes no word's readings. Choosing
   every table gives the same output as leaving it out. Finding the tables by their names, and how far
   each chain then goes, are only tested.
