@@ -1,5 +1,78 @@
 # Reviews
 
+## 2027-01-07: review after columns.txt and `--only`
+I read all the code and its claims, and tried about 200 odd lines and 60 folders of tables on the built
+program. I also tried a million random lines, long repetitive lines, a million linked rows, files cut
+short, symbolic links, a pipe, a full disk, and the program's output as its own input. Nothing panicked
+or hung, `--strip` gave every line back, and I found no fault in `--only` itself. I changed no code.
+
+### Bugs, worst first
+The tables are example/tables unless others are given, and the notes' chains are left out.
+
+1. **The previous field's value changes a labelled ID's table.** Add service_accounts.csv, with
+   `id,name` and `902,ci-bot`.
+   - Input: `app=billing-service account_id=902`, or `msg="calling billing service" account_id=902`.
+   - Right: Acme Corp, as after `app=billing`. The key is `account_id`, and NOTES.md's rule 4 says that
+     a number labelled as one thing is never named as another.
+   - Got: `902 [= ci-bot]`, with no sign of doubt. With 903 (Globex) there's no note, and
+     `--only accounts` misses both.
+2. **Following README.md's advice on `_id` names other tables' IDs as users.** It says to add the key of
+   `"_id":17` to labels.txt, so add `users: _id`.
+   - Input: `WHERE accounts.id = 902`, and `order_id=902`.
+   - Right: Acme Corp, and no note, as without that line (rule 4).
+   - Got: `902 [= Lee Chen]` for both. `jobs.id = 4417` loses its note, and a `region_id` column in
+     teams.csv shows `-> region Dana Okafor`.
+3. **In a tab-separated log, the end of a path labels the next column.** Use users.csv with `id,name`
+   and `200,Zoe`, and `--no-guesses`.
+   - Input: `printf 'GET\t/users\t200\n'`.
+   - Right: no note, as for `GET /users 200`. The path has ended, and 200 is the status.
+   - Got: `200 [= Zoe]`.
+4. **A duration or a count after a table's name is named, and changes other numbers' readings.**
+   - Input: `fetched 902 from accounts (17 ms)`.
+   - Right: 17 is left alone, by README.md's rule 1, which gives `17 ms`. 902 is Acme Corp, as it is in
+     `fetched 902 from accounts in 17 ms`.
+   - Got: `fetched 902 [= user Lee Chen] from accounts (17 [= Initech] ms)`. The 17 is also named in
+     `creates a user (17 ms)`, `deleted the account 17 days ago` and `Processing user 17 of 902`.
+   - A test wants `job 7 times out` named, and a claim has every labelled number looked up, so those
+     disagree with rule 1.
+5. **The microseconds of a Python date are named.**
+   - Input: `created=datetime.datetime(2027, 1, 6, 12, 17, 31, 4417) denied 902`.
+   - Right: no note on 4417, since SPEC.md never annotates digits inside a date, and both readings of
+     902. Without microseconds this form is known as a date, and it's not among NOTES.md's unknown ones.
+   - Got: `4417 [= job nightly-export]`, and 902 as the account alone. Six digits do the same, if a
+     table has such an ID.
+6. **A two-column .tsv whose first title is blank silently gives no names.** That's how pandas writes
+   an unnamed index.
+   - Input: `printf '\tname\n17\tDana\n' > users.tsv`, and the line `user 17`.
+   - Right: `17 [= Dana]`. NOTES.md says that a .tsv is cut at its tabs if its header has one, and the
+     same table works as a .csv, or with a third column.
+   - Got: no note, no message, and exit code 0.
+7. **An ID that's the start of a month's name gets no note, with no date near.** Use users.csv with
+   `id,name`, `marc,Marc Roy`, `dana,Dana O` and `bob,Bob`.
+   - Input: `user marc logged in`.
+   - Right: `marc [= Marc Roy]`, as for `user dana`. It's right after its label, and the line has no date.
+   - Got: no note. `jan` and `june` do the same, and in `users dana, marc, bob`, bob loses his note too.
+
+### For the owner to decide
+These follow the written rules, or fall in a gap that's named, but could hurt a user. The limits that the
+owner kept after the last review aren't repeated.
+
+- **A secret can be printed.** With a table tokens.csv, a `token` column in users.csv shows
+  `Ann -> token sk_live_9 (not found)`. A column `passwd` or `api_key` can be guessed as the name.
+- **A row's own number becomes a false link.** accounts.csv with `id,name,account_number`, `1,Acme,2` and
+  `2,Globex,99887766` gives `account 1 [= Acme -> account Globex -> account 99887766 (not found)]`.
+- **SQL with quoted names, as ORMs log it, has no label.** `WHERE "users"."id" = 902 AND job_id = 4417`
+  names 902 as `account Acme Corp` alone. `Key (job_id)=(902)` and `Job with id 902` miss their labels too.
+- **An empty field or a message labels the next key.** `user= id=902` is Lee Chen, though
+  `user="" id=902` is a tie. `msg="loaded users" num=17` is Dana Okafor.
+- **An ID with a space, or with `/` or `:` after a letter, is never found,** as `INV/2027/001` and
+  `00:1a:2b` aren't. README.md warns only of `#` and `|`. Where a table has both `17` and `17/EU`,
+  `invoice 17/EU` is named as 17.
+- **A header can pick the wrong separator with no warning.** `id;name (last, first, middle)` is cut at its
+  commas, and if each row has two as well, no ID is found.
+- **More dates are named:** the 6 of `LocalDate.of(2027, Month.JANUARY, 6)`, and the 17 of
+  `2027-01-06 to 17` and of `Jan 6 → 17`.
+
 ## 2027-01-06: independent review
 I read all the code, its claims and its guards. I tried about 450 odd lines and tables on the built
 program, 1.5 million random lines, very long lines, a full disk and `stet test --for 5m`. No input
