@@ -182,56 +182,61 @@ A line can't always tell what a key means, so these rules have limits:
   shortens the notes of rows with many links.
 
 ## What's proved and what's tested
-Each of these is proved for any line and any loaded tables, as long as the call returns. Indexes are
-checked as the program runs, and it's only tested that no line makes it panic.
+The rules below are proved for any line and any loaded tables. The proofs start from what the program
+has found, and these jobs are **only tested**:
+
+- **Reading the options and the tables.** That includes labels.txt, columns.txt, cutting a file into
+  cells, guessing which columns are IDs, names and links, and storing each with its own row.
+- **Finding the labels, dates, counts and fields in a line,** and which words may be IDs. A label that's
+  missed, or seen where there's none, can give a number the wrong name or hide a tie. A date or a count
+  that's missed can get a note. [REVIEWS.md](REVIEWS.md) has known cases.
+- **Cutting the input into lines,** printing each as it arrives, and never crashing on one.
+
+These are proved:
 
 - **The input comes back.** Stripping an annotated line gives its exact bytes. Annotating adds no
-  newline, and leaves the line's own at the end. Cutting the stream into lines, and printing each as
-  it arrives, is only tested.
-- **A note follows a whole word.** It goes right after that word's last byte in the real line. The
-  word's first or last digit never touches a letter, a digit or `_`, is never joined to one by `.` or
-  `-`, and is never joined to a digit by `,`, `/` or `:`. Other signs, such as `#`, may part a word.
-  - The one exception is a comma outside any string, in a flat, closed list that follows a quote and
-    then `:` or `=`. Which quotes open and close a string, that the key has an opening quote, and that
-    every such comma does part two items, are only tested.
-  - On a line of ASCII with no terminal escapes, that holds of the line itself. On any other, it holds
-    once hidden text is skipped and punctuation is made ASCII, which loses and reorders nothing else. A
-    color code is skipped exactly. Where other escapes end, which characters are invisible, and what
-    each punctuation mark counts as, are only tested.
+  newline, and leaves the line's own at the end.
+- **A note follows a whole word.** It goes right after the word's last byte. A digit at either end of
+  the word never touches a letter, a digit or `_`, is never joined to one by `.` or `-`, and is never
+  joined to a digit by `,`, `/` or `:`. Other signs, such as `#`, may part a word.
+  - The one exception is a comma between the items of a flat, closed list, as in `"ids":[4417,4418]`.
+    Telling such a list's key and strings by their quotes, and that every such comma parts two items,
+    are only tested.
+  - A line with terminal escapes or text outside ASCII is judged as it looks: hidden text is skipped,
+    and punctuation is read as ASCII. Nothing else is lost or reordered, and a color code is skipped
+    exactly. What else is hidden, and what each punctuation mark is read as, are only tested.
 - **Decimals and dates get no note.** That covers a word such as `3.14` or `3,14`, even if a table
-  lists it, and any word that was found to be in a date. A doubtful date needs a label to get one.
-  Finding dates is only tested.
+  lists it, and any word that was found to be in a date. A doubtful date, such as `20270106`, needs a
+  label to get one.
 - **Ties are shown.** Every row that has the ID, as its main one or another, is weighed, unless a label
-  rules its table out. Just the rows that no other fits better are kept, even in one table, and each of
-  them is printed. A row's support is exactly the line's IDs that point to it, as
+  rules its table out. The rows that no other fits better are all printed, even if they're in one table,
+  and the rest aren't. The IDs that point to a row are counted exactly as
   [rule 3](#how-a-number-is-read) says. Only `--no-guesses` and `--only` drop a note that has a reading.
-  Which words are IDs, which labels are nearby, what's a guess, and that tied rows come in order and once
-  each, are only tested.
-- **`--only` adds no note.** It drops exactly the notes that have no reading from a chosen
-  table. It gives no note to a word that has none without it, and changes no word's readings. Choosing
-  every table gives the same output as leaving it out. Finding the tables by their names, and how far
-  each chain then goes, are only tested.
+  Which notes are guesses, and that tied rows come in order and once each, are only tested.
+- **`--only` adds no note.** It drops exactly the notes that have no reading from a chosen table, and
+  changes no word's readings. Choosing every table gives the same output as leaving it out. How far each
+  chain goes when only some are chosen is only tested.
 - **A label is obeyed.** An ID that was found to have a label right before it is only read from that
-  label's table. A number with such a label is always looked up, unless it's in a date, is a count, or
-  touches a currency or percent sign. Finding labels, including those before `IN` or `Some` and after a
-  written `\n`, and carrying one along a list, are only tested. Where a label is missed, as in
-  `scheduler/job 902`, the number may be named from another table.
+  label's table. A number with such a label is always looked up, unless it was found to be in a date or
+  to be a [count](#fields), or touches a currency or percent sign. A unit doesn't stop that, so the 17
+  of `user (17 ms)` is named. Carrying a label along a list is only tested.
 - **Names and links come from the tables.** Beside its fixed words and signs, a note has only its
   rows' kinds and names, and links that are each in a cell of the row that they're shown after.
   `(not found)` means that no row has that ID in the column where the link is looked up. Square brackets
   and control characters in a name are replaced, and other ASCII is kept. Annotating a line always ends,
-  whatever circles the links make. Reading the files into tables, showing every link up to `--depth`, and
-  keeping the rest of a name are only tested.
-- **A name is made from its own row.** The name that's read from a row is one of its trimmed cells, or
-  the first pattern with no missing cell, filled with that row's cells, or is left out if none fits.
-  Reading columns.txt, cutting a file into cells, and storing each name with its own row are only tested.
+  whatever circles the links make. Showing every link up to `--depth`, and keeping a name's characters
+  outside ASCII, are only tested.
+- **A name is made from its own row.** It's one of the row's trimmed cells, or the first pattern with no
+  missing cell, filled with that row's cells. If no pattern fits, the row has no name.
 - **Ignored cells change nothing.** The IDs, the name and the links that are read from a row are the same
-  whatever its ignored cells hold. That an ignored column's title changes no guess is only tested, and so
-  is which titles are taken for a secret's.
+  whatever its ignored cells hold. That an ignored column's title changes no guess is only tested.
+- **No name is guessed from a column that's taken for a secret.** Which titles are taken for one is only
+  tested. Such a column can still be guessed to be the ID or a link, and so be printed. Use `ignore` to
+  keep a column out of the notes.
 - **Counts and other fields' numbers are left out.** A number that was found to be a count gets no note,
-  and isn't among the IDs that point to a row. Nor is another field's number, unless it has a label of
-  its own, as in `a=[job 7]`. Finding fields and counts is only tested, and so is that their values
-  don't change how the words around them are read, apart from the [limits above](#fields).
+  and isn't among the IDs that point to a row. The same goes for another field's number, as in
+  `workers=6`, unless a label was found for it, as in `a=[job 7]` or `a=[jobs 7, 8]`. That these numbers
+  don't change how the words around them are read, apart from the [limits above](#fields), is only tested.
 
 The tests compare whole notes with a separate model, on generated lines, on tables with branching,
 broken and circular links, at depths up to 6, and with and without guesses, `--only` or a columns.txt.
