@@ -1,5 +1,86 @@
 # Reviews
 
+## 2027-01-07: second review, of what the one below didn't try
+I read all the code, and tried about 160 lines and 45 folders of tables on the built program: XML, nested
+JSON, URLs, dates in other languages, UTF-16, irregular table names, and exports with a byte-order mark,
+a title line or odd line ends. I also tried linked folders, named pipes, 20 more kinds of long line and 13
+densely linked tables. Nothing panicked or hung, and memory stayed at 14 MB over two million lines. I
+changed no code, so the earlier review's seven bugs are still open, and aren't repeated.
+
+### Bugs, worst first
+The tables are example/tables unless others are given, and the notes' chains are left out.
+
+1. **The `id` of a user's JSON object is named as an account, unless it's right after the key.**
+   - Input: `{"users":[{"id":17},{"id":902}]}`, and `{"job_id":4417,"user":{"name":"lee","id":902}}`.
+   - Right: Lee Chen, as in `{"users":[17,902]}`, or with `id` before `name`. The object's key says what
+     it is (NOTES.md's rule 4), and the order of JSON's keys means nothing.
+   - Got: `902 [= account Acme Corp]` for both, with no sign of doubt. `--only users` misses it.
+   - README.md's rules 3 and 4 give this answer, since such a key only settles ties. So they disagree
+     with NOTES.md's rule 4.
+2. **A closing XML tag labels the next element.**
+   - Input: `<account><owner>17</owner><id>902</id></account>`.
+   - Right: Acme Corp, as with a space after `</owner>`, or with `<id>` first. The owner has had its value.
+   - Got: `902 [= Lee Chen]`, and no note under `--only accounts`. In
+     `<job><account>902</account><id>4417</id></job>`, 4417 gets no note.
+3. **A list of some other thing's IDs is named from our tables.**
+   - Input: `WHERE order_id IN (17, 902) AND job_id = 4417`, and `job 4417 order_ids: [31, 902]`.
+   - Right: a note on 4417 alone, as with `order_id = 902` or `order_ids=[31, 902]`. They're labelled as
+     orders (NOTES.md's rule 4).
+   - Got: `902 [= account Acme Corp]` for both, and `17 [= user Dana Okafor]`. They also hide ties:
+     `order_id IN (12) denied 902` shows Lee Chen alone.
+   - The 902 of `ports 31, 902` is named too, and so is `shard IN (6, 12)`, though labels.txt has
+     `not ids: shard`. A test wants `status IN (902, 17)` read as if it had no label.
+4. **A URL's port is named if the host is called after a table,** as services often are.
+   - Input: `GET http://jobs:4417/health denied 902`.
+   - Right: no note on the port (README.md's rule 1), and both readings of 902, as with `http://api:4417`.
+   - Got: `http://jobs:4417 [= nightly-export]/health`, and 902 as the account alone.
+5. **A count of one is named as row 1.** Use accounts.csv with `id,name`, `1,Acme` and `2,Globex`.
+   - Input: `deleted 1 account`, with `--no-guesses`.
+   - Right: no note, as for `deleted 2 accounts`. A count is never named (NOTES.md's rule 7).
+   - Got: `deleted 1 [= account Acme] account`. With guesses, `1 row affected` and `retry in 1 second`
+     get notes too, though `2 rows affected` doesn't.
+6. **README.md's own example of an irregular singular doesn't work as a key or a link.** Use analyses.csv
+   with `id,name` and `902,Blood panel`, jobs.csv with `id,name,analysis` and `7,sync,902`, and
+   `analyses: analysis` in labels.txt.
+   - Input: `analysis=902`, and `job 7`.
+   - Right: `902 [= Blood panel]`, and `sync -> analysis Blood panel`, as with the label `sample`.
+   - Got: no note, and `7 [= sync]` with no link. With chassis.csv, `chassis=17` gets no note either.
+     And news.csv answers to `new`, so the 12 of `team changed old=6 new=12` is named as a news item.
+7. **The day of a date in another language is named even when the date has a year.**
+   - Input: `enero 6, 2027 denied 902`, `2027. január 6.`, and `mer. janv.  6 12:17:31 CET 2027`.
+   - Right: no note on the 6, by SPEC.md, and both readings of 902, as after `6 enero 2027`. README.md
+     and NOTES.md excuse only such a date with no year.
+   - Got: `enero 6 [= team Payments], 2027`, and 902 as the account alone. The others' 6 is
+     `maybe team Payments`.
+8. **A UTF-16 log has single digits named inside dates and decimals.** Windows PowerShell's `>` writes one.
+   - Input: `printf '2027-01-06 took 3.6 s\n' | iconv -t UTF-16`.
+   - Right: no notes, by SPEC.md, or a refusal. README.md asks for UTF-8 only of the tables.
+   - Got: `2027-01-06 [= maybe team Payments] took 3.6 [= maybe team Payments] s` once the NULs are hidden,
+     as on a terminal, with exit code 0. Real IDs such as `job 4417` get none. `--strip` does undo it.
+
+### For the owner to decide
+These follow the written rules, or fall in a gap that's named, but could hurt a user.
+
+- **`Columns.txt` with a capital is skipped with no warning,** though `Users.CSV` is read. So its
+  `ignore: ssn` does nothing, and that column can be printed as the name. `Labels.txt` is skipped too.
+- **A title line above a header silently empties a table** that's cut at tabs or semicolons, as in
+  `Users export`, `id;name`, `17;Dana`. With commas, it's refused.
+- **A stray quote still swallows rows in a .csv.** The rows `17,"Big Al`, `18,Bob` and `19,Monitor 27"`
+  become one name, and 18 and 19 are lost. That's valid CSV, but a .tsv like it is refused.
+- **A table's own other label becomes a link.** With `accounts: customer`, accounts.csv with
+  `customer_id,customer,created` shows `account 1 [= 2020 -> customer Acme (not found)]`.
+- **A chain can be cut short of `--depth`, by the order of the columns.** If a job links to an account and
+  then to that account's user, the user is followed only along the longer way. So a row that's four links
+  from the job shows as `...`, and is named once the two columns are swapped.
+- **More amounts and times are named.** After `job 4417`, these get a name with no `maybe`: `902 €`,
+  `USD 902`, `17 %`, `17 milliseconds`, and `17  ms` with two spaces. So does the time in
+  `{{2027, 1, 6}, {12, 17, 31}}` and in `day: 6, hour: 12, minute: 17`, on a line of its own.
+- **More labels are missed.** After `job 4417`, user 902 is named as the account in Rails's
+  `[["user_id", 902]]`, and in `user_id=np.int64(902)`, `user ID is 902` and `user_ids: [17, null, 902]`.
+- **Densely linked tables are slow even at `--depth 0`.** With 13 tables of 20,000 serial IDs, most with
+  four random links a row, 20,000 lines such as `job 5 failed for 6 after 7` took 30 seconds. That's about
+  700 lines a second, where README.md gives 70,000. `--only` doesn't help.
+
 ## 2027-01-07: review after columns.txt and `--only`
 I read all the code and its claims, and tried about 200 odd lines and 60 folders of tables on the built
 program. I also tried a million random lines, long repetitive lines, a million linked rows, files cut
