@@ -1,5 +1,7 @@
 // The id fields of JSON objects.
 import ./firm { expect_notes }
+import ./mentions
+import ./sample
 
 test "an object's key labels its id, wherever that stands" {
   expect_notes(
@@ -27,4 +29,128 @@ test "an id in JSON inside a string is read as it is outside one" {
       `{"log":"{\"id\":\"902 [= TIE]\"}"}`,
     )
   )
+}
+
+const tables = sample.load([
+  ("accounts.csv", "id"),
+  ("service_accounts.csv", "id"),
+  ("users.csv", "id"),
+]) catch _ {
+  panic("these tables are valid")
+}
+
+table Key | text: Str         | table_index: Size? {
+  account | "account"         | 0
+  robot   | "service account" | 1
+  user    | "parentUser"      | 2
+  users   | "users"           | 2
+  service | "service"         | none
+  address | "address"         | none
+}
+
+// What a string may hold. Q is the quote that it's written in.
+table Noise  | text: Str {
+  empty      | ""
+  closers    | "a }]) b"
+  openers    | `{[(`
+  apostrophe | "O'Brien"
+  quote      | "a Q }"
+  backslash  | `C:\`
+  key        | `QuserQ:{`
+  sign       | `:{`
+}
+
+// A `string_of` holds an object as text.
+type Value = null | text(Noise) | object(Members) | list(Items) | string_of(Members)
+type Member = id | quoted_id | ids | other(Key, Value)
+type Members = List<Member> where it.size <= 4
+type Items = List<Value> where it.size <= 3
+
+// Each ID that it writes is a new number. `ids` has them in order, with their tables.
+type Writer { mark: Str, space: Str, ids: List<(Text, Size?)> = [] }
+
+fn Writer.quoted(self, text: Str) -> Text {
+  @mark + text.replace(`\`, `\\`).replace(@mark, `\` + @mark) + @mark
+}
+
+fn Writer.new_id(edit self, owner: Key?) -> Text {
+  id = "{10000 + @ids.size}"
+  @ids.push((id, if owner is some(key) { key.table_index } else { none }))
+  id
+}
+
+fn Writer.object(edit self, members: [Member], owner: Key?) -> Text {
+  var fields = List<Text>()
+  for member in members {
+    (key, value): (Text, Text) = match member {
+      :id => ("id", @new_id(owner))
+      :quoted_id => ("ID", @mark + @new_id(owner) + @mark)
+      :ids => ("ids", "[{@new_id(owner)}, {@new_id(owner)}]")
+      :other(inner, held) => (inner.text, @value(held, inner))
+    }
+
+    fields.push("{@quoted(key)}:{@space}{value}")
+  }
+
+  "\{{fields.join(",{@space}")}}"
+}
+
+fn Writer.value(edit self, value: Value, owner: Key) -> Text {
+  match value {
+    :null => "null"
+    :text(noise) => @quoted(noise.text.replace("Q", @mark))
+    :object(members) => @object(members, owner)
+    :list(items) => {
+      var written = List<Text>()
+      for item in items { written.push(@value(item, owner)) }
+      "[{written.join(",{@space}")}]"
+    }
+    :string_of(members) => {
+      inner = @object(members, owner)
+      @quoted(inner)
+    }
+  }
+}
+
+// The line's IDs, each with the table that it's labelled with.
+fn found_ids(line: Str) -> List<(Text, Size?)> {
+  mentions.find(tables, line).map(mention => (mention.id.utf8_lossy(), mention.table_index))
+}
+
+test "every id in any document goes by its own object's key" (members: Members) {
+  var writer = Writer { mark: each(`"`, "'"), space: each("", " ") }
+  document = writer.object(members, none)
+  for before in ["", "[can't load] ", `a stray " quote `, "body=", `msg="got `] {
+    expect found_ids(before + document) == writer.ids
+  }
+
+  expect found_ids("\{{writer.quoted("log")}:{writer.quoted(document)}}") == writer.ids
+}
+
+test "it does so wherever the line is cut off" (key: Key, value: Value) {
+  var writer = Writer { mark: each(`"`, "'"), space: "" }
+  document = writer.object([:other(key, value)], none)
+  for end in 0..document.size {
+    if document[end].is_digit() { continue }
+    line = document[..end]
+    expect found_ids(line).filter(((_, table_index)) => table_index is not none)
+      == writer.ids.filter(((id, table_index)) => table_index is not none and line.contains(id))
+  }
+}
+
+// Drawn documents are often shallow. These are all the small ones.
+test "an id goes by its own key before and after any other field" {
+  var values: List<Value> = [:object([:id]), :list([:null, :object([:ids])]), :string_of([:id])]
+  for noise in Noise.all { values.push(:text(noise)) }
+  for outer in Key.all {
+    for inner in Key.all {
+      for value in values {
+        field = Member.other(inner, value)
+        var writer = Writer { mark: `"`, space: "" }
+        objects = Value.list([:object([field, :id]), :object([:quoted_id, field, :ids])])
+        document = writer.object([:other(outer, objects), :id], none)
+        expect found_ids(document) == writer.ids
+      }
+    }
+  }
 }

@@ -1,7 +1,7 @@
 // Compares whole lines with a slow model of README.md's rules, on generated tables.
 import ./date_forms
 import ./explain
-import ./field_syntax { Syntax }
+import ./field_syntax { Quote, Syntax }
 import ./sample
 
 // Each ant links to a bee, each bee to a cat, and each cat to an ant. Each also links to a spare of
@@ -26,6 +26,7 @@ type Item =
   | bare(Id)
   | field(FieldKey, Syntax, Id)
   | optional_field(FieldKey, Syntax, Id)
+  | object(Kind, Quote, Id)
   | loose_label(Kind)
   | date(date_forms.Form, day: Id, month: Id)
   | decoy(Decoy, Id)
@@ -66,6 +67,7 @@ fn FieldKey.spelling(self) -> Text {
 
 // The item that means the same in prose.
 fn Item.meaning(self) -> Item {
+  if self is :object(kind, _, id) { return :labelled(kind, id) }
   if self is :optional_field(key, syntax, id) {
     return Item.field(key, Syntax { ..syntax, is_list: false }, id).meaning()
   }
@@ -74,8 +76,6 @@ fn Item.meaning(self) -> Item {
   match key {
     :label(_, wording) if wording.can_count and not syntax.is_list => :filler
     :label(kind, _) => :labelled(kind, id)
-    // A number with no label is left alone before a backslash, as it is in a path.
-    :any_id(_) if syntax.quotes_values and syntax.quote.text.has('\\') => :filler
     :any_id(_) => :bare(id)
     :other(_) => :filler
   }
@@ -221,6 +221,7 @@ fn World.support(self, items: [Item], weighed: Item, row: Row) -> Int {
 fn word_count(items: [Item]) -> Int {
   items.sum(item => match item {
     :labelled(_, _) | :field(_, _, _) | :optional_field(_, _, _) => 2
+    :object(_, _, _) => 5
     :decoy(:ipv6, _) => 2
     :date(form, _, _) => form.word_count
     else => 1
@@ -299,6 +300,9 @@ fn Item.spelling(self, note: Str) -> Text {
     :field(key, syntax, id) => syntax.field(key.spelling(), ["{id}{note}"])
     :optional_field(key, syntax, id) => {
       Syntax { ..syntax, is_list: false }.field(key.spelling(), ["Some({id}{note})"])
+    }
+    :object(kind, quote, id) => {
+      "Q{kind.name}Q:\{QaQ:Qb}Q,QidQ:{id}{note}}".replace("Q", quote.text)
     }
     :loose_label(kind) => kind.name
     :date(form, day, month) => form.date(day, month)
