@@ -1,6 +1,9 @@
 # Notes
 
 ## Open questions
+- Should a key such as `"status"` or `"shard"`, which rules out a number, rule out its object's `id`
+  wherever that stands? Only a table's label is carried that far. So `"shard":{"id":6}` gets no note,
+  but the 6 of `"shard":{"name":"x","id":6}` is weighed, and may be named.
 - Should `--only` hide a tie's readings from the other tables? It doesn't, since rule 3 outranks it. A
   902 that's as likely a user as an account keeps both readings under `--only accounts`. So a user's
   name may be shown, but an account is never missed, or shown as if it were certain.
@@ -22,6 +25,7 @@
 9. Every name that I'm shown is made only of its own row's cells and its pattern's text.
 10. `--only` never gives a note to a word that has none without it.
 11. Choosing every table with `--only` gives the same output as leaving the option out.
+12. An object's key labels its own `id`, whatever the order of its fields.
 
 ## Other rules
 - An ID matches only as a whole word, exactly as its table spells it: `0902` isn't `902`.
@@ -41,7 +45,11 @@
   before any of them that follow its ID.
 - A number with no label is left alone in a path, straight after `word:`, `]:` or `word[`, beside `::`,
   and after a word such as `order_id` that no table answers to, even outside a field. A backslash beside
-  it counts as a path, so `\"id\":\"902\"` gets no note.
+  it counts as a path, unless it escapes the quote around a field's number. So `\"id\":\"902\"` is read,
+  and the 902 of `\"msg\":\"saw 902\"` gets no note.
+- An object's key also labels the `id` in Ruby's `"user"=>{…}`, in a tuple or a list of lists, and in an
+  object that's written as its string, as in `"user":"{\"id\":902}"`. A bare `id=902` is only the
+  object's own after a comma, and if none of its keys so far is quoted.
 - A written `\n`, `\r` or `\t` before a table's label is an escape, however many backslashes it has,
   unless a folder follows, as in `music\tracks\5`. In a path that starts with a drive, the label must
   also be all that's left of the path: `C:\nuser 902` is labelled, and `C:\new_user 902` isn't.

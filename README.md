@@ -114,6 +114,9 @@ both ignored and used, and ignoring every column.
 2. A label right before an ID decides its table, as in `job 4417`, `"job_id":4417`, `/jobs/4417`,
    `job[id]=4417`, `jobs 4417, 4418` and `jobs [4417 4418]`. If that table doesn't have the ID, there's
    no annotation.
+   - A quoted key that's a table's label labels the `id` or `ids` field of its object, and of each object
+     in its list, as in `"users":[{"name":"lee","id":902}]`. That holds in either kind of quotes, in JSON
+     inside a string, and on a line that's cut off later. An inner object goes by its own key.
    - A label before `IN` or `NOT IN` labels each item of a list of single words, bare or quoted, as in
      `owner_id IN (902, '31')`. A subquery isn't such a list, and nor is one that's cut off.
    - A table's label straight after a written `\n`, `\r` or `\t` counts as it would after a space, as in

@@ -1,16 +1,20 @@
 // Finds the fields of a line, such as workers=6, "threads": "6" and "sizes":[6, 12].
+part objects
+
 import ./dates { digits }
 import ./json_lists { quote_depth }
-import ./words { Word }
+import ./words { Word, is_one_of }
 
-// `key` has no quotes. `key_words` and `numbers` are positions among the line's words, and
-// `value_start` is an offset in its text.
+// `key` has no quotes. `key_words`, `numbers` and `id_keys` are positions among the line's words,
+// and `value_start` is an offset in its text. If the key is quoted, `id_keys` has the keys id and
+// ids of its object, or of each object in its list.
 pub data Field {
   key: [u8],
   key_words: List<Size>,
   value_start: Size,
   is_list: Bool,
   numbers: List<Size>,
+  id_keys: List<Size> = [],
 }
 
 // `depth` is how many strings a quote is inside, going by the backslashes before it.
@@ -28,8 +32,16 @@ pub fn find(text: [u8], line: [Word]) -> List<Field> {
   if text.find_in(field_marks) is none { return found }
   tokens = tokenize(text, line)
   syntax = Syntax { text, tokens }
-  for sign in 1..tokens.size - 1 {
-    if syntax.field_at(sign) is some(field) { found.push(field) }
+  var nesting = Nesting {}
+  for at in 1..tokens.size - 1 {
+    nesting.add_token(syntax, at)
+    field = syntax.field_at(at) else continue
+    if nesting.add_field(syntax, at, found.size) is some(owner)
+        and is_one_of(field.key, ["id", "ids"]) {
+      found[owner].id_keys.extend(field.key_words)
+    }
+
+    found.push(field)
   }
 
   found

@@ -31,6 +31,34 @@ test "an id in JSON inside a string is read as it is outside one" {
   )
 }
 
+test "it does so in the other ways that programs print objects" {
+  expect_notes(
+    each(
+      `{"user"=>{"name"=>"lee", "id"=>"902 [= LEE]"}}`,
+      `{u'user': {u'name': u'}', u'id': 902 [= LEE]}}`,
+      `{'users': ({'name': "O'Brien"}, {'at': time(1, 2), 'id': 902 [= LEE]})}`,
+      `"user": {name=lee, id=902 [= LEE]}`,
+      `{"log":"{\n \"users\": [\n  {\n   \"name\": \"lee\",\n   \"id\": 902 [= LEE]\n  }"}`,
+      `{"log":"got {'user': {'name': 'lee', 'id': 902 [= LEE]}}"}`,
+      `body='{"user":{"name":"O'Brien","id":902 [= LEE]}}'`,
+      `{"user":{"name":"lee","id":Some(902 [= LEE])}}`,
+    )
+  )
+}
+
+test "it doesn't reach an id that's only near its object" {
+  expect_notes(
+    each(
+      `{"msg":"'user': {'name': 'le","a":"b","id":902 [= TIE]}`,
+      `{"user":{"name":"lee","a":"b","note":"x, id=902 [= TIE]"}}`,
+      `{'user': {'name': 'lee', 'order': <Order a b, id=902 [= TIE]>}}`,
+      `{'users': [None, Account({'id': 902 [= ACME]})]}`,
+      `got {"user":{"name":"lee"... for account id=902 [= ACME]`,
+      `got {"user":{"name":"le... and {"ok":true,"id":902 [= TIE]}`,
+    )
+  )
+}
+
 const tables = sample.load([
   ("accounts.csv", "id"),
   ("service_accounts.csv", "id"),

@@ -81,13 +81,13 @@ pub fn Labels.reach(self) -> Int { @most_parts + 1 }
 pub fn Labels.ending(self, parts: [Text]) -> Label? {
   if @ending_exactly(parts) is some(label) { return label }
   last = try parts.last()
-  if is_id_word(last) {
-    label = try @ending_exactly(parts[..parts.size - 1])
-    is_plural = label.is_plural or last.ends_with("s")
-    return Label { ..label, is_plural, part_count: label.part_count + 1, has_id_word: true }
-  }
+  if not is_id_word(last) { return none }
+  (try @ending_exactly(parts[..parts.size - 1])).with_id_word(last)
+}
 
-  none
+pub fn Label.with_id_word(self, id_word: Str) -> Label {
+  is_plural = @is_plural or id_word.ends_with("s")
+  Label { ..self, is_plural, part_count: @part_count + 1, has_id_word: true }
 }
 
 fn Labels.ending_exactly(self, parts: [Text]) -> Label? {

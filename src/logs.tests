@@ -151,8 +151,9 @@ test "a key isn't the unit of the number before it" {
 }
 
 test "a key still speaks for the numbers inside its own object" {
-  start = `{"user":{"name":"x","id":`
+  start = `{"user":{"name":"x","ref":`
   expect explained("{start}902") == "{start}902 [= user {lee}]"
+  expect explained(start.replace("ref", "id") + "902").ends_with("902 [= {lee}]")
 }
 
 test "a label that has a value of its own matters no more than any other key" (

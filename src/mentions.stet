@@ -17,7 +17,7 @@ pub data Hint { table_index: Size, nearness: Size }
 
 const hint_reach = 4
 
-type Line { text: [u8], words: [Word], contexts: List<Context> }
+type Line { text: [u8], words: [Word], fields: List<Field>, contexts: List<Context> }
   claim @contexts.size == @words.size
 
 // What can't be told from a word and its neighbors alone.
@@ -25,17 +25,36 @@ type Context {
   is_escaped: Bool = false,     // It starts with an escape's letter and then a label, as in \nuser.
   item_label: Label? = none,    // It's an item of a list such as job IN (7, 8).
   has_listed_id: Bool = false,  // It ends the label of such a list, and an item may be an ID.
+  id_label: Label? = none,      // It's the id of an object whose key is a table's label.
+  is_field_number: Bool = false,
 }
 
 fn Line.new(tables: Tables, text: [u8], all_words: [Word]) -> Line {
   from text, all_words
   claim result.text == text and result.words == all_words
 
-  var line = Line { text, words: all_words, contexts: List.filled(all_words.size, Context {}) }
+  all_fields = fields.find(text, all_words)
+  var line = Line {
+    text,
+    words: all_words,
+    fields: [],
+    contexts: List.filled(all_words.size, Context {}),
+  }
+
   for index in escapes.before_labels(tables.labels, text, all_words) {
     line.contexts[index].is_escaped = true
   }
 
+  for field in all_fields {
+    for index in field.numbers { line.contexts[index].is_field_number = true }
+    if field.id_keys.is_empty() { continue }
+    label = line.own_table_label(field, tables) else continue
+    for index in field.id_keys {
+      line.contexts[index].id_label = label.with_id_word(labels.lower_case(line.spelling(index)))
+    }
+  }
+
+  line.fields = all_fields
   for list in sql_lists.find(text, all_words) {
     label = line.label_ending_at(list.subject, tables) else continue
     if label.meaning is :not_an_id or line.is_in_path(list.subject) { continue }
@@ -67,7 +86,7 @@ fn tidied(tables: Tables, text: [u8]) -> Tidy {
   var wrappers = tidy.find_wrappers(text, all_words)
   if not wrappers.is_empty() {
     line = Line(tables, text, all_words)
-    value_starts = Set.of(fields.find(text, all_words).map(field => field.value_start))
+    value_starts = Set.of(line.fields.map(field => field.value_start))
     wrappers.retain(wrapper => {
       value_starts.has(wrapper.whole.with_quotes(text).start)
         or line.label_before(wrapper.first, tables) is not none
@@ -316,9 +335,11 @@ fn Line.label_before(self, index: Int, tables: Tables) -> Label? {
   @label_ending_at(index - 1, tables)
 }
 
-fn Line.label_ending_at(self, last: Int, tables: Tables) -> Label? {
+// The label takes in no word before `earliest`.
+fn Line.label_ending_at(self, last: Int, tables: Tables, earliest: Int = 0) -> Label? {
+  if @contexts[last].id_label is some(label) { return label }
   var parts = @name_parts(last), first = last
-  while parts.size < tables.labels.reach() and @is_glued_to_previous(first) {
+  while first > earliest and parts.size < tables.labels.reach() and @is_glued_to_previous(first) {
     first -= 1
     parts = @name_parts(first) + parts
   }
@@ -332,17 +353,15 @@ type Role = candidate | id_in(Size) | other_value | count
 fn Line.roles(self, verdicts: [Verdict], tables: Tables) -> List<Role> {
   claim result.size == @words.size
 
-  all_fields = fields.find(@text, @words)
-
   // No list goes on to a date, or to the next field's key, as in "users=17, 404=3".
   var ends_list = verdicts.map(verdict => verdict is :date)
-  for field in all_fields {
+  for field in @fields {
     for index in field.key_words { ends_list[index] = true }
   }
 
   // Where one field is inside another's list, the inner one decides.
   var roles = List.filled(@words.size, Role.candidate)
-  for field in all_fields {
+  for field in @fields {
     if field.numbers.is_empty() { continue }
     role = @role_of_numbers(field, ends_list, tables)
     for index in field.numbers { roles[index] = role }
@@ -387,10 +406,16 @@ fn Line.list_goes_on(
   false
 }
 
-fn Line.key_label(self, field: Field, tables: Tables) -> Label? {
+fn Line.key_label(self, field: Field, tables: Tables, earliest: Int = 0) -> Label? {
   last = try field.key_words.last()
   is_glued = @is_glue_after(last, @text[@words[last].end..field.value_start])
-  if is_glued { @label_ending_at(last, tables) } else { none }
+  if is_glued { @label_ending_at(last, tables, earliest) } else { none }
+}
+
+// The table's label that a key is by itself, whatever comes before it.
+fn Line.own_table_label(self, field: Field, tables: Tables) -> Label? {
+  label = try @key_label(field, tables, earliest: try field.key_words.first())
+  if label.meaning is :id_in(_) { label } else { none }
 }
 
 fn Line.hints(self, index: Int, roles: [Role], tables: Tables) -> List<Hint> {
@@ -406,7 +431,7 @@ fn Line.hints(self, index: Int, roles: [Role], tables: Tables) -> List<Hint> {
   found
 }
 
-// True if the word is in the object or list that a key opens, as in "user": {"name": "x", "id": 7}.
+// True if the word is in the object or list that a key opens, as in "user": {"ref": 7}.
 fn Line.is_inside_value(self, index: Int, key: Int) -> Bool {
   if index < key or after_sign(@gap_before(key + 1)) is not some(['{' | '[', ..]) { return false }
   var depth = 0
@@ -508,7 +533,12 @@ fn Line.is_part_of_address(self, index: Int) -> Bool {
   before = @gap_before(index)
   is_attached =
     (index > 0 and before is [':'] | ['[']) or before.ends_with("::") or before.ends_with("]:")
-  is_attached or @is_in_path(index) or @gap_before(index + 1) is ['/' | '\\', ..] | [':', ':', ..]
+  if is_attached or @is_in_path(index) { return true }
+
+  // The backslash after the 902 of \"id\":\"902\" only escapes its quote.
+  word = @words[index]
+  if @contexts[index].is_field_number and word.with_quotes(@text) != word { return false }
+  @gap_before(index + 1) is ['/' | '\\', ..] | [':', ':', ..]
 }
 
 const ipv6_bytes = ascii_set("0123456789abcdefABCDEF:./")
