@@ -22,11 +22,17 @@ const chains: List<(Text, Text)> = [
   ("PRIYA", "Priya Nair -> team Platform"),
 ]
 
+const tables = sample.load(files) catch _ { panic("these tables are valid") }
+
+pub fn explained(line: Str) -> Text {
+  explain.annotate(tables, explain.Style { depth: 4 }, line).utf8_lossy()
+}
+
 // The line gets just the notes that it's shown with.
 pub fn expect_notes(line: Str, more_files: [(Text, Text)] = []) {
   var annotated = copy line
   for (short, chain) in chains { annotated = annotated.replace(short, chain) }
-  tables = sample.load(files + more_files)
-  expect explain.annotate(tables, explain.Style { depth: 4 }, notes.strip(annotated)).utf8_lossy()
+  all = sample.load(files + more_files)
+  expect explain.annotate(all, explain.Style { depth: 4 }, notes.strip(annotated)).utf8_lossy()
     == annotated
 }

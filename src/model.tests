@@ -27,6 +27,7 @@ type Item =
   | field(FieldKey, Syntax, Id)
   | optional_field(FieldKey, Syntax, Id)
   | object(Kind, Quote, Id)
+  | column(Kind, Id)
   | loose_label(Kind)
   | date(date_forms.Form, day: Id, month: Id)
   | decoy(Decoy, Id)
@@ -67,7 +68,7 @@ fn FieldKey.spelling(self) -> Text {
 
 // The item that means the same in prose.
 fn Item.meaning(self) -> Item {
-  if self is :object(kind, _, id) { return :labelled(kind, id) }
+  if self is :object(kind, _, id) | :column(kind, id) { return :labelled(kind, id) }
   if self is :optional_field(key, syntax, id) {
     return Item.field(key, Syntax { ..syntax, is_list: false }, id).meaning()
   }
@@ -220,7 +221,7 @@ fn World.support(self, items: [Item], weighed: Item, row: Row) -> Int {
 
 fn word_count(items: [Item]) -> Int {
   items.sum(item => match item {
-    :labelled(_, _) | :field(_, _, _) | :optional_field(_, _, _) => 2
+    :labelled(_, _) | :column(_, _) | :field(_, _, _) | :optional_field(_, _, _) => 2
     :object(_, _, _) => 5
     :decoy(:ipv6, _) => 2
     :date(form, _, _) => form.word_count
@@ -304,6 +305,7 @@ fn Item.spelling(self, note: Str) -> Text {
     :object(kind, quote, id) => {
       "Q{kind.name}Q:\{QaQ:Qb}Q,QidQ:{id}{note}}".replace("Q", quote.text)
     }
+    :column(kind, id) => "[db].\"{kind.name}s\".`id` = {id}{note}"
     :loose_label(kind) => kind.name
     :date(form, day, month) => form.date(day, month)
     :decoy(decoy, id) => "{decoy.before}{id}{decoy.after}"

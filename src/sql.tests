@@ -1,5 +1,5 @@
 // SQL's quoted names.
-import ./firm { expect_notes }
+import ./firm { expect_notes, explained }
 
 test "a quoted name is a label, or another field's key, as it is bare" {
   expect_notes(
@@ -11,4 +11,69 @@ test "a quoted name is a label, or another field's key, as it is bare" {
       "WHERE \"orders\".\"id\" = 902 AND `jobs`.`priority` = 17",
     )
   )
+}
+
+table Name | text: Str {
+  users    | "users"
+  account  | "Account"
+  orders   | "orders"
+  id       | "id"
+  owner_id | "owner_id"
+  priority | "priority"
+  port     | "port"
+  alias    | "t1"
+  numbered | "2027_logs"
+  month    | "jan"
+  spaced   | "all users"
+}
+
+table Quoting | open: Str | close: Str {
+  bare        | ""        | ""
+  double      | `"`       | `"`
+  escaped     | `\"`      | `\"`
+  twice       | `\\\"`    | `\\\"`
+  backticks   | "`"       | "`"
+  brackets    | "["       | "]"
+}
+
+type Parts = List<(Name, Quoting)> where 1 <= it.size <= 3
+
+const leads: List<Text> = ["", "job 4417 WHERE ", "902 (", "account then ", "6 ", `x\nAND `]
+
+const comparisons: List<Text> = [
+  " = 902",
+  "='17' AND 902",
+  " IN (902, 31)",
+  " not in ('902') or 17",
+  " = NULL OR 902",
+  " IN (SELECT 902)",
+  " = Some(902)",
+]
+
+test "quoting the parts of a name changes no note on its line" (parts: Parts) {
+  // Several words in quotes, with no dot, may be any text.
+  if parts is [(:spaced, _)] { return }
+  bare = parts.map(((name, _)) => copy name.text).join(".")
+  quoted = parts.map(((name, quoting)) => quoting.open + name.text + quoting.close).join(".")
+  for lead in leads {
+    for comparison in comparisons {
+      expect explained(lead + quoted + comparison).replace(quoted, bare)
+        == explained(lead + bare + comparison)
+    }
+  }
+}
+
+test "a subscript, or a number in brackets, is no such name" {
+  expect_notes(
+    each(
+      "filter[user]=902 [= LEE]",
+      "rows[i].id = 902 [= TIE]",
+      "rows[0][size_hint] = 902 [= TIE]",
+      "[4417 [= maybe job EXPORT]].[x] = y",
+    )
+  )
+}
+
+test "no part of such a name gets a note of its own" {
+  expect_notes(`WHERE "t1"."t2" = 5`, [("tags.csv", "id,name\nt1,a\nt2,b\nt1.t2,c")])
 }
