@@ -1,6 +1,8 @@
 # Notes
 
 ## Open questions
+- Should a quoted SQL name read as it does bare before `!=`, `<` or `>` too? It only does before `=`,
+  `IN` and `NOT IN`, so the 902 of `"users"."id" != 902` may be named from another table.
 - Should a key such as `"status"` or `"shard"`, which rules out a number, rule out its object's `id`
   wherever that stands? Only a table's label is carried that far. So `"shard":{"id":6}` gets no note,
   but the 6 of `"shard":{"name":"x","id":6}` is weighed, and may be named.
@@ -55,6 +57,8 @@
   also be all that's left of the path: `C:\nuser 902` is labelled, and `C:\new_user 902` isn't.
 - `Some(…)` is only seen through if it's spelled just so, and holds one word, bare or quoted, or another
   such `Some`. Any label will do before it, so `port: Some(902)` and `order_id: Some(902)` get no note.
+- A quoted SQL name needs no dot, so `[user_id] = 902` is a user, but the brackets of `rows[i].id` hold
+  no name. Nor is a number alone a name. A quoted part may have several words, as in `[all users].[id]`.
 - No label reaches into an IPv6 address, as in `host ::1`, but `job::7` is a labelled ID.
 - A field's number may have a sign: `offset=-1` is left alone even if a table lists `-1`.
 - A label belongs to one table. A clash, a blank or repeated ID, or a malformed row stops the program

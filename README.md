@@ -119,6 +119,8 @@ both ignored and used, and ignoring every column.
      inside a string, and on a line that's cut off later. An inner object goes by its own key.
    - A label before `IN` or `NOT IN` labels each item of a list of single words, bare or quoted, as in
      `owner_id IN (902, '31')`. A subquery isn't such a list, and nor is one that's cut off.
+   - Before `=`, `IN` or `NOT IN`, SQL names that are joined by dots read as they do bare, in double quotes,
+     backticks or square brackets. So `"users"."id" = 902` is a user, and `"orders"."id" = 902` is left alone.
    - A table's label straight after a written `\n`, `\r` or `\t` counts as it would after a space, as in
      `"failed\nuser 902"`. The folders of a path such as `C:\teams\6` keep their first letters.
    - Right after a label or as a field's value, `Some(902)` reads as `902` does. So `user_id: Some(902)`

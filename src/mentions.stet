@@ -4,9 +4,10 @@ import ./escapes
 import ./fields { Field }
 import ./labels { Label }
 import ./sql_lists
+import ./sql_names
 import ./tables { Tables }
 import ./tidy { Tidy }
-import ./words { Word, is_one_of }
+import ./words { Word, is_all_digits, is_number, is_one_of }
 
 // `table_index` is the table that the word's label, or the key of its list, names.
 pub data Mention { word: Word, id: [u8], table_index: Size?, hints: List<Hint> = [] }
@@ -80,21 +81,24 @@ fn Survey.new(tables: Tables, text: [u8], all_words: [Word]) -> Survey {
 
 // Some(902) is read as 902 where it's right after a label, or is a field's value.
 fn tidied(tables: Tables, text: [u8]) -> Tidy {
-  claim result.keeps_words(text, words.split(text))
+  spec all = words.split(text)
+  claim result.keeps_words(text, all, sql_names.find(text, all).joined)
 
   all_words = words.split(text)
+  names = sql_names.find(text, all_words)
   var wrappers = tidy.find_wrappers(text, all_words)
   if not wrappers.is_empty() {
     line = Line(tables, text, all_words)
     value_starts = Set.of(line.fields.map(field => field.value_start))
     wrappers.retain(wrapper => {
       value_starts.has(wrapper.whole.with_quotes(text).start)
+        or names.last_words.has(wrapper.first - 1)
         or line.label_before(wrapper.first, tables) is not none
         or line.has_foreign_label(wrapper.first)
     })
   }
 
-  Tidy(text, all_words, wrappers)
+  Tidy(text, all_words, wrappers, names)
 }
 
 pub fn find(tables: Tables, text: [u8]) -> List<Mention> {
@@ -142,7 +146,12 @@ pub fn find(tables: Tables, text: [u8]) -> List<Mention> {
       }
     }
 
-    Mention { table_index, hints, .. } = survey.mention_at(index, edit list, tables) else continue
+    Mention { id, table_index, hints, .. } =
+      survey.mention_at(index, edit list, tables) else continue
+
+    // A name such as "t1"."id" is read as one word, but the line has no such word to give a note
+    // to.
+    if id != word.in_text(text) { continue }
     found.push(Mention { word, id: word.in_text(text), table_index, hints })
   }
 
@@ -245,10 +254,6 @@ spec fn Survey.is_plainly_id(self, index: Int, label: Label?) -> Bool {
     and text.get(word.end) is not some('$' | '%')
 }
 
-spec fn is_all_digits(word: [u8]) -> Bool {
-  every byte in word { '0' <= byte <= '9' }
-}
-
 spec fn is_decimal(word: [u8]) -> Bool {
   any point in 0..word.size {
     word[point] is '.' | ',' and is_all_digits(word[..point]) and is_all_digits(word[point + 1..])
@@ -260,8 +265,6 @@ fn has_digit(word: [u8]) -> Bool { word.find_in(digits) is not none }
 fn may_be_id(word: [u8], tables: Tables) -> Bool {
   has_digit(word) or not tables.find_all(word).is_empty()
 }
-
-pub fn is_number(word: [u8]) -> Bool { word.skip(0, digits) == word.size }
 
 const number_bytes = ascii_set("0123456789.,:'+-eE")
 

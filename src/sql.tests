@@ -56,6 +56,8 @@ test "quoting the parts of a name changes no note on its line" (parts: Parts) {
   bare = parts.map(((name, _)) => copy name.text).join(".")
   quoted = parts.map(((name, quoting)) => quoting.open + name.text + quoting.close).join(".")
   for lead in leads {
+    // With no dot, a word in double quotes is a quoted key, so 6 "users" isn't a count of users.
+    if lead == "6 " and parts is [(_, :double | :escaped | :twice)] { continue }
     for comparison in comparisons {
       expect explained(lead + quoted + comparison).replace(quoted, bare)
         == explained(lead + bare + comparison)

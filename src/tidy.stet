@@ -1,7 +1,8 @@
-// A line rewritten in the form that it's read in, so that user_id: Some(902) and "id":[2027,12,6]
-// need no rules of their own for labels, fields, lists or dates.
+// A line rewritten in the form that it's read in, so that user_id: Some(902), "id":[2027,12,6] and
+// "users"."id" = 902 need no rules of their own for labels, fields, lists or dates.
 import ./json_lists
-import ./words { Word }
+import ./sql_names { Names }
+import ./words { Word, is_all_digits, is_number }
 
 // The Some( and ) around a value. `first` is the position of the outermost Some among the words.
 pub data Wrapper { first: Int, whole: Word, value: Word }
@@ -26,15 +27,16 @@ pub fn find_wrappers(text: [u8], line: [Word]) -> List<Wrapper> {
   found
 }
 
-// `sources[i]` is where `words[i]` was before the line was rewritten.
+// `sources[i]` is where `words[i]` was before the line was rewritten, or where its first part was.
 pub type Tidy {
   pub readonly text: List<u8>,
   pub readonly words: List<Word>,
   pub readonly sources: List<Word>,
 }
 
-// True if it has the line's words, in order and spelled as they were. Only a Some may be missing.
-pub spec fn Tidy.keeps_words(self, text: [u8], line: [Word]) -> Bool {
+// True if it has the line's words, in order and spelled as they were. Only a Some may be missing,
+// and only the `joined` words may run on from the one before. No number does, and none is made so.
+pub spec fn Tidy.keeps_words(self, text: [u8], line: [Word], joined: Set<Int>) -> Bool {
   @words.size == @sources.size
     and words.are_within(@text, @words)
     and words.are_within(text, @sources)
@@ -43,21 +45,31 @@ pub spec fn Tidy.keeps_words(self, text: [u8], line: [Word]) -> Bool {
     and (every source in @sources { line.has(source) })
     and (every index, source in @sources {
       @text[@words[index].start..@words[index].end] == text[source.start..source.end]
+        or (not joined.is_empty() and is_name(@text, @words[index]) and is_name(text, source))
     })
-    and every word in line { @sources.has(word) or is_some(text, word) }
+    and every index, word in line {
+      @sources.has(word) or is_some(text, word) or (joined.has(index) and is_name(text, word))
+    }
+}
+
+spec fn is_name(text: [u8], word: Word) -> Bool {
+  word.start <= word.end <= text.size and not is_all_digits(text[word.start..word.end])
 }
 
 spec fn is_some(text: [u8], word: Word) -> Bool {
   word.start <= word.end <= text.size and text[word.start..word.end] == "Some".bytes
 }
 
-// Leaves out the wrappers, and puts a space after each comma that parts a JSON list's items.
-pub fn Tidy.new(text: [u8], line: [Word], wrappers: [Wrapper]) -> Tidy {
+// Leaves out the wrappers and the names' quotes, and puts a space after each comma that parts a
+// JSON list's items.
+pub fn Tidy.new(text: [u8], line: [Word], wrappers: [Wrapper], names: Names) -> Tidy {
   proved require words.are_within(text, line) and words.are_in_order(line)
-  claim result.keeps_words(text, line)
+  claim result.keeps_words(text, line, names.joined)
 
   commas = json_lists.commas(text)
-  if wrappers.is_empty() and commas.is_empty() { return Tidy { text, words: line, sources: line } }
+  if wrappers.is_empty() and commas.is_empty() and names.quotes.is_empty() {
+    return Tidy { text, words: line, sources: line }
+  }
 
   var edits = List.filled(text.size, Edit.keep)
   for wrapper in wrappers {
@@ -65,37 +77,49 @@ pub fn Tidy.new(text: [u8], line: [Word], wrappers: [Wrapper]) -> Tidy {
     for at in wrapper.value.end..wrapper.whole.end { edits[at] = :drop }
   }
 
+  for quote in names.quotes {
+    for at in quote.start..quote.end { edits[at] = :drop }
+  }
+
   for at in commas {
     if text[at + 1] != ' ' { edits[at] = :add_space }
   }
 
-  rewrite(text, line, edits)
+  rewrite(text, line, edits, names.joined)
 }
 
 // What's done with one byte.
 type Edit = keep | drop | add_space
 
-fn rewrite(text: [u8], line: [Word], edits: [Edit]) -> Tidy {
+fn rewrite(text: [u8], line: [Word], edits: [Edit], joined: Set<Int>) -> Tidy {
   proved require words.are_within(text, line) and words.are_in_order(line)
-  claim result.keeps_words(text, line)
+  claim result.keeps_words(text, line, joined)
 
   var made = List<u8>(), moved = List<Word>(), sources = List<Word>(), done = 0
   made.reserve(text.size + line.size)
   moved.reserve(line.size)
   sources.reserve(line.size)
   for index, word in line {
-    invariant Tidy { text: made, words: moved, sources }.keeps_words(text, line[..index])
+    invariant Tidy { text: made, words: moved, sources }.keeps_words(text, line[..index], joined)
 
     spelling = word.in_text(text)
     if edits[word.start] is :drop and spelling == "Some".bytes { continue }
     add_edited(edit made, text[done..word.start], edits[done..word.start])
+    done = word.end
+    if joined.has(index)
+        and sources.last() is some(first)
+        and not is_number(first.in_text(text))
+        and not is_number(spelling) {
+      made.extend(spelling)
+      moved[moved.size - 1].end = made.size
+      continue
+    }
 
     // Two words stay apart, even where only a wrapper was between them.
     if moved.last()?.end == made.size { made.push(' ') }
     moved.push(Word { start: made.size, end: made.size + spelling.size })
     made.extend(spelling)
     sources.push(word)
-    done = word.end
   }
 
   add_edited(edit made, text[done..], edits[done..])

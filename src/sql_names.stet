@@ -1,0 +1,99 @@
+// Finds SQL's quoted names before = or IN, as in "users"."id" = 902 and [dbo].[jobs].[id] IN (7).
+import ./words { Word, gap_before, is_number, is_one_of }
+
+// `quotes` are stretches of the line's text, and the sets have positions among its words. A word
+// that's `joined` would be one with the word before it if the quotes weren't there.
+pub data Names { quotes: List<Word> = [], joined: Set<Int> = Set(), last_words: Set<Int> = Set() }
+
+// What stands between two of a name's dots. Only a part in quotes may have several words.
+type Part { first: Int, last: Int, opener: [u8], closer: [u8] }
+
+const closer_bytes = ascii_set("\"`]\\")
+
+pub fn find(text: [u8], line: [Word]) -> Names {
+  var found = Names {}
+  if text.find_in(closer_bytes) is none { return found }
+  for last in 0..line.size {
+    gap = gap_before(text, line, last + 1)
+    closer = gap[..gap.skip(0, closer_bytes)]
+    rest = gap[closer.size..].trim_start()
+    if not rest.starts_with("=") and not (rest.is_empty() and starts_in(text, line, last + 1)) {
+      continue
+    }
+
+    parts = parts_ending_at(text, line, last, closer)
+    if not is_quoted_name(parts) { continue }
+    found.last_words.add(last)
+    for index, part in parts {
+      (start, end) = (line[part.first].start, line[part.last].end)
+      found.quotes.push(Word { start: start - part.opener.size, end: start })
+      found.quotes.push(Word { start: end, end: end + part.closer.size })
+      if index + 1 < parts.size { found.joined.add(part.first) }
+    }
+  }
+
+  found
+}
+
+// True if "IN (" or "NOT IN (" starts at this word.
+fn starts_in(text: [u8], line: [Word], index: Int) -> Bool {
+  is_negated = index < line.size and is_one_of(line[index].in_text(text), ["not"])
+  keyword = if is_negated { index + 1 } else { index }
+  keyword < line.size
+    and is_one_of(line[keyword].in_text(text), ["in"])
+    and gap_before(text, line, keyword + 1).trim_start().starts_with("(")
+}
+
+// With no dot, one word in double quotes is already a field's key, and several may be any text.
+fn is_quoted_name(parts: [Part]) -> Bool {
+  if parts is [only] {
+    return only.first == only.last and only.closer is ['`' | ']']
+  }
+
+  parts.size > 1
+}
+
+// The parts come last first.
+fn parts_ending_at(text: [u8], line: [Word], last: Int, closer: [u8]) -> List<Part> {
+  from text, closer
+
+  var parts = List<Part>(), next = part_ending_at(text, line, last, closer)
+  while next is some(part) {
+    parts.push(part)
+    if part.first == 0 { break }
+
+    // A dot before a digit is part of the word, as in "db".2027_logs.
+    start = line[part.first].start - part.opener.size
+    dot = if text[start] == '.' { start } else { start - 1 }
+    if text[dot] != '.' { break }
+    next = part_ending_at(text, line, part.first - 1, text[line[part.first - 1].end..dot])
+  }
+
+  parts
+}
+
+fn part_ending_at(text: [u8], line: [Word], last: Int, closer: [u8]) -> Part? {
+  from closer
+
+  opener = try opener_of(closer)
+  var first = last
+  while not opener.is_empty() and first > 0 and gap_before(text, line, first) == " ".bytes {
+    first -= 1
+  }
+
+  before = try text[..line[first].start].strip_suffix(opener)
+  if opener is ['['] and takes_subscript(before) { return none }
+  if [first, last].any(index => is_number(line[index].in_text(text))) { return none }
+  Part { first, last, opener, closer }
+}
+
+fn opener_of(closer: [u8]) -> [u8]? {
+  if closer is [']'] { return "[".bytes }
+  if closer is [] | ['`'] or closer.trim_start_chars("\\") is ['"'] { closer } else { none }
+}
+
+// True if a square bracket after this text is like those of job[id] and rows[0][id].
+fn takes_subscript(before: [u8]) -> Bool {
+  before is [.., ']' | ')' | '0'..='9' | 'a'..='z' | 'A'..='Z' | '_' | 128..=255]
+    and before is not [.., '\\', 'n' | 'r' | 't']
+}
