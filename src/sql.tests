@@ -1,4 +1,4 @@
-// SQL's quoted names.
+// SQL's quoted names, and lists of things that no table has.
 import ./firm { expect_notes, explained }
 
 test "a quoted name is a label, or another field's key, as it is bare" {
@@ -78,4 +78,18 @@ test "a subscript, or a number in brackets, is no such name" {
 
 test "no part of such a name gets a note of its own" {
   expect_notes(`WHERE "t1"."t2" = 5`, [("tags.csv", "id,name\nt1,a\nt2,b\nt1.t2,c")])
+}
+
+test "the list of a key that's no label isn't named, and is no evidence" {
+  expect_notes(
+    each(
+      "WHERE order_id IN (17, 902) AND job_id = 4417 [= EXPORT]",
+      "job 4417 [= EXPORT] order_ids: [31, 902]",
+      "order_id IN (12) denied 902 [= TIE]",
+      "status not in ('902', '17') and shard IN (6, 12)",
+      `WHERE "orders"."id" IN (902, 31)`,
+      "ports 31, 902",
+      "WHERE id IN (902 [= TIE])",
+    )
+  )
 }
