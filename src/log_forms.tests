@@ -83,7 +83,7 @@ test "each item after IN is read just as it is right after the label" (kind: Kin
   }
 }
 
-test "IN is like any other word unless it's between a table's label and such a list" {
+test "IN is like any other word unless it's between a key and such a list" {
   line = each(
     "job IN (SELECT 902)",
     "job IN (SELECT 6, 902 FROM x)",
@@ -97,7 +97,6 @@ test "IN is like any other word unless it's between a table's label and such a l
     "job, IN (902)",
     "job=IN (902)",
     "GET /jobs IN (902)",
-    "status IN (902, 17)",
     "NOT IN (902)",
   )
   expect explained(line) == explained(line.replace("IN", "XX")).replace("XX", "IN")

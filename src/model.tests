@@ -28,6 +28,7 @@ type Item =
   | optional_field(FieldKey, Syntax, Id)
   | object(Kind, Quote, Id)
   | column(Kind, Id)
+  | other_list(OtherList, Id, Id)
   | loose_label(Kind)
   | date(date_forms.Form, day: Id, month: Id)
   | decoy(Decoy, Id)
@@ -56,6 +57,13 @@ table OtherKey | text: Str {
   after_label  | "ant_depth"
   ends_in_ref  | "git_ref"
   counter      | "port"
+}
+
+// Two numbers that are something else.
+table OtherList | before: Str         | after: Str | word_count: Int {
+  sql           | "priority NOT IN (" | ")"        | 5
+  foreign       | "order_ids: ["      | "]"        | 3
+  counter       | "ports "            | ""         | 3
 }
 
 fn FieldKey.spelling(self) -> Text {
@@ -223,6 +231,7 @@ fn word_count(items: [Item]) -> Int {
   items.sum(item => match item {
     :labelled(_, _) | :column(_, _) | :field(_, _, _) | :optional_field(_, _, _) => 2
     :object(_, _, _) => 5
+    :other_list(list, _, _) => list.word_count
     :decoy(:ipv6, _) => 2
     :date(form, _, _) => form.word_count
     else => 1
@@ -306,6 +315,7 @@ fn Item.spelling(self, note: Str) -> Text {
       "Q{kind.name}Q:\{QaQ:Qb}Q,QidQ:{id}{note}}".replace("Q", quote.text)
     }
     :column(kind, id) => "[db].\"{kind.name}s\".`id` = {id}{note}"
+    :other_list(list, first, second) => "{list.before}{first}, {second}{list.after}"
     :loose_label(kind) => kind.name
     :date(form, day, month) => form.date(day, month)
     :decoy(decoy, id) => "{decoy.before}{id}{decoy.after}"

@@ -1,5 +1,7 @@
 // SQL's quoted names, and lists of things that no table has.
 import ./firm { expect_notes, explained }
+import ./mentions
+import ./sample
 
 test "a quoted name is a label, or another field's key, as it is bare" {
   expect_notes(
@@ -92,4 +94,104 @@ test "the list of a key that's no label isn't named, and is no evidence" {
       "WHERE id IN (902 [= TIE])",
     )
   )
+}
+
+table Item | text: Str {
+  team     | "12"
+  several  | "902"
+  mixed    | "j-7f3"
+  null     | "NULL"
+}
+
+type Items = List<Item> where 1 <= it.size <= 4
+
+const tables = sample.load() catch _ { panic("these tables are valid") }
+
+// The words that may be IDs, and so may be named or be evidence.
+fn found_ids(line: Str) -> List<Text> {
+  mentions.find(tables, line).map(mention => mention.id.utf8_lossy())
+}
+
+const keys: List<Text> = [
+  "order_id",
+  "status",
+  "shard",
+  "ports",
+  "priority",
+  "it failed",
+  "t.size",
+  "job_size",
+  "refs",
+  "id",
+  "IDs",
+  "ref",
+  "status id",
+  `"id"`,
+  `"request id"`,
+  `'depth'`,
+  `\"order_id\"`,
+  "`x`.`y`",
+  "a[0]",
+  "/var/x",
+  "user",
+  "type=user id",
+]
+
+test "an item after IN is left out just when it's left out after =" (items: Items) {
+  for key in keys {
+    for (operator, quote) in [("IN", ""), ("not in", "'"), ("NOT IN", `"`)] {
+      values = items.map(item => quote + item.text + quote)
+      own = found_ids("{key} =").size
+      expect found_ids("{key} {operator} ({values.join(", ")})")[own..]
+        == values.flat_map(value => copy found_ids("{key} = {value}")[own..])
+    }
+  }
+}
+
+// K is the label, and each of A, B and C is an item.
+const list_forms: List<Text> = [
+  "K A, B, C",
+  "K: A, B and C",
+  "K #A & #B or C",
+  "K: [A, B, C]",
+  "K [A B C]",
+  "K (A, B), C",
+  "K=A, B, C",
+  "K=[A, B, C",
+  `"K":"A","B":C`,
+  `K: ["A", "B"] C`,
+  "K A B, C",
+  "K A, B ms, C",
+  "K A; B, C",
+  "K=A, B=C",
+]
+
+// Each word rules out a number. Beside it is a table's label of the same shape.
+const ruling_words: List<(Text, Text)> = [
+  ("order_ids", "job_ids"),
+  ("orderNumbers", "jobNumbers"),
+  ("order_id", "job_id"),
+  ("orders.id", "jobs.id"),
+  ("ports", "jobs"),
+  ("port", "job"),
+  ("max_retries", "max_jobs"),
+  ("shards", "jobs"),
+  ("shard", "job"),
+]
+
+test "a word that rules out a number covers what a table's label would" (items: [Item; 3]) {
+  for form in list_forms {
+    pattern =
+      form.replace("A", items[0].text).replace("B", items[1].text).replace("C", items[2].text)
+    for (word, label) in ruling_words {
+      uncovered = mentions.find(tables, pattern.replace("K", label))
+        .filter(mention => mention.table_index is none or mention.id == "j-7f3".bytes)
+      expect found_ids(pattern.replace("K", word))
+        == uncovered.map(mention => mention.id.utf8_lossy())
+    }
+  }
+}
+
+test "a signed number in such a list is left alone too" {
+  expect_notes("offset IN (-1, j-7f3 [= tag b])", [("tags.csv", "id,name\n-1,a\nj-7f3,b")])
 }
