@@ -60,6 +60,8 @@
 - A quoted SQL name needs no dot, so `[user_id] = 902` is a user, but the brackets of `rows[i].id` hold
   no name. Nor is a number alone a name. A quoted part may have several words, as in `[all users].[id]`.
 - No label reaches into an IPv6 address, as in `host ::1`, but `job::7` is a labelled ID.
+- Only a plural covers a list with no `IN` or `=[`, as with a table's label. So the 902 of `port 31, 902`
+  and of `order_id: [31, 902]` may be named, and that of `orders.id 31, 902` isn't.
 - A field's number may have a sign: `offset=-1` is left alone even if a table lists `-1`.
 - A label belongs to one table. A clash, a blank or repeated ID, or a malformed row stops the program
   before it prints anything.

@@ -110,7 +110,8 @@ both ignored and used, and ignoring every column.
 ## How a number is read
 1. Digits in a date, a decimal or a longer identifier are left alone. So are numbers that are plainly
    something else, such as `17 ms`, `port 902` and `sshd[902]`, and those that a [field](#fields)
-   rules out.
+   rules out. A word that rules out the number after it covers as much of a list as a table's label
+   would, as in `ports 31, 902` and `order_ids: [31, 902]`.
 2. A label right before an ID decides its table, as in `job 4417`, `"job_id":4417`, `/jobs/4417`,
    `job[id]=4417`, `jobs 4417, 4418` and `jobs [4417 4418]`. If that table doesn't have the ID, there's
    no annotation.
@@ -147,7 +148,8 @@ be a decimal, and gets no note, even in `jobs=[4417,4418]`, `IN (4417,4418)` or 
 
 - **Where the key isn't a table's label,** its numbers are left alone, as in `workers=6`,
   `"priority":17` and `"sizes":[6, 12]`. The keys `id`, `ids` and `ref`, in any case, say only that this
-  is some ID, so it's weighed like any number with no label.
+  is some ID, so it's weighed like any number with no label. The numbers of a list after `IN` or `NOT IN`
+  go by their key in the same way, even in a sentence, so those of `status IN (902, 17)` are left alone.
 - **Where the key is a table's label in the plural,** with no word such as `id` or `ids` after it, one
   number that no list goes on from is a count, and is left alone, as in `active_users=17`. These are
   named: `user_ids=17`, `"users":[17]`, `users=17, 902`, `users 17` and `/users/17`.

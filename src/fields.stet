@@ -129,7 +129,7 @@ fn Syntax.number_at(self, at: Int) -> Size? {
   if is_integer(@text[token.start..token.end]) { word_of(token) } else { none }
 }
 
-fn is_integer(word: [u8]) -> Bool {
+pub fn is_integer(word: [u8]) -> Bool {
   word.skip(if word[0] is '-' | '+' { 1 } else { 0 }, digits) == word.size
 }
 

@@ -27,7 +27,9 @@ const counters: List<Text> = [
   "took", "total", "version", "week", "year",
 ]
 
-const counter_spellings: Set<Text> = Set.of(counters.flat_map(word => [word, plural(word)]))
+// Each spelling, and whether it's a plural. https only looks like one.
+const counter_spellings: Map<Text, Bool> =
+  Map.of_pairs(counters.flat_map(word => [(word, false), (plural(word), word != "http")]))
 
 // Adds a name in its singular and its plural. Returns false, and adds nothing, if either already
 // means something else.
@@ -74,6 +76,9 @@ pub fn Labels.table_named(self, name: Str) -> Size? {
   position
 }
 
+// True for the plural of a name that was added.
+pub fn Labels.has_plural(self, word: Str) -> Bool { @spelled(word)?.is_plural == true }
+
 // The most parts that a label can have, counting an "id" at its end.
 pub fn Labels.reach(self) -> Int { @most_parts + 1 }
 
@@ -98,8 +103,15 @@ fn Labels.ending_exactly(self, parts: [Text]) -> Label? {
     }
   }
 
-  if not counter_spellings.has(try parts.last()) { return none }
-  Label { meaning: :not_an_id, is_plural: false, part_count: 1 }
+  is_plural = try counter_spellings.get(try parts.last())
+  Label { meaning: :not_an_id, is_plural, part_count: 1 }
+}
+
+// What a name such as order_id or orders.id is, where there's no table of orders.
+pub fn foreign(parts: [Text]) -> Label? {
+  [.., name, last] = parts else return none
+  if not is_id_word(last) { return none }
+  Label { meaning: :not_an_id, is_plural: singular(name) != name, part_count: 1 }.with_id_word(last)
 }
 
 pub fn is_id_word(part: Str) -> Bool {

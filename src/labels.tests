@@ -46,7 +46,8 @@ test "the longest label wins" {
 }
 
 test "counters aren't IDs, unless a table has the name" {
-  expect read_label(each("job_count", "port", "retries")) == (:not_an_id, false)
+  expect read_label(each("job_count", "port", "https")) == (:not_an_id, false)
+  expect read_label("retries") == (:not_an_id, true)
   expect read_label("page") == (:id_in(3), false)
 }
 

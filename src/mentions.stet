@@ -28,6 +28,7 @@ type Context {
   has_listed_id: Bool = false,  // It ends the label of such a list, and an item may be an ID.
   id_label: Label? = none,      // It's the id of an object whose key is a table's label.
   is_field_number: Bool = false,
+  is_other_item: Bool = false,  // It's a number in a list such as status IN (7, 8).
 }
 
 fn Line.new(tables: Tables, text: [u8], all_words: [Word]) -> Line {
@@ -57,16 +58,34 @@ fn Line.new(tables: Tables, text: [u8], all_words: [Word]) -> Line {
 
   line.fields = all_fields
   for list in sql_lists.find(text, all_words) {
-    label = line.label_ending_at(list.subject, tables) else continue
-    if label.meaning is :not_an_id or line.is_in_path(list.subject) { continue }
-    for item in list.items {
-      line.contexts[item].item_label = label
-      if may_be_id(line.spelling(item), tables) { line.contexts[list.subject].has_listed_id = true }
+    label = line.any_label_ending_at(list.subject, tables)
+    if label?.meaning is some(:id_in(_)) {
+      if line.is_in_path(list.subject) { continue }
+      for item in list.items {
+        line.contexts[item].item_label = label
+        if may_be_id(line.spelling(item), tables) {
+          line.contexts[list.subject].has_listed_id = true
+        }
+      }
+    } else if label is not none or line.ends_other_key(list.subject) {
+      for item in list.items {
+        line.contexts[item].is_other_item = fields.is_integer(line.spelling(item))
+      }
     }
   }
 
   line
 }
+
+// True if this word, which is no label, would end a key that rules out its numbers if = followed.
+fn Line.ends_other_key(self, last: Int) -> Bool {
+  closer = @gap_before(last + 1).trim()
+  is_whole_key = closer.is_empty() or @is_alone_in_quotes(last)
+  if is_whole_key { not is_any_id(@spelling(last)) } else { closer is [.., '"' | '\''] }
+}
+
+// These keys say only that their numbers are some IDs.
+fn is_any_id(key: [u8]) -> Bool { is_one_of(key, ["id", "ids", "ref"]) }
 
 // What's known of each word before any is picked.
 type Survey { line: Line, verdicts: List<Verdict>, roles: List<Role> }
@@ -94,7 +113,6 @@ fn tidied(tables: Tables, text: [u8]) -> Tidy {
       value_starts.has(wrapper.whole.with_quotes(text).start)
         or names.last_words.has(wrapper.first - 1)
         or line.label_before(wrapper.first, tables) is not none
-        or line.has_foreign_label(wrapper.first)
     })
   }
 
@@ -281,6 +299,10 @@ fn Line.spelling(self, index: Int) -> [u8] { @words[index].in_text(@text) }
 
 fn Line.gap_before(self, index: Int) -> [u8] { words.gap_before(@text, @words, index) }
 
+fn Line.is_alone_in_quotes(self, index: Int) -> Bool {
+  @words[index].with_quotes(@text) != @words[index]
+}
+
 // What may stand between a label and its ID, as in job #7, "job": {"id": 7} or /jobs/7.
 const label_glue = ascii_set(" \t=:#/\\\"'`([\{<>")
 
@@ -335,7 +357,12 @@ fn Line.name_parts(self, index: Int) -> List<Text> {
 fn Line.label_before(self, index: Int, tables: Tables) -> Label? {
   if @contexts[index].item_label is some(label) { return label }
   if not @is_glued_to_previous(index) or @is_first_ipv6_group(index) { return none }
-  @label_ending_at(index - 1, tables)
+  @any_label_ending_at(index - 1, tables)
+}
+
+// This counts a word such as order_id, which rules out its number though nobody has listed it.
+fn Line.any_label_ending_at(self, last: Int, tables: Tables) -> Label? {
+  @label_ending_at(last, tables) else labels.foreign(@name_parts(last))
 }
 
 // The label takes in no word before `earliest`.
@@ -363,7 +390,8 @@ fn Line.roles(self, verdicts: [Verdict], tables: Tables) -> List<Role> {
   }
 
   // Where one field is inside another's list, the inner one decides.
-  var roles = List.filled(@words.size, Role.candidate)
+  var roles =
+    @contexts.map(context => if context.is_other_item { Role.other_value } else { Role.candidate })
   for field in @fields {
     if field.numbers.is_empty() { continue }
     role = @role_of_numbers(field, ends_list, tables)
@@ -374,36 +402,28 @@ fn Line.roles(self, verdicts: [Verdict], tables: Tables) -> List<Role> {
 }
 
 fn Line.role_of_numbers(self, field: Field, ends_list: [Bool], tables: Tables) -> Role {
-  if @key_label(field, tables) is some(label) and label.meaning is :id_in(table_index) {
+  if @key_label(field, tables) is some(label) {
     is_count = label.is_plural
       and not label.has_id_word
       and not field.is_list
-      and not @list_goes_on(
-        OpenList { label, last_item: field.numbers[0] },
-        table_index,
-        ends_list,
-        tables,
-      )
-    return if is_count { :count } else { :id_in(table_index) }
+      and not @list_goes_on(OpenList { label, last_item: field.numbers[0] }, ends_list, tables)
+    if is_count { return :count }
+    if label.meaning is :id_in(table_index) { return :id_in(table_index) }
   }
 
-  if is_one_of(field.key, ["id", "ids", "ref"]) { :candidate } else { :other_value }
+  if is_any_id(field.key) { :candidate } else { :other_value }
 }
 
 // True if the list's next item is a number or one of its table's IDs, unlike in "users=17, 12ms".
-fn Line.list_goes_on(
-  self,
-  list: OpenList,
-  table_index: Size,
-  ends_list: [Bool],
-  tables: Tables,
-) -> Bool {
+// Any table's will do in a list such as ports=17, j-7f3.
+fn Line.list_goes_on(self, list: OpenList, ends_list: [Bool], tables: Tables) -> Bool {
+  meaning = list.label.meaning
   for next in list.last_item + 1..min(list.last_item + 3, @words.size) {
     if ends_list[next] or @list_label(next, list, tables) is none { continue }
     spelling = @spelling(next)
-    if is_number(spelling) or tables.find_all(spelling).any(row => row.table_index == table_index) {
-      return true
-    }
+    if is_number(spelling) { return true }
+    rows = tables.find_all(spelling)
+    if rows.any(row => meaning is :not_an_id or meaning == :id_in(row.table_index)) { return true }
   }
 
   false
@@ -494,7 +514,7 @@ fn Line.has_list_glue_before(self, index: Int) -> Bool {
 
 // True if a number with no label of ours is plainly not one of our IDs.
 fn Line.is_other_number(self, index: Int, tables: Tables) -> Bool {
-  @is_quantity(index, tables) or @is_part_of_address(index) or @has_foreign_label(index)
+  @is_quantity(index, tables) or @is_part_of_address(index)
 }
 
 fn Line.has_unit_sign(self, index: Int) -> Bool {
@@ -521,7 +541,7 @@ fn Line.is_quantity(self, index: Int, tables: Tables) -> Bool {
   // In "902 rows=5", the next word starts a field of its own. In "17 ms": 4, it only ends a key.
   if @gap_before(index + 2).trim_start().starts_with("=") { return false }
   next = labels.lower_case(@spelling(index + 1))
-  units.has(next) or tables.labels.ending([next]) is some(Label { is_plural: true, .. })
+  units.has(next) or tables.labels.has_plural(next)
 }
 
 fn Line.is_of_between_numbers(self, index: Int) -> Bool {
@@ -539,8 +559,7 @@ fn Line.is_part_of_address(self, index: Int) -> Bool {
   if is_attached or @is_in_path(index) { return true }
 
   // The backslash after the 902 of \"id\":\"902\" only escapes its quote.
-  word = @words[index]
-  if @contexts[index].is_field_number and word.with_quotes(@text) != word { return false }
+  if @contexts[index].is_field_number and @is_alone_in_quotes(index) { return false }
   @gap_before(index + 1) is ['/' | '\\', ..] | [':', ':', ..]
 }
 
@@ -555,11 +574,4 @@ fn Line.is_first_ipv6_group(self, index: Int) -> Bool {
     and (after.size > 2
       or index + 1 == @words.size
       or @spelling(index + 1).all(byte => ipv6_bytes.has(byte)))
-}
-
-// True for order_id=902, where there's no table of orders.
-fn Line.has_foreign_label(self, index: Int) -> Bool {
-  if not @is_glued_to_previous(index) { return false }
-  parts = @name_parts(index - 1)
-  parts.size > 1 and labels.is_id_word(parts[parts.size - 1])
 }

@@ -195,3 +195,8 @@ test "a word that rules out a number covers what a table's label would" (items: 
 test "a signed number in such a list is left alone too" {
   expect_notes("offset IN (-1, j-7f3 [= tag b])", [("tags.csv", "id,name\n-1,a\nj-7f3,b")])
 }
+
+test "a word that's no plural label rules out only the number after it" {
+  start = each("https://api1.example.com and", "workers=6,", "port 31,", "order_id: [31,")
+  expect_notes("{start} 902 [= TIE]")
+}
