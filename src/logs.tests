@@ -1,6 +1,7 @@
 // Whole lines of JSON and key=value logs, as the services write them.
 import ./explain
 import ./field_syntax { Syntax }
+import ./firm
 import ./sample
 
 const files: List<(Text, Text)> = [
@@ -206,4 +207,17 @@ test "however a program prints a labelled ID, it's read just as it is in prose" 
 test "a quantity inside a quoted key is still one" {
   line = each(`{"17 ms": 4}`, `{'17 users' = 4}`)
   expect explained(line) == line
+}
+
+const robots: List<(Text, Text)> = [("service_accounts.csv", "id,name\n902,ci-bot")]
+
+test "the previous field's value isn't part of a key's label" {
+  line = each(
+    "app=billing-service account_id=902 [= ACME]",
+    `msg="calling billing service" account_id=903 [= GLOBEX]`,
+    "app=billing service_account_id=902 [= ci-bot]",
+    "service account 902 [= ci-bot]",
+    "type=user id=902 [= LEE]",
+  )
+  firm.expect_notes(line, robots)
 }
