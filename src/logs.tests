@@ -221,3 +221,56 @@ test "the previous field's value isn't part of a key's label" {
   )
   firm.expect_notes(line, robots)
 }
+
+// With the key, these values would spell another table's label, or a word that rules out an ID.
+const joinable: List<(Text, Text)> = robots + [
+  ("billing_service_accounts.csv", "id,name\n902,biller"),
+  ("labels.txt", "not ids: test account"),
+]
+
+test "a key that's a label reads the same after any field's value" (
+  any_first: Syntax,
+  second: Syntax,
+) {
+  tables = sample.load(files + joinable)
+  style = explain.Style { depth: 4 }
+  first = Syntax { ..any_first, is_list: false }
+  var values: List<Text> = ["service", "billing", "billing-service", "web,service", "a:test"]
+  if first.quotes_values {
+    values.append(["calling billing service", "it's a=b service"])
+  }
+
+  for key in ["account", "account_id", "accounts", "serviceAccountId"] {
+    field = second.field(key, ["902"])
+    alone = explain.annotate(tables, style, field).utf8_lossy()
+    for value in values {
+      for gap in [" ", "\t", `\n`, ` \t`] {
+        before = first.field("app", [value]) + gap
+        expect explain.annotate(tables, style, before + field).utf8_lossy() == before + alone
+      }
+    }
+  }
+}
+
+test "so does a key that holds an object, or that follows a value and another word" {
+  line = each(
+    `app=service account={"id":902 [= ACME]}`,
+    `app=service "account":{"name":"x","id":902 [= ACME]}`,
+    "app=Some(service) account=902 [= ACME]",
+    "app=billing service account=902 [= ci-bot]",
+  )
+  firm.expect_notes(line, joinable[..2])
+}
+
+test "a label still takes in words that are no field's value, and a value before a bare id" {
+  start = each(
+    "level=info created service account=",
+    `msg="created service account=`,
+    `a=1 "service":{"account_id":`,
+    `{"a":1,"service account":`,
+    "a=[service account=",
+    "type=service account id=",
+    "type=service_account id=",
+  )
+  firm.expect_notes("{start}902 [= ci-bot]", robots)
+}
