@@ -62,6 +62,8 @@
 - No label reaches into an IPv6 address, as in `host ::1`, but `job::7` is a labelled ID.
 - Only a plural covers a list with no `IN` or `=[`, as with a table's label. So the 902 of `port 31, 902`
   and of `order_id: [31, 902]` may be named, and that of `orders.id 31, 902` isn't.
+- A value with no quotes ends at the first space. So `msg=calling billing service account_id=902` is
+  read as a service account, and so is `app: service account_id=902`, where `app:` makes no field.
 - A field's number may have a sign: `offset=-1` is left alone even if a table lists `-1`.
 - A label belongs to one table. A clash, a blank or repeated ID, or a malformed row stops the program
   before it prints anything.

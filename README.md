@@ -155,6 +155,9 @@ be a decimal, and gets no note, even in `jobs=[4417,4418]`, `IN (4417,4418)` or 
   named: `user_ids=17`, `"users":[17]`, `users=17, 902`, `users 17` and `/users/17`.
 - **Where the key is a table's label and the value is a list,** it labels each number that has no label
   of its own, as in `job=[4417, 4418]` and `"users":[null, 17]`.
+- **Where the key is a table's label by itself,** the previous field's value never changes which table
+  that is. So `app=billing-service account_id=902` is an account, even if there's a table of service
+  accounts. `service account 902` is one of those, and `type=user id=902` is a user.
 
 A number that's left alone is no evidence for any other. None of these rules touches an ID such as
 `j-7f3`.

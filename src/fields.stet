@@ -5,13 +5,14 @@ import ./dates { digits }
 import ./json_lists { quote_depth }
 import ./words { Word, is_one_of }
 
-// `key` has no quotes. `key_words`, `numbers` and `id_keys` are positions among the line's words,
-// and `value_start` is an offset in its text. If the key is quoted, `id_keys` has the keys id and
-// ids of its object, or of each object in its list.
+// `key` has no quotes. `value_start` is an offset in the line's text, and the other numbers are
+// positions among its words. A list or an object has no `last_value_word`. If the key is quoted,
+// `id_keys` has the keys id and ids of its object, or of each object in its list.
 pub data Field {
   key: [u8],
   key_words: List<Size>,
   value_start: Size,
+  last_value_word: Size?,
   is_list: Bool,
   numbers: List<Size>,
   id_keys: List<Size> = [],
@@ -91,6 +92,7 @@ fn Syntax.field_at(self, sign: Int) -> Field? {
     key,
     key_words: key_tokens.filter_map(word_of),
     value_start: @tokens[value].start,
+    last_value_word: @last_value_word(value),
     is_list,
     numbers: if is_list {
       @flat_list_numbers(value + 1) else []
@@ -120,6 +122,30 @@ fn Syntax.key_before(self, sign: Int) -> ([u8], [Token])? {
     }
     else => none
   }
+}
+
+// A value that isn't in quotes goes on to a space, a quote or the next field's key.
+fn Syntax.last_value_word(self, first: Int) -> Size? {
+  opener = @tokens[first].symbol
+  if opener is :punctuation('[' | '{') { return none }
+  var last = word_of(@tokens[first])
+  for at in first + 1..@tokens.size {
+    token = @tokens[at]
+    is_quote = token.symbol is :quote(_, _) and not @is_inside_word(at)
+    is_past_end = if opener is :quote(_, _) {
+      is_quote and token.symbol == opener
+    } else {
+      is_quote
+        or @text[@tokens[at - 1].end..token.start].any(byte => byte.is_space())
+        or token.symbol is :punctuation('=')
+        or @symbol(at + 1) is some(:punctuation('='))
+    }
+
+    if is_past_end { break }
+    last = word_of(token) else last
+  }
+
+  last
 }
 
 // The number that starts at this token, if it's bare or alone in quotes.

@@ -3,7 +3,7 @@ import ./dates { Verdict, digits }
 import ./escapes
 import ./fields { Field }
 import ./labels { Label }
-import ./sql_lists
+import ./sql_lists { SqlList }
 import ./sql_names
 import ./tables { Tables }
 import ./tidy { Tidy }
@@ -23,23 +23,24 @@ type Line { text: [u8], words: [Word], fields: List<Field>, contexts: List<Conte
 
 // What can't be told from a word and its neighbors alone.
 type Context {
-  is_escaped: Bool = false,     // It starts with an escape's letter and then a label, as in \nuser.
-  item_label: Label? = none,    // It's an item of a list such as job IN (7, 8).
-  has_listed_id: Bool = false,  // It ends the label of such a list, and an item may be an ID.
-  id_label: Label? = none,      // It's the id of an object whose key is a table's label.
-  is_field_number: Bool = false,
-  is_other_item: Bool = false,  // It's a number in a list such as status IN (7, 8).
+  is_escaped: Bool = false,       // It's an escape's letter and then a label, as in \nuser.
+  key_of: Size? = none,           // It ends the key of the field at this position.
+  ends_value: Bool = false,       // It ends a field's value.
+  is_field_number: Bool = false,  // It's a field's value, or is in its list.
+  id_label: Label? = none,        // It's the key id of an object whose own key is a table's label.
+  item_label: Label? = none,      // It's an item of a list such as job IN (7, 8).
+  has_listed_id: Bool = false,    // It ends the label of such a list, and an item may be an ID.
+  is_other_item: Bool = false,    // It's a number in a list such as status IN (7, 8).
 }
 
 fn Line.new(tables: Tables, text: [u8], all_words: [Word]) -> Line {
   from text, all_words
   claim result.text == text and result.words == all_words
 
-  all_fields = fields.find(text, all_words)
   var line = Line {
     text,
     words: all_words,
-    fields: [],
+    fields: fields.find(text, all_words),
     contexts: List.filled(all_words.size, Context {}),
   }
 
@@ -47,34 +48,37 @@ fn Line.new(tables: Tables, text: [u8], all_words: [Word]) -> Line {
     line.contexts[index].is_escaped = true
   }
 
-  for field in all_fields {
-    for index in field.numbers { line.contexts[index].is_field_number = true }
-    if field.id_keys.is_empty() { continue }
-    label = line.own_table_label(field, tables) else continue
-    for index in field.id_keys {
-      line.contexts[index].id_label = label.with_id_word(labels.lower_case(line.spelling(index)))
-    }
-  }
-
-  line.fields = all_fields
-  for list in sql_lists.find(text, all_words) {
-    label = line.any_label_ending_at(list.subject, tables)
-    if label?.meaning is some(:id_in(_)) {
-      if line.is_in_path(list.subject) { continue }
-      for item in list.items {
-        line.contexts[item].item_label = label
-        if may_be_id(line.spelling(item), tables) {
-          line.contexts[list.subject].has_listed_id = true
-        }
-      }
-    } else if label is not none or line.ends_other_key(list.subject) {
-      for item in list.items {
-        line.contexts[item].is_other_item = fields.is_integer(line.spelling(item))
-      }
-    }
-  }
+  for position in 0..line.fields.size { line.mark_field(position, tables) }
+  for list in sql_lists.find(text, all_words) { line.mark_sql_list(list, tables) }
 
   line
+}
+
+fn Line.mark_field(edit self, position: Size, tables: Tables) {
+  field = @fields[position]
+  if field.key_words.last() is some(index) { @contexts[index].key_of = position }
+  if field.last_value_word is some(index) { @contexts[index].ends_value = true }
+  for index in field.numbers { @contexts[index].is_field_number = true }
+  if field.id_keys.is_empty() { return }
+  label = @own_table_label(field, tables) else return
+  for index in field.id_keys {
+    @contexts[index].id_label = label.with_id_word(labels.lower_case(@spelling(index)))
+  }
+}
+
+fn Line.mark_sql_list(edit self, list: SqlList, tables: Tables) {
+  label = @any_label_ending_at(list.subject, tables)
+  if label?.meaning is some(:id_in(_)) {
+    if @is_in_path(list.subject) { return }
+    for item in list.items {
+      @contexts[item].item_label = label
+      if may_be_id(@spelling(item), tables) { @contexts[list.subject].has_listed_id = true }
+    }
+  } else if label is not none or @ends_other_key(list.subject) {
+    for item in list.items {
+      @contexts[item].is_other_item = fields.is_integer(@spelling(item))
+    }
+  }
 }
 
 // True if this word, which is no label, would end a key that rules out its numbers if = followed.
@@ -365,9 +369,22 @@ fn Line.any_label_ending_at(self, last: Int, tables: Tables) -> Label? {
   @label_ending_at(last, tables) else labels.foreign(@name_parts(last))
 }
 
-// The label takes in no word before `earliest`.
-fn Line.label_ending_at(self, last: Int, tables: Tables, earliest: Int = 0) -> Label? {
+fn Line.label_ending_at(self, last: Int, tables: Tables) -> Label? {
   if @contexts[last].id_label is some(label) { return label }
+  longest = try @label_within(0, last, tables)
+
+  // In app=service account_id=902, the service is the app's.
+  for first in reverse max(last + 2 - longest.part_count, 1)..last + 1 {
+    if @contexts[first - 1].ends_value and @has_label_key(first, last, tables) {
+      return @label_within(first, last, tables)
+    }
+  }
+
+  longest
+}
+
+// The longest label that ends at the word `last`, and takes in none before `earliest`.
+fn Line.label_within(self, earliest: Int, last: Int, tables: Tables) -> Label? {
   var parts = @name_parts(last), first = last
   while first > earliest and parts.size < tables.labels.reach() and @is_glued_to_previous(first) {
     first -= 1
@@ -375,6 +392,14 @@ fn Line.label_ending_at(self, last: Int, tables: Tables, earliest: Int = 0) -> L
   }
 
   tables.labels.ending(parts)
+}
+
+// True if these words hold a whole key that's a table's label by itself.
+fn Line.has_label_key(self, first: Int, last: Int, tables: Tables) -> Bool {
+  @contexts[first..last + 1].any(context => {
+    field = @fields[context.key_of else return false]
+    field.key_words[0] >= first and @own_table_label(field, tables) is not none
+  })
 }
 
 // What a word's field says of it. The numbers of a key that no table answers to are other values.
@@ -429,16 +454,21 @@ fn Line.list_goes_on(self, list: OpenList, ends_list: [Bool], tables: Tables) ->
   false
 }
 
-fn Line.key_label(self, field: Field, tables: Tables, earliest: Int = 0) -> Label? {
-  last = try field.key_words.last()
-  is_glued = @is_glue_after(last, @text[@words[last].end..field.value_start])
-  if is_glued { @label_ending_at(last, tables, earliest) } else { none }
+fn Line.key_label(self, field: Field, tables: Tables) -> Label? {
+  @label_ending_at(try @glued_key_end(field), tables)
 }
 
 // The table's label that a key is by itself, whatever comes before it.
 fn Line.own_table_label(self, field: Field, tables: Tables) -> Label? {
-  label = try @key_label(field, tables, earliest: try field.key_words.first())
+  last = try @glued_key_end(field)
+  label = try @label_within(field.key_words[0], last, tables)
   if label.meaning is :id_in(_) { label } else { none }
+}
+
+// The key's last word, unless more than glue parts it from the value, as in "user%": 7.
+fn Line.glued_key_end(self, field: Field) -> Size? {
+  last = try field.key_words.last()
+  if @is_glue_after(last, @text[@words[last].end..field.value_start]) { last } else { none }
 }
 
 fn Line.hints(self, index: Int, roles: [Role], tables: Tables) -> List<Hint> {
