@@ -1,5 +1,6 @@
 import unicode
 import ./date_forms { Day, Form, Month }
+import ./firm
 import ./sample
 
 const style = Style { depth: 4 }
@@ -378,4 +379,16 @@ test "a label is obeyed in a form, a query, a comparison and a list with no comm
 test "no note goes inside a picture that's sent to the terminal" {
   line = each("\u{1b}P0;6;12q#6;2;17\u{1b}\\", "\u{1b}_Ga=T;902\u{1b}\\")
   expect explained(line) == line
+}
+
+test "a date's microseconds, and a year after a time or a comma, are left alone" {
+  line = each(
+    "created=datetime.datetime(2027, 1, 6, 12, 17, 31, 4417) denied 902 [= TIE]",
+    "datetime.datetime(2027, 1, 6, 12, 17, 31, 441700, tzinfo=datetime.timezone.utc)",
+    "datetime.datetime(2027, 1, 6, 12, 17, 31), 441700 [= maybe build Hotfix]",
+    "due January 6 at 3pm 2027",
+    "due 1/6, 2027",
+    "build 2027 [= Spring build]",
+  )
+  firm.expect_notes(line, [("builds.csv", "id,name\n2027,Spring build\n441700,Hotfix")])
 }
