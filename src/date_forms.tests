@@ -24,6 +24,7 @@ pub table Form | pattern: Str                       | word_count: Int | is_doubt
   wide_dashes  | "2027－M－D"                       | 1               | false
   java         | "Wed N DD 10:MM:DD UTC+01:00 2027" | 6               | false
   either       | "N M or D"                         | 4               | false
+  afternoon    | "NN D at Mpm 2027"                 | 5               | false
   compact      | "2027MMDD"                         | 1               | true
   weekday      | "Fri, D"                           | 2               | true
   weekday_the  | "Friday the D"                     | 3               | true
@@ -34,6 +35,8 @@ pub table Form | pattern: Str                       | word_count: Int | is_doubt
   spanish      | "D de enero de 2027"               | 5               | true
   array        | "[2027, M, D]"                     | 3               | true
   python       | "datetime(2027, M, D, 10, M, D)"   | 7               | true
+  microseconds | "(2027, M, D, 10, M, D, D, tz)"    | 8               | true
+  year_apart   | "M/D, 2027"                        | 2               | true
 }
 
 const month_names: List<Text> = [

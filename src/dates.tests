@@ -86,3 +86,11 @@ test "a date is known in one word, whatever its year or order" {
 }
 
 expect left_over("user 17 until Jan 6; user 12 & Jan; 1.2.3 4") == "17? 12? 1.2.3 4"
+
+test "a number that only follows a date, or something like one, isn't part of it" {
+  expect left_over("(2027, 1, 6, 0, 0, 0, 5, 902)") == "2027? 1? 6? 0? 0? 0? 5? 902"
+  expect left_over("(2027, 1, 6, 0, 0, 0, 4417000)").ends_with("0? 4417000")
+  expect left_over("(2027, 1, 6, 0, 0, 4417)").ends_with("0? 4417")
+  expect left_over("Jan 6 at 3pm 17 logged in") == "17"
+  expect left_over("{each("3.5", "40/60", "10:00", "1/6/27")}, 2027").ends_with("2027")
+}

@@ -392,3 +392,41 @@ test "a date's microseconds, and a year after a time or a comma, are left alone"
   )
   firm.expect_notes(line, [("builds.csv", "id,name\n2027,Spring build\n441700,Hotfix")])
 }
+
+// No word of the date is named, though a table lists each one, and the word after it still is.
+fn expect_only_date(date: Str) {
+  ids = Set.of(words.split(date).map(word => word.in_text(date).utf8_lossy()))
+  tables = sample.load([
+    ("jobs.csv", "id\n9999999\n" + ids.keys().filter(id => id[0].is_digit()).join("\n")),
+  ])
+  expect explained_by(tables, "{date} 9999999") == "{date} 9999999 [= maybe job 9999999]"
+}
+
+type Micros = Int where 0 <= it <= 999_999
+
+test "a listed date has any microseconds, whatever follows them" (
+  day: Day,
+  month: Month,
+  micros: Micros,
+) {
+  for (open, close) in [("datetime(", ")"), ("f( ", ", tzinfo=UTC)"), ("(", ", utc)"), ("[", "]")] {
+    expect_only_date("{open}2027, {month}, {day}, 23, 0, 59, {micros}{close}")
+  }
+}
+
+test "a year belongs to its date however the time before it is written" (day: Day, hour: Month) {
+  for clock in ["{hour}", "{hour}:30", "{hour}.30", "{hour}:30:05"] {
+    for half in ["pm", "AM", " pm", "p.m.", " a.m."] {
+      for date in ["January {day} at", "{day} Jan,", "Wed Jan {day}"] {
+        for zone in ["", ",", " EST"] { expect_only_date("{date} {clock}{half}{zone} 2027") }
+      }
+    }
+  }
+}
+
+test "a year belongs to the day and month before its comma" (day: Day, month: Month) {
+  for mark in ["/", "-"] {
+    expect_only_date("{month}{mark}{day}, 2027")
+    expect_only_date("{day.zero_pad(2)}{mark}{month.zero_pad(2)}, 2027")
+  }
+}
