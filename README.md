@@ -250,7 +250,7 @@ These are proved:
 
 The tests compare whole notes with a separate model, on generated lines, on tables with branching,
 broken and circular links, at depths up to 6, and with and without guesses, `--only` or a columns.txt.
-Others generate dates in 28 forms, IPv6 addresses, spellings of labels, lines full of hidden text, fields,
+Others generate dates in 31 forms, IPv6 addresses, spellings of labels, lines full of hidden text, fields,
 table files, and input that arrives in pieces. SQL lists, written escapes, `Some` and compact JSON lists
 are each compared with the plain way to write the same line, and a table with ignored columns is compared
 with one that lacks them. Scripts try live output, a full disk and large input. Beside a table of a

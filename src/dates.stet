@@ -17,6 +17,8 @@ const weekdays: List<Text> = [
   "monday", "tuesday", "wednesday", "thursday", "friday", "saturday", "sunday",
 ]
 
+const day_halves: List<Text> = ["am", "pm", "a.m", "p.m"]
+
 // What a word could be in a date. A number of one or two digits is `short`.
 type Piece =
   | short(Int)
@@ -26,6 +28,7 @@ type Piece =
   | day_phrase  // 6th or 6-8
   | connector   // the "of" in 6th of January
   | numeric     // 10:00:00, 01/06 or +0100
+  | clock       // 3pm or 3:30p.m
   | compact     // 20270106
   | whole_date
   | other
@@ -56,6 +59,9 @@ pub fn verdicts(text: [u8], line: [Word]) -> List<Verdict> {
           for member in [index, year] { mark(edit found, member, :date_unless_labelled) }
         }
       }
+      :numeric | :day_phrase if has_year_after_comma(text, line, pieces, index) => {
+        for member in [index, index + 1] { mark(edit found, member, :date_unless_labelled) }
+      }
       else => {}
     }
   }
@@ -80,6 +86,18 @@ fn follows_date_word(text: [u8], line: [Word], pieces: [Piece], index: Int) -> B
   }
 }
 
+// True for the 1/6 of "1/6, 2027".
+fn has_year_after_comma(text: [u8], line: [Word], pieces: [Piece], index: Int) -> Bool {
+  if pieces.get(index + 1) is not some(:year) { return false }
+  gap = gap_before(text, line, index + 1)
+  word = line[index].in_text(text)
+  gap.trim_chars(" ") is [','] and ["/", "-"].any(mark => starts_with_date(concat([
+    word,
+    mark,
+    line[index + 1].in_text(text),
+  ])))
+}
+
 // True if only padding parts this number from the rest of a date, as in "2027-01- 6".
 fn completes_date(text: [u8], line: [Word], pieces: [Piece], index: Int) -> Bool {
   [index - 1, index + 1].any(other => {
@@ -100,7 +118,7 @@ fn year_after_day(text: [u8], line: [Word], pieces: [Piece], day: Int) -> Int? {
   for index in day + 1..min(day + 5, line.size) {
     if not is_date_gap(gap_before(text, line, index)) { break }
     if pieces[index] is :year and index > day + 1 { return index }
-    if pieces[index] is not :other | :weekday { break }
+    if pieces[index] is not :other | :clock | :weekday { break }
   }
 
   none
@@ -133,6 +151,10 @@ fn mark_around_month(text: [u8], line: [Word], pieces: [Piece], month: Int, edit
         }
         :connector => {}
         :numeric if step > 0 => is_past_time = true
+        :clock if step > 0 => {
+          members.push(index)
+          is_past_time = true
+        }
         :other if is_past_time and is_time_zone(word) => {}
         else => break
       }
@@ -155,7 +177,7 @@ fn is_loose_connector(word: [u8]) -> Bool {
 }
 
 fn is_time_zone(word: [u8]) -> Bool {
-  is_one_of(word, ["am", "pm"])
+  is_one_of(word, day_halves)
     or is_one_of(word[..word.skip(0, letters)], ["utc", "gmt"])
     or (word.size <= 5 and word.all(byte => byte is 'A'..='Z'))
 }
@@ -184,7 +206,17 @@ fn listed_date_size(text: [u8], line: [Word], pieces: [Piece], first: Size) -> I
     size += 1
   }
 
+  if size == 6 and has_microseconds(text, line, first) { return 7 }
   if size >= 3 { size } else { 0 }
+}
+
+// True for datetime(2027, 1, 6, 12, 17, 31, 4417). With no bracket, the date needn't go on so far.
+fn has_microseconds(text: [u8], line: [Word], first: Size) -> Bool {
+  seventh = (line.get(first + 6) else return false).in_text(text)
+  gap_before(text, line, first).trim_end() is [.., '(' | '[']
+    and gap_before(text, line, first + 6) == ", ".bytes
+    and seventh.size <= 6
+    and words.is_number(seventh)
 }
 
 fn is_day_and_month(a: Int, b: Int) -> Bool { 1 <= min(a, b) <= 12 and max(a, b) <= 31 }
@@ -199,6 +231,7 @@ fn piece_of(word: [u8]) -> Piece {
     return if is_range { :day_phrase } else { :numeric }
   }
 
+  if word[0].is_digit() and is_one_of(word[letters_start..], day_halves) { return :clock }
   letters_end = word.skip(letters_start, letters)
   name = word[letters_start..letters_end]
   if word[letters_end..].find_in(letters) is not none { return :other }
