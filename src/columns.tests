@@ -260,10 +260,19 @@ test "a link line still makes an also column a link" {
     """
 }
 
-test "an also column that's no link doesn't replace its twin" {
+test "an also column still replaces its twin, unless columns.txt uses that" {
+  files: List<(Text, Text)> = [
+    ("profiles.csv", "id,name,user,user_id\n9,Desk,Dana,5"),
+    ("users.csv", "id,name\n5,Dana"),
+  ]
+  expect annotated(files, "[profiles]\nalso: user_id", "profile 9\nprofile 5")
+    == "profile 9 [= Desk]\nprofile 5 [= Desk]"
+
   jobs = "id,user,user_id\n7,7,1"
-  expect job_note(jobs, "also: user_id") == "7 -> user Lee"
+  expect job_note(jobs, "also: user_id") == "7"
   expect job_note(jobs, "also: user_id\nlink: user_id -> users") == "7 -> user Dana"
+  expect job_note(jobs, "also: user_id\nlink: user -> users") == "7 -> user Lee"
+  expect job_note(jobs, "also: user_id\nname: for \{user}") == "for 7"
 }
 
 test "a column that id passes over is still guessed to be a link" {
