@@ -402,3 +402,27 @@ test "a table reads as it would without its ignored columns" (drawn: List<Column
     expect outcome(columns) == outcome(kept)
   }
 }
+
+table Twin | title: Str | id_title: Str {
+  plain    | "user"     | "user_id"
+  capitals | "User"     | "User No"
+  camel    | "user"     | "userId"
+  run_on   | "user"     | "userid"
+  uuid     | "user"     | "user_uuid"
+}
+
+test "a table reads as it would without a link's twin, whether or not that link is an also column" (
+  twin: Twin,
+  cell: Cell,
+  is_twin_first: Bool,
+) {
+  use = each("", "also: C", "link: C -> users", "also: C\nlink: C -> teams")
+  said = use.replace("C", twin.id_title)
+  with_twin = if is_twin_first {
+    "id,{twin.title},{twin.id_title}\n7,{cell.text},7"
+  } else {
+    "id,{twin.id_title},{twin.title}\n7,7,{cell.text}"
+  }
+
+  expect job_note(with_twin, said) == job_note("id,{twin.id_title}\n7,7", said)
+}
