@@ -6,12 +6,6 @@
 - Should a key such as `"status"` or `"shard"`, which rules out a number, rule out its object's `id`
   wherever that stands? Only a table's label is carried that far. So `"shard":{"id":6}` gets no note,
   but the 6 of `"shard":{"name":"x","id":6}` is weighed, and may be named.
-- Should `--only` hide a tie's readings from the other tables? It doesn't, since rule 3 outranks it. A
-  902 that's as likely a user as an account keeps both readings under `--only accounts`. So a user's
-  name may be shown, but an account is never missed, or shown as if it were certain.
-- With `also: user_id`, should a column `user` beside it still be ignored? That rule is for two links,
-  and `user_id` is no longer one, so `user` is now guessed to be the link. If it holds names, it shows
-  `-> user Dana (not found)` until columns.txt says `ignore: user`.
 
 ## Rules that must always hold
 1. Removing the annotations gives me back my input, byte for byte, whatever was in it.

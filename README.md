@@ -94,7 +94,8 @@ may repeat, and a column may have several uses. A cell is missing if it's blank,
 - **`also`** gives each row another ID, unless its cell is missing. A value can't repeat within the
   column, but may belong to other rows through other columns. Rows that fit equally well are all shown,
   even after a label: the main ID's first, and the rest in the order of the `also` lines. The column
-  isn't guessed to be a link, though `link` can make it one, and isn't the last resort for a name.
+  isn't guessed to be a link, though `link` can make it one, and isn't the last resort for a name. A
+  column `user` is still ignored beside `also: user_id`, unless columns.txt uses it.
 - **`name`** is a pattern, in which each `{column}` stands for its trimmed cell. The first pattern with no
   missing cell names the row. If none fits, the row is shown by its main ID.
 - **`link`** makes a column a link, in place of any that was guessed for it. Its cells are looked up among

@@ -48,6 +48,12 @@ pub fn choose(header: Header, said: Settings, known: Labels) -> Layout {
     }
   }
 
+  // An also column isn't guessed to be a link, but it still takes its twin's place.
+  replacers = links + said.also.filter_map(position => {
+    title = header.titles[position]
+    link_column(position, title, try guessed_target(title, known), known)
+  })
+
   showable = positions.filter(position => not is_secret(header.titles[position]))
   guessed_name = titled_as_name(showable, titles, header.name, id)
     else spare.first_where(position => not is_secret(header.titles[position]))
@@ -60,7 +66,8 @@ pub fn choose(header: Header, said: Settings, known: Labels) -> Layout {
       :patterns(said.patterns)
     },
     links: links.filter(
-      link => said.links.has(link.position) or not links.any(other => other.replaces(link, titles))
+      link => said.links.has(link.position)
+        or not replacers.any(other => other.replaces(link, titles))
     ),
     ignored: said.ignored,
   }
