@@ -39,6 +39,7 @@ test "it does so in the other ways that programs print objects" {
       `{'users': ({'name': "O'Brien"}, {'at': time(1, 2), 'id': 902 [= LEE]})}`,
       `"user": {name=lee, id=902 [= LEE]}`,
       `{"log":"{\n \"users\": [\n  {\n   \"name\": \"lee\",\n   \"id\": 902 [= LEE]\n  }"}`,
+      `{"log":"{\"user\":{\n\t\"name\":\"}\",\n\t\"id\":902 [= LEE]\n}}"}`,
       `{"log":"got {'user': {'name': 'lee', 'id': 902 [= LEE]}}"}`,
       `body='{"user":{"name":"O'Brien","id":902 [= LEE]}}'`,
       `{"user":{"name":"lee","id":Some(902 [= LEE])}}`,
@@ -117,7 +118,7 @@ fn Writer.object(edit self, members: [Member], owner: Key?) -> Text {
       :other(inner, held) => (inner.text, @value(held, inner))
     }
 
-    fields.push("{@quoted(key)}:{@space}{value}")
+    fields.push("{@quoted(key)}:{@space.trim_prefix(`\n`)}{value}")
   }
 
   "\{{fields.join(",{@space}")}}"
@@ -146,7 +147,7 @@ fn found_ids(line: Str) -> List<(Text, Size?)> {
 }
 
 test "every id in any document goes by its own object's key" (members: Members) {
-  var writer = Writer { mark: each(`"`, "'"), space: each("", " ") }
+  var writer = Writer { mark: each(`"`, "'"), space: each("", " ", `\n`) }
   document = writer.object(members, none)
   for before in ["", "[can't load] ", `a stray " quote `, "body=", `msg="got `] {
     expect found_ids(before + document) == writer.ids

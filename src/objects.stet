@@ -75,15 +75,19 @@ fn Nesting.owner_at(self, syntax: Syntax, at: Int) -> Size? {
 // True after a list's bracket or comma, or after the written newline that may follow one.
 fn Syntax.starts_item(self, at: Int) -> Bool {
   before = @tokens[at - 1]
-  before.symbol is :punctuation(',' | '[' | '(')
-    or @text.slice(before.start - 1, before.end) is some(['\\', 'n' | 'r' | 't'])
+  before.symbol is :punctuation(',' | '[' | '(') or @is_written_space(before)
 }
 
-// True for the quote of O'Brien, but not for those that start Python's u'id' and b'id'.
+fn Syntax.is_written_space(self, token: Token) -> Bool {
+  @text.slice(token.start - 1, token.end) is some(['\\', 'n' | 'r' | 't'])
+}
+
+// True for the quote of O'Brien, but not for those that start u'id', b'id' and \n'id'.
 fn Syntax.is_inside_word(self, at: Int) -> Bool {
   (some(before), some(after)) = (@tokens.get(at - 1), @tokens.get(at + 1)) else return false
   (before.symbol, after.symbol) is (:word(_), :word(_))
     and before.end == @tokens[at].start
     and after.start == @tokens[at].end
     and @text[before.start..before.end] is not ['u' | 'b']
+    and not @is_written_space(before)
 }
