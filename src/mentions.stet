@@ -375,7 +375,9 @@ fn Line.label_ending_at(self, last: Int, tables: Tables) -> Label? {
 
   // In app=service account_id=902, the service is the app's.
   for first in reverse max(last + 2 - longest.part_count, 1)..last + 1 {
-    if @contexts[first - 1].ends_value and @has_label_key(first, last, tables) {
+    if @contexts[first - 1].ends_value
+        and longest.part_count > @name_parts(last).size
+        and @has_label_key(first, last, tables) {
       return @label_within(first, last, tables)
     }
   }

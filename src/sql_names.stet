@@ -16,6 +16,10 @@ pub fn find(text: [u8], line: [Word]) -> Names {
   for last in 0..line.size {
     gap = gap_before(text, line, last + 1)
     closer = gap[..gap.skip(0, closer_bytes)]
+
+    // Most words have neither a quote after them nor a dot before.
+    start = line[last].start
+    if closer.is_empty() and not text[max(start - 1, 0)..start + 1].has('.') { continue }
     rest = gap[closer.size..].trim_start()
     if not rest.starts_with("=") and not (rest.is_empty() and starts_in(text, line, last + 1)) {
       continue
@@ -25,9 +29,9 @@ pub fn find(text: [u8], line: [Word]) -> Names {
     if not is_quoted_name(parts) { continue }
     found.last_words.add(last)
     for index, part in parts {
-      (start, end) = (line[part.first].start, line[part.last].end)
-      found.quotes.push(Word { start: start - part.opener.size, end: start })
-      found.quotes.push(Word { start: end, end: end + part.closer.size })
+      (from, to) = (line[part.first].start, line[part.last].end)
+      found.quotes.push(Word { start: from - part.opener.size, end: from })
+      found.quotes.push(Word { start: to, end: to + part.closer.size })
       if index + 1 < parts.size { found.joined.add(part.first) }
     }
   }

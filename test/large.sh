@@ -55,11 +55,22 @@ for list in 'job IN (|, |)' 'jobs":[|,|]'; do
   [ "$(grep -o ' \[= run' out | wc -l)" -eq 100000 ]
 done
 
+# And so is the long key of many objects.
+awk 'BEGIN {
+  printf "\""
+  for (i = 0; i < 100000; i++) printf "a_"
+  printf "jobs\":["
+  for (i = 0; i < 100000; i++) printf "{\"name\":\"]\",\"id\":%d},", i
+}' > long_objects
+round_trip long_objects
+[ "$(grep -o ' \[= run' out | wc -l)" -eq 100000 ]
+
 # Each of these would be slow if the program went back over the line for every repeat.
 for piece in ' [= ' 'Jan 1 ' '1 ' 'jobs 1, ' '_ ' '1.' '\033]' '\033[1' \
   '\033]\007' '\302\255' '1\302\267\033[m' '\302\267\302\255' \
   'a=[' 'a=["' 'a=["\\\\"' '":' "': " '\\' 'jobs=1, ' 'a=1 ' \
-  'job in (' 'in (1,' '\\njob ' 'C:\\t' 'Some(' 'a=Some(1)' '"a":[' '"a":["' "':[1,2" '"a":[1,2]'; do
+  'job in (' 'in (1,' '\\njob ' 'C:\\t' 'Some(' 'a=Some(1)' '"a":[' '"a":["' "':[1,2" '"a":[1,2]' \
+  '"job":{' '"job":[{"id":1},' '"a".' '"a"."b" = ' '[a b].[c] in (' '] = ' 'a=' 'a=b job=1 ' 'ports 1, '; do
   awk -v piece="$piece" 'BEGIN { for (i = 0; i < 100000; i++) printf "%s", piece }' > repeats
   round_trip repeats
 done
