@@ -44,8 +44,8 @@ twice, make no difference. An unknown or empty name stops the program before it 
 Each UTF-8 `.csv` or `.tsv` file in the folder is a table with a header row. See example/tables.
 
 - The file's name is its **label**. accounts.csv answers to `account`, `accounts`, `account_id`,
-  `AWSAccountId` and so on, in capitals or not. Put an irregular singular, such as `analysis`, in
-  labels.txt.
+  `AWSAccountId` and so on, in capitals or not. Put an irregular singular, such as `mouse` for mice.csv,
+  in labels.txt.
 - The **ID** is in the column `id` or `account_id`, or else the first. The **name** is in `name`,
   `account_name`, `title` or `account`, or else the first other column that isn't a link. `ACCOUNTID`
   and `accounts_id` count as `account_id`. No name is guessed from a title that has `password`, `secret`
@@ -164,8 +164,8 @@ A number that's left alone is no evidence for any other. None of these rules tou
 `j-7f3`.
 
 A line can't always tell what a key means, so these rules have limits:
-- A real ID under another key, such as `target=902`, `created_by=17` or `"_id":17`, gets no note until
-  you add that key to labels.txt.
+- A real ID under another key, such as `target=902` or `created_by=17`, gets no note until you add that
+  key to labels.txt. That doesn't work for [every key](#other-limits).
 - A single ID under a plural key, as in `owners=17`, is taken for a count. A count is taken for an ID
   under a key such as `user=17`, `users_num=17` or `jobs_per_user=17`, or in `users: 17`.
 - A list goes on if `,`, `&`, `and` or `or` leads to a number or to one of that table's IDs, unless
@@ -179,15 +179,51 @@ A line can't always tell what a key means, so these rules have limits:
   both numbers are left alone, and so are those of `retries=6 failed 2027`.
 
 ## Other limits
-- A date outweighs a label, so `user 17 Jan Smith`, `release 1.2.10` and `ticket SEP-17` get no note.
-- Other forms of label, such as `scheduler/job 902`, `job_ids[0]=902` and `**job** 902`, aren't known,
-  so their numbers may be named from another table. So may the 902 of `jobs: Some([902])` and
-  `jobs: [Some(7), Some(902)]`.
-- `#` and `|` part words. The 17 of `INV#17` or `auth0|17` may get a note, and an ID that has either
-  sign is never found.
-- Month names are English, so the 6 of `6 janvier` may get a note if no year follows. So may a part of
-  a date that's split by tabs, and a number in a color code that's written out, as in `\x1b[1;31;17m`.
+[REVIEWS.md](REVIEWS.md) has examples of most of these.
+
+**A secret or an ignored column can be printed.**
+- `Columns.txt` with a capital is skipped with no warning, so nothing is ignored. So is `Labels.txt`.
+- A column such as `passwd` or `api_key` can be guessed to be the name. Even `token` is shown if it's
+  guessed to be the ID, or a link to tokens.csv. Use `ignore` on such columns.
+- A stray quote in a .csv joins the rows up to the next quote into one cell. They're lost, and if that
+  cell is a name, it shows them whole, with their ignored columns.
+
+**Tables can be misread, with no warning.**
+- No ID is found if a title line is above a header that's cut at tabs or semicolons, if a header has more
+  commas than its real separator, or if a two-column .tsv has a blank first title.
+- A table's own `account_number`, or a column named for another of its labels, becomes a false link.
+- Don't put `_id` in labels.txt. It makes `accounts.id` and `order_id` labels of that table.
+- A singular that ends like a plural, such as `analysis` or `chassis`, doesn't work as a field's key or a
+  link column, even from labels.txt. And news.csv answers to `new`.
+
+**A number can be named from the wrong table.**
+- Other forms of label aren't known: `scheduler/job 902`, `job_ids[0]=902`, `**job** 902`,
+  `Job with id 902`, `user ID is 902`, `Key (job_id)=(902)`, `[["user_id", 902]]`,
+  `user_id=np.int64(902)` and `"users"."id" != 902`. Nor is the 902 labelled in `jobs: Some([902])`,
+  `jobs: [Some(7), Some(902)]`, `user_ids: [17, null, 902]` or `user: {name: "lee", id: 902}`.
+- A word can be taken for the label of what comes next: a closing tag in `</owner><id>902</id>`, a path
+  before a tab, and the `user` or `users` of `user= id=902` and `msg="loaded users" num=17`.
+
+**A number that's no ID can be named,** and can then hide a tie.
+- Ports, counts and amounts: `http://jobs:4417`, `deleted 1 account`, `1 row`, `accounts (17 ms)`,
+  `user 17 of 902`, `902 €`, `USD 902`, `17 %` and `17 milliseconds`.
+- Parts of some dates. Month names are English, so the 6 of `6 janvier` and of `enero 6, 2027` may get a
+  note. So may parts of `2027-01-06 to 17`, `Jan 6 → 17`, `LocalDate.of(2027, Month.JANUARY, 6)`,
+  `{{2027, 1, 6}, {12, 17, 31}}`, `hour: 12, minute: 17` and a date that's split by tabs.
+- Single digits in a UTF-16 log, even inside dates and decimals. Convert the log to UTF-8 first.
+- A number in a color code that's written out, as in `\x1b[1;31;17m`.
+
+**An ID can be missed.**
+- A date outweighs a label, so `user 17 Jan Smith`, `release 1.2.10`, `ticket SEP-17` and `user marc` get
+  no note.
+- `#`, `|`, a space, and `/` or `:` after a letter, all part words, so an ID that has one is never found.
+  The 17 of `INV#17`, `auth0|17` or `17/EU` may get a note instead.
+
+**Notes, speed and size.**
 - Names keep their `|` and `->`, which can look like a tie or a link.
+- A chain can stop short of `--depth` where two ways lead to one row, depending on the columns' order.
+- Densely linked tables are much slower, even with `--depth 0` or `--only`. With 13 tables and about four
+  links a row, it read about 700 lines a second.
 - Only a newline ends a line, so progress lines that end in a lone CR wait for one.
 - Lines and notes have no limit on length. A line of 49 MB can take 2 GB of memory, and only `--depth`
   shortens the notes of rows with many links.
@@ -198,9 +234,9 @@ has found, and these jobs are **only tested**:
 
 - **Reading the options and the tables.** That includes labels.txt, columns.txt, cutting a file into
   cells, guessing which columns are IDs, names and links, and storing each with its own row.
-- **Finding the labels, dates, counts and fields in a line,** and which words may be IDs. A label that's
-  missed, or seen where there's none, can give a number the wrong name or hide a tie. A date or a count
-  that's missed can get a note. [REVIEWS.md](REVIEWS.md) has known cases.
+- **Finding the labels, dates, counts, fields, objects and SQL names in a line,** and which words may be
+  IDs. A label that's missed, or seen where there's none, can give a number the wrong name or hide a tie.
+  A date or a count that's missed can get a note. The [limits](#other-limits) give the known cases.
 - **Cutting the input into lines,** printing each as it arrives, and never crashing on one.
 
 These are proved:
@@ -246,13 +282,16 @@ These are proved:
   keep a column out of the notes.
 - **Counts and other fields' numbers are left out.** A number that was found to be a count gets no note,
   and isn't among the IDs that point to a row. The same goes for another field's number, as in
-  `workers=6`, unless a label was found for it, as in `a=[job 7]` or `a=[jobs 7, 8]`. That these numbers
-  don't change how the words around them are read, apart from the [limits above](#fields), is only tested.
+  `workers=6` or `status IN (6)`, unless a label was found for it, as in `a=[job 7]` or `a=[jobs 7, 8]`.
+  That a word such as `ports` covers the rest of its list is only tested. So is that these numbers
+  don't change how the words around them are read, apart from the [limits above](#fields).
 
 The tests compare whole notes with a separate model, on generated lines, on tables with branching,
 broken and circular links, at depths up to 6, and with and without guesses, `--only` or a columns.txt.
 Others generate dates in 31 forms, IPv6 addresses, spellings of labels, lines full of hidden text, fields,
-table files, and input that arrives in pieces. SQL lists, written escapes, `Some` and compact JSON lists
-are each compared with the plain way to write the same line, and a table with ignored columns is compared
-with one that lacks them. Scripts try live output, a full disk and large input. Beside a table of a
-million rows, it took 310 MB and about 70,000 lines a second.
+table files, and input that arrives in pieces. Generated JSON documents, whole and cut off, check that each
+`id` goes by its own object's key. SQL lists and quoted names, written escapes, `Some`, compact JSON lists
+and a field after another are each compared with the plain way to write the same line. A list of other
+things is compared with a table's list, and a table with ignored columns with one that lacks them. Scripts
+try live output, a full disk and large input. Beside a table of a million rows with few links, it took
+310 MB and about 70,000 lines a second. [Densely linked tables](#other-limits) are much slower.

@@ -1,5 +1,8 @@
 # Reviews
 
+Of the findings below, the owner had these fixed: the second review's bugs 1 and 3, and the one before's
+bugs 1 and 5 and its quoted SQL names. The rest stay as they are, and README.md gives them as limits.
+
 ## 2027-01-07: second review, of what the one below didn't try
 I read all the code, and tried about 160 lines and 45 folders of tables on the built program: XML, nested
 JSON, URLs, dates in other languages, UTF-16, irregular table names, and exports with a byte-order mark,
