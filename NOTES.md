@@ -30,15 +30,16 @@
 - `job-4417`, `4417.log` and `4417:retry` are each one word. A date, a time or a decimal is left alone
   even if a table lists it as an ID.
 - A date outweighs a label, as in `job 6 Jan`. Where the date is doubtful (`20270106`, `12 may`,
-  `in 2027`, `6 janvier 2027`, `[2027, 1, 6]`, `1/6, 2027`, `17 until Jan 6`), a label outweighs it. Month names,
-  plurals and units are English. A tab or `|` separates columns, so a date doesn't run across one.
+  `in 2027`, `6 janvier 2027`, `[2027, 1, 6]`, `1/6, 2027`, `17 until Jan 6`), a label outweighs it.
+  Month names, plurals and units are English. A tab or `|` separates columns, so a date doesn't run
+  across one.
 - A word is only a date if its numbers could be one's. `SEP-4417` and `12-34-56` may be IDs, but
   `SEP-17`, `SEP-2027` and `1.2.10` may not. Beside a month's name, years go from 1500 to 2199.
 - A date that's listed straight after `(` or `[` may have a seventh number, of up to six digits, as
   `datetime(2027, 1, 6, 12, 17, 31, 4417)` does. With no bracket, it ends at its sixth.
-- Some dates aren't known as such, and their parts may be named: one in another language with no year
-  (`6 janvier`), one with no month's name and only two numbers (`12 / 2027`), a time written with
-  spaces, a year after `noon` or a zone such as `Europe/Paris`, the year of `1/6 at 3pm 2027`, and Go's `time.Date(2027, time.December, 6)`.
+- Some dates aren't known as such, and their parts may be named: those in README.md's limits, one with no
+  month's name and only two numbers (`12 / 2027`), a time written with spaces, a year after a zone such
+  as `Europe/Paris`, and Go's `time.Date(2027, time.December, 6)`.
 - Colors, titles, hyperlinks, inline pictures and invisible characters change no note. A note goes
   before any of them that follow its ID.
 - A number with no label is left alone in a path, straight after `word:`, `]:` or `word[`, beside `::`,

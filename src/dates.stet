@@ -28,7 +28,7 @@ type Piece =
   | day_phrase  // 6th or 6-8
   | connector   // the "of" in 6th of January
   | numeric     // 10:00:00, 01/06 or +0100
-  | clock       // 3pm or 3:30p.m
+  | clock       // 3pm, 3:30p.m or noon
   | compact     // 20270106
   | whole_date
   | other
@@ -73,11 +73,14 @@ fn mark(edit found: [Verdict], index: Int, verdict: Verdict) {
   if found[index] is not :date { found[index] = verdict }
 }
 
-// True for the last number of "in 2027", "01/06 2027", "Wed 6" and "Wed, the 6".
+// True for the last number of "in 2027", "01/06 2027", "1/6 3pm 2027", "Wed 6" and "Wed, the 6".
 fn follows_date_word(text: [u8], line: [Word], pieces: [Piece], index: Int) -> Bool {
   if index == 0 { return false }
   match (pieces[index - 1], gap_before(text, line, index).utf8(), pieces[index]) {
     (:numeric | :day_phrase, some(" "), :year) | (:weekday, some(" " | ", "), :short(_)) => true
+    (:clock, some(" "), :year) => {
+      pieces[..index - 1] is [.., :numeric | :day_phrase] | [.., :numeric | :day_phrase, :connector]
+    }
     (:connector, some(" "), :short(_)) => {
       pieces[..index - 1] is [.., :weekday] and is_one_of(line[index - 1].in_text(text), ["the"])
     }
@@ -247,6 +250,7 @@ fn piece_of(word: [u8]) -> Piece {
     return if is_ordinal { :day_phrase } else { :other }
   }
 
+  if is_one_of(word, ["noon", "midnight"]) { return :clock }
   if weekdays.any(day => abbreviates(word, day)) { return :weekday }
   if is_one_of(word, ["of", "the", "to"]) or is_loose_connector(word) { :connector } else { :other }
 }

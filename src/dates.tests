@@ -33,6 +33,7 @@ test "every number in a date is found, and none beside it" {
     "6 may 2027",
     "Wed Jan  6 06:09:05 UTC 2027",
     "Jan 6 at 10:00 2027",
+    "Jan 6 at noon 2027",
     "2027 01 06",
     "6. 1. 2027",
     "1 / 6 / 27",
@@ -93,4 +94,9 @@ test "a number that only follows a date, or something like one, isn't part of it
   expect left_over("(2027, 1, 6, 0, 0, 4417)").ends_with("0? 4417")
   expect left_over("Jan 6 at 3pm 17 logged in") == "17"
   expect left_over("{each("3.5", "40/60", "10:00", "1/6/27")}, 2027").ends_with("2027")
+}
+
+test "a year after a time such as 3pm is a date's if a day comes before" {
+  expect left_over("{each("1/6 at", "1/6,", "the 6th at")} 3pm 2027").ends_with("2027?")
+  expect left_over("at 3pm 2027") == "3pm 2027"
 }
