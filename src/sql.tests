@@ -53,8 +53,8 @@ const comparisons: List<Text> = [
 ]
 
 test "quoting the parts of a name changes no note on its line" (parts: Parts) {
-  // Several words in quotes, with no dot, may be any text.
-  if parts is [(:spaced, _)] { return }
+  // Several words are only part of a name in quotes, and beside a dot.
+  if parts is [(:spaced, _)] or parts.has((:spaced, :bare)) { return }
   bare = parts.map(((name, _)) => copy name.text).join(".")
   quoted = parts.map(((name, quoting)) => quoting.open + name.text + quoting.close).join(".")
   for lead in leads {
