@@ -28,6 +28,8 @@ pub proof fn only_adds_no_note(tables: Tables, style: Style, line: [u8]) {
       }
     }
   }
+
+  only_changes_no_reading(tables, style, Plain(line).text)
 }
 
 // Nor does it change what a word is read as, or hide a reading of a tie.
