@@ -1,12 +1,5 @@
 # Notes
 
-## Open questions
-- Should a quoted SQL name read as it does bare before `!=`, `<` or `>` too? It only does before `=`,
-  `IN` and `NOT IN`, so the 902 of `"users"."id" != 902` may be named from another table.
-- Should a key such as `"status"` or `"shard"`, which rules out a number, rule out its object's `id`
-  wherever that stands? Only a table's label is carried that far. So `"shard":{"id":6}` gets no note,
-  but the 6 of `"shard":{"name":"x","id":6}` is weighed, and may be named.
-
 ## Rules that must always hold
 1. Removing the annotations gives me back my input, byte for byte, whatever was in it.
 2. Digits inside a date, a decimal or a longer identifier are never annotated.

@@ -197,14 +197,18 @@ A line can't always tell what a key means, so these rules have limits:
   link column, even from labels.txt. And news.csv answers to `new`.
 
 **A number can be named from the wrong table.**
+- A quoted SQL name reads as bare only before `=`, `IN` and `NOT IN`, so the 902 of
+  `"users"."id" != 902` has no label.
 - Other forms of label aren't known: `scheduler/job 902`, `job_ids[0]=902`, `**job** 902`,
-  `Job with id 902`, `user ID is 902`, `Key (job_id)=(902)`, `[["user_id", 902]]`,
-  `user_id=np.int64(902)` and `"users"."id" != 902`. Nor is the 902 labelled in `jobs: Some([902])`,
+  `Job with id 902`, `user ID is 902`, `Key (job_id)=(902)`, `[["user_id", 902]]` and
+  `user_id=np.int64(902)`. Nor is the 902 labelled in `jobs: Some([902])`,
   `jobs: [Some(7), Some(902)]`, `user_ids: [17, null, 902]` or `user: {name: "lee", id: 902}`.
 - A word can be taken for the label of what comes next: a closing tag in `</owner><id>902</id>`, a path
   before a tab, and the `user` or `users` of `user= id=902` and `msg="loaded users" num=17`.
 
 **A number that's no ID can be named,** and can then hide a tie.
+- Only a table's label reaches an object's later `id`. So `"shard":{"id":6}` gets no note, but the 6 of
+  `"shard":{"name":"x","id":6}` is weighed, and may be named.
 - Ports, counts and amounts: `http://jobs:4417`, `deleted 1 account`, `1 row`, `accounts (17 ms)`,
   `user 17 of 902`, `902 €`, `USD 902`, `17 %` and `17 milliseconds`.
 - Parts of some dates. Month names are English, so the 6 of `6 janvier` and of `enero 6, 2027` may get a
