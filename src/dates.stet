@@ -1,10 +1,10 @@
 // Finds the words that belong to a date, even one that's spread over several words.
+import ./numbers { digits, is_number }
 import ./words { Word, gap_before, is_one_of }
 
 // A date like 20270106, or the 12 in "12 may", is read as an ID if it has a label.
 pub type Verdict = not_date | date_unless_labelled | date
 
-pub const digits = ascii_set_where(c => c is '0'..='9')
 const letters = ascii_set_where(c => c is 'a'..='z' | 'A'..='Z')
 const separators = ascii_set(" ./-'")
 
@@ -219,7 +219,7 @@ fn has_microseconds(text: [u8], line: [Word], first: Size) -> Bool {
   gap_before(text, line, first).trim_end() is [.., '(' | '[']
     and gap_before(text, line, first + 6) == ", ".bytes
     and seventh.size <= 6
-    and words.is_number(seventh)
+    and is_number(seventh)
 }
 
 fn is_day_and_month(a: Int, b: Int) -> Bool { 1 <= min(a, b) <= 12 and max(a, b) <= 31 }
@@ -227,7 +227,7 @@ fn is_day_and_month(a: Int, b: Int) -> Bool { 1 <= min(a, b) <= 12 and max(a, b)
 fn is_year(number: Int) -> Bool { 1500 <= number < 2200 }
 
 fn piece_of(word: [u8]) -> Piece {
-  if word.skip(0, digits) == word.size { return piece_of_number(word) }
+  if is_number(word) { return piece_of_number(word) }
   if starts_with_date(word) { return :whole_date }
   letters_start = word.find_in(letters) else {
     is_range = word.size <= 5 and word.has('-') and word[0] != '-'

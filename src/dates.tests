@@ -4,7 +4,7 @@ fn left_over(text: Str) -> Text {
   var left = List<Text>()
   for index, verdict in verdicts(text, line) {
     word = line[index].in_text(text).utf8_lossy()
-    if word.find_in(digits) is none or word.has(':') or verdict is :date { continue }
+    if not numbers.has_digit(word) or word.has(':') or verdict is :date { continue }
     left.push(if verdict is :not_date { word } else { word + "?" })
   }
 

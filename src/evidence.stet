@@ -8,8 +8,8 @@
 part proofs/evidence
 
 import ./mentions { Mention }
+import ./numbers
 import ./tables { RowKey, Tables }
-import ./words
 
 // How many links apart two rows may be, and still vouch for each other.
 const max_distance = 4
@@ -27,7 +27,7 @@ pub data Finding { mention: Mention, readings: List<Reading> }
 // it's unlikely to be in a table by chance.
 pub fn Finding.is_guess(self) -> Bool {
   @mention.table_index is none
-    and words.is_number(@mention.id)
+    and numbers.is_number(@mention.id)
     and @readings.all(reading => reading.strength() == (0, 0))
 }
 

@@ -1,8 +1,8 @@
 // Finds the fields of a line, such as workers=6, "threads": "6" and "sizes":[6, 12].
 part objects
 
-import ./dates { digits }
 import ./json_lists { quote_depth }
+import ./numbers { is_integer }
 import ./words { Word, is_one_of }
 
 // `key` has no quotes. `value_start` is an offset in the line's text, and the other numbers are
@@ -153,10 +153,6 @@ fn Syntax.number_at(self, at: Int) -> Size? {
   is_quoted = @symbol(at) is some(:quote(_, _)) and @symbol(at + 2) == @symbol(at)
   token = @tokens[if is_quoted { at + 1 } else { at }]
   if is_integer(@text[token.start..token.end]) { word_of(token) } else { none }
-}
-
-pub fn is_integer(word: [u8]) -> Bool {
-  word.skip(if word[0] is '-' | '+' { 1 } else { 0 }, digits) == word.size
 }
 
 // Returns none if the list that has this first token isn't flat, or is never closed.

@@ -1,13 +1,14 @@
 // Picks out the words of a line that may be IDs, and reads the labels around them.
-import ./dates { Verdict, digits }
+import ./dates { Verdict }
 import ./escapes
 import ./fields { Field }
 import ./labels { Label }
+import ./numbers { has_digit, is_all_digits, is_decimal, is_decimal_or_time, is_integer, is_number }
 import ./sql_lists { SqlList }
 import ./sql_names
 import ./tables { Tables }
 import ./tidy { Tidy }
-import ./words { Word, is_all_digits, is_number, is_one_of }
+import ./words { Word, is_one_of }
 
 // `table_index` is the table that the word's label, or the key of its list, names.
 pub data Mention { word: Word, id: [u8], table_index: Size?, hints: List<Hint> = [] }
@@ -75,9 +76,7 @@ fn Line.mark_sql_list(edit self, list: SqlList, tables: Tables) {
       if may_be_id(@spelling(item), tables) { @contexts[list.subject].has_listed_id = true }
     }
   } else if label is not none or @ends_other_key(list.subject) {
-    for item in list.items {
-      @contexts[item].is_other_item = fields.is_integer(@spelling(item))
-    }
+    for item in list.items { @contexts[item].is_other_item = is_integer(@spelling(item)) }
   }
 }
 
@@ -276,27 +275,8 @@ spec fn Survey.is_plainly_id(self, index: Int, label: Label?) -> Bool {
     and text.get(word.end) is not some('$' | '%')
 }
 
-spec fn is_decimal(word: [u8]) -> Bool {
-  any point in 0..word.size {
-    word[point] is '.' | ',' and is_all_digits(word[..point]) and is_all_digits(word[point + 1..])
-  }
-}
-
-fn has_digit(word: [u8]) -> Bool { word.find_in(digits) is not none }
-
 fn may_be_id(word: [u8], tables: Tables) -> Bool {
   has_digit(word) or not tables.find_all(word).is_empty()
-}
-
-const number_bytes = ascii_set("0123456789.,:'+-eE")
-
-// These are left alone even if a table has one as an ID. An IP address has too many dots to be one.
-fn is_decimal_or_time(word: [u8]) -> Bool {
-  claim if is_decimal(word) { result }
-  claim if is_all_digits(word) { not result }
-
-  word.skip(0, number_bytes) == word.size
-    and (word.has(',') or word.has(':') or word.count(byte => byte == '.') == 1)
 }
 
 fn Line.spelling(self, index: Int) -> [u8] { @words[index].in_text(@text) }

@@ -1,5 +1,6 @@
 // Finds SQL's quoted names before = or IN, as in "users"."id" = 902 and [dbo].[jobs].[id] IN (7).
-import ./words { Word, gap_before, is_number, is_one_of }
+import ./numbers { is_number }
+import ./words { Word, gap_before, is_one_of }
 
 // `quotes` are stretches of the line's text, and the sets have positions among its words. A word
 // that's `joined` would be one with the word before it if the quotes weren't there.

@@ -1,8 +1,9 @@
 // A line rewritten in the form that it's read in, so that user_id: Some(902), "id":[2027,12,6] and
 // "users"."id" = 902 need no rules of their own for labels, fields, lists or dates.
 import ./json_lists
+import ./numbers { is_all_digits, is_number }
 import ./sql_names { Names }
-import ./words { Word, is_all_digits, is_number }
+import ./words { Word }
 
 // The Some( and ) around a value. `first` is the position of the outermost Some among the words.
 pub data Wrapper { first: Int, whole: Word, value: Word }

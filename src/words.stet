@@ -29,12 +29,6 @@ pub fn is_one_of(word: [u8], choices: [Str]) -> Bool {
   choices.any(choice => word.equals_no_case_ascii(choice))
 }
 
-pub fn is_number(word: [u8]) -> Bool { word.all(byte => byte.is_digit()) }
-
-pub spec fn is_all_digits(word: [u8]) -> Bool {
-  every byte in word { '0' <= byte <= '9' }
-}
-
 fn is_digit_at(text: [u8], at: Int) -> Bool { text.get(at) is some('0'..='9') }
 
 fn is_word_byte_at(text: [u8], at: Int) -> Bool {
