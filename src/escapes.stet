@@ -2,6 +2,11 @@
 import ./labels { Labels }
 import ./words { Word, gap_before }
 
+// True if the byte at this offset is the letter of a written \n, \r or \t.
+pub fn is_letter_at(text: [u8], at: Int) -> Bool {
+  text.slice(at - 1, at + 1) is some(['\\', 'n' | 'r' | 't'])
+}
+
 // The positions of the words that are the letter of \n, \r or \t, and then the start of a table's
 // label.
 pub fn before_labels(known: Labels, text: [u8], line: [Word]) -> List<Int> {
@@ -17,7 +22,7 @@ pub fn before_labels(known: Labels, text: [u8], line: [Word]) -> List<Int> {
       separator = if follows_letter and gap.starts_with(`:\`) { gap[1..] } else { none }
     }
 
-    if not may_be_escape(text, line, index) or has_subfolder(text, line, index) { continue }
+    if not starts_like_escape(text, line, index) or has_subfolder(text, line, index) { continue }
     fit = label_fit(known, text, line[index..]) else continue
     ends_path = gap_before(text, line, index + 1) is not ['/' | '\\', ..]
     if separator is none or (fit is :whole_word and ends_path) { found.push(index) }
@@ -26,15 +31,15 @@ pub fn before_labels(known: Labels, text: [u8], line: [Word]) -> List<Int> {
   found
 }
 
-fn may_be_escape(text: [u8], line: [Word], index: Int) -> Bool {
-  index < line.size
-    and gap_before(text, line, index).ends_with(`\`)
-    and text[line[index].start] is 'n' | 'r' | 't'
+fn starts_like_escape(text: [u8], line: [Word], index: Int) -> Bool {
+  index < line.size and is_letter_at(text, line[index].start)
 }
 
 fn has_subfolder(text: [u8], line: [Word], index: Int) -> Bool {
   after = gap_before(text, line, index + 1)
-  after.size > 0 and after.all(byte => byte == '\\') and not may_be_escape(text, line, index + 1)
+  after.size > 0
+    and after.all(byte => byte == '\\')
+    and not starts_like_escape(text, line, index + 1)
 }
 
 // A label may be only the end of its first word, as in parent_job_id.

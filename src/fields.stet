@@ -1,6 +1,7 @@
 // Finds the fields of a line, such as workers=6, "threads": "6" and "sizes":[6, 12].
 part objects
 
+import ./escapes
 import ./json_lists { quote_depth }
 import ./numbers { is_integer }
 import ./words { Word, is_one_of }

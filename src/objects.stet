@@ -78,8 +78,9 @@ fn Syntax.starts_item(self, at: Int) -> Bool {
   before.symbol is :punctuation(',' | '[' | '(') or @is_written_space(before)
 }
 
+// True for the n of \n, if that's all of its word.
 fn Syntax.is_written_space(self, token: Token) -> Bool {
-  @text.slice(token.start - 1, token.end) is some(['\\', 'n' | 'r' | 't'])
+  token.end == token.start + 1 and escapes.is_letter_at(@text, token.start)
 }
 
 // True for the quote of O'Brien, but not for those that start u'id', b'id' and \n'id'.

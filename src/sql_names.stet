@@ -1,4 +1,5 @@
 // Finds SQL's quoted names before = or IN, as in "users"."id" = 902 and [dbo].[jobs].[id] IN (7).
+import ./escapes
 import ./numbers { is_number }
 import ./words { Word, gap_before, is_one_of }
 
@@ -100,5 +101,5 @@ fn opener_of(closer: [u8]) -> [u8]? {
 // True if a square bracket after this text is like those of job[id] and rows[0][id].
 fn takes_subscript(before: [u8]) -> Bool {
   before is [.., ']' | ')' | '0'..='9' | 'a'..='z' | 'A'..='Z' | '_' | 128..=255]
-    and before is not [.., '\\', 'n' | 'r' | 't']
+    and not escapes.is_letter_at(before, before.size - 1)
 }
