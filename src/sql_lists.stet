@@ -4,26 +4,38 @@ import ./words { Word, gap_before, is_one_of }
 // These are positions among the line's words. `subject` is the word before IN or NOT IN.
 pub data SqlList { subject: Int, items: List<Int> }
 
-pub fn find(text: [u8], line: [Word]) -> List<SqlList> {
-  var found = List<SqlList>()
-  for index in 1..line.size {
-    if not is_one_of(line[index].in_text(text), ["in"]) { continue }
-    subject = subject_before(text, line, index) else continue
-    items = items_after(text, line, index) else continue
-    found.push(SqlList { subject, items })
-  }
-
-  found
+// If "IN (" or "NOT IN (" starts at this word, this is the position of its IN.
+pub fn operator_end(text: [u8], line: [Word], first: Int) -> Int? {
+  is_negated = first < line.size and is_one_of(line[first].in_text(text), ["not"])
+  last = if is_negated { first + 1 } else { first }
+  is_operator = last < line.size
+    and is_one_of(line[last].in_text(text), ["in"])
+    and gap_before(text, line, last + 1).trim_start().starts_with("(")
+  if is_operator { last } else { none }
 }
 
 const name_closers = ascii_set(" \t\"'`]\\")
 
-fn subject_before(text: [u8], line: [Word], keyword: Int) -> Int? {
-  is_negated = is_one_of(line[keyword - 1].in_text(text), ["not"])
-    and gap_before(text, line, keyword).trim().is_empty()
-  operator = if is_negated { keyword - 1 } else { keyword }
-  is_joined = operator > 0 and gap_before(text, line, operator).all(byte => name_closers.has(byte))
-  if is_joined { operator - 1 } else { none }
+pub fn find(text: [u8], line: [Word]) -> List<SqlList> {
+  var found = List<SqlList>(), latest_end: Int? = none
+  if not text.has('(') { return found }
+  for first in 0..line.size {
+    last = operator_end(text, line, first) else continue
+    if last == latest_end { continue }  // This IN was read with its NOT.
+
+    // A subject decides what its items are, so only spaces may part NOT from IN here. A quoted name
+    // before the operator only loses its quotes, and sql_names doesn't ask for as much.
+    if last > first and not gap_before(text, line, last).trim().is_empty() { continue }
+    latest_end = last
+    if first == 0 or not gap_before(text, line, first).all(byte => name_closers.has(byte)) {
+      continue
+    }
+
+    items = items_after(text, line, last) else continue
+    found.push(SqlList { subject: first - 1, items })
+  }
+
+  found
 }
 
 // Returns none unless round brackets follow, and hold only single words with commas between them.

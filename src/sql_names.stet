@@ -1,7 +1,8 @@
 // Finds SQL's quoted names before = or IN, as in "users"."id" = 902 and [dbo].[jobs].[id] IN (7).
 import ./escapes
 import ./numbers { is_number }
-import ./words { Word, gap_before, is_one_of }
+import ./sql_lists
+import ./words { Word, gap_before }
 
 // `quotes` are stretches of the line's text, and the sets have positions among its words. A word
 // that's `joined` would be one with the word before it if the quotes weren't there.
@@ -23,10 +24,8 @@ pub fn find(text: [u8], line: [Word]) -> Names {
     start = line[last].start
     if closer.is_empty() and not text[max(start - 1, 0)..start + 1].has('.') { continue }
     rest = gap[closer.size..].trim_start()
-    if not rest.starts_with("=") and not (rest.is_empty() and starts_in(text, line, last + 1)) {
-      continue
-    }
-
+    is_before_in = rest.is_empty() and sql_lists.operator_end(text, line, last + 1) is not none
+    if not rest.starts_with("=") and not is_before_in { continue }
     parts = parts_ending_at(text, line, last, closer)
     if not is_quoted_name(parts) { continue }
     found.last_words.add(last)
@@ -39,15 +38,6 @@ pub fn find(text: [u8], line: [Word]) -> Names {
   }
 
   found
-}
-
-// True if "IN (" or "NOT IN (" starts at this word.
-fn starts_in(text: [u8], line: [Word], index: Int) -> Bool {
-  is_negated = index < line.size and is_one_of(line[index].in_text(text), ["not"])
-  keyword = if is_negated { index + 1 } else { index }
-  keyword < line.size
-    and is_one_of(line[keyword].in_text(text), ["in"])
-    and gap_before(text, line, keyword + 1).trim_start().starts_with("(")
 }
 
 // With no dot, one word in double quotes is already a field's key, and several may be any text.
