@@ -283,9 +283,7 @@ fn Line.spelling(self, index: Int) -> [u8] { @words[index].in_text(@text) }
 
 fn Line.gap_before(self, index: Int) -> [u8] { words.gap_before(@text, @words, index) }
 
-fn Line.is_alone_in_quotes(self, index: Int) -> Bool {
-  @words[index].with_quotes(@text) != @words[index]
-}
+fn Line.is_alone_in_quotes(self, index: Int) -> Bool { @words[index].is_alone_in_quotes(@text) }
 
 // What may stand between a label and its ID, as in job #7, "job": {"id": 7} or /jobs/7.
 const label_glue = ascii_set(" \t=:#/\\\"'`([\{<>")

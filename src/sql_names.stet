@@ -2,11 +2,11 @@
 import ./escapes
 import ./numbers { is_number }
 import ./sql_lists
-import ./words { Word, gap_before }
+import ./words { Span, Word, gap_before }
 
-// `quotes` are stretches of the line's text, and the sets have positions among its words. A word
-// that's `joined` would be one with the word before it if the quotes weren't there.
-pub data Names { quotes: List<Word> = [], joined: Set<Int> = Set(), last_words: Set<Int> = Set() }
+// The sets have positions among the line's words. A word that's `joined` would be one with the word
+// before it if the quotes weren't there.
+pub data Names { quotes: List<Span> = [], joined: Set<Int> = Set(), last_words: Set<Int> = Set() }
 
 // What stands between two of a name's dots. Only a part in quotes may have several words.
 type Part { first: Int, last: Int, opener: [u8], closer: [u8] }
@@ -31,8 +31,8 @@ pub fn find(text: [u8], line: [Word]) -> Names {
     found.last_words.add(last)
     for index, part in parts {
       (from, to) = (line[part.first].start, line[part.last].end)
-      found.quotes.push(Word { start: from - part.opener.size, end: from })
-      found.quotes.push(Word { start: to, end: to + part.closer.size })
+      found.quotes.push(Span { start: from - part.opener.size, end: from })
+      found.quotes.push(Span { start: to, end: to + part.closer.size })
       if index + 1 < parts.size { found.joined.add(part.first) }
     }
   }

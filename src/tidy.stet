@@ -3,10 +3,10 @@
 import ./json_lists
 import ./numbers { is_all_digits, is_number }
 import ./sql_names { Names }
-import ./words { Word }
+import ./words { Span, Word }
 
 // The Some( and ) around a value. `first` is the position of the outermost Some among the words.
-pub data Wrapper { first: Int, whole: Word, value: Word }
+pub data Wrapper { first: Int, whole: Span, value: Span }
 
 // Finds each value that's one word, bare or quoted, and has one or more wrappers.
 pub fn find_wrappers(text: [u8], line: [Word]) -> List<Wrapper> {
@@ -19,7 +19,7 @@ pub fn find_wrappers(text: [u8], line: [Word]) -> List<Wrapper> {
         and text[line[first - 1].start..whole.start] == "Some(".bytes
         and text.get(whole.end) is some(')') {
       first -= 1
-      whole = Word { start: line[first].start, end: whole.end + 1 }
+      whole = Span { start: line[first].start, end: whole.end + 1 }
     }
 
     if first < index { found.push(Wrapper { first, whole, value }) }

@@ -6,14 +6,23 @@ pub data Word { start: Size, end: Size }
 
 pub fn Word.in_text(self, text: [u8]) -> [u8] { text[@start..@end] }
 
+// A stretch of a line's text that needn't be a word.
+pub data Span { start: Size, end: Size }
+
 const quote_bytes = ascii_set("\"'`\\")
 
-// Takes in the quotes around a word that's alone in them, and any backslashes that escape them.
-pub fn Word.with_quotes(self, text: [u8]) -> Word {
+// Takes in the quotes around a stretch that's alone in them, and any backslashes that escape them.
+pub fn Span.with_quotes(self, text: [u8]) -> Span {
   start = text[..@start].trim_end_chars(quote_bytes).size
   quote = text[start..@start]
-  if text[@end..].starts_with(quote) { Word { start, end: @end + quote.size } } else { self }
+  if text[@end..].starts_with(quote) { Span { start, end: @end + quote.size } } else { self }
 }
+
+pub fn Word.with_quotes(self, text: [u8]) -> Span {
+  Span { start: @start, end: @end }.with_quotes(text)
+}
+
+pub fn Word.is_alone_in_quotes(self, text: [u8]) -> Bool { @with_quotes(text).start < @start }
 
 // What lies between a word and the one before it. `index` may be one past the last word.
 pub fn gap_before(text: [u8], line: [Word], index: Int) -> [u8] {
