@@ -2,9 +2,10 @@
 part objects
 
 import ./escapes
-import ./json_lists { quote_depth }
+import ./keys
 import ./numbers { is_integer }
-import ./words { Word, is_one_of }
+import ./quotes { Quote }
+import ./words { Word }
 
 // `key` has no quotes. `value_start` is an offset in the line's text, and the other numbers are
 // positions among its words. A list or an object has no `last_value_word`. If the key is quoted,
@@ -19,8 +20,7 @@ pub data Field {
   id_keys: List<Size> = [],
 }
 
-// `depth` is how many strings a quote is inside, going by the backslashes before it.
-type Symbol = word(Size) | quote(mark: u8, depth: Int) | punctuation(u8)
+type Symbol = word(Size) | quote(Quote) | punctuation(u8)
 type Token { symbol: Symbol, start: Size, end: Size }
 
 type Syntax { text: [u8], tokens: [Token] }
@@ -38,8 +38,7 @@ pub fn find(text: [u8], line: [Word]) -> List<Field> {
   for at in 1..tokens.size - 1 {
     nesting.add_token(syntax, at)
     field = syntax.field_at(at) else continue
-    if nesting.add_field(syntax, at, found.size) is some(owner)
-        and is_one_of(field.key, ["id", "ids"]) {
+    if nesting.add_field(syntax, at, found.size) is some(owner) and keys.is_own_id(field.key) {
       found[owner].id_keys.extend(field.key_words)
     }
 
@@ -69,8 +68,8 @@ fn add_punctuation(edit tokens: List<Token>, text: [u8], from: Size, to: Size) {
     byte = text[at]
     if byte == '\\' { continue }
     if not byte.is_space() {
-      symbol: Symbol = if byte is '"' | '\'' {
-        :quote(byte, quote_depth(at - start))
+      symbol: Symbol = if quotes.is_mark(byte) {
+        :quote(Quote(byte, at - start))
       } else {
         :punctuation(byte)
       }
@@ -111,17 +110,17 @@ fn word_of(token: Token) -> Size? {
 
 // The key's text and its tokens, or none if there's no field's sign here.
 fn Syntax.key_before(self, sign: Int) -> ([u8], [Token])? {
+  :punctuation(byte) = @tokens[sign].symbol else return none
   last = @tokens[sign - 1]
-  match (last.symbol, @tokens[sign].symbol) {
-    (:word(_), :punctuation('=')) => (@text[last.start..last.end], @tokens[sign - 1..sign])
-    (:quote(_, _), :punctuation('=' | ':')) => {
+  if not keys.is_sign(byte, follows_quote: last.symbol is :quote(_)) { return none }
+  match last.symbol {
+    :word(_) => (@text[last.start..last.end], @tokens[sign - 1..sign])
+    :quote(_) => {
       open = try @tokens[..sign - 1].find_last_where(token => token.symbol == last.symbol)
       key = @text[@tokens[open].end..last.start]
-
-      // In "msg":": 7 failed", this is only what lies between two strings.
-      if key.trim() is [':' | ','] { none } else { (key, @tokens[open + 1..sign - 1]) }
+      if keys.can_be_quoted_key(key) { (key, @tokens[open + 1..sign - 1]) } else { none }
     }
-    else => none
+    :punctuation(_) => none
   }
 }
 
@@ -132,8 +131,8 @@ fn Syntax.last_value_word(self, first: Int) -> Size? {
   var last = word_of(@tokens[first])
   for at in first + 1..@tokens.size {
     token = @tokens[at]
-    is_quote = token.symbol is :quote(_, _) and not @is_inside_word(at)
-    is_past_end = if opener is :quote(_, _) {
+    is_quote = token.symbol is :quote(_) and not @is_inside_word(at)
+    is_past_end = if opener is :quote(_) {
       is_quote and token.symbol == opener
     } else {
       is_quote
@@ -151,7 +150,7 @@ fn Syntax.last_value_word(self, first: Int) -> Size? {
 
 // The number that starts at this token, if it's bare or alone in quotes.
 fn Syntax.number_at(self, at: Int) -> Size? {
-  is_quoted = @symbol(at) is some(:quote(_, _)) and @symbol(at + 2) == @symbol(at)
+  is_quoted = @symbol(at) is some(:quote(_)) and @symbol(at + 2) == @symbol(at)
   token = @tokens[if is_quoted { at + 1 } else { at }]
   if is_integer(@text[token.start..token.end]) { word_of(token) } else { none }
 }
@@ -165,7 +164,7 @@ fn Syntax.flat_list_numbers(self, first: Int) -> List<Size>? {
     match symbol {
       :punctuation(']') => return numbers
       :punctuation('[' | '{' | '(') => return none
-      :quote(_, _) => at += 2 + try @tokens[at + 1..].find_where(token => token.symbol == symbol)
+      :quote(_) => at += 2 + try @tokens[at + 1..].find_where(token => token.symbol == symbol)
       else => at += 1
     }
   }

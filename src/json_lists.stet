@@ -1,23 +1,7 @@
 // Finds the commas that part the items of a list such as "job_ids":[4417,4418]. They decide where
 // words end, so this works on the line's bytes, before there are any words or fields.
-
-// `depth` is how many strings a quote is inside.
-type Quote { mark: u8, depth: Int }
-
-// Each level of escaping doubles the backslashes and adds one. The quote that closes "C:\\" has
-// two, and isn't escaped.
-pub fn quote_depth(backslashes: Int) -> Int { (backslashes + 1).trailing_zeros() }
-
-fn quote_at(text: [u8], at: Size) -> Quote? {
-  require at < text.size
-  claim never panics
-  claim terminates
-
-  mark = text[at]
-  if mark is not '"' | '\'' { return none }
-  if text.slice(at - 1, at + 2) is some(['0'..='9', '\'', '0'..='9']) { return none }  // 1'902
-  Quote { mark, depth: quote_depth(at - text[..at].trim_end_chars("\\").size) }
-}
+import ./keys { follows_quote_and_sign }
+import ./quotes { Quote, quote_at }
 
 // True if there's a comma at this offset, outside any string, in a flat list after a quoted key.
 pub spec fn parts_items(text: [u8], at: Int) -> Bool {
@@ -27,14 +11,6 @@ pub spec fn parts_items(text: [u8], at: Int) -> Bool {
       and string_at(text, open, at) is none
       and follows_quote_and_sign(text, open)
       and is_flat_list(text, open, close)
-  }
-}
-
-spec fn follows_quote_and_sign(text: [u8], open: Int) -> Bool {
-  open < text.size and any sign in 0..open, quote in 0..sign {
-    text[quote] is '"' | '\''
-      and text[sign] is ':' | '='
-      and every at in quote + 1..open { at == sign or text[at].is_space() }
   }
 }
 
@@ -64,28 +40,12 @@ pub fn commas(text: [u8]) -> Set<Int> {
   var found = Set<Int>()
   if not text.has('[') { return found }
   for open, byte in text {
-    if byte == '[' and follows_quoted_key(text, open) { found.extend(commas_of_list(text, open)) }
-  }
-
-  found
-}
-
-fn follows_quoted_key(text: [u8], open: Size) -> Bool {
-  require open < text.size
-  claim if result { follows_quote_and_sign(text, open) }
-
-  sign = text[..open].find_last_where(byte => not byte.is_space()) else return false
-  if text[sign] is not ':' | '=' { return false }
-  key_end = text[..sign].find_last_where(byte => not byte.is_space()) else return false
-  quote = quote_at(text, key_end) else return false
-  for at in reverse 0..key_end {
-    // In "msg":":[6,12]", this is only what lies between two strings.
-    if quote_at(text, at) == quote {
-      return text[at + 1..key_end].trim_end_chars("\\").trim() is not [':' | ',']
+    if byte == '[' and keys.follows_quoted_key(text, open) {
+      found.extend(commas_of_list(text, open))
     }
   }
 
-  false
+  found
 }
 
 // A list that isn't flat, or is never closed, has none.

@@ -275,6 +275,7 @@ test "anywhere else, Some is like any other word" {
 
 test "what's in Some doesn't run into the word after it" {
   expect_notes("user Some(17 [= Dana Okafor])job Some(902)x")
+  expect_notes("workers=Some('902')99")
 }
 
 test "the IDs in a compact JSON list are named" {

@@ -2,6 +2,7 @@
 import ./dates { Verdict }
 import ./escapes
 import ./fields { Field }
+import ./keys { after_sign, is_any_id }
 import ./labels { Label }
 import ./numbers { has_digit, is_all_digits, is_decimal, is_decimal_or_time, is_integer, is_number }
 import ./sql_lists { SqlList }
@@ -82,13 +83,9 @@ fn Line.mark_sql_list(edit self, list: SqlList, tables: Tables) {
 
 // True if this word, which is no label, would end a key that rules out its numbers if = followed.
 fn Line.ends_other_key(self, last: Int) -> Bool {
-  closer = @gap_before(last + 1).trim()
-  is_whole_key = closer.is_empty() or @is_alone_in_quotes(last)
-  if is_whole_key { not is_any_id(@spelling(last)) } else { closer is [.., '"' | '\''] }
+  extent = keys.extent_without_sign(@text, @words, last) else return false
+  extent is :end_of_key or not is_any_id(@spelling(last))
 }
-
-// These keys say only that their numbers are some IDs.
-fn is_any_id(key: [u8]) -> Bool { is_one_of(key, ["id", "ids", "ref"]) }
 
 // What's known of each word before any is picked.
 type Survey { line: Line, verdicts: List<Verdict>, roles: List<Role> }
@@ -300,7 +297,7 @@ fn Line.is_glue_after(self, index: Int, gap: [u8]) -> Bool {
   // In "GET /jobs 200", the path has ended. In "GET /jobs?id=7", it says what the ID is.
   if @is_in_path(index) {
     if gap.has(' ') { return false }
-    if gap is ['?'] | ['/', '?'] { return is_one_of(@spelling(index + 1), ["id", "ids"]) }
+    if gap is ['?'] | ['/', '?'] { return keys.is_own_id(@spelling(index + 1)) }
   }
 
   // In user="" id=7, the key has had its value.
@@ -316,15 +313,6 @@ fn Line.is_glue_after(self, index: Int, gap: [u8]) -> Bool {
 }
 
 const empty_values: List<Text> = [`"" `, `'' `, `\"\" `, `\'\' `, `\\\"\\\" `]
-const key_closers = ascii_set("\"'\\")
-
-// If the gap after a word makes it a key, this is the rest of the gap, from where its value starts.
-fn after_sign(gap: [u8]) -> [u8]? {
-  quote_end = gap.skip(0, key_closers)
-  rest = gap[quote_end..].trim_start()
-  is_sign = rest.starts_with("=") or (quote_end > 0 and rest.starts_with(":"))
-  if is_sign { rest[1..].trim_start() } else { none }
-}
 
 fn Line.is_key(self, index: Int) -> Bool { after_sign(@gap_before(index + 1)) is not none }
 

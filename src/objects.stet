@@ -19,7 +19,7 @@ type Nesting {
 
 // Takes in the field that has this sign and position. Returns the owner of the object that it's in.
 fn Nesting.add_field(edit self, syntax: Syntax, sign: Int, position: Size) -> Size? {
-  is_quoted = syntax.symbol(sign - 1) is some(:quote(_, _))
+  is_quoted = syntax.symbol(sign - 1) is some(:quote(_))
   is_arrow = syntax.symbol(sign + 1) is some(:punctuation('>'))  // "user" => {
   @value = Value {
     start: if is_arrow { sign + 2 } else { sign + 1 },
@@ -42,7 +42,7 @@ fn Nesting.add_token(edit self, syntax: Syntax, at: Int) {
   symbol = syntax.tokens[at].symbol
   is_prose = @scopes.last()?.kind is none | some(:string)
   match symbol {
-    :quote(_, _) if not syntax.is_inside_word(at) => {
+    :quote(_) if not syntax.is_inside_word(at) => {
       // The end of a string also ends whatever was left open inside it.
       if @strings.find_where(((quote, _)) => quote == symbol) is some(index) {
         @scopes.truncate(@strings[index].1)
