@@ -9,8 +9,8 @@ pub fn is_letter_at(text: [u8], at: Int) -> Bool {
 
 // The positions of the words that are the letter of \n, \r or \t, and then the start of a table's
 // label.
-pub fn before_labels(known: Labels, text: [u8], line: [Word]) -> List<Int> {
-  var found = List<Int>()
+pub fn before_labels(known: Labels, text: [u8], line: [Word]) -> Set<Int> {
+  var found = Set<Int>()
   if not text.has('\\') { return found }
 
   // While a path that starts with a drive goes on, this is what parts its folders.
@@ -25,7 +25,7 @@ pub fn before_labels(known: Labels, text: [u8], line: [Word]) -> List<Int> {
     if not starts_like_escape(text, line, index) or has_subfolder(text, line, index) { continue }
     fit = label_fit(known, text, line[index..]) else continue
     ends_path = gap_before(text, line, index + 1) is not ['/' | '\\', ..]
-    if separator is none or (fit is :whole_word and ends_path) { found.push(index) }
+    if separator is none or (fit is :whole_word and ends_path) { found.add(index) }
   }
 
   found
