@@ -6,13 +6,14 @@ import ./glue { is_glue_after, is_glued_to_previous }
 import ./keys { after_sign, is_any_id }
 import ./labels { Label }
 import ./lines { Line }
+import ./lists { OpenList }
 import ./numbers { has_digit, is_all_digits, is_decimal, is_decimal_or_time, is_integer, is_number }
 import ./quantities { has_unit_sign, is_quantity }
 import ./sql_lists { SqlList }
 import ./sql_names
 import ./tables { Tables }
 import ./tidy { Tidy }
-import ./words { Word, is_one_of }
+import ./words { Word }
 
 // `table_index` is the table that the word's label, or the key of its list, names.
 pub data Mention { word: Word, id: [u8], table_index: Size?, hints: List<Hint> = [] }
@@ -195,15 +196,13 @@ fn Survey.mention_at(self, index: Size, edit list: OpenList?, tables: Tables) ->
   if @verdicts[index] is :date or is_decimal_or_time(id) { return none }
   if @roles[index] is :count { return none }
 
-  own_label = @labelling.label_before(index, tables)
-  label = own_label else @labelling.list_label(index, list, tables)
-  is_bracketed = if own_label is none {
-    list?.is_bracketed else false
+  list = if @labelling.label_before(index, tables) is some(own) {
+    lists.start_at(@labelling.line, index, own)
   } else {
-    @labelling.line.gap_before(index).has('[')
+    list?.extended_to(@labelling.line, index, tables)
   }
 
-  list = label.map(its => OpenList { label: its, last_item: index, is_bracketed })
+  label = list?.label
   if label?.meaning is some(:id_in(table_index)) {
     return if has_unit_sign(@labelling.line, index) {
       none
@@ -253,7 +252,8 @@ spec fn Survey.allows(self, mention: Mention, index: Int, label: Label?) -> Bool
   // Another field's number needs a label of its own, as in a=[job 7] or a=[jobs 7, 8].
   respects_field = match role {
     :count => false
-    :other_value => is_labelled and (label is not none or @labelling.may_be_in_list(index))
+    :other_value =>
+      is_labelled and (label is not none or lists.may_be_in_list(@labelling.line, index))
     :id_in(_) => is_labelled
     :candidate => true
   }
@@ -265,13 +265,6 @@ spec fn Survey.allows(self, mention: Mention, index: Int, label: Label?) -> Bool
   }
 
   respects_date and respects_field and respects_label and not is_decimal(mention.id)
-}
-
-spec fn Labelling.may_be_in_list(self, index: Int) -> Bool {
-  0 <= index < @line.words.size
-    and every at in (@line.words.get(index - 1)?.end else 0)..@line.words[index].start {
-      @line.text.get(at) is some(' ' | ',' | '&' | '#' | '"' | '\'' | '\\')
-    }
 }
 
 spec fn Survey.is_plainly_id(self, index: Int, label: Label?) -> Bool {
@@ -368,27 +361,12 @@ fn Labelling.role_of_numbers(self, field: Field, ends_list: [Bool], tables: Tabl
     is_count = label.is_plural
       and not label.has_id_word
       and not field.is_list
-      and not @list_goes_on(OpenList { label, last_item: field.numbers[0] }, ends_list, tables)
+      and not OpenList { label, last_item: field.numbers[0] }.goes_on(@line, ends_list, tables)
     if is_count { return :count }
     if label.meaning is :id_in(table_index) { return :id_in(table_index) }
   }
 
   if is_any_id(field.key) { :candidate } else { :other_value }
-}
-
-// True if the list's next item is a number or one of its table's IDs, unlike in "users=17, 12ms".
-// Any table's will do in a list such as ports=17, j-7f3.
-fn Labelling.list_goes_on(self, list: OpenList, ends_list: [Bool], tables: Tables) -> Bool {
-  meaning = list.label.meaning
-  for next in list.last_item + 1..min(list.last_item + 3, @line.words.size) {
-    if ends_list[next] or @list_label(next, list, tables) is none { continue }
-    spelling = @line.spelling(next)
-    if is_number(spelling) { return true }
-    rows = tables.find_all(spelling)
-    if rows.any(row => meaning is :not_an_id or meaning == :id_in(row.table_index)) { return true }
-  }
-
-  false
 }
 
 fn Labelling.key_label(self, field: Field, tables: Tables) -> Label? {
@@ -457,33 +435,4 @@ fn Labelling.is_spoken_for(self, last: Int, label: Label, roles: [Role], tables:
   @line.may_be_id(next, tables)
     or (@label_ending_at(next, tables) is some(longer)
       and longer.part_count > @line.name_parts(next).size)
-}
-
-// The latest labelled word, which a list such as "jobs 1, 2 and 3" may go on from. One that's in
-// square brackets needs no commas.
-type OpenList { label: Label, last_item: Int, is_bracketed: Bool = false }
-
-const list_glue = ascii_set(" ,&#\"'\\")
-
-fn Labelling.list_label(self, index: Int, list: OpenList?, tables: Tables) -> Label? {
-  claim if result is not none and 0 <= index < @line.words.size { @may_be_in_list(index) }
-
-  open = try list
-  if not open.label.is_plural
-      or is_quantity(@line, index, tables)
-      or is_first_ipv6_group(@line, index) {
-    return none
-  }
-
-  goes_on = @has_list_glue_before(index) and match index - open.last_item {
-    1 => open.is_bracketed or @line.gap_before(index).has(',') or @line.gap_before(index).has('&')
-    2 => @has_list_glue_before(index - 1) and is_one_of(@line.spelling(index - 1), ["and", "or"])
-    else => false
-  }
-
-  if goes_on { open.label } else { none }
-}
-
-fn Labelling.has_list_glue_before(self, index: Int) -> Bool {
-  @line.gap_before(index).all(byte => list_glue.has(byte))
 }
