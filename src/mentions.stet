@@ -4,7 +4,7 @@ import ./dates { Verdict }
 import ./fields { Field }
 import ./glue { is_glue_after, is_glued_to_previous }
 import ./keys { after_sign, is_any_id }
-import ./labels { Label }
+import ./labels { Label, Meaning }
 import ./lines { Line }
 import ./lists { OpenList }
 import ./numbers { has_digit, is_all_digits, is_decimal, is_decimal_or_time, is_integer, is_number }
@@ -24,67 +24,51 @@ pub data Hint { table_index: Size, nearness: Size }
 
 const hint_reach = 4
 
-type Labelling { line: Line, fields: List<Field>, contexts: List<Context> }
-  claim @contexts.size == @line.words.size
-
-// What can't be told from a word and its neighbors alone.
-type Context {
-  key_of: Size? = none,           // It ends the key of the field at this position.
-  ends_value: Bool = false,       // It ends a field's value.
-  is_field_number: Bool = false,  // It's a field's value, or is in its list.
-  id_label: Label? = none,        // It's the key id of an object whose own key is a table's label.
-  item_label: Label? = none,      // It's an item of a list such as job IN (7, 8).
-  has_listed_id: Bool = false,    // It ends the label of such a list, and an item may be an ID.
-  is_other_item: Bool = false,    // It's a number in a list such as status IN (7, 8).
+// The keys of the maps and the sets are positions among the line's words.
+type Labelling {
+  line: Line,
+  fields: List<Field>,
+  key_ends: Map<Int, Size> = Map(),      // A key's last word, and the position of its field.
+  value_ends: Set<Int> = Set(),          // The last word of each field's value.
+  id_labels: Map<Int, Label> = Map(),    // The id of "user":{"a":1,"id":7} stands for user id.
+  in_lists: Map<Int, InList> = Map(),    // The word before IN or NOT IN, and its list.
+  item_labels: Map<Int, Label> = Map(),  // Each item of a list such as job IN (7, 8).
 }
+
+// `label` is the one that ends before the IN, if any does.
+data InList { label: Label?, items: List<Int> }
 
 fn Labelling.new(tables: Tables, text: [u8], all_words: [Word]) -> Labelling {
   from text, all_words
   claim result.line.text == text and result.line.words == all_words
 
-  var labelling = Labelling {
-    line: Line(tables.labels, text, all_words),
-    fields: fields.find(text, all_words),
-    contexts: List.filled(all_words.size, Context {}),
-  }
-
-  for position in 0..labelling.fields.size { labelling.mark_field(position, tables) }
-  for list in sql_lists.find(text, all_words) { labelling.mark_sql_list(list, tables) }
+  line = Line(tables.labels, text, all_words)
+  var labelling = Labelling { line, fields: fields.find(text, all_words) }
+  for position in 0..labelling.fields.size { labelling.add_field(position, tables) }
+  for list in sql_lists.find(text, all_words) { labelling.add_in_list(list, tables) }
 
   labelling
 }
 
-fn Labelling.mark_field(edit self, position: Size, tables: Tables) {
+fn Labelling.add_field(edit self, position: Size, tables: Tables) {
   field = @fields[position]
-  if field.key_words.last() is some(index) { @contexts[index].key_of = position }
-  if field.last_value_word is some(index) { @contexts[index].ends_value = true }
-  for index in field.numbers { @contexts[index].is_field_number = true }
+  if field.key_words.last() is some(index) { @key_ends[index] = position }
+  if field.last_value_word is some(index) { @value_ends.add(index) }
   if field.id_keys.is_empty() { return }
   label = @own_table_label(field, tables) else return
   for index in field.id_keys {
-    @contexts[index].id_label = label.with_id_word(labels.lower_case(@line.spelling(index)))
+    @id_labels[index] = label.with_id_word(labels.lower_case(@line.spelling(index)))
   }
 }
 
-fn Labelling.mark_sql_list(edit self, list: SqlList, tables: Tables) {
+fn Labelling.add_in_list(edit self, list: SqlList, tables: Tables) {
   label = @any_label_ending_at(list.subject, tables)
-  if label?.meaning is some(:id_in(_)) {
+  if label is some(its) and its.meaning is :id_in(_) {
     if @line.is_in_path(list.subject) { return }
-    for item in list.items {
-      @contexts[item].item_label = label
-      if @line.may_be_id(item, tables) { @contexts[list.subject].has_listed_id = true }
-    }
-  } else if label is not none or @ends_other_key(list.subject) {
-    for item in list.items {
-      @contexts[item].is_other_item = is_integer(@line.spelling(item))
-    }
+    for item in list.items { @item_labels[item] = its }
   }
-}
 
-// True if this word, which is no label, would end a key that rules out its numbers if = followed.
-fn Labelling.ends_other_key(self, last: Int) -> Bool {
-  extent = keys.extent_without_sign(@line.text, @line.words, last) else return false
-  extent is :end_of_key or not is_any_id(@line.spelling(last))
+  @in_lists[list.subject] = InList { label, items: list.items }
 }
 
 // What's known of each word before any is picked.
@@ -215,19 +199,14 @@ fn Survey.mention_at(self, index: Size, edit list: OpenList?, tables: Tables) ->
   if is_number(id)
       and (label is not none
         or is_quantity(@labelling.line, index, tables)
-        or is_part_of_address(@labelling.line, index, @labelling.contexts[index].is_field_number)) {
+        or is_part_of_address(@labelling.line, index, @roles[index] is not :prose)) {
     return none
   }
 
-  match @roles[index] {
-    :other_value | :count => none
-    :id_in(table_index) => Mention { word, id, table_index }
-    :candidate => Mention {
-      word,
-      id,
-      table_index: none,
-      hints: @labelling.hints(index, @roles, tables),
-    }
+  match @roles[index].meaning() {
+    some(:not_an_id) => none
+    some(:id_in(table_index)) => Mention { word, id, table_index }
+    none => Mention { word, id, table_index: none, hints: @labelling.hints(index, @roles, tables) }
   }
 }
 
@@ -252,10 +231,10 @@ spec fn Survey.allows(self, mention: Mention, index: Int, label: Label?) -> Bool
   // Another field's number needs a label of its own, as in a=[job 7] or a=[jobs 7, 8].
   respects_field = match role {
     :count => false
-    :other_value =>
+    :value(:not_an_id) =>
       is_labelled and (label is not none or lists.may_be_in_list(@labelling.line, index))
-    :id_in(_) => is_labelled
-    :candidate => true
+    :value(:id_in(_)) => is_labelled
+    :prose | :any_id => true
   }
 
   respects_label = match label?.meaning {
@@ -285,7 +264,7 @@ fn Labelling.is_key(self, index: Int) -> Bool {
 }
 
 fn Labelling.label_before(self, index: Int, tables: Tables) -> Label? {
-  if @contexts[index].item_label is some(label) { return label }
+  if @item_labels.get(index) is some(label) { return label }
   if not is_glued_to_previous(@line, index) or is_first_ipv6_group(@line, index) { return none }
   @any_label_ending_at(index - 1, tables)
 }
@@ -296,12 +275,12 @@ fn Labelling.any_label_ending_at(self, last: Int, tables: Tables) -> Label? {
 }
 
 fn Labelling.label_ending_at(self, last: Int, tables: Tables) -> Label? {
-  if @contexts[last].id_label is some(label) { return label }
+  if @id_labels.get(last) is some(label) { return label }
   longest = try @label_within(0, last, tables)
 
   // In app=service account_id=902, the service is the app's.
   for first in reverse max(last + 2 - longest.part_count, 1)..last + 1 {
-    if @contexts[first - 1].ends_value
+    if @value_ends.has(first - 1)
         and longest.part_count > @line.name_parts(last).size
         and @has_label_key(first, last, tables) {
       return @label_within(first, last, tables)
@@ -326,14 +305,28 @@ fn Labelling.label_within(self, earliest: Int, last: Int, tables: Tables) -> Lab
 
 // True if these words hold a whole key that's a table's label by itself.
 fn Labelling.has_label_key(self, first: Int, last: Int, tables: Tables) -> Bool {
-  @contexts[first..last + 1].any(context => {
-    field = @fields[context.key_of else return false]
-    field.key_words[0] >= first and @own_table_label(field, tables) is not none
-  })
+  for index in first..=last {
+    field = @fields[@key_ends.get(index) else continue]
+    if field.key_words[0] >= first and @own_table_label(field, tables) is not none { return true }
+  }
+
+  false
 }
 
-// What a word's field says of it. The numbers of a key that no table answers to are other values.
-type Role = candidate | id_in(Size) | other_value | count
+type Role =
+  | prose           // It's no field's number.
+  | any_id          // Its key is id, ids or ref.
+  | value(Meaning)  // Its key says what it is. That's no ID unless the key is a table's label.
+  | count           // It's the one number after a plural, as in users=17.
+
+// Returns none if the role leaves that open.
+fn Role.meaning(self) -> Meaning? {
+  match self {
+    :prose | :any_id => none
+    :value(meaning) => meaning
+    :count => :not_an_id
+  }
+}
 
 fn Labelling.roles(self, verdicts: [Verdict], tables: Tables) -> List<Role> {
   claim result.size == @line.words.size
@@ -344,9 +337,15 @@ fn Labelling.roles(self, verdicts: [Verdict], tables: Tables) -> List<Role> {
     for index in field.key_words { ends_list[index] = true }
   }
 
+  var roles = List.filled(@line.words.size, Role.prose)
+  for subject, list in @in_lists {
+    if not @rules_out_items(subject, list) { continue }
+    for item in list.items {
+      if is_integer(@line.spelling(item)) { roles[item] = :value(:not_an_id) }
+    }
+  }
+
   // Where one field is inside another's list, the inner one decides.
-  var roles =
-    @contexts.map(context => if context.is_other_item { Role.other_value } else { Role.candidate })
   for field in @fields {
     if field.numbers.is_empty() { continue }
     role = @role_of_numbers(field, ends_list, tables)
@@ -356,6 +355,13 @@ fn Labelling.roles(self, verdicts: [Verdict], tables: Tables) -> List<Role> {
   roles
 }
 
+// The word before IN rules out its list's numbers just as it would rule out one after =.
+fn Labelling.rules_out_items(self, subject: Int, list: InList) -> Bool {
+  if list.label is some(label) { return label.meaning is :not_an_id }
+  extent = keys.extent_without_sign(@line.text, @line.words, subject) else return false
+  extent is :end_of_key or not is_any_id(@line.spelling(subject))
+}
+
 fn Labelling.role_of_numbers(self, field: Field, ends_list: [Bool], tables: Tables) -> Role {
   if @key_label(field, tables) is some(label) {
     is_count = label.is_plural
@@ -363,10 +369,10 @@ fn Labelling.role_of_numbers(self, field: Field, ends_list: [Bool], tables: Tabl
       and not field.is_list
       and not OpenList { label, last_item: field.numbers[0] }.goes_on(@line, ends_list, tables)
     if is_count { return :count }
-    if label.meaning is :id_in(table_index) { return :id_in(table_index) }
+    if label.meaning is :id_in(_) { return :value(label.meaning) }
   }
 
-  if is_any_id(field.key) { :candidate } else { :other_value }
+  if is_any_id(field.key) { :any_id } else { :value(:not_an_id) }
 }
 
 fn Labelling.key_label(self, field: Field, tables: Tables) -> Label? {
@@ -424,11 +430,15 @@ fn Labelling.is_inside_value(self, index: Int, key: Int) -> Bool {
 // True if the label that ends at this word is about something else: its own ID, a count before it,
 // a path, or a longer label that it's the start of.
 fn Labelling.is_spoken_for(self, last: Int, label: Label, roles: [Role], tables: Tables) -> Bool {
-  if @line.is_in_path(last) or @contexts[last].has_listed_id { return true }
+  if @line.is_in_path(last) { return true }
+  if @in_lists.get(last) is some(list) and list.items.any(item => @line.may_be_id(item, tables)) {
+    return true
+  }
 
   // The 6 of "workers=6 users" belongs to its key, so it counts no users.
-  follows_number =
-    last > 0 and is_number(@line.spelling(last - 1)) and roles[last - 1] is :candidate | :id_in(_)
+  follows_number = last > 0
+    and is_number(@line.spelling(last - 1))
+    and roles[last - 1].meaning() is not some(:not_an_id)
   if label.is_plural and follows_number { return true }
   next = last + 1
   if next == @line.words.size or not is_glued_to_previous(@line, next) { return false }
