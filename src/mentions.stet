@@ -5,12 +5,11 @@ import ./hints { Hint }
 import ./labelling { Labelling }
 import ./labels { Label }
 import ./lists { OpenList }
+import ./normal_form { NormalForm }
 import ./numbers { has_digit, is_all_digits, is_decimal, is_decimal_or_time, is_number }
 import ./quantities { has_unit_sign, is_quantity }
 import ./roles { Role }
-import ./sql_names
 import ./tables { Tables }
-import ./tidy { Tidy }
 import ./words { Word }
 
 // `table_index` is the table that the word's label, or the key of its list, names.
@@ -27,30 +26,9 @@ fn Survey.new(tables: Tables, text: [u8], all_words: [Word]) -> Survey {
   Survey { labelling, verdicts, roles: roles.find(labelling, verdicts, tables) }
 }
 
-// Some(902) is read as 902 where it's right after a label, or is a field's value.
-fn tidied(tables: Tables, text: [u8]) -> Tidy {
-  spec all = words.split(text)
-  claim result.keeps_words(text, all, sql_names.find(text, all).joined)
-
-  all_words = words.split(text)
-  names = sql_names.find(text, all_words)
-  var wrappers = tidy.find_wrappers(text, all_words)
-  if not wrappers.is_empty() {
-    labelling = Labelling(tables, text, all_words)
-    value_starts = Set.of(labelling.fields.map(field => field.value_start))
-    wrappers.retain(wrapper => {
-      value_starts.has(wrapper.whole.with_quotes(text).start)
-        or names.last_words.has(wrapper.first - 1)
-        or labelling.own_label(wrapper.first, tables) is not none
-    })
-  }
-
-  Tidy(text, all_words, wrappers, names)
-}
-
 pub fn find(tables: Tables, text: [u8]) -> List<Mention> {
   spec all = words.split(text)
-  spec view = tidied(tables, text)
+  spec view = NormalForm(tables, text)
   spec known = Survey(tables, view.text, view.words)
 
   claim every mention in result { words.is_whole(text, mention.word) and all.has(mention.word) }
@@ -74,7 +52,7 @@ pub fn find(tables: Tables, text: [u8]) -> List<Mention> {
     }
   }
 
-  seen = tidied(tables, text)
+  seen = NormalForm(tables, text)
   survey = Survey(tables, seen.text, seen.words)
   labelling = survey.labelling
   var found = List<Mention>(), list: OpenList? = none

@@ -1,43 +1,43 @@
-// A line rewritten in the form that it's read in, so that user_id: Some(902), "id":[2027,12,6] and
-// "users"."id" = 902 need no rules of their own for labels, fields, lists or dates.
+// Rewrites a line into the form that its IDs are read in, so that other ways to write the same
+// thing need no rules of their own for labels, fields, lists or dates. There are three changes:
+//
+//   user_id: Some(902)    becomes   user_id: 902
+//   "users"."id" = 902    becomes   users.id = 902
+//   "id":[2027,12,6]      becomes   "id":[2027, 12, 6]
+//
+// The rewritten line is never printed. Notes go in the real one.
 import ./json_lists
+import ./labelling { Labelling }
 import ./numbers { is_all_digits, is_number }
 import ./sql_names { Names }
+import ./tables { Tables }
 import ./words { Span, Word }
 
-// The Some( and ) around a value. `first` is the position of the outermost Some among the words.
-pub data Wrapper { first: Int, whole: Span, value: Span }
-
-// Finds each value that's one word, bare or quoted, and has one or more wrappers.
-pub fn find_wrappers(text: [u8], line: [Word]) -> List<Wrapper> {
-  var found = List<Wrapper>()
-  if not text.contains("Some(") { return found }
-  for index, word in line {
-    value = word.with_quotes(text)
-    var first = index, whole = value
-    while first > 0
-        and text[line[first - 1].start..whole.start] == "Some(".bytes
-        and text.get(whole.end) is some(')') {
-      first -= 1
-      whole = Span { start: line[first].start, end: whole.end + 1 }
-    }
-
-    if first < index { found.push(Wrapper { first, whole, value }) }
-  }
-
-  found
-}
-
 // `sources[i]` is where `words[i]` was before the line was rewritten, or where its first part was.
-pub type Tidy {
+pub type NormalForm {
   pub readonly text: List<u8>,
   pub readonly words: List<Word>,
   pub readonly sources: List<Word>,
 }
 
+pub fn NormalForm.new(tables: Tables, text: [u8]) -> NormalForm {
+  spec all = words.split(text)
+  claim result.keeps_words(text, all, sql_names.find(text, all).joined)
+
+  line = words.split(text)
+  names = sql_names.find(text, line)
+  wrappers = wrappers_to_drop(tables, text, line, names)
+  commas = json_lists.commas(text)
+  if wrappers.is_empty() and commas.is_empty() and names.quotes.is_empty() {
+    return NormalForm { text, words: line, sources: line }
+  }
+
+  rewrite(text, line, plan_edits(text, wrappers, names.quotes, commas), names.joined)
+}
+
 // True if it has the line's words, in order and spelled as they were. Only a Some may be missing,
 // and only the `joined` words may run on from the one before. No number does, and none is made so.
-pub spec fn Tidy.keeps_words(self, text: [u8], line: [Word], joined: Set<Int>) -> Bool {
+pub spec fn NormalForm.keeps_words(self, text: [u8], line: [Word], joined: Set<Int>) -> Bool {
   @words.size == @sources.size
     and words.are_within(@text, @words)
     and words.are_within(text, @sources)
@@ -61,24 +61,53 @@ spec fn is_some(text: [u8], word: Word) -> Bool {
   word.start <= word.end <= text.size and text[word.start..word.end] == "Some".bytes
 }
 
-// Leaves out the wrappers and the names' quotes, and puts a space after each comma that parts a
-// JSON list's items.
-pub fn Tidy.new(text: [u8], line: [Word], wrappers: [Wrapper], names: Names) -> Tidy {
-  proved require words.are_within(text, line) and words.are_in_order(line)
-  claim result.keeps_words(text, line, names.joined)
+// The Some( and ) around a value. `first` is the position of the outermost Some among the words.
+type Wrapper { first: Int, whole: Span, value: Span }
 
-  commas = json_lists.commas(text)
-  if wrappers.is_empty() and commas.is_empty() and names.quotes.is_empty() {
-    return Tidy { text, words: line, sources: line }
+// Finds each value that's one word, bare or quoted, and has one or more wrappers.
+fn find_wrappers(text: [u8], line: [Word]) -> List<Wrapper> {
+  var found = List<Wrapper>()
+  if not text.contains("Some(") { return found }
+  for index, word in line {
+    value = word.with_quotes(text)
+    var first = index, whole = value
+    while first > 0
+        and text[line[first - 1].start..whole.start] == "Some(".bytes
+        and text.get(whole.end) is some(')') {
+      first -= 1
+      whole = Span { start: line[first].start, end: whole.end + 1 }
+    }
+
+    if first < index { found.push(Wrapper { first, whole, value }) }
   }
 
+  found
+}
+
+// Some is only seen through where it's a field's value, or is right after a label or a quoted name.
+fn wrappers_to_drop(tables: Tables, text: [u8], line: [Word], names: Names) -> List<Wrapper> {
+  found = find_wrappers(text, line)
+  if found.is_empty() { return [] }
+  labelling = Labelling(tables, text, line)
+  value_starts = Set.of(labelling.fields.map(field => field.value_start))
+  found.filter(wrapper => {
+    value_starts.has(wrapper.whole.with_quotes(text).start)
+      or names.last_words.has(wrapper.first - 1)
+      or labelling.own_label(wrapper.first, tables) is not none
+  })
+}
+
+// What's done with one byte.
+type Edit = keep | drop | add_space
+
+fn plan_edits(text: [u8], wrappers: [Wrapper], quotes: [Span], commas: Set<Int>) -> List<Edit> {
   var edits = List.filled(text.size, Edit.keep)
   for wrapper in wrappers {
     for at in wrapper.whole.start..wrapper.value.start { edits[at] = :drop }
     for at in wrapper.value.end..wrapper.whole.end { edits[at] = :drop }
   }
 
-  for quote in names.quotes {
+  for quote in quotes {
     for at in quote.start..quote.end { edits[at] = :drop }
   }
 
@@ -86,13 +115,10 @@ pub fn Tidy.new(text: [u8], line: [Word], wrappers: [Wrapper], names: Names) -> 
     if text[at + 1] != ' ' { edits[at] = :add_space }
   }
 
-  rewrite(text, line, edits, names.joined)
+  edits
 }
 
-// What's done with one byte.
-type Edit = keep | drop | add_space
-
-fn rewrite(text: [u8], line: [Word], edits: [Edit], joined: Set<Int>) -> Tidy {
+fn rewrite(text: [u8], line: [Word], edits: [Edit], joined: Set<Int>) -> NormalForm {
   proved require words.are_within(text, line) and words.are_in_order(line)
   claim result.keeps_words(text, line, joined)
 
@@ -101,7 +127,11 @@ fn rewrite(text: [u8], line: [Word], edits: [Edit], joined: Set<Int>) -> Tidy {
   moved.reserve(line.size)
   sources.reserve(line.size)
   for index, word in line {
-    invariant Tidy { text: made, words: moved, sources }.keeps_words(text, line[..index], joined)
+    invariant NormalForm { text: made, words: moved, sources }.keeps_words(
+      text,
+      line[..index],
+      joined,
+    )
 
     spelling = word.in_text(text)
     if edits[word.start] is :drop and spelling == "Some".bytes { continue }
@@ -124,7 +154,7 @@ fn rewrite(text: [u8], line: [Word], edits: [Edit], joined: Set<Int>) -> Tidy {
   }
 
   add_edited(edit made, text[done..], edits[done..])
-  Tidy { text: made, words: moved, sources }
+  NormalForm { text: made, words: moved, sources }
 }
 
 fn add_edited(edit made: List<u8>, gap: [u8], edits: [Edit]) {
