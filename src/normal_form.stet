@@ -35,6 +35,13 @@ pub fn NormalForm.new(tables: Tables, text: [u8]) -> NormalForm {
   rewrite(text, line, plan_edits(text, wrappers, names.quotes, commas), names.joined)
 }
 
+// The word of the real line that this one stands for. A name such as "t1"."id" has none, since it's
+// only one word once it's rewritten.
+pub fn NormalForm.real_word(self, index: Size, real_text: [u8]) -> Word? {
+  source = @sources[index]
+  if source.in_text(real_text) == @words[index].in_text(@text) { source } else { none }
+}
+
 // True if it has the line's words, in order and spelled as they were. Only a Some may be missing,
 // and only the `joined` words may run on from the one before. No number does, and none is made so.
 pub spec fn NormalForm.keeps_words(self, text: [u8], line: [Word], joined: Set<Int>) -> Bool {
