@@ -3,7 +3,7 @@ import ./columns { Header, Settings, Target }
 import ./labels { Labels }
 import ./patterns { Pattern }
 
-pub data LinkColumn { position: Size, role: Text, target: Target, has_id_word: Bool }
+pub data LinkColumn { position: Size, role: Text, target: Target }
 
 pub data Layout {
   id: Size,
@@ -30,45 +30,16 @@ pub fn choose(header: Header, said: Settings, known: Labels) -> Layout {
     said.links.has(link.position) or not said.also.has(link.position)
   }
 
-  titles = plain_titles(header)
-  positions = kept_positions(header, said)
   id = main_id(header, said)
+  titled_names = titled_as_names(header, said, id)
 
-  // This isn't guessed to be a link even if it's a secret, since a broken link would show its cell.
-  titled_name = titled_as_name(positions, titles, header.name, id)
-  var links = List<LinkColumn>(), spare = List<Size>()
-  for position in positions {
-    title = header.titles[position]
-    is_taken = position == id or position == titled_name or said.also.has(position)
-    if is_taken and not said.links.has(position) { continue }
-    if (said.links.get(position) else guessed_target(title, known)) is some(target) {
-      links.push(link_column(position, title, target, known))
-    } else {
-      spare.push(position)
-    }
-  }
-
-  // An also column isn't guessed to be a link, but it still takes its twin's place.
-  replacers = links + said.also.filter_map(position => {
-    title = header.titles[position]
-    link_column(position, title, try guessed_target(title, known), known)
-  })
-
-  showable = positions.filter(position => not is_secret(header.titles[position]))
-  guessed_name = titled_as_name(showable, titles, header.name, id)
-    else spare.first_where(position => not is_secret(header.titles[position]))
+  // The best of those is reserved even if it's a secret, since a broken link would show its cell.
+  references = find_references(header, said, known, reserved: [id] + titled_names.first_items(1))
   Layout {
     id,
     also: said.also,
-    naming: if said.patterns.is_empty() and guessed_name is some(position) {
-      :guessed(position)
-    } else {
-      :patterns(said.patterns)
-    },
-    links: links.filter(
-      link => said.links.has(link.position)
-        or not replacers.any(other => other.replaces(link, titles))
-    ),
+    naming: choose_naming(header, said, id, titled_names, references),
+    links: choose_links(header, said, known, references),
     ignored: said.ignored,
   }
 }
@@ -92,14 +63,32 @@ pub fn main_id(header: Header, said: Settings) -> Size {
     else positions[0]
 }
 
-// The one of these columns whose title best says that it has the rows' names.
-fn titled_as_name(positions: [Size], titles: [Text], table_name: Str, id: Size) -> Size? {
-  kind = labels.singular_parts(table_name).join("")
-  own_names = labels.name_forms(table_name)
-  positions.first_where(at => titles[at] == "name")
-    else positions.first_where(at => own_names.any(own => titles[at] == "{own}name"))
-    else positions.first_where(at => titles[at] == "title")
-    else positions.first_where(at => titles[at] == kind and titles[at] != titles[id])
+// The columns whose titles say that they have the rows' names, best first.
+fn titled_as_names(header: Header, said: Settings, id: Size) -> List<Size> {
+  titles = plain_titles(header)
+  positions = kept_positions(header, said)
+  kind = labels.singular_parts(header.name).join("")
+  own_names = labels.name_forms(header.name)
+  positions.filter(at => titles[at] == "name")
+    + positions.filter(at => own_names.any(own => titles[at] == "{own}name"))
+    + positions.filter(at => titles[at] == "title")
+    + positions.filter(at => titles[at] == kind and titles[at] != titles[id])
+}
+
+// With no pattern and no telling title, the name is in the first column that has no other use.
+fn choose_naming(
+  header: Header,
+  said: Settings,
+  id: Size,
+  titled_names: [Size],
+  references: References,
+) -> Naming {
+  if not said.patterns.is_empty() { return :patterns(said.patterns) }
+  spare = kept_positions(header, said)
+    .filter(at => at != id and not said.also.has(at) and not references.has(at))
+  choices = titled_names + spare
+  position = choices.first_where(at => not is_secret(header.titles[at])) else return :patterns([])
+  :guessed(position)
 }
 
 fn is_secret(title: Str) -> Bool {
@@ -107,11 +96,22 @@ fn is_secret(title: Str) -> Bool {
   ["password", "secret", "token"].any(word => lower.contains(word)) and not lower.ends_with("name")
 }
 
-// Beside account_id, the column account most likely has the account's name.
-fn LinkColumn.replaces(self, other: LinkColumn, titles: [Text]) -> Bool {
-  @has_id_word
-    and titles[@position].strip_prefix(titles[other.position]) is some(rest)
-    and labels.is_id_word(rest)
+// The columns that refer to a table's rows, in order, each with that table. Not all are links.
+type References = Map<Size, Target>
+
+// A `reserved` column has the row's own ID or name, so nothing is guessed from its title. An also
+// column's title always counts, since it has to hide its twin.
+fn find_references(header: Header, said: Settings, known: Labels, reserved: [Size]) -> References {
+  var found = References()
+  for position in kept_positions(header, said) {
+    if said.links.get(position) is some(target) {
+      found[position] = target
+    } else if said.also.has(position) or not reserved.has(position) {
+      found[position] = guessed_target(header.titles[position], known) else continue
+    }
+  }
+
+  found
 }
 
 // The columns owner, owners_id and backup_owner_id are links, but owners and is_owner aren't.
@@ -124,16 +124,47 @@ fn guessed_target(title: Str, known: Labels) -> Target? {
   Target { table_index }
 }
 
-fn link_column(position: Size, title: Str, target: Target, known: Labels) -> LinkColumn {
-  parts = labels.name_parts(title)
-  says_id = ends_in_id_word(parts)
-  role = parts[..if says_id { parts.size - 1 } else { parts.size }].join(" ")
-  LinkColumn {
-    position,
-    role: if role.is_empty() { title.trim() } else { role },
-    target,
-    has_id_word: says_id or known.ending(parts)?.has_id_word == true,
+// A reference is a link if columns.txt says so. Otherwise it's one unless it's an also column, or
+// has a twin that's a reference too.
+fn choose_links(
+  header: Header,
+  said: Settings,
+  known: Labels,
+  references: References,
+) -> List<LinkColumn> {
+  claim every link in result {
+    said.links.has(link.position) or not said.also.has(link.position)
   }
+
+  titles = plain_titles(header)
+  with_id_word = references.keys().filter(at => has_id_word(header.titles[at], known))
+  var links = List<LinkColumn>()
+  for position, target in references {
+    has_twin = with_id_word.any(other => is_id_twin(titles[other], titles[position]))
+    if said.links.has(position) or not (said.also.has(position) or has_twin) {
+      links.push(LinkColumn { position, role: role_of(header.titles[position]), target })
+    }
+  }
+
+  links
+}
+
+// Beside account_id, the column account most likely has the account's name.
+fn is_id_twin(id_title: Str, title: Str) -> Bool {
+  id_title.strip_prefix(title) is some(rest) and labels.is_id_word(rest)
+}
+
+// True for user_id and userid, but not for a label that only ends like one, such as domino.
+fn has_id_word(title: Str, known: Labels) -> Bool {
+  parts = labels.name_parts(title)
+  ends_in_id_word(parts) or known.ending(parts)?.has_id_word == true
+}
+
+// What a link is called in a note.
+fn role_of(title: Str) -> Text {
+  parts = labels.name_parts(title)
+  role = parts[..if ends_in_id_word(parts) { parts.size - 1 } else { parts.size }].join(" ")
+  if role.is_empty() { title.trim() } else { role }
 }
 
 fn ends_in_id_word(parts: [Text]) -> Bool {
