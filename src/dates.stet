@@ -262,8 +262,9 @@ fn may_go_with_month(number: [u8]) -> Bool {
 
 fn value_of(number: [u8]) -> Int { number.parse_digits(10) else panic("it's a few digits") }
 
+// Most words are tried against every month and weekday, and the first letter rules out nearly all.
 fn abbreviates(word: [u8], name: Str) -> Bool {
-  word.size >= 3 and name.bytes.starts_with_no_case_ascii(word)
+  word.size >= 3 and word[0].lower_ascii() == name[0] and name.bytes.starts_with_no_case_ascii(word)
 }
 
 fn piece_of_number(word: [u8]) -> Piece {

@@ -12,16 +12,21 @@ import ./sql_lists { SqlList }
 import ./tables { Tables }
 import ./words { Word }
 
-// The maps and the set are keyed by a word's position.
+// The maps are keyed by a word's position.
 pub type Labelling {
   pub readonly line: Line,
   pub readonly fields: List<Field>,
+  field_ends: List<FieldEnd>,
   pub readonly in_lists: Map<Int, InList> = Map(),  // Each is under the word before its IN.
-  key_ends: Map<Int, Size> = Map(),  // A key's last word, and its field's position.
-  value_ends: Set<Int> = Set(),  // The last word of each field's value.
   id_labels: Map<Int, Label> = Map(),  // The id of "user":{"a":1,"id":7} stands for user id.
   item_labels: Map<Int, Label> = Map(),  // Each item of a list such as job IN (7, 8).
 }
+  claim @field_ends.size == @line.words.size
+
+// Whether a word ends a field's key, and which field's, and whether it ends a value. Most words of
+// a structured log do one or the other, so a map of them would be slower than one of these for
+// each.
+type FieldEnd { key_of: Size? = none, ends_value: Bool = false }
 
 // `label` is the one that ends before the IN, if any does.
 pub data InList { label: Label?, items: List<Int> }
@@ -30,18 +35,22 @@ pub fn Labelling.new(tables: Tables, text: [u8], all_words: [Word]) -> Labelling
   from text, all_words
   claim result.line.text == text and result.line.words == all_words
 
-  line = Line(tables.labels, text, all_words)
-  var labelling = Labelling { line, fields: fields.find(text, all_words) }
+  var labelling = Labelling {
+    line: Line(tables.labels, text, all_words),
+    fields: fields.find(text, all_words),
+    field_ends: List.filled(all_words.size, FieldEnd {}),
+  }
+
   for position in 0..labelling.fields.size { labelling.add_field(position, tables) }
-  for list in sql_lists.find(text, all_words) { labelling.add_in_list(list, tables) }
+  for list in take sql_lists.find(text, all_words) { labelling.add_in_list(list, tables) }
 
   labelling
 }
 
 fn Labelling.add_field(edit self, position: Size, tables: Tables) {
   field = @fields[position]
-  if field.key_words.last() is some(index) { @key_ends[index] = position }
-  if field.last_value_word is some(index) { @value_ends.add(index) }
+  if field.key_words.last() is some(index) { @field_ends[index].key_of = position }
+  if field.last_value_word is some(index) { @field_ends[index].ends_value = true }
   if field.id_keys.is_empty() { return }
   label = @table_label_of_key_alone(field, tables) else return
   for index in field.id_keys {
@@ -49,7 +58,7 @@ fn Labelling.add_field(edit self, position: Size, tables: Tables) {
   }
 }
 
-fn Labelling.add_in_list(edit self, list: SqlList, tables: Tables) {
+fn Labelling.add_in_list(edit self, take list: SqlList, tables: Tables) {
   label = @known_or_foreign_label_at(list.subject, tables)
   if label is some(its) and its.meaning is :id_in(_) {
     if @line.is_in_path(list.subject) { return }
@@ -78,7 +87,7 @@ pub fn Labelling.known_label_at(self, last: Int, tables: Tables) -> Label? {
 
   // In app=service account_id=902, the service is the app's.
   for first in reverse max(last + 2 - longest.part_count, 1)..last + 1 {
-    if @value_ends.has(first - 1)
+    if @field_ends[first - 1].ends_value
         and longest.part_count > @line.name_parts(last).size
         and @has_table_key_within(first, last, tables) {
       return longest_spelled_label(@line, first, last, tables)
@@ -90,14 +99,10 @@ pub fn Labelling.known_label_at(self, last: Int, tables: Tables) -> Label? {
 
 // True if these words hold a whole key that's a table's label by itself.
 fn Labelling.has_table_key_within(self, first: Int, last: Int, tables: Tables) -> Bool {
-  for index in first..=last {
-    field = @fields[@key_ends.get(index) else continue]
-    if field.key_words[0] >= first and @table_label_of_key_alone(field, tables) is not none {
-      return true
-    }
-  }
-
-  false
+  @field_ends[first..last + 1].any(end => {
+    field = @fields[end.key_of else return false]
+    field.key_words[0] >= first and @table_label_of_key_alone(field, tables) is not none
+  })
 }
 
 // This may take in words before the key, as the label of "service account=902" does.

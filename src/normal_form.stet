@@ -93,15 +93,17 @@ fn find_wrappers(text: [u8], line: [Word]) -> List<Wrapper> {
 
 // Some is only seen through where it's a field's value, or is right after a label or a quoted name.
 fn wrappers_to_drop(tables: Tables, text: [u8], line: [Word], names: Names) -> List<Wrapper> {
-  found = find_wrappers(text, line)
-  if found.is_empty() { return [] }
+  var found = find_wrappers(text, line)
+  if found.is_empty() { return found }
   labelling = Labelling(tables, text, line)
   value_starts = Set.of(labelling.fields.map(field => field.value_start))
-  found.filter(wrapper => {
+  found.retain(wrapper => {
     value_starts.has(wrapper.whole.with_quotes(text).start)
       or names.last_words.has(wrapper.first - 1)
       or labelling.own_label(wrapper.first, tables) is not none
   })
+
+  found
 }
 
 // What's done with one byte.

@@ -19,6 +19,8 @@ pub fn Plain.new(line: [u8]) -> Plain {
   }
 
   var text = List<u8>(), ends = List<Size>(), at = skip_hidden(line, 0)
+  text.reserve(line.size)
+  ends.reserve(line.size)
   while at < line.size {
     invariant ends.size == text.size and at == source_start(line, ends, ends.size)
 

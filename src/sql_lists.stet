@@ -1,15 +1,15 @@
 // Finds the lists of SQL's IN and NOT IN, as in owner_id IN (902, '31').
-import ./words { Word, gap_before, is_one_of }
+import ./words { Word, gap_before }
 
 // These are positions among the line's words. `subject` is the word before IN or NOT IN.
 pub data SqlList { subject: Int, items: List<Int> }
 
 // If "IN (" or "NOT IN (" starts at this word, this is the position of its IN.
 pub fn operator_end(text: [u8], line: [Word], first: Int) -> Int? {
-  is_negated = first < line.size and is_one_of(line[first].in_text(text), ["not"])
+  is_negated = first < line.size and line[first].in_text(text).equals_no_case_ascii("not")
   last = if is_negated { first + 1 } else { first }
   is_operator = last < line.size
-    and is_one_of(line[last].in_text(text), ["in"])
+    and line[last].in_text(text).equals_no_case_ascii("in")
     and gap_before(text, line, last + 1).trim_start().starts_with("(")
   if is_operator { last } else { none }
 }
