@@ -12,8 +12,7 @@ pub fn is_sign(byte: u8, follows_quote: Bool) -> Bool {
 pub fn can_be_quoted_key(text: [u8]) -> Bool { text.trim() is not [':' | ','] }
 
 // True if a quoted key and its sign come right before this offset. `Syntax.key_before` looks for
-// the same among a line's tokens, but this decides where words end, so it has only the bytes to go
-// by.
+// the same among a line's tokens, but this decides where words end, so it has only bytes to go by.
 pub fn follows_quoted_key(text: [u8], value: Size) -> Bool {
   require value < text.size
   claim if result { follows_quote_and_sign(text, value) }

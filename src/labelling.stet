@@ -23,9 +23,8 @@ pub type Labelling {
 }
   claim @field_ends.size == @line.words.size
 
-// Whether a word ends a field's key, and which field's, and whether it ends a value. Most words of
-// a structured log do one or the other, so a map of them would be slower than one of these for
-// each.
+// `key_of` is the position of the field whose key the word ends. Most words of a structured log end
+// a key or a value, so a map of them would be slower than this list.
 type FieldEnd { key_of: Size? = none, ends_value: Bool = false }
 
 // `label` is the one that ends before the IN, if any does.

@@ -62,12 +62,11 @@ fn rules_out_items(line: Line, subject: Int, list: InList) -> Bool {
 
 fn role_of_numbers(labelling: Labelling, field: Field, ends_list: [Bool], tables: Tables) -> Role {
   if labelling.label_of_key_in_context(field, tables) is some(label) {
+    list = OpenList { label, last_item: field.numbers[0] }
     is_count = label.is_plural
       and not label.has_id_word
       and not field.is_list
-      and not OpenList { label, last_item: field.numbers[0] }.goes_on(
-        labelling.line, ends_list, tables,
-      )
+      and not list.goes_on(labelling.line, ends_list, tables)
     if is_count { return :count }
     if label.meaning is :id_in(_) { return :value(label.meaning) }
   }

@@ -1,6 +1,4 @@
-// Decides what each word of a line means, where its label, its field, a date or its neighbors
-// disagree.
-// The rules are, strongest first:
+// Decides what each word of a line means. Where two of these rules disagree, the earlier one wins:
 //
 // 1. A date, a decimal or a count is no ID, whatever its label.
 // 2. The word's own label, or that of its list, says what it is.
