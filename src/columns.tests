@@ -1,9 +1,9 @@
 // These tests load whole folders that have a columns.txt, and annotate lines with them.
 import ./explain
-import ./sample
+import ./helpers
 
 fn annotated(files: [(Text, Text)], said: Str, input: Str, shows_guesses: Bool = true) -> Text {
-  tables = sample.load(files + [("columns.txt", "{said}")])
+  tables = helpers.load(files + [("columns.txt", "{said}")])
   style = explain.Style { depth: 4, shows_guesses }
   input.lines().map(line => explain.annotate(tables, style, line).utf8_lossy()).join("\n")
 }

@@ -1,36 +1,33 @@
 import unicode
 import ./date_forms { Day, Form, Month }
 import ./firm
-import ./sample
+import ./helpers { expect_notes, explained, load }
 
 const style = Style { depth: 4 }
 
-fn explained_by(tables: Tables, line: Str) -> Text { annotate(tables, style, line).utf8_lossy() }
-
-fn explained(line: Str) -> Text { explained_by(sample.load(), line) }
-
 test "the spec's example" {
   expect explained("job 4417 failed for account 902")
-    == "job 4417 [= export -> account Acme] failed for "
-      + "account 902 [= Acme -> owner Dana -> team Payments]"
+    == "job 4417 [= nightly-export -> account Acme Corp] failed for "
+      + "account 902 [= Acme Corp -> owner Dana Okafor -> team Payments]"
 }
 
 test "a number that's settled without a label is shown with its kind" {
   expect explained("31 joined 12")
-    == "31 [= user Priya -> team Platform] joined 12 [= team Platform]"
+    == "31 [= user Priya Nair -> team Platform] joined 12 [= team Platform]"
   expect explained("saw j-7f3") == "saw j-7f3 [= job reindex]"
 }
 
 test "a number with no evidence is a guess, and lists every table that has it" {
   expect explained("saw 6.") == "saw 6 [= maybe team Payments]."
-  expect explained("saw 17")
-    == "saw 17 [= account Initech -> owner Lee -> team Platform | user Dana -> team Payments]"
+  expect explained("saw 17", firm.with_initech)
+    == "saw 17 [= account Initech -> owner Lee Chen -> team Platform | user Dana Okafor -> team Payments]"
   expect explained("saw 5") == "saw 5"
 }
 
 test "a label decides between tables" {
-  expect explained("owner 17") == "owner 17 [= Dana -> team Payments]"
-  expect explained("account 17") == "account 17 [= Initech -> owner Lee -> team Platform]"
+  expect explained("owner 17", firm.with_initech) == "owner 17 [= Dana Okafor -> team Payments]"
+  expect explained("account 17", firm.with_initech)
+    == "account 17 [= Initech -> owner Lee Chen -> team Platform]"
 }
 
 test "a number with a label is never named from another table" {
@@ -74,12 +71,12 @@ test "no part of a date is named, though a table lists every part" (day: Day, mo
   var rows = "id\n2027\n2027{month.zero_pad(2)}{day.zero_pad(2)}"
   for number in 0..=31 { rows.add("\n{number}") }
   for number in 0..=9 { rows.add("\n0{number}") }
-  tables = sample.load([("jobs.csv", rows)])
+  tables = load([("jobs.csv", rows)])
   for form in Form.all {
     for (before, after) in [("", ""), ("[", "]"), ("due ", ". Job"), ("job ", ""), ("id=", "")] {
       if form.is_doubtful and before == "job " { continue }
       line = before + form.date(day, month) + after
-      expect explained_by(tables, line) == line
+      expect explained(line, tables) == line
     }
   }
 }
@@ -87,7 +84,7 @@ test "no part of a date is named, though a table lists every part" (day: Day, mo
 fn every_part() -> Tables {
   var rows = "id\n2027"
   for number in 0..=31 { rows.add("\n{number}") }
-  sample.load([("jobs.csv", rows)])
+  load([("jobs.csv", rows)])
 }
 
 type Padding = Int where 0 <= it <= 2
@@ -100,14 +97,14 @@ test "no part of a date is named, however it's padded" (
   mark = each(" ", ".", "-", "/")
   [a, b, c] = each([2027, month, day], [day, month, 2027], [month, day, 2027])
   line = "{a}{mark}{" ".repeat(padding[0])}{b}{mark}{" ".repeat(padding[1])}{c}"
-  expect explained_by(every_part(), line) == line
+  expect explained(line, every_part()) == line
 }
 
 test "neither of two days is named, whatever joins them" (days: [Day; 2]) {
   joint = each("to", "and", "or", "through", "thru", "until", "till", "&", "-", "and the")
   both = "{days[0]} {joint} {days[1]}"
   line = each("Dec {both}", "{both} Dec") + each("", " 2027", ", 2027")
-  expect explained_by(every_part(), line) == line
+  expect explained(line, every_part()) == line
 }
 
 test "a dash, a dot or a tilde of any kind holds a longer identifier together" {
@@ -128,21 +125,20 @@ test "a dash, a dot or a tilde of any kind holds a longer identifier together" {
 }
 
 test "a guess doesn't stop a chain" {
-  tables =
-    sample.load([("jobs.csv", "id,name,job_id\n1,a,2\n2,b,3\n3,c,4\n4,d,5\n5,e,6\n6,f,7\n7,g,")])
+  tables = load([("jobs.csv", "id,name,job_id\n1,a,2\n2,b,3\n3,c,4\n4,d,5\n5,e,6\n6,f,7\n7,g,")])
   expect annotate(tables, Style { depth: 9 }, "job 1; 6").utf8_lossy()
     == "job 1 [= a -> job b -> job c -> job d -> job e -> job f -> job g]; 6 [= maybe job f -> job g]"
 }
 
 fn explained_only(name: Str, line: Str) -> Text {
-  tables = sample.load()
+  tables = firm.with_initech
   position = tables.labels.table_named(name) else panic("the sample has this table")
   annotate(tables, Style { ..style, only: Set.of([position]) }, line).utf8_lossy()
 }
 
 test "a tie is shown whole if one of its tables is chosen" {
   expect explained_only(each("accounts", "users"), "saw 17")
-    == "saw 17 [= account Initech -> owner Lee -> team Platform | user Dana -> team Payments]"
+    == "saw 17 [= account Initech -> owner Lee Chen -> team Platform | user Dana Okafor -> team Payments]"
   expect explained_only("jobs", "saw 17") == "saw 17"
 }
 
@@ -153,7 +149,7 @@ test "an ID that's read from another table isn't named from the chosen one" {
 
 test "a chain goes on past a row whose note isn't printed" {
   expect explained_only("jobs", "job 4417 for account 902")
-    == "job 4417 [= export -> account Acme -> owner Dana -> team Payments] for account 902"
+    == "job 4417 [= nightly-export -> account Acme Corp -> owner Dana Okafor -> team Payments] for account 902"
 }
 
 test "a label saves a number that's only beside a date" {
@@ -164,10 +160,10 @@ test "a label saves a number that's only beside a date" {
 }
 
 test "a date or a decimal is left alone even if a table lists it" {
-  tables = sample.load([("odd.csv", "id,name\n1.5,a\n2027-01-06,b\n12:30,c\n6-Jan,d\n10.0.0.7,e")])
+  tables = load([("odd.csv", "id,name\n1.5,a\n2027-01-06,b\n12:30,c\n6-Jan,d\n10.0.0.7,e")])
   line = "odd 1.5 odd 2027-01-06 odd 12:30 odd 6-Jan"
-  expect explained_by(tables, line) == line
-  expect explained_by(tables, "10.0.0.7").contains("[= odd e]")
+  expect explained(line, tables) == line
+  expect explained("10.0.0.7", tables).contains("[= odd e]")
 }
 
 test "a note goes right after a colored number" {
@@ -206,8 +202,7 @@ table Hidden     | text: Str {
 }
 
 test "what a reader can't see changes no note, and moves none" (pieces: List<(Visible, Hidden?)>) {
-  tables = sample.load()
-  var rest = explained_by(tables, pieces.map(((visible, _)) => copy visible.text).join(""))
+  var rest = explained(pieces.map(((visible, _)) => copy visible.text).join(""))
   var line = "", expected = ""
   for (visible, hidden) in pieces {
     after = rest.trim_prefix(visible.text)
@@ -217,7 +212,7 @@ test "what a reader can't see changes no note, and moves none" (pieces: List<(Vi
     rest = copy after[note.size..]
   }
 
-  expect explained_by(tables, line) == expected
+  expect explained(line) == expected
 }
 
 test "a number stays whole with something hidden on either side of its separator" {
@@ -228,18 +223,18 @@ test "a number stays whole with something hidden on either side of its separator
 }
 
 test "a name can't escape from its note" {
-  tables = sample.load([("jobs.csv", "id,name\n7,\"a[0]\r\n\u{1b}b\"")])
-  expect explained_by(tables, "7") == "7 [= maybe job a(0)   b]"
+  tables = load([("jobs.csv", "id,name\n7,\"a[0]\r\n\u{1b}b\"")])
+  expect explained("7", tables) == "7 [= maybe job a(0)   b]"
 }
 
 test "a name in any script is shown as it is" {
-  tables = sample.load([("users.csv", "id,name\n7,Zoë 陳 — Ωμέγα")])
-  expect explained_by(tables, "user 7") == "user 7 [= Zoë 陳 — Ωμέγα]"
+  tables = load([("users.csv", "id,name\n7,Zoë 陳 — Ωμέγα")])
+  expect explained("user 7", tables) == "user 7 [= Zoë 陳 — Ωμέγα]"
 }
 
 test "any bytes come back as they were" (before: List<u8>, after: List<u8>) {
   line = concat([before, " 4417 ", after])
-  expect notes.strip(annotate(sample.load(), style, line)) == line
+  expect notes.strip(annotate(firm.usual, style, line)) == line
 }
 
 test "an IPv6 address and its port are left alone" {
@@ -278,8 +273,8 @@ test "a date in capitals is left alone" {
 
 test "a label holds in capitals" {
   expect explained("JOBS 99 AND 902") == "JOBS 99 AND 902"
-  tables = sample.load([("заказ.csv", "id\n8"), ("users.csv", "id\n7")])
-  expect explained_by(tables, "Заказ 7") == "Заказ 7"
+  tables = load([("заказ.csv", "id\n8"), ("users.csv", "id\n7")])
+  expect explained("Заказ 7", tables) == "Заказ 7"
 }
 
 // Each of these is followed by a number.
@@ -292,7 +287,7 @@ const leads: List<Text> = [
 const trails: List<Text> = ["", "of Dec", "and Dec", "at Dec", "th Dec", "of 99", "ms", "équipes"]
 
 test "a line is read the same in capitals and in small letters" {
-  tables = sample.load([
+  tables = load([
     ("jobs.csv", "id\n6\n2027"),
     ("labels.txt", "teams: équipe"),
     ("teams.csv", "id\n6\n2027"),
@@ -301,30 +296,31 @@ test "a line is read the same in capitals and in small letters" {
     for trail in trails {
       for number in ["6", "2027"] {
         line = "{lead} {number} {trail}"
-        expect unicode.lower(explained_by(tables, unicode.upper(line)))
-          == explained_by(tables, unicode.lower(line))
+        expect unicode.lower(explained(unicode.upper(line), tables))
+          == explained(unicode.lower(line), tables)
       }
     }
   }
 }
 
 test "a label is obeyed after an acronym, and when it's run together" {
-  expect explained("AWSAccountId=902") == "AWSAccountId=902 [= Acme -> owner Dana -> team Payments]"
+  expect explained("AWSAccountId=902")
+    == "AWSAccountId=902 [= Acme Corp -> owner Dana Okafor -> team Payments]"
   line = each("CIJob 902", "S3Job 902", "jobids 902, 17")
   expect explained(line) == line
 }
 
 test "a table answers to its name in the singular" {
   (file, label) = each(("gpus", "gpu"), ("tranches", "tranche"), ("heroes", "hero"))
-  tables = sample.load([("{file}.csv", "id,name\n7,right"), ("users.csv", "id,name\n8,wrong")])
-  expect explained_by(tables, "{label}_id=7 {label} 8") == "{label}_id=7 [= right] {label} 8"
+  tables = load([("{file}.csv", "id,name\n7,right"), ("users.csv", "id,name\n8,wrong")])
+  expect explained("{label}_id=7 {label} 8", tables) == "{label}_id=7 [= right] {label} 8"
 }
 
 test "an ID that only has a month's letters in it is named" {
   id = each("SEP-4417", "MAR-902", "3dec4417", "12-34-56")
-  tables = sample.load([("tickets.csv", "id,name\n{id},Crash"), ("users.csv", "id,name\n17,Dana")])
-  expect explained_by(tables, "ticket {id}") == "ticket {id} [= Crash]"
-  expect explained_by(tables, "user 17 {id}") == "user 17 [= Dana] {id} [= ticket Crash]"
+  tables = load([("tickets.csv", "id,name\n{id},Crash"), ("users.csv", "id,name\n17,Dana")])
+  expect explained("ticket {id}", tables) == "ticket {id} [= Crash]"
+  expect explained("user 17 {id}", tables) == "user 17 [= Dana] {id} [= ticket Crash]"
 }
 
 // No day, month or year of ours is written like this.
@@ -346,9 +342,8 @@ test "a listed ID is named if its numbers can't be a date's" (
     "{day}-{pair[0]}-{pair[1]}",
     "2027-{pair[0]}-{day}",
   ] {
-    tables = sample.load([("tickets.csv", "id,name\n{id},Crash\n{day},Hang")])
-    expect explained_by(tables, "ticket {day} {id}")
-      == "ticket {day} [= Hang] {id} [= ticket Crash]"
+    tables = load([("tickets.csv", "id,name\n{id},Crash\n{day},Hang")])
+    expect explained("ticket {day} {id}", tables) == "ticket {day} [= Hang] {id} [= ticket Crash]"
   }
 }
 
@@ -367,7 +362,7 @@ test "a date is left alone when it's padded, or has more words in it" {
 
 test "a year is left alone after an ordinal or a zone's offset" {
   line = each("the 12th of 2027", "Wed Dec 06 12:00:00 GMT+01:00 2027", "Date(2027, 0, 6)")
-  expect explained_by(sample.load([("jobs.csv", "id\n2027")]), line) == line
+  expect explained(line, load([("jobs.csv", "id\n2027")])) == line
 }
 
 test "a label is obeyed in a form, a query, a comparison and a list with no commas" {
@@ -390,16 +385,15 @@ test "a date's microseconds, and a year after a time or a comma, are left alone"
     "due 1/6, 2027",
     "build 2027 [= Spring build]",
   )
-  firm.expect_notes(line, [("builds.csv", "id,name\n2027,Spring build\n441700,Hotfix")])
+  expect_notes(line, firm.plus([("builds.csv", "id,name\n2027,Spring build\n441700,Hotfix")]))
 }
 
 // No word of the date is named, though a table lists each one, and the word after it still is.
 fn expect_only_date(date: Str) {
   ids = Set.of(words.split(date).map(word => word.in_text(date).utf8_lossy()))
-  tables = sample.load([
-    ("jobs.csv", "id\n9999999\n" + ids.keys().filter(id => id[0].is_digit()).join("\n")),
-  ])
-  expect explained_by(tables, "{date} 9999999") == "{date} 9999999 [= maybe job 9999999]"
+  tables =
+    load([("jobs.csv", "id\n9999999\n" + ids.keys().filter(id => id[0].is_digit()).join("\n"))])
+  expect explained("{date} 9999999", tables) == "{date} 9999999 [= maybe job 9999999]"
 }
 
 type Micros = Int where 0 <= it <= 999_999

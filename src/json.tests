@@ -1,7 +1,5 @@
 // The id fields of JSON objects.
-import ./firm { expect_notes }
-import ./mentions
-import ./sample
+import ./helpers { expect_notes, found_ids, load }
 
 test "an object's key labels its id, wherever that stands" {
   expect_notes(
@@ -60,7 +58,7 @@ test "it doesn't reach an id that's only near its object" {
   )
 }
 
-const tables = sample.load([
+const tables = load([
   ("accounts.csv", "id"),
   ("service_accounts.csv", "id"),
   ("users.csv", "id"),
@@ -141,19 +139,14 @@ fn Writer.value(edit self, value: Value, owner: Key) -> Text {
   }
 }
 
-// The line's IDs, each with the table that it's labelled with.
-fn found_ids(line: Str) -> List<(Text, Size?)> {
-  mentions.find(tables, line).map(mention => (mention.id.utf8_lossy(), mention.table_index))
-}
-
 test "every id in any document goes by its own object's key" (members: Members) {
   var writer = Writer { mark: each(`"`, "'"), space: each("", " ", `\n`) }
   document = writer.object(members, none)
   for before in ["", "[can't load] ", `a stray " quote `, "body=", `msg="got `] {
-    expect found_ids(before + document) == writer.ids
+    expect found_ids(before + document, tables) == writer.ids
   }
 
-  expect found_ids("\{{writer.quoted("log")}:{writer.quoted(document)}}") == writer.ids
+  expect found_ids("\{{writer.quoted("log")}:{writer.quoted(document)}}", tables) == writer.ids
 }
 
 test "it does so wherever the line is cut off" (key: Key, value: Value) {
@@ -162,7 +155,7 @@ test "it does so wherever the line is cut off" (key: Key, value: Value) {
   for end in 0..document.size {
     if document[end].is_digit() { continue }
     line = document[..end]
-    expect found_ids(line).filter(((_, table_index)) => table_index is not none)
+    expect found_ids(line, tables).filter(((_, table_index)) => table_index is not none)
       == writer.ids.filter(((id, table_index)) => table_index is not none and line.contains(id))
   }
 }
@@ -178,7 +171,7 @@ test "an id goes by its own key before and after any other field" {
         var writer = Writer { mark: `"`, space: "" }
         objects = Value.list([:object([field, :id]), :object([:quoted_id, field, :ids])])
         document = writer.object([:other(outer, objects), :id], none)
-        expect found_ids(document) == writer.ids
+        expect found_ids(document, tables) == writer.ids
       }
     }
   }

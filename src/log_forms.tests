@@ -1,44 +1,18 @@
 // The forms in which SQL, JSON and debug output print their IDs.
-import ./explain
-import ./notes
-import ./sample
 import ./field_syntax
-
-const files: List<(Text, Text)> = [
-  ("accounts.csv", "id,name\n902,Acme Corp"),
-  ("jobs.csv", "id,name,account_id\n4417,nightly,902\n4418,invoices,"),
-  ("labels.txt", "users: owner"),
-  ("teams.csv", "id,name\n6,Payments\n12,Platform"),
-  ("users.csv", "id,name\n17,Dana Okafor\n31,Priya Nair\n902,Lee Chen"),
-]
-
-// One has a label of two words, and IDs that aren't plain numbers. Two differ by a first letter t.
-const odd_files: List<(Text, Text)> = [
-  ("racks.csv", "id,name\n5,Rack five"),
-  ("service_accounts.csv", "id,name\n902,Robot\nops,Pager\nj-7f3,Backup\n20270106,Spare"),
-  ("tracks.csv", "id,name\n5,Track five"),
-]
-
-const tables = sample.load(files + odd_files) catch _ { panic("these tables are valid") }
-
-fn explained(line: Str) -> Text {
-  explain.annotate(tables, explain.Style { depth: 4 }, line).utf8_lossy()
-}
-
-// The line gets just the notes that it's shown with.
-fn expect_notes(annotated: Str) {
-  expect explained(notes.strip(annotated).utf8_lossy()) == annotated
-}
+import ./firm { sparse }
+import ./helpers { expect_notes, explained }
 
 test "a label before IN labels each item of its list" {
   expect_notes(
     each(
-      "WHERE job_id = 4417 [= nightly -> account Acme Corp] AND owner_id IN (902 [= Lee Chen], 31 [= Priya Nair])",
+      "WHERE job_id = 4417 [= nightly-export -> account Acme Corp] AND owner_id IN (902 [= Lee Chen], 31 [= Priya Nair])",
       "where user_id not in ('902 [= Lee Chen]','17 [= Dana Okafor]')",
-      "WHERE job_id IN (902, 4418 [= invoices])",
+      "WHERE job_id IN (902, 4418 [= invoice-run -> account Globex])",
       "WHERE job_id IN (4417,4418)",
       "WHERE user_id IN (SELECT owner_id FROM x WHERE team_id = 6 [= Payments])",
-    )
+    ),
+    sparse,
   )
 }
 
@@ -65,7 +39,9 @@ table Kind | label: Str {
 }
 
 // The ID with the note that it has right after its label, if any.
-fn Kind.noted(self, id: Id) -> Text { explained("{@label} {id.text}").trim_prefix("{@label} ") }
+fn Kind.noted(self, id: Id) -> Text {
+  explained("{@label} {id.text}", sparse).trim_prefix("{@label} ")
+}
 
 type Ids = List<Id> where 1 <= it.size <= 6
 
@@ -77,7 +53,8 @@ test "each item after IN is read just as it is right after the label" (kind: Kin
         joint = quote + comma + quote
         items = ids.map(id => copy id.text).join(joint)
         noted = ids.map(id => kind.noted(id)).join(joint)
-        expect explained("job 4417 {start}{items}{quote})").ends_with("] {start}{noted}{quote})")
+        expect explained("job 4417 {start}{items}{quote})", sparse)
+          .ends_with("] {start}{noted}{quote})")
       }
     }
   }
@@ -99,23 +76,27 @@ test "IN is like any other word unless it's between a key and such a list" {
     "GET /jobs IN (902)",
     "NOT IN (902)",
   )
-  expect explained(line) == explained(line.replace("IN", "XX")).replace("XX", "IN")
+  expect explained(line, sparse) == explained(line.replace("IN", "XX"), sparse).replace("XX", "IN")
 }
 
 test "a label with a list of its own settles no number outside it" {
-  (_, some(tie)) = explained("saw 902").cut(' ') else panic("it has a space")
+  (_, some(tie)) = explained("saw 902", sparse).cut(' ') else panic("it has a space")
   list = each("(31 [= Priya Nair])", "(NULL, 99)")
-  expect_notes("{tie} where {each("user_ids IN", "user id in", "user NOT IN")} {list} and {tie}")
+  expect_notes(
+    "{tie} where {each("user_ids IN", "user id in", "user NOT IN")} {list} and {tie}",
+    sparse,
+  )
 }
 
 test "a label counts after a written newline, return or tab" {
   expect_notes(
     each(
-      `{"msg":"job 4417 [= nightly -> account Acme Corp] failed\nuser 902 [= Lee Chen] told"}`,
+      `{"msg":"job 4417 [= nightly-export -> account Acme Corp] failed\nuser 902 [= Lee Chen] told"}`,
       `{"msg":"failed\r\njob 902"}`,
       `{"msg":"failed\tuser=902 [= Lee Chen]"}`,
       `C:\teams\6 [= Payments]`,
-    )
+    ),
+    sparse,
   )
 }
 
@@ -148,8 +129,8 @@ test "a table's label does after a written escape all that it does after a space
       for label in [copy kind.label, kind.label.upper_ascii()] {
         for pattern in label_uses {
           rest = pattern.replace("N", id.text).replace("K", label)
-          expect explained("job 4417 failed{escape}{rest}")
-            == explained("job 4417 failed{escape} {rest}")
+          expect explained("job 4417 failed{escape}{rest}", sparse)
+            == explained("job 4417 failed{escape} {rest}", sparse)
               .replace("failed{escape} ", "failed{escape}")
         }
       }
@@ -159,8 +140,14 @@ test "a table's label does after a written escape all that it does after a space
 
 test "it does so whatever comes before the escape" {
   before = each("", `"`, "error:", "plan B:", "done.", `caf\u00e9`, `C:\\logs\\a`, "GET /jobs")
-  expect_notes(before + `\n` + each("user 902 [= Lee Chen]", "job 902"))
+  expect_notes(before + `\n` + each("user 902 [= Lee Chen]", "job 902"), sparse)
 }
+
+// These two differ by a first letter t.
+const with_tracks = firm.plus(
+  firm.sparse_changes
+    + [("racks.csv", "id,name\n5,Rack five"), ("tracks.csv", "id,name\n5,Track five")]
+)
 
 test "an escape's letter isn't part of the label, but a folder's first letter is" {
   expect_notes(
@@ -173,7 +160,8 @@ test "an escape's letter isn't part of the label, but a folder's first letter is
       `C:\tracks/5 [= Track five]`,
       `music\tracks\5 [= Track five]`,
       `C:\nusers\17`,
-    )
+    ),
+    with_tracks,
   )
 }
 
@@ -188,16 +176,17 @@ test "the end of a path is still no label, and nor is anything else after an esc
     `x\nport`,
     `x\norder_id`,
   )
-  expect_notes("{start} 902 [= account Acme Corp | user Lee Chen | service account Robot]")
+  expect_notes("{start} 902 [= account Acme Corp | user Lee Chen | service account ci-bot]", sparse)
 }
 
 test "a label or a key reaches into Some" {
   expect_notes(
     each(
-      `Event { job_id: 4417 [= nightly -> account Acme Corp], user_id: Some(902 [= Lee Chen]) }`,
+      `Event { job_id: 4417 [= nightly-export -> account Acme Corp], user_id: Some(902 [= Lee Chen]) }`,
       "job_id: Some(902)",
       "workers=Some(6) users=Some(17)",
-    )
+    ),
+    sparse,
   )
 }
 
@@ -252,9 +241,9 @@ test "after a label or as a field's value, Some changes no note on the line" (
         value = quote + id.text + quote
         line = prose(before) + place + prose(after)
         wrapped = line.replace("V", open + value + close)
-        expect explained(wrapped).replace(open, "").replace(close, "")
-          == explained(line.replace("V", value))
-        expect not explained(wrapped).contains(") [= ")
+        expect explained(wrapped, sparse).replace(open, "").replace(close, "")
+          == explained(line.replace("V", value), sparse)
+        expect not explained(wrapped, sparse).contains(") [= ")
       }
     }
   }
@@ -270,18 +259,19 @@ test "anywhere else, Some is like any other word" {
     "job Some(902, 17)",
     "job AndSome(902)",
   )
-  expect explained(line) == explained(line.replace("Some", "Many")).replace("Many", "Some")
+  expect explained(line, sparse)
+    == explained(line.replace("Some", "Many"), sparse).replace("Many", "Some")
 }
 
 test "what's in Some doesn't run into the word after it" {
-  expect_notes("user Some(17 [= Dana Okafor])job Some(902)x")
-  expect_notes("workers=Some('902')99")
+  expect_notes("user Some(17 [= Dana Okafor])job Some(902)x", sparse)
+  expect_notes("workers=Some('902')99", sparse)
 }
 
 test "the IDs in a compact JSON list are named" {
   expect_notes(
     each(
-      `{"job_ids":[4417 [= nightly -> account Acme Corp],4418 [= invoices]]}`,
+      `{"job_ids":[4417 [= nightly-export -> account Acme Corp],4418 [= invoice-run -> account Globex]]}`,
       `{"users":[null,17 [= Dana Okafor],99,902 [= Lee Chen]]}`,
       `{"log":"{\"user_ids\":[17 [= Dana Okafor],31 [= Priya Nair]]}"}`,
       `{"user_ids":[17.31,902 [= Lee Chen],"17,31"]}`,
@@ -290,7 +280,8 @@ test "the IDs in a compact JSON list are named" {
       "jobs=[4417,4418]",
       `{"job_ids":[4417,4418`,
       "date=6 janvier 2027",
-    )
+    ),
+    sparse,
   )
 }
 
@@ -329,19 +320,19 @@ test "a list after a quoted key is read the same with no space after its commas"
       values = items.map(item => item.text.replace(`"`, quote.text))
       start = "{prose(before)}\{{key.replace("Q", quote.text)}["
       end = "]}{prose(after)}"
-      expect explained(start + values.join(",") + end).replace(", ", ",")
-        == explained(start + values.join(", ") + end).replace(", ", ",")
+      expect explained(start + values.join(",") + end, sparse).replace(", ", ",")
+        == explained(start + values.join(", ") + end, sparse).replace(", ", ",")
     }
   }
 }
 
 test "no part of a date, a decimal or a longer identifier is named in such a list" {
   inside = each("6.12", "6e12", "12-6", "6/12/2027", "12:17:31", "x_6", `"6,12"`, `"6 Dec"`)
-  expect_notes(each(`"teams":[`, `"ids":[`) + each("", "99,") + inside + each("]", ",99]"))
+  expect_notes(each(`"teams":[`, `"ids":[`) + each("", "99,") + inside + each("]", ",99]"), sparse)
 }
 
 test "nor is a date whose parts are items" {
-  expect_notes(`"id":[` + each("2027,12,6,17,31,6", "2027, 12,6", "Mon,6", "6,Dec") + "]")
+  expect_notes(`"id":[` + each("2027,12,6,17,31,6", "2027, 12,6", "Mon,6", "6,Dec") + "]", sparse)
 }
 
 test "anywhere else, a comma between digits still joins them" {
@@ -364,6 +355,7 @@ test "anywhere else, a comma between digits still joins them" {
       `"teams":[6,12,"]`,
       `"teams":[] 6,12]`,
       `{"msg":":[6,12]"}`,
-    )
+    ),
+    sparse,
   )
 }

@@ -1,75 +1,52 @@
 // Whole lines of JSON and key=value logs, as the services write them.
-import ./explain
 import ./field_syntax { Syntax }
 import ./firm
-import ./sample
-
-const files: List<(Text, Text)> = [
-  ("accounts.csv", "id,name,owner_id\n902,Acme Corp,17"),
-  ("jobs.csv", "id,name,account_id\n4417,nightly-export,902\nj-7f3,reindex,"),
-  ("teams.csv", "id,name\n6,Payments\n12,Platform"),
-  ("users.csv", "id,name,team_id\n17,Dana Okafor,6\n902,Lee Chen,12"),
-]
-
-const dana = "Dana Okafor -> team Payments"
-const lee = "Lee Chen -> team Platform"
-const acme = "Acme Corp -> owner {dana}"
-const export = "nightly-export -> account {acme}"
-const acme_or_lee = "account {acme} | user {lee}"
-
-fn explained(line: Str, labels: Str = "users: owner") -> Text {
-  tables = sample.load(files + [("labels.txt", labels)])
-  explain.annotate(tables, explain.Style { depth: 4 }, line).utf8_lossy()
-}
+import ./helpers { expect_notes, explained }
 
 test "a field that no table answers to isn't named" {
-  expect explained("level=info job=4417 queue_depth=12 workers=6")
-    == "level=info job=4417 [= {export}] queue_depth=12 workers=6"
-  expect explained("user 17 opened ticket=17") == "user 17 [= {dana}] opened ticket=17"
-  expect explained("SET priority = 17") == "SET priority = 17"
+  expect_notes("level=info job=4417 [= EXPORT] queue_depth=12 workers=6")
+  expect_notes("user 17 [= DANA] opened ticket=17")
+  expect_notes("SET priority = 17")
 }
 
 test "nor is one in JSON, even inside a string" {
-  rest = `,"priority":17,"threads": "6","sizes":[6, 12]}`
-  expect explained(`{"job_id":4417` + rest) == `{"job_id":4417` + " [= {export}]" + rest
-  expect explained(`{'threads': 6}`) == `{'threads': 6}`
-  start = `{"log":"{\"threads\":6,\"user\":17`
-  expect explained(start + `}"}`) == start + " [= {dana}]" + `}"}`
+  expect_notes(`{"job_id":4417 [= EXPORT],"priority":17,"threads": "6","sizes":[6, 12]}`)
+  expect_notes(`{'threads': 6}`)
+  expect_notes(`{"log":"{\"threads\":6,\"user\":17 [= DANA]}"}`)
 }
 
 test "a field that no table answers to is no evidence" {
-  expect explained("workers=12 denied 902") == "workers=12 denied 902 [= {acme_or_lee}]"
-  expect explained("team=12 denied 902") == "team=12 [= Platform] denied 902 [= user {lee}]"
+  expect_notes("workers=12 denied 902 [= TIE]")
+  expect_notes("team=12 [= Platform] denied 902 [= user LEE]")
 }
 
 test "labels.txt has another key named" {
-  expect explained("actor=902 target=902", "users: owner, actor")
-    == "actor=902 [= {lee}] target=902"
+  expect_notes("actor=902 [= LEE] target=902", firm.plus([("labels.txt", "users: actor")]))
 }
 
 test "the keys id and ref leave a number to be weighed" {
-  expect explained("type=user ref=902") == "type=user ref=902 [= user {lee}]"
-  expect explained(`{"ID":902}`) == `{"ID":902` + " [= {acme_or_lee}]}"
-  expect explained(`{"job": {"id": 4417}}`) == `{"job": {"id": 4417` + " [= {export}]}}"
+  expect_notes("type=user ref=902 [= user LEE]")
+  expect_notes(`{"ID":902 [= TIE]}`)
+  expect_notes(`{"job": {"id": 4417 [= EXPORT]}}`)
 }
 
 test "other IDs, quoted messages and prose are named" {
-  expect explained("trace=j-7f3") == "trace=j-7f3 [= job reindex]"
-  expect explained(`{"msg":"4417 failed for 902"}`)
-    == `{"msg":"4417 [= job nightly-export -> account Acme Corp] failed for 902`
-      + " [= account {acme}]\"}"
-  expect explained("error: 4417 failed") == "error: 4417 [= maybe job {export}] failed"
-  expect explained("ticket 17") == "ticket 17 [= maybe user {dana}]"
+  expect_notes("trace=j-7f3 [= job reindex]")
+  expect_notes(
+    `{"msg":"4417 [= job nightly-export -> account Acme Corp] failed for 902 [= account ACME]"}`
+  )
+  expect_notes("error: 4417 [= maybe job EXPORT] failed")
+  expect_notes("ticket 17 [= maybe user DANA]")
 }
 
 test "no number in a list under a table's key is named from another table" (syntax: Syntax) {
   key = each("job", "jobs", "job_ids")
   before = each("4417,", "4417", "null,", "1.5,", "4417,\t")
   line = Syntax { ..syntax, is_list: true }.field(key, ["902"]).replace("[", "[{before} ")
-  expect explained(line).replace(" [= {export}]", "") == line
+  expect_notes(line.replace("4417", "4417 [= EXPORT]"))
 }
 
-expect explained("users=[null, 902]") == "users=[null, 902 [= {lee}]]"
+test "a table's key labels a number that follows null" { expect_notes("users=[null, 902 [= LEE]]") }
 
 type Number = Int where 0 <= it < 5
 
@@ -114,17 +91,16 @@ test "a count isn't named" {
   expect explained(line) == line
 }
 
-expect explained("badge_numbers=17", "users: badge number") == "badge_numbers=17"
+expect explained("badge_numbers=17", firm.plus([("labels.txt", "users: badge number")]))
+  == "badge_numbers=17"
 
-test "a count is no evidence" {
-  expect explained("active_teams=12 denied 902") == "active_teams=12 denied 902 [= {acme_or_lee}]"
-}
+test "a count is no evidence" { expect_notes("active_teams=12 denied 902 [= TIE]") }
 
 test "a plural label that isn't a count's key names its IDs" {
   start = each("user_ids=", "users ", "GET /users/")
-  expect explained("{start}17") == "{start}17 [= {dana}]"
-  expect explained(`{"users":[17]}`) == `{"users":[17` + " [= {dana}]]}"
-  expect explained("users=17, 902") == "users=17 [= {dana}], 902 [= {lee}]"
+  expect_notes("{start}17 [= DANA]")
+  expect_notes(`{"users":[17 [= DANA]]}`)
+  expect_notes("users=17 [= DANA], 902 [= LEE]")
 }
 
 test "a count matters no more than a number that's in no table" (
@@ -144,17 +120,15 @@ test "a count matters no more than a number that's in no table" (
 
 test "a key that has a value of its own doesn't settle a number beside it" {
   start = each(`{"user":"bob","msg":"denied `, "user = bob denied ", `user="" id=`)
-  expect explained("{start}902") == "{start}902 [= {acme_or_lee}]"
+  expect_notes("{start}902 [= TIE]")
 }
 
-test "a key isn't the unit of the number before it" {
-  expect explained("902 rows = 5") == "902 [= {acme_or_lee}] rows = 5"
-}
+test "a key isn't the unit of the number before it" { expect_notes("902 [= TIE] rows = 5") }
 
 test "a key still speaks for the numbers inside its own object" {
   start = `{"user":{"name":"x","ref":`
-  expect explained("{start}902") == "{start}902 [= user {lee}]"
-  expect explained(start.replace("ref", "id") + "902").ends_with("902 [= {lee}]")
+  expect_notes("{start}902 [= user LEE]")
+  expect_notes(start.replace("ref", "id") + "902 [= LEE]")
 }
 
 test "a label that has a value of its own matters no more than any other key" (
@@ -209,8 +183,6 @@ test "a quantity inside a quoted key is still one" {
   expect explained(line) == line
 }
 
-const robots: List<(Text, Text)> = [("service_accounts.csv", "id,name\n902,ci-bot")]
-
 test "the previous field's value isn't part of a key's label" {
   line = each(
     "app=billing-service account_id=902 [= ACME]",
@@ -219,11 +191,11 @@ test "the previous field's value isn't part of a key's label" {
     "service account 902 [= ci-bot]",
     "type=user id=902 [= LEE]",
   )
-  firm.expect_notes(line, robots)
+  expect_notes(line, firm.plus(firm.service_accounts))
 }
 
 // With the key, these values would spell another table's label, or a word that rules out an ID.
-const joinable: List<(Text, Text)> = robots + [
+const joinable: List<(Text, Text)> = firm.service_accounts + [
   ("billing_service_accounts.csv", "id,name\n902,biller"),
   ("labels.txt", "not ids: test account"),
 ]
@@ -232,8 +204,7 @@ test "a key that's a label reads the same after any field's value" (
   any_first: Syntax,
   second: Syntax,
 ) {
-  tables = sample.load(files + joinable)
-  style = explain.Style { depth: 4 }
+  tables = firm.plus(joinable)
   first = Syntax { ..any_first, is_list: false }
   var values: List<Text> = ["service", "billing", "billing-service", "web,service", "a:test"]
   if first.quotes_values {
@@ -242,11 +213,11 @@ test "a key that's a label reads the same after any field's value" (
 
   for key in ["account", "account_id", "accounts", "serviceAccountId"] {
     field = second.field(key, ["902"])
-    alone = explain.annotate(tables, style, field).utf8_lossy()
+    alone = explained(field, tables)
     for value in values {
       for gap in [" ", "\t", `\n`, ` \t`] {
         before = first.field("app", [value]) + gap
-        expect explain.annotate(tables, style, before + field).utf8_lossy() == before + alone
+        expect explained(before + field, tables) == before + alone
       }
     }
   }
@@ -259,7 +230,7 @@ test "so does a key that holds an object, or that follows a value and another wo
     "app=Some(service) account=902 [= ACME]",
     "app=billing service account=902 [= ci-bot]",
   )
-  firm.expect_notes(line, joinable[..2])
+  expect_notes(line, firm.plus(joinable[..2]))
 }
 
 test "a label still takes in words that are no field's value, and a value before a bare id" {
@@ -272,5 +243,5 @@ test "a label still takes in words that are no field's value, and a value before
     "type=service account id=",
     "type=service_account id=",
   )
-  firm.expect_notes("{start}902 [= ci-bot]", robots)
+  expect_notes("{start}902 [= ci-bot]", firm.plus(firm.service_accounts))
 }

@@ -1,23 +1,21 @@
 // These tests run the real main on a simulated machine.
 import tasks
 import server/scenarios { CommandResult, becomes_true, run_command, start_command }
+import ./firm
+
+const firm_folder = firm.files.map(((name, text)) => ("firm/{name}", copy text))
 
 fn with_tool(scene: fn()) {
   scenarios.run(
     main,
     autostart: false,
-    files: [
+    files: firm_folder.map(((path, text)) => (path[..], text[..])) + [
       ("t/jobs.csv", "id,name,team_id\n7,sync,3\n"),
       ("t/teams.csv", "id,name\n3,Ops\n"),
       ("bad/jobs.csv", "id,name\n7,a\n7,b\n"),
       ("stray/users.tsv", "id\tname\n1\t\"Big Al\n2\tBea\n3\tMonitor 27\"\n4\tDee\n"),
       ("clash/users.csv", "id,name,email\n17,Dana,dana@example.com\n"),
       ("clash/columns.txt", "[users]\nname: \{name} <\{email}>\n\nignore: email\n"),
-      ("firm/accounts.csv", "id,name,owner_id\n902,Acme Corp,17\n903,Globex,31\n"),
-      ("firm/jobs.csv", "id,name,account_id\n4417,nightly-export,902\n4418,invoice-run,903\n"),
-      ("firm/labels.txt", "users: owner\nnot ids: shard\n"),
-      ("firm/teams.csv", "id,name\n6,Payments\n12,Platform\n"),
-      ("firm/users.csv", "id,name,team_id\n17,Dana Okafor,6\n31,Priya Nair,12\n902,Lee Chen,12\n"),
       ("empty/README", ""),
       ("annotated", "job 7 [= sync]\r\nend [= x]"),
     ],

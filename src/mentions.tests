@@ -1,18 +1,4 @@
-import ./plain { Plain }
-import ./sample
-
-const kinds: List<Text> = ["account", "job", "team", "user"]
-
-// Each mention as "kind:id", or just its ID if it has no label.
-fn mentioned(line: Str) -> Text {
-  text = Plain(line).text
-  find(sample.load(), text)
-    .map(mention => {
-      label = if mention.table_index is some(index) { "{kinds[index]}:" } else { "" }
-      label + mention.word.in_text(text).utf8_lossy()
-    })
-    .join(" ")
-}
+import ./helpers { found_ids, load, mentioned }
 
 test "a label right before an ID names its table" {
   text = each(
@@ -47,9 +33,9 @@ test "a label right before an ID names its table" {
 }
 
 test "a label of several words outweighs the shorter one that it ends with" {
-  tables = sample.load([("accounts.csv", "id"), ("service_accounts.csv", "id")])
+  tables = load([("accounts.csv", "id"), ("service_accounts.csv", "id")])
   text = each("service account 7", "service account id 7", `"service": {"account_id": 7}`)
-  expect find(tables, text).map(mention => mention.table_index) == [1]
+  expect found_ids(text, tables) == [("7", 1)]
 }
 
 test "a label doesn't reach past punctuation or other words" {

@@ -2,7 +2,7 @@
 import ./date_forms
 import ./explain
 import ./field_syntax { Quote, Syntax }
-import ./sample
+import ./helpers
 
 // Each ant links to a bee, each bee to a cat, and each cat to an ant. Each also links to a spare of
 // its own kind, which may be itself.
@@ -337,7 +337,7 @@ fn World.check(self, items: [Item], settings: Settings) {
     files.push(("columns.txt", Kind.all.map(kind => columns.section(kind)).join("\n")))
   }
 
-  tables = sample.load(files)
+  tables = helpers.load(files)
   style = explain.Style {
     depth: settings.depth,
     shows_guesses: settings.shows_guesses,

@@ -1,7 +1,6 @@
 // SQL's quoted names, and lists of things that no table has.
-import ./firm { expect_notes, explained }
-import ./mentions
-import ./sample
+import ./firm
+import ./helpers { expect_notes, explained, found_ids }
 
 test "a quoted name is a label, or another field's key, as it is bare" {
   expect_notes(
@@ -79,7 +78,7 @@ test "a subscript, or a number in brackets, is no such name" {
 }
 
 test "no part of such a name gets a note of its own" {
-  expect_notes(`WHERE "t1"."t2" = 5`, [("tags.csv", "id,name\nt1,a\nt2,b\nt1.t2,c")])
+  expect_notes(`WHERE "t1"."t2" = 5`, firm.plus([("tags.csv", "id,name\nt1,a\nt2,b\nt1.t2,c")]))
 }
 
 test "the list of a key that's no label isn't named, and is no evidence" {
@@ -104,13 +103,6 @@ table Item | text: Str {
 }
 
 type Items = List<Item> where 1 <= it.size <= 4
-
-const tables = sample.load() catch _ { panic("these tables are valid") }
-
-// The words that may be IDs, and so may be named or be evidence.
-fn found_ids(line: Str) -> List<Text> {
-  mentions.find(tables, line).map(mention => mention.id.utf8_lossy())
-}
 
 const keys: List<Text> = [
   "order_id",
@@ -184,16 +176,16 @@ test "a word that rules out a number covers what a table's label would" (items: 
     pattern =
       form.replace("A", items[0].text).replace("B", items[1].text).replace("C", items[2].text)
     for (word, label) in ruling_words {
-      uncovered = mentions.find(tables, pattern.replace("K", label))
-        .filter(mention => mention.table_index is none or mention.id == "j-7f3".bytes)
-      expect found_ids(pattern.replace("K", word))
-        == uncovered.map(mention => mention.id.utf8_lossy())
+      uncovered = found_ids(pattern.replace("K", label))
+        .filter(((id, table_index)) => table_index is none or id == "j-7f3")
+      expect found_ids(pattern.replace("K", word)).map(((id, _)) => copy id)
+        == uncovered.map(((id, _)) => copy id)
     }
   }
 }
 
 test "a signed number in such a list is left alone too" {
-  expect_notes("offset IN (-1, j-7f3 [= tag b])", [("tags.csv", "id,name\n-1,a\nj-7f3,b")])
+  expect_notes("offset IN (-1, j-7f3 [= job reindex])", firm.plus([("tags.csv", "id,name\n-1,a")]))
 }
 
 test "a word that's no plural label rules out only the number after it" {
