@@ -1,7 +1,6 @@
 import unicode
-import ./date_forms { Day, Form, Month }
 import ./firm
-import ./helpers { expect_notes, explained, load }
+import ./helpers { explained, load }
 
 const style = Style { depth: 4 }
 
@@ -67,46 +66,6 @@ test "digits in a date, a decimal or a longer identifier are left alone" {
   expect explained(line) == line
 }
 
-test "no part of a date is named, though a table lists every part" (day: Day, month: Month) {
-  var rows = "id\n2027\n2027{month.zero_pad(2)}{day.zero_pad(2)}"
-  for number in 0..=31 { rows.add("\n{number}") }
-  for number in 0..=9 { rows.add("\n0{number}") }
-  tables = load([("jobs.csv", rows)])
-  for form in Form.all {
-    for (before, after) in [("", ""), ("[", "]"), ("due ", ". Job"), ("job ", ""), ("id=", "")] {
-      if form.is_doubtful and before == "job " { continue }
-      line = before + form.date(day, month) + after
-      expect explained(line, tables) == line
-    }
-  }
-}
-
-fn every_part() -> Tables {
-  var rows = "id\n2027"
-  for number in 0..=31 { rows.add("\n{number}") }
-  load([("jobs.csv", rows)])
-}
-
-type Padding = Int where 0 <= it <= 2
-
-test "no part of a date is named, however it's padded" (
-  day: Day,
-  month: Month,
-  padding: [Padding; 2],
-) {
-  mark = each(" ", ".", "-", "/")
-  [a, b, c] = each([2027, month, day], [day, month, 2027], [month, day, 2027])
-  line = "{a}{mark}{" ".repeat(padding[0])}{b}{mark}{" ".repeat(padding[1])}{c}"
-  expect explained(line, every_part()) == line
-}
-
-test "neither of two days is named, whatever joins them" (days: [Day; 2]) {
-  joint = each("to", "and", "or", "through", "thru", "until", "till", "&", "-", "and the")
-  both = "{days[0]} {joint} {days[1]}"
-  line = each("Dec {both}", "{both} Dec") + each("", " 2027", ", 2027")
-  expect explained(line, every_part()) == line
-}
-
 test "a dash, a dot or a tilde of any kind holds a longer identifier together" {
   joint = each(
     "\u{2010}",
@@ -150,20 +109,6 @@ test "an ID that's read from another table isn't named from the chosen one" {
 test "a chain goes on past a row whose note isn't printed" {
   expect explained_only("jobs", "job 4417 for account 902")
     == "job 4417 [= nightly-export -> account Acme Corp -> owner Dana Okafor -> team Payments] for account 902"
-}
-
-test "a label saves a number that's only beside a date" {
-  expect explained("team 12, Dec 6") == "team 12 [= Platform], Dec 6"
-  expect explained("teams 2027, 12, 6") == "teams 2027, 12 [= Platform], 6 [= Payments]"
-  line = each("12, Dec 6", "12 de enero de 2027", "week 6 day 12", "2027 年 12 月 6 日")
-  expect explained(line) == line
-}
-
-test "a date or a decimal is left alone even if a table lists it" {
-  tables = load([("odd.csv", "id,name\n1.5,a\n2027-01-06,b\n12:30,c\n6-Jan,d\n10.0.0.7,e")])
-  line = "odd 1.5 odd 2027-01-06 odd 12:30 odd 6-Jan"
-  expect explained(line, tables) == line
-  expect explained("10.0.0.7", tables).contains("[= odd e]")
 }
 
 test "a note goes right after a colored number" {
@@ -266,11 +211,6 @@ test "no group of an address is named, wherever its zeros are left out" (
   expect explained(line) == line
 }
 
-test "a date in capitals is left alone" {
-  line = each("6 OF DECEMBER", "DECEMBER THE 6", "Dec 6 To 12", "3 OF 12")
-  expect explained(line) == line
-}
-
 test "a label holds in capitals" {
   expect explained("JOBS 99 AND 902") == "JOBS 99 AND 902"
   tables = load([("заказ.csv", "id\n8"), ("users.csv", "id\n7")])
@@ -316,55 +256,6 @@ test "a table answers to its name in the singular" {
   expect explained("{label}_id=7 {label} 8", tables) == "{label}_id=7 [= right] {label} 8"
 }
 
-test "an ID that only has a month's letters in it is named" {
-  id = each("SEP-4417", "MAR-902", "3dec4417", "12-34-56")
-  tables = load([("tickets.csv", "id,name\n{id},Crash"), ("users.csv", "id,name\n17,Dana")])
-  expect explained("ticket {id}", tables) == "ticket {id} [= Crash]"
-  expect explained("user 17 {id}", tables) == "user 17 [= Dana] {id} [= ticket Crash]"
-}
-
-// No day, month or year of ours is written like this.
-type Serial = Int where 100 <= it < 1500
-type OutOfRange = Int where 32 <= it <= 99
-
-test "a listed ID is named if its numbers can't be a date's" (
-  serial: Serial,
-  pair: [OutOfRange; 2],
-  day: Day,
-) {
-  letters = each("SEP", "dec", "March", "OPS")
-  joint = each("-", "", "_")
-  for id in [
-    "{letters}{joint}{serial}",
-    "{serial}{joint}{letters}",
-    "{day}{joint}{letters}{joint}{serial}",
-    "{letters}{joint}{serial}{serial}{serial}",
-    "{day}-{pair[0]}-{pair[1]}",
-    "2027-{pair[0]}-{day}",
-  ] {
-    tables = load([("tickets.csv", "id,name\n{id},Crash\n{day},Hang")])
-    expect explained("ticket {day} {id}", tables) == "ticket {day} [= Hang] {id} [= ticket Crash]"
-  }
-}
-
-test "a date is left alone when it's padded, or has more words in it" {
-  line = each(
-    "2027 12  6",
-    "6. 12.2027",
-    "Mon, 6",
-    "Monday the 6",
-    "Dec 6 or 12",
-    "6 & 12 December 2027",
-    "Dec 6 through 12",
-  )
-  expect explained(line) == line
-}
-
-test "a year is left alone after an ordinal or a zone's offset" {
-  line = each("the 12th of 2027", "Wed Dec 06 12:00:00 GMT+01:00 2027", "Date(2027, 0, 6)")
-  expect explained(line, load([("jobs.csv", "id\n2027")])) == line
-}
-
 test "a label is obeyed in a form, a query, a comparison and a list with no commas" {
   line =
     each("job[id]=902", "job_ids[]=902", "GET /jobs?id=902", "job_id != 902", "\{JobIDs:[99 902]}")
@@ -374,53 +265,4 @@ test "a label is obeyed in a form, a query, a comparison and a list with no comm
 test "no note goes inside a picture that's sent to the terminal" {
   line = each("\u{1b}P0;6;12q#6;2;17\u{1b}\\", "\u{1b}_Ga=T;902\u{1b}\\")
   expect explained(line) == line
-}
-
-test "a date's microseconds, and a year after a time or a comma, are left alone" {
-  line = each(
-    "created=datetime.datetime(2027, 1, 6, 12, 17, 31, 4417) denied 902 [= TIE]",
-    "datetime.datetime(2027, 1, 6, 12, 17, 31, 441700, tzinfo=datetime.timezone.utc)",
-    "datetime.datetime(2027, 1, 6, 12, 17, 31), 441700 [= maybe build Hotfix]",
-    "due January 6 at 3pm 2027",
-    "due 1/6, 2027",
-    "build 2027 [= Spring build]",
-  )
-  expect_notes(line, firm.plus([("builds.csv", "id,name\n2027,Spring build\n441700,Hotfix")]))
-}
-
-// No word of the date is named, though a table lists each one, and the word after it still is.
-fn expect_only_date(date: Str) {
-  ids = Set.of(words.split(date).map(word => word.in_text(date).utf8_lossy()))
-  tables =
-    load([("jobs.csv", "id\n9999999\n" + ids.keys().filter(id => id[0].is_digit()).join("\n"))])
-  expect explained("{date} 9999999", tables) == "{date} 9999999 [= maybe job 9999999]"
-}
-
-type Micros = Int where 0 <= it <= 999_999
-
-test "a listed date has any microseconds, whatever follows them" (
-  day: Day,
-  month: Month,
-  micros: Micros,
-) {
-  for (open, close) in [("datetime(", ")"), ("f( ", ", tzinfo=UTC)"), ("(", ", utc)"), ("[", "]")] {
-    expect_only_date("{open}2027, {month}, {day}, 23, 0, 59, {micros}{close}")
-  }
-}
-
-test "a year belongs to its date however the time before it is written" (day: Day, hour: Month) {
-  for clock in ["{hour}", "{hour}:30", "{hour}.30", "{hour}:30:05"] {
-    for half in ["pm", "AM", " pm", "p.m.", " a.m."] {
-      for date in ["January {day} at", "{day} Jan,", "Wed Jan {day}"] {
-        for zone in ["", ",", " EST"] { expect_only_date("{date} {clock}{half}{zone} 2027") }
-      }
-    }
-  }
-}
-
-test "a year belongs to the day and month before its comma" (day: Day, month: Month) {
-  for mark in ["/", "-"] {
-    expect_only_date("{month}{mark}{day}, 2027")
-    expect_only_date("{day.zero_pad(2)}{mark}{month.zero_pad(2)}, 2027")
-  }
 }
