@@ -1,3 +1,5 @@
+import ./helpers { explained }
+
 fn cut_up(text: Str) -> Text {
   split(text).map(word => word.in_text(text).utf8_lossy()).join(" ")
 }
@@ -33,4 +35,54 @@ test "a date, a decimal or a longer identifier is one word" {
     "4417:retry",
   )
   expect cut_up("({text})") == text
+}
+
+test "digits in a date, a decimal or a longer identifier are left alone" {
+  inside = each(
+    "12.6",
+    "6.12",
+    ".6",
+    "6,12",
+    "6e12",
+    "-6",
+    "2027-12-06",
+    "6/12/2027",
+    "6 Dec",
+    "Dec 6, 2027",
+    "12:17:31",
+    "12-6",
+    "a6",
+    "6a",
+    "x_6",
+    "x-6",
+    "6-x",
+    "6.log",
+    "é6",
+    "6é",
+    "v1.6.12",
+    "66",
+    "06",
+    "6\u{1b}[0m.12",
+    "\u{1b}[6;12m",
+    "6\u{2009}12",
+  )
+  line = each("", "team ", "team_id=") + inside + each("", ".", " team")
+  expect explained(line) == line
+}
+
+test "a dash, a dot or a tilde of any kind holds a longer identifier together" {
+  joint = each(
+    "\u{2010}",
+    "\u{2011}",
+    "\u{2012}",
+    "\u{2013}",
+    "\u{2212}",
+    "\u{ff0d}",
+    "\u{ff0e}",
+    "\u{b7}",
+    "\u{66b}",
+    "~",
+  )
+  line = each("x{joint}6", "6{joint}x")
+  expect explained(line) == line
 }
