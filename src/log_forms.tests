@@ -2,6 +2,7 @@
 import ./field_syntax
 import ./firm { sparse }
 import ./helpers { expect_notes, explained }
+import ./line_parts { Id, Kind, Neighbors, prose }
 
 test "a label before IN labels each item of its list" {
   expect_notes(
@@ -16,31 +17,9 @@ test "a label before IN labels each item of its list" {
   )
 }
 
-table Id  | text: Str {
-  team    | "6"
-  user    | "17"
-  several | "902"
-  job     | "4417"
-  unknown | "99"
-  letters | "ops"
-  mixed   | "j-7f3"
-  compact | "20270106"
-  date    | "2027-12-06"
-  decimal | "6.12"
-  null    | "NULL"
-}
-
-table Kind | label: Str {
-  job      | "job"
-  account  | "account"
-  owner    | "owner"
-  team     | "team"
-  service  | "service account"
-}
-
 // The ID with the note that it has right after its label, if any.
-fn Kind.noted(self, id: Id) -> Text {
-  explained("{@label} {id.text}", sparse).trim_prefix("{@label} ")
+fn noted(kind: Kind, id: Id) -> Text {
+  explained("{kind.label} {id.text}", sparse).trim_prefix("{kind.label} ")
 }
 
 type Ids = List<Id> where 1 <= it.size <= 6
@@ -52,9 +31,9 @@ test "each item after IN is read just as it is right after the label" (kind: Kin
         start = "{subject.replace("K", kind.label)} {operator}{quote}"
         joint = quote + comma + quote
         items = ids.map(id => copy id.text).join(joint)
-        noted = ids.map(id => kind.noted(id)).join(joint)
+        with_notes = ids.map(id => noted(kind, id)).join(joint)
         expect explained("job 4417 {start}{items}{quote})", sparse)
-          .ends_with("] {start}{noted}{quote})")
+          .ends_with("] {start}{with_notes}{quote})")
       }
     }
   }
@@ -188,26 +167,6 @@ test "a label or a key reaches into Some" {
     ),
     sparse,
   )
-}
-
-// What may stand around a field or a list.
-table Neighbor | text: Str {
-  several      | " 902 "
-  job          | " 4417 "
-  user         | " user "
-  accounts     | " accounts "
-  word         | " denied "
-  unit         | " ms "
-  month        | " Dec "
-  year         | " 2027 "
-  comma        | ", "
-  semicolon    | "; "
-}
-
-type Neighbors = List<Neighbor> where it.size <= 5
-
-fn prose(neighbors: [Neighbor]) -> Text {
-  neighbors.map(neighbor => copy neighbor.text).join("").replace("  ", " ")
 }
 
 // V is right after a label, or is a field's value.

@@ -2,6 +2,7 @@
 import ./field_syntax { Syntax }
 import ./firm
 import ./helpers { expect_notes, explained }
+import ./line_parts { Bystander, Number, expect_no_effect }
 
 test "a field that no table answers to isn't named" {
   expect_notes("level=info job=4417 [= EXPORT] queue_depth=12 workers=6")
@@ -48,41 +49,14 @@ test "no number in a list under a table's key is named from another table" (synt
 
 test "a table's key labels a number that follows null" { expect_notes("users=[null, 902 [= LEE]]") }
 
-type Number = Int where 0 <= it < 5
-
-const numbers: List<Text> = ["6", "12", "17", "902", "4417"]
-
-// A piece of the text around a field.
-type Piece = number(Number) | user | users | account | job | denied | semicolon
-
-fn prose(pieces: [Piece]) -> Text {
-  pieces
-    .map(piece => match piece {
-      :number(index) => copy numbers[index]
-      :user => "user"
-      :users => "users"
-      :account => "account"
-      :job => "job"
-      :denied => "denied"
-      :semicolon => ";"
-    })
-    .join(" ")
-}
-
-// The field has no note, and the rest of the line is read as it is beside the stand-in.
-fn expect_no_effect(before: [Piece], field: Str, stand_in: Str, after: [Piece]) {
-  expect explained("{prose(before)} {field} {prose(after)}")
-    == explained("{prose(before)} {stand_in} {prose(after)}").replace(stand_in, field)
-}
-
 test "another field's numbers matter no more than a word in their place" (
-  before: List<Piece>,
+  before: List<Bystander>,
   syntax: Syntax,
   values: [Number; 2],
-  after: List<Piece>,
+  after: List<Bystander>,
 ) {
   key = each("priority", "queue.depth", "ticket_id", "shard")
-  field = syntax.field(key, values.map(index => copy numbers[index]))
+  field = syntax.field(key, values.map(value => copy value.text))
   expect_no_effect(before, field, syntax.field(key, ["x", "x"]), after)
 }
 
@@ -104,17 +78,17 @@ test "a plural label that isn't a count's key names its IDs" {
 }
 
 test "a count matters no more than a number that's in no table" (
-  before: List<Piece>,
+  before: List<Bystander>,
   any_syntax: Syntax,
   value: Number,
-  after: List<Piece>,
+  after: List<Bystander>,
 ) {
   syntax = Syntax { ..any_syntax, is_list: false }
   key = each("users", "activeTeams", "total_jobs", "owners")
 
   // A comma may follow a count without starting a list.
   rest = each("", ", p95=3", ", 404=3", `, "404 pages":3`, ", 12ms", ", 30 seconds", ", 6 Jan;")
-  field = syntax.field(key, [numbers[value]]) + rest
+  field = syntax.field(key, [value.text]) + rest
   expect_no_effect(before, field, syntax.field(key, ["99"]) + rest, after)
 }
 
@@ -132,9 +106,9 @@ test "a key still speaks for the numbers inside its own object" {
 }
 
 test "a label that has a value of its own matters no more than any other key" (
-  before: List<Piece>,
+  before: List<Bystander>,
   syntax: Syntax,
-  after: List<Piece>,
+  after: List<Bystander>,
 ) {
   key = each("user", "accounts", "team_id", "rows")
   value = each("bob", if syntax.quotes_values { "" } else { "null" })
@@ -169,11 +143,11 @@ const printed: List<Text> = [
 
 test "however a program prints a labelled ID, it's read just as it is in prose" {
   kind = each("job", "account", "user", "team")
-  for number in numbers {
-    in_prose = explained("{kind} {number}").trim_prefix("{kind} ")
+  for number in Number.all {
+    in_prose = explained("{kind} {number.text}").trim_prefix("{kind} ")
     for pattern in printed {
       line = pattern.replace("kind", kind)
-      expect explained(line.replace("N", number)) == line.replace("N", in_prose)
+      expect explained(line.replace("N", number.text)) == line.replace("N", in_prose)
     }
   }
 }
