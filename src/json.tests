@@ -1,5 +1,8 @@
-// The id fields of JSON objects.
-import ./helpers { expect_notes, found_ids, load }
+// The id fields of JSON objects, and lists with no spaces after their commas.
+import ./field_syntax
+import ./firm { sparse }
+import ./helpers { expect_notes, explained, found_ids, load }
+import ./line_parts { Neighbors, prose }
 
 test "an object's key labels its id, wherever that stands" {
   expect_notes(
@@ -175,4 +178,96 @@ test "an id goes by its own key before and after any other field" {
       }
     }
   }
+}
+
+test "the IDs in a compact JSON list are named" {
+  expect_notes(
+    each(
+      `{"job_ids":[4417 [= nightly-export -> account Acme Corp],4418 [= invoice-run -> account Globex]]}`,
+      `{"users":[null,17 [= Dana Okafor],99,902 [= Lee Chen]]}`,
+      `{"log":"{\"user_ids\":[17 [= Dana Okafor],31 [= Priya Nair]]}"}`,
+      `{"user_ids":[17.31,902 [= Lee Chen],"17,31"]}`,
+      `{"sizes":[6,12]}`,
+      `{"id":[2027,12,6]}`,
+      "jobs=[4417,4418]",
+      `{"job_ids":[4417,4418`,
+      "date=6 janvier 2027",
+    ),
+    sparse,
+  )
+}
+
+table ListItem | text: Str {
+  day          | "6"
+  month        | "12"
+  year         | "2027"
+  several      | "902"
+  job          | "4417"
+  mixed        | "j-7f3"
+  null         | "null"
+  decimal      | "17.31"
+  grouped      | "17'902"
+  negative     | "-6"
+  date         | "2027-12-06"
+  weekday      | "Mon"
+  quoted       | `"17"`
+  commas       | `"17,31"`
+  brackets     | `"a] (6,12"`
+}
+
+// Q is a quote.
+const list_keys: List<Text> = [
+  "QusersQ:", "Qjob_idsQ : ", "QteamQ=", "QidsQ:", "QsizesQ:", "QaQ:[1,2],QidQ:",
+]
+
+type ListItems = List<ListItem> where it.size <= 8
+
+test "a list after a quoted key is read the same with no space after its commas" (
+  before: Neighbors,
+  items: ListItems,
+  after: Neighbors,
+) {
+  for key in list_keys {
+    for quote in field_syntax.Quote.all {
+      values = items.map(item => item.text.replace(`"`, quote.text))
+      start = "{prose(before)}\{{key.replace("Q", quote.text)}["
+      end = "]}{prose(after)}"
+      expect explained(start + values.join(",") + end, sparse).replace(", ", ",")
+        == explained(start + values.join(", ") + end, sparse).replace(", ", ",")
+    }
+  }
+}
+
+test "no part of a date, a decimal or a longer identifier is named in such a list" {
+  inside = each("6.12", "6e12", "12-6", "6/12/2027", "12:17:31", "x_6", `"6,12"`, `"6 Dec"`)
+  expect_notes(each(`"teams":[`, `"ids":[`) + each("", "99,") + inside + each("]", ",99]"), sparse)
+}
+
+test "nor is a date whose parts are items" {
+  expect_notes(`"id":[` + each("2027,12,6,17,31,6", "2027, 12,6", "Mon,6", "6,Dec") + "]", sparse)
+}
+
+test "anywhere else, a comma between digits still joins them" {
+  expect_notes(
+    each(
+      `teams 6,12`,
+      `teams=[6,12]`,
+      `teams:[6,12]`,
+      `teams":[6,12]`,
+      `"teams" [6,12]`,
+      `"teams"==[6,12]`,
+      `"teams":6,12`,
+      `"teams":(6,12)`,
+      `"teams":"[6,12]"`,
+      `"teams":["6,12"]`,
+      `"teams":["a\"6,12\"b"]`,
+      `"teams":[[6,12]]`,
+      `"teams":[6,12,[]]`,
+      `"teams":[6,12,{}]`,
+      `"teams":[6,12,"]`,
+      `"teams":[] 6,12]`,
+      `{"msg":":[6,12]"}`,
+    ),
+    sparse,
+  )
 }

@@ -1,71 +1,7 @@
 // The forms in which SQL, JSON and debug output print their IDs.
-import ./field_syntax
 import ./firm { sparse }
 import ./helpers { expect_notes, explained }
 import ./line_parts { Id, Kind, Neighbors, prose }
-
-test "a label before IN labels each item of its list" {
-  expect_notes(
-    each(
-      "WHERE job_id = 4417 [= nightly-export -> account Acme Corp] AND owner_id IN (902 [= Lee Chen], 31 [= Priya Nair])",
-      "where user_id not in ('902 [= Lee Chen]','17 [= Dana Okafor]')",
-      "WHERE job_id IN (902, 4418 [= invoice-run -> account Globex])",
-      "WHERE job_id IN (4417,4418)",
-      "WHERE user_id IN (SELECT owner_id FROM x WHERE team_id = 6 [= Payments])",
-    ),
-    sparse,
-  )
-}
-
-// The ID with the note that it has right after its label, if any.
-fn noted(kind: Kind, id: Id) -> Text {
-  explained("{kind.label} {id.text}", sparse).trim_prefix("{kind.label} ")
-}
-
-type Ids = List<Id> where 1 <= it.size <= 6
-
-test "each item after IN is read just as it is right after the label" (kind: Kind, ids: Ids) {
-  for subject in ["K", "K id", "t.K_id", `"t"."K_id"`, `\"K_id\"`, "`K_id`", "[K_id]", "Ks"] {
-    for operator in ["IN (", "in(", "NOT IN ( ", "Not\tin  ("] {
-      for (quote, comma) in [("", ", "), ("", " , "), ("'", ","), (`"`, ", "), (`\'`, ",")] {
-        start = "{subject.replace("K", kind.label)} {operator}{quote}"
-        joint = quote + comma + quote
-        items = ids.map(id => copy id.text).join(joint)
-        with_notes = ids.map(id => noted(kind, id)).join(joint)
-        expect explained("job 4417 {start}{items}{quote})", sparse)
-          .ends_with("] {start}{with_notes}{quote})")
-      }
-    }
-  }
-}
-
-test "IN is like any other word unless it's between a key and such a list" {
-  line = each(
-    "job IN (SELECT 902)",
-    "job IN (SELECT 6, 902 FROM x)",
-    "job IN (902, 6 + 12)",
-    "job IN ('902, 17')",
-    "job IN ('902', 'a b')",
-    "job IN ((902, 17))",
-    "job IN (902, 17",
-    "job IN [902, 17]",
-    "job IN 902",
-    "job, IN (902)",
-    "job=IN (902)",
-    "GET /jobs IN (902)",
-    "NOT IN (902)",
-  )
-  expect explained(line, sparse) == explained(line.replace("IN", "XX"), sparse).replace("XX", "IN")
-}
-
-test "a label with a list of its own settles no number outside it" {
-  (_, some(tie)) = explained("saw 902", sparse).cut(' ') else panic("it has a space")
-  list = each("(31 [= Priya Nair])", "(NULL, 99)")
-  expect_notes(
-    "{tie} where {each("user_ids IN", "user id in", "user NOT IN")} {list} and {tie}",
-    sparse,
-  )
-}
 
 test "a label counts after a written newline, return or tab" {
   expect_notes(
@@ -225,96 +161,4 @@ test "anywhere else, Some is like any other word" {
 test "what's in Some doesn't run into the word after it" {
   expect_notes("user Some(17 [= Dana Okafor])job Some(902)x", sparse)
   expect_notes("workers=Some('902')99", sparse)
-}
-
-test "the IDs in a compact JSON list are named" {
-  expect_notes(
-    each(
-      `{"job_ids":[4417 [= nightly-export -> account Acme Corp],4418 [= invoice-run -> account Globex]]}`,
-      `{"users":[null,17 [= Dana Okafor],99,902 [= Lee Chen]]}`,
-      `{"log":"{\"user_ids\":[17 [= Dana Okafor],31 [= Priya Nair]]}"}`,
-      `{"user_ids":[17.31,902 [= Lee Chen],"17,31"]}`,
-      `{"sizes":[6,12]}`,
-      `{"id":[2027,12,6]}`,
-      "jobs=[4417,4418]",
-      `{"job_ids":[4417,4418`,
-      "date=6 janvier 2027",
-    ),
-    sparse,
-  )
-}
-
-table Item | text: Str {
-  day      | "6"
-  month    | "12"
-  year     | "2027"
-  several  | "902"
-  job      | "4417"
-  mixed    | "j-7f3"
-  null     | "null"
-  decimal  | "17.31"
-  grouped  | "17'902"
-  negative | "-6"
-  date     | "2027-12-06"
-  weekday  | "Mon"
-  quoted   | `"17"`
-  commas   | `"17,31"`
-  brackets | `"a] (6,12"`
-}
-
-// Q is a quote.
-const list_keys: List<Text> = [
-  "QusersQ:", "Qjob_idsQ : ", "QteamQ=", "QidsQ:", "QsizesQ:", "QaQ:[1,2],QidQ:",
-]
-
-type Items = List<Item> where it.size <= 8
-
-test "a list after a quoted key is read the same with no space after its commas" (
-  before: Neighbors,
-  items: Items,
-  after: Neighbors,
-) {
-  for key in list_keys {
-    for quote in field_syntax.Quote.all {
-      values = items.map(item => item.text.replace(`"`, quote.text))
-      start = "{prose(before)}\{{key.replace("Q", quote.text)}["
-      end = "]}{prose(after)}"
-      expect explained(start + values.join(",") + end, sparse).replace(", ", ",")
-        == explained(start + values.join(", ") + end, sparse).replace(", ", ",")
-    }
-  }
-}
-
-test "no part of a date, a decimal or a longer identifier is named in such a list" {
-  inside = each("6.12", "6e12", "12-6", "6/12/2027", "12:17:31", "x_6", `"6,12"`, `"6 Dec"`)
-  expect_notes(each(`"teams":[`, `"ids":[`) + each("", "99,") + inside + each("]", ",99]"), sparse)
-}
-
-test "nor is a date whose parts are items" {
-  expect_notes(`"id":[` + each("2027,12,6,17,31,6", "2027, 12,6", "Mon,6", "6,Dec") + "]", sparse)
-}
-
-test "anywhere else, a comma between digits still joins them" {
-  expect_notes(
-    each(
-      `teams 6,12`,
-      `teams=[6,12]`,
-      `teams:[6,12]`,
-      `teams":[6,12]`,
-      `"teams" [6,12]`,
-      `"teams"==[6,12]`,
-      `"teams":6,12`,
-      `"teams":(6,12)`,
-      `"teams":"[6,12]"`,
-      `"teams":["6,12"]`,
-      `"teams":["a\"6,12\"b"]`,
-      `"teams":[[6,12]]`,
-      `"teams":[6,12,[]]`,
-      `"teams":[6,12,{}]`,
-      `"teams":[6,12,"]`,
-      `"teams":[] 6,12]`,
-      `{"msg":":[6,12]"}`,
-    ),
-    sparse,
-  )
 }

@@ -1,6 +1,7 @@
-// SQL's quoted names, and lists of things that no table has.
-import ./firm
+// SQL's quoted names, and the lists after IN and NOT IN.
+import ./firm { sparse }
 import ./helpers { expect_notes, explained, found_ids }
+import ./line_parts { Id, Kind }
 
 test "a quoted name is a label, or another field's key, as it is bare" {
   expect_notes(
@@ -79,6 +80,69 @@ test "a subscript, or a number in brackets, is no such name" {
 
 test "no part of such a name gets a note of its own" {
   expect_notes(`WHERE "t1"."t2" = 5`, firm.plus([("tags.csv", "id,name\nt1,a\nt2,b\nt1.t2,c")]))
+}
+
+test "a label before IN labels each item of its list" {
+  expect_notes(
+    each(
+      "WHERE job_id = 4417 [= nightly-export -> account Acme Corp] AND owner_id IN (902 [= Lee Chen], 31 [= Priya Nair])",
+      "where user_id not in ('902 [= Lee Chen]','17 [= Dana Okafor]')",
+      "WHERE job_id IN (902, 4418 [= invoice-run -> account Globex])",
+      "WHERE job_id IN (4417,4418)",
+      "WHERE user_id IN (SELECT owner_id FROM x WHERE team_id = 6 [= Payments])",
+    ),
+    sparse,
+  )
+}
+
+// The ID with the note that it has right after its label, if any.
+fn noted(kind: Kind, id: Id) -> Text {
+  explained("{kind.label} {id.text}", sparse).trim_prefix("{kind.label} ")
+}
+
+type Ids = List<Id> where 1 <= it.size <= 6
+
+test "each item after IN is read just as it is right after the label" (kind: Kind, ids: Ids) {
+  for subject in ["K", "K id", "t.K_id", `"t"."K_id"`, `\"K_id\"`, "`K_id`", "[K_id]", "Ks"] {
+    for operator in ["IN (", "in(", "NOT IN ( ", "Not\tin  ("] {
+      for (quote, comma) in [("", ", "), ("", " , "), ("'", ","), (`"`, ", "), (`\'`, ",")] {
+        start = "{subject.replace("K", kind.label)} {operator}{quote}"
+        joint = quote + comma + quote
+        items = ids.map(id => copy id.text).join(joint)
+        with_notes = ids.map(id => noted(kind, id)).join(joint)
+        expect explained("job 4417 {start}{items}{quote})", sparse)
+          .ends_with("] {start}{with_notes}{quote})")
+      }
+    }
+  }
+}
+
+test "IN is like any other word unless it's between a key and such a list" {
+  line = each(
+    "job IN (SELECT 902)",
+    "job IN (SELECT 6, 902 FROM x)",
+    "job IN (902, 6 + 12)",
+    "job IN ('902, 17')",
+    "job IN ('902', 'a b')",
+    "job IN ((902, 17))",
+    "job IN (902, 17",
+    "job IN [902, 17]",
+    "job IN 902",
+    "job, IN (902)",
+    "job=IN (902)",
+    "GET /jobs IN (902)",
+    "NOT IN (902)",
+  )
+  expect explained(line, sparse) == explained(line.replace("IN", "XX"), sparse).replace("XX", "IN")
+}
+
+test "a label with a list of its own settles no number outside it" {
+  (_, some(tie)) = explained("saw 902", sparse).cut(' ') else panic("it has a space")
+  list = each("(31 [= Priya Nair])", "(NULL, 99)")
+  expect_notes(
+    "{tie} where {each("user_ids IN", "user id in", "user NOT IN")} {list} and {tie}",
+    sparse,
+  )
 }
 
 test "the list of a key that's no label isn't named, and is no evidence" {
