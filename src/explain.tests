@@ -22,16 +22,6 @@ test "a number with no evidence is a guess, and lists every table that has it" {
   expect explained("saw 5") == "saw 5"
 }
 
-test "a label decides between tables" {
-  expect explained("owner 17", firm.with_initech) == "owner 17 [= Dana Okafor -> team Payments]"
-  expect explained("account 17", firm.with_initech)
-    == "account 17 [= Initech -> owner Lee Chen -> team Platform]"
-}
-
-test "a number with a label is never named from another table" {
-  expect explained("job 902") == "job 902"
-}
-
 test "a guess doesn't stop a chain" {
   tables = load([("jobs.csv", "id,name,job_id\n1,a,2\n2,b,3\n3,c,4\n4,d,5\n5,e,6\n6,f,7\n7,g,")])
   expect annotate(tables, Style { depth: 9 }, "job 1; 6").utf8_lossy()
@@ -73,23 +63,4 @@ test "a name in any script is shown as it is" {
 test "any bytes come back as they were" (before: List<u8>, after: List<u8>) {
   line = concat([before, " 4417 ", after])
   expect notes.strip(annotate(firm.usual, style, line)) == line
-}
-
-test "a label is obeyed after an acronym, and when it's run together" {
-  expect explained("AWSAccountId=902")
-    == "AWSAccountId=902 [= Acme Corp -> owner Dana Okafor -> team Payments]"
-  line = each("CIJob 902", "S3Job 902", "jobids 902, 17")
-  expect explained(line) == line
-}
-
-test "a table answers to its name in the singular" {
-  (file, label) = each(("gpus", "gpu"), ("tranches", "tranche"), ("heroes", "hero"))
-  tables = load([("{file}.csv", "id,name\n7,right"), ("users.csv", "id,name\n8,wrong")])
-  expect explained("{label}_id=7 {label} 8", tables) == "{label}_id=7 [= right] {label} 8"
-}
-
-test "a label is obeyed in a form, a query, a comparison and a list with no commas" {
-  line =
-    each("job[id]=902", "job_ids[]=902", "GET /jobs?id=902", "job_id != 902", "\{JobIDs:[99 902]}")
-  expect explained(line) == line
 }

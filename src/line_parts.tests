@@ -69,3 +69,11 @@ pub fn expect_no_effect(before: [Bystander], field: Str, stand_in: Str, after: [
   expect explained("{start.trim()} {field} {end.trim()}")
     == explained("{start.trim()} {stand_in} {end.trim()}").replace(stand_in, field)
 }
+
+// What a list of some other thing's IDs may hold.
+pub table Item | text: Str {
+  team         | "12"
+  several      | "902"
+  mixed        | "j-7f3"
+  null         | "NULL"
+}

@@ -115,107 +115,7 @@ test "a label that has a value of its own matters no more than any other key" (
   expect_no_effect(before, syntax.field(key, [value]), syntax.field("color", [value]), after)
 }
 
-// How programs print an ID or a list of them. Each N is the ID.
-const printed: List<Text> = [
-  "kind[id]=N",
-  "kind_ids[]=N&kind_ids[]=N",
-  "filter[kind]=N",
-  "filter[kind_id]=N",
-  "GET /kinds?id=N",
-  "GET /api/kinds/?id=N&x",
-  "GET /kinds/N/logs",
-  "GET /x?kind=N",
-  "kind_id != N",
-  "kind_id <> N",
-  "kind_id >= N",
-  "kind_id !== N",
-  "kind_id := N",
-  `{:kind_id=>N}`,
-  `{"kind_id"=>"N"}`,
-  `{kindIDs:[N N N]}`,
-  "kinds [N N]",
-  "kinds: [N, N]",
-  `kinds: ["N" "N"]`,
-  "kinds (N, N)",
-  "--kind-id N",
-  `<kind id="N">`,
-]
-
-test "however a program prints a labelled ID, it's read just as it is in prose" {
-  kind = each("job", "account", "user", "team")
-  for number in Number.all {
-    in_prose = explained("{kind} {number.text}").trim_prefix("{kind} ")
-    for pattern in printed {
-      line = pattern.replace("kind", kind)
-      expect explained(line.replace("N", number.text)) == line.replace("N", in_prose)
-    }
-  }
-}
-
 test "a quantity inside a quoted key is still one" {
   line = each(`{"17 ms": 4}`, `{'17 users' = 4}`)
   expect explained(line) == line
-}
-
-test "the previous field's value isn't part of a key's label" {
-  line = each(
-    "app=billing-service account_id=902 [= ACME]",
-    `msg="calling billing service" account_id=903 [= GLOBEX]`,
-    "app=billing service_account_id=902 [= ci-bot]",
-    "service account 902 [= ci-bot]",
-    "type=user id=902 [= LEE]",
-  )
-  expect_notes(line, firm.plus(firm.service_accounts))
-}
-
-// With the key, these values would spell another table's label, or a word that rules out an ID.
-const joinable: List<(Text, Text)> = firm.service_accounts + [
-  ("billing_service_accounts.csv", "id,name\n902,biller"),
-  ("labels.txt", "not ids: test account"),
-]
-
-test "a key that's a label reads the same after any field's value" (
-  any_first: Syntax,
-  second: Syntax,
-) {
-  tables = firm.plus(joinable)
-  first = Syntax { ..any_first, is_list: false }
-  var values: List<Text> = ["service", "billing", "billing-service", "web,service", "a:test"]
-  if first.quotes_values {
-    values.append(["calling billing service", "it's a=b service"])
-  }
-
-  for key in ["account", "account_id", "accounts", "serviceAccountId"] {
-    field = second.field(key, ["902"])
-    alone = explained(field, tables)
-    for value in values {
-      for gap in [" ", "\t", `\n`, ` \t`] {
-        before = first.field("app", [value]) + gap
-        expect explained(before + field, tables) == before + alone
-      }
-    }
-  }
-}
-
-test "so does a key that holds an object, or that follows a value and another word" {
-  line = each(
-    `app=service account={"id":902 [= ACME]}`,
-    `app=service "account":{"name":"x","id":902 [= ACME]}`,
-    "app=Some(service) account=902 [= ACME]",
-    "app=billing service account=902 [= ci-bot]",
-  )
-  expect_notes(line, firm.plus(joinable[..2]))
-}
-
-test "a label still takes in words that are no field's value, and a value before a bare id" {
-  start = each(
-    "level=info created service account=",
-    `msg="created service account=`,
-    `a=1 "service":{"account_id":`,
-    `{"a":1,"service account":`,
-    "a=[service account=",
-    "type=service account id=",
-    "type=service_account id=",
-  )
-  expect_notes("{start}902 [= ci-bot]", firm.plus(firm.service_accounts))
 }

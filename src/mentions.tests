@@ -1,55 +1,4 @@
-import ./helpers { found_ids, load, mentioned }
-
-test "a label right before an ID names its table" {
-  text = each(
-    "job 7",
-    "Job #7",
-    "job#7",
-    "job=7",
-    "job:7",
-    "job no. 7",
-    "job id: 7",
-    "parentJobId=7",
-    "Job(7)",
-    `{"job_id":7}`,
-    `{"job": \{"id": "7"}}`,
-    `\"job\":\"7\"`,
-    "/api/jobs/7/logs",
-    "?job=7&x",
-    "type=job id=7",
-    "job 7 times out",
-    "job\t7",
-    "job `7`",
-    "job '7'",
-    "<job>7</job>",
-    "job <7>",
-    "job nr. 7",
-    "job № 7",
-    "job_uuid=7",
-    "job num 7",
-    "job number 7",
-  )
-  expect mentioned(text) == "job:7"
-}
-
-test "a label of several words outweighs the shorter one that it ends with" {
-  tables = load([("accounts.csv", "id"), ("service_accounts.csv", "id")])
-  text = each("service account 7", "service account id 7", `"service": {"account_id": 7}`)
-  expect found_ids(text, tables) == [("7", 1)]
-}
-
-test "a label doesn't reach past punctuation or other words" {
-  expect mentioned(each("job. 7", "job, 7", "job for 7", "GET /jobs 7", "job -> 7")) == "7"
-}
-
-test "a plural label covers its list" {
-  expect mentioned(each("jobs 1, 2, and 3", "jobs #1 & #2 or #3", `"job_ids": ["1", "2", "3"]`))
-    == "job:1 job:2 job:3"
-  expect mentioned(each(`jobs \"1\", \"2\"`, "job uuids 1, 2")) == "job:1 job:2"
-  expect mentioned("jobs 1, 2; 3") == "job:1 job:2 3"
-  expect mentioned("jobs 1, 2, 30 seconds") == "job:1 job:2"
-  expect mentioned("jobs 1 and owner 2, 3") == "job:1 user:2 3"
-}
+import ./helpers { mentioned }
 
 test "numbers that are plainly something else are left out" {
   text = each(

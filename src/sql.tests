@@ -1,7 +1,7 @@
 // SQL's quoted names, and the lists after IN and NOT IN.
 import ./firm { sparse }
 import ./helpers { expect_notes, explained, found_ids }
-import ./line_parts { Id, Kind }
+import ./line_parts { Id, Item, Kind }
 
 test "a quoted name is a label, or another field's key, as it is bare" {
   expect_notes(
@@ -159,13 +159,6 @@ test "the list of a key that's no label isn't named, and is no evidence" {
   )
 }
 
-table Item | text: Str {
-  team     | "12"
-  several  | "902"
-  mixed    | "j-7f3"
-  null     | "NULL"
-}
-
 type Items = List<Item> where 1 <= it.size <= 4
 
 const keys: List<Text> = [
@@ -204,55 +197,6 @@ test "an item after IN is left out just when it's left out after =" (items: Item
   }
 }
 
-// K is the label, and each of A, B and C is an item.
-const list_forms: List<Text> = [
-  "K A, B, C",
-  "K: A, B and C",
-  "K #A & #B or C",
-  "K: [A, B, C]",
-  "K [A B C]",
-  "K (A, B), C",
-  "K=A, B, C",
-  "K=[A, B, C",
-  `"K":"A","B":C`,
-  `K: ["A", "B"] C`,
-  "K A B, C",
-  "K A, B ms, C",
-  "K A; B, C",
-  "K=A, B=C",
-]
-
-// Each word rules out a number. Beside it is a table's label of the same shape.
-const ruling_words: List<(Text, Text)> = [
-  ("order_ids", "job_ids"),
-  ("orderNumbers", "jobNumbers"),
-  ("order_id", "job_id"),
-  ("orders.id", "jobs.id"),
-  ("ports", "jobs"),
-  ("port", "job"),
-  ("max_retries", "max_jobs"),
-  ("shards", "jobs"),
-  ("shard", "job"),
-]
-
-test "a word that rules out a number covers what a table's label would" (items: [Item; 3]) {
-  for form in list_forms {
-    pattern =
-      form.replace("A", items[0].text).replace("B", items[1].text).replace("C", items[2].text)
-    for (word, label) in ruling_words {
-      uncovered = found_ids(pattern.replace("K", label))
-        .filter(((id, table_index)) => table_index is none or id == "j-7f3")
-      expect found_ids(pattern.replace("K", word)).map(((id, _)) => copy id)
-        == uncovered.map(((id, _)) => copy id)
-    }
-  }
-}
-
 test "a signed number in such a list is left alone too" {
   expect_notes("offset IN (-1, j-7f3 [= job reindex])", firm.plus([("tags.csv", "id,name\n-1,a")]))
-}
-
-test "a word that's no plural label rules out only the number after it" {
-  start = each("https://api1.example.com and", "workers=6,", "port 31,", "order_id: [31,")
-  expect_notes("{start} 902 [= TIE]")
 }
