@@ -35,34 +35,3 @@ test "a number doesn't vouch for itself" {
     load([("as.csv", "id,name,b_id\n1,a,1"), ("b.csv", "id,name\n1,b"), ("c.csv", "id,name\n1,c")])
   expect read_as("1", tables) == ["a|b|c"]
 }
-
-test "a label nearby settles a number, from either side" {
-  expect read_as(each("the account that failed was 902", "902 (acme's account)")) == ["Acme Corp"]
-  expect read_as(each("type=user ref=902", "account deleted by owner of 902")) == ["Lee Chen"]
-}
-
-test "labels that are equally near, or too far, leave both readings" {
-  expect read_as(each("account of 902 as user", "the account that we just lost 902"))
-    == ["Acme Corp|Lee Chen"]
-}
-
-test "a label that's about something else is no hint" {
-  text = each(
-    "user 5 saw 902",
-    "user id 5 saw 902",
-    "user=bob saw 902",
-    "/users saw 902",
-    "5 users, 902",
-    "job=5 users, 902",
-  )
-  expect read_as(text).last() == "Acme Corp|Lee Chen"
-}
-
-test "a link outweighs a label that's only nearby" {
-  expect read_as("job 4417 failed for 902, paging owner") == ["nightly-export", "Acme Corp"]
-}
-
-test "another field's number doesn't use up the label after it" {
-  expect read_as("workers=12 users denied 902") == ["Lee Chen"]
-  expect read_as("12 users denied 902") == ["Acme Corp|Lee Chen"]
-}

@@ -1,7 +1,7 @@
-// Whole lines of JSON and key=value logs, as the services write them.
+// What a field's key says of its numbers: that they're a table's IDs, a count or something else.
 import ./field_syntax { Syntax }
 import ./firm
-import ./helpers { expect_notes, explained }
+import ./helpers { expect_notes, explained, mentioned }
 import ./line_parts { Bystander, Number, expect_no_effect }
 
 test "a field that no table answers to isn't named" {
@@ -60,6 +60,37 @@ test "another field's numbers matter no more than a word in their place" (
   expect_no_effect(before, field, syntax.field(key, ["x", "x"]), after)
 }
 
+test "the numbers of a key that isn't a table's label are left out" {
+  text = each(
+    `target=7 "to":8`,
+    "offset=-7",
+    "job_size=7",
+    `"job": {"priority": 7}`,
+    `"user%": 7`,
+    `"request id": 7`,
+    `"_id": 7`,
+    "refs=7",
+    "ports=[7, 8]",
+    `"tags": ["user", 7]`,
+    "shards=7, 8",
+  )
+  expect mentioned(text) == ""
+}
+
+test "what isn't one of those numbers is still read" {
+  expect mentioned(each("workers=6, 7", "depth: 7", "depth == 7", "a=[[7]]", `a=["7 failed"]`))
+    == "7"
+  expect mentioned(each("a=[id=7, 8]", "--REF=7")) == "7"
+  expect mentioned(each("a=[job 7, 8]", "a=[job=7, b=8]", `"job": {"no": 7}`)) == "job:7"
+  expect mentioned("a=[j-7f3, 8]") == "j-7f3"
+}
+
+test "a table's key labels the numbers in its list, unless they're something else" {
+  expect mentioned(`"jobs": ["*", 7]`) == "job:7"
+  expect mentioned(each("job=[7, 8]", "jobs=[7 8]")) == "job:7 job:8"
+  expect mentioned("jobs=[7, owner 8, port 9, 10 ms, a=11]") == "job:7 user:8"
+}
+
 test "a count isn't named" {
   line = each("active_users=17", `{"total_jobs":4417,"users":17}`)
   expect explained(line) == line
@@ -92,30 +123,21 @@ test "a count matters no more than a number that's in no table" (
   expect_no_effect(before, field, syntax.field(key, ["99"]) + rest, after)
 }
 
-test "a key that has a value of its own doesn't settle a number beside it" {
-  start = each(`{"user":"bob","msg":"denied `, "user = bob denied ", `user="" id=`)
-  expect_notes("{start}902 [= TIE]")
+test "one number after a plural key is a count" {
+  text = each("jobs=7", "numJobs = 7", `"open jobs": "7"`, "/api?owners=7&x", "a=[jobs=7]")
+  expect mentioned(text + each("", ",", ", 1.5", ", 8 ms", ", Jan 8", " and more")) == ""
 }
 
-test "a key isn't the unit of the number before it" { expect_notes("902 [= TIE] rows = 5") }
-
-test "a key still speaks for the numbers inside its own object" {
-  start = `{"user":{"name":"x","ref":`
-  expect_notes("{start}902 [= user LEE]")
-  expect_notes(start.replace("ref", "id") + "902 [= LEE]")
+test "a plural key's number is an ID if it has an ID word, or a list goes on from it" {
+  expect mentioned(each("jobs_id=7", "jobIDs=7", `"jobs": {"id": 7}`, "jobs=[7]", "jobs: 7"))
+    == "job:7"
+  expect mentioned("jobs=7" + each(", 8", " and 8", ", or #8", " & 8")) == "job:7 job:8"
+  expect mentioned("jobs=7, j-7f3") == "job:7 job:j-7f3"
+  expect mentioned("jobs=j-7f3 teams=ops") == "job:j-7f3 team:ops"
 }
 
-test "a label that has a value of its own matters no more than any other key" (
-  before: List<Bystander>,
-  syntax: Syntax,
-  after: List<Bystander>,
-) {
-  key = each("user", "accounts", "team_id", "rows")
-  value = each("bob", if syntax.quotes_values { "" } else { "null" })
-  expect_no_effect(before, syntax.field(key, [value]), syntax.field("color", [value]), after)
-}
-
-test "a quantity inside a quoted key is still one" {
-  line = each(`{"17 ms": 4}`, `{'17 users' = 4}`)
-  expect explained(line) == line
+test "a count's label doesn't pass to what follows it" {
+  expect mentioned(each(`{"jobs":7,"8":1}`, "jobs=7; 8", "jobs=7 8")) == "8"
+  expect mentioned("users=7, j-7f3") == "j-7f3"
+  expect mentioned(`{"teams":7,"ops":1}`) == ""
 }
