@@ -1,4 +1,8 @@
-import ./helpers { explained }
+import ./helpers { expect_notes, explained }
+
+test "a process, a place in a file, a folder and a port are left alone" {
+  expect_notes("sshd[902] main.py:17 /var/902/x [::1]:902")
+}
 
 test "an IPv6 address and its port are left alone" {
   line = each("Accepted from ::17 port 22", "connect [::1]:902 refused", "user ::17", "user 17::a")

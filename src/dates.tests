@@ -199,6 +199,7 @@ test "a listed ID is named if its numbers can't be a date's" (
 test "a date is left alone when it's padded, or has more words in it" {
   line = each(
     "2027 12  6",
+    "due Dec 6, 2027",
     "6. 12.2027",
     "Mon, 6",
     "Monday the 6",

@@ -1,4 +1,4 @@
-import ./helpers { load, read_as }
+import ./helpers { expect_notes, load, read_as }
 
 test "a link to another ID on the line settles a number" {
   expect read_as("job 4417 failed for 902") == ["nightly-export", "Acme Corp"]
@@ -23,6 +23,7 @@ test "the reading that more IDs point to wins, and repeats don't count" {
 
 test "a number that's labelled elsewhere on the line is taken the same way" {
   expect read_as("owner 902 left, so 902 is closed") == ["Lee Chen", "Lee Chen"]
+  expect_notes("owner 902 [= LEE] left, so 902 [= user LEE] is closed")
   expect read_as("902 is 902") == ["Acme Corp|Lee Chen", "Acme Corp|Lee Chen"]
 }
 

@@ -1,5 +1,5 @@
 import ./firm
-import ./helpers { explained, load }
+import ./helpers { expect_notes, explained, load }
 
 const style = Style { depth: 4 }
 
@@ -28,9 +28,28 @@ test "a guess doesn't stop a chain" {
     == "job 1 [= a -> job b -> job c -> job d -> job e -> job f -> job g]; 6 [= maybe job f -> job g]"
 }
 
+test "a chain ends where it comes full circle, or at a row with a note of its own" {
+  tables = load([
+    (
+      "jobs.csv",
+      "id,name,parent_job_id,owner_id\n1,fetch,2,17\n2,parse,1,99\n3,,,\n4,copy[0],NULL,\n",
+    ),
+    ("labels.txt", "users: owner\n"),
+    ("users.csv", "id,name\n17,Dana Okafor\n"),
+  ])
+  line = each(
+    "job 1 [= fetch -> (parent job parse -> (parent job fetch; owner 99 (not found)); owner Dana Okafor)]",
+    "job 1 [= fetch -> (parent job parse; owner Dana Okafor)] waits for "
+      + "job 2 [= parse -> (parent job fetch; owner 99 (not found))]",
+    "job 3 [= 3]",
+    "job 4 [= copy(0)]",
+  )
+  expect_notes(line, tables)
+}
+
 fn explained_only(name: Str, line: Str) -> Text {
   tables = firm.with_initech
-  position = tables.labels.table_named(name) else panic("the sample has this table")
+  position = tables.labels.table_named(name) else panic("the firm has this table")
   annotate(tables, Style { ..style, only: Set.of([position]) }, line).utf8_lossy()
 }
 

@@ -12,6 +12,17 @@ test "labels that are equally near, or too far, leave both readings" {
     == ["Acme Corp|Lee Chen"]
 }
 
+test "the note shows what a nearby label settled, or else both readings" {
+  expect_notes(
+    each(
+      "the account that failed was 902 [= account ACME]",
+      "account of 902 [= TIE] as user",
+      "the account that we just lost 902 [= TIE]",
+      "job 4417 [= nightly-export -> account Acme Corp] failed for 902 [= account ACME], paging owner",
+    )
+  )
+}
+
 test "a label that's about something else is no hint" {
   text = each(
     "user 5 saw 902",

@@ -68,6 +68,8 @@ test "a table answers to its name in the singular" {
   expect explained("{label}_id=7 {label} 8", tables) == "{label}_id=7 [= right] {label} 8"
 }
 
+test "a label names its ID in a form" { expect_notes("user[id]=902 [= LEE]") }
+
 test "a label is obeyed in a form, a query, a comparison and a list with no commas" {
   line =
     each("job[id]=902", "job_ids[]=902", "GET /jobs?id=902", "job_id != 902", "\{JobIDs:[99 902]}")

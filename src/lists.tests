@@ -10,6 +10,10 @@ test "a plural label covers its list" {
   expect mentioned("jobs 1 and owner 2, 3") == "job:1 user:2 3"
 }
 
+test "a list in square brackets needs no commas" {
+  expect_notes("teams [6 [= Payments] 12 [= Platform]]")
+}
+
 // K is the label, and each of A, B and C is an item.
 const list_forms: List<Text> = [
   "K A, B, C",

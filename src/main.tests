@@ -13,9 +13,11 @@ fn with_tool(scene: fn()) {
       ("t/jobs.csv", "id,name,team_id\n7,sync,3\n"),
       ("t/teams.csv", "id,name\n3,Ops\n"),
       ("bad/jobs.csv", "id,name\n7,a\n7,b\n"),
+      ("semicolons/jobs.csv", "id;name\n7;sync\n7;copy\n"),
       ("stray/users.tsv", "id\tname\n1\t\"Big Al\n2\tBea\n3\tMonitor 27\"\n4\tDee\n"),
       ("clash/users.csv", "id,name,email\n17,Dana,dana@example.com\n"),
       ("clash/columns.txt", "[users]\nname: \{name} <\{email}>\n\nignore: email\n"),
+      ("app.log", "team 6 set x [= 5]\r\n\nteam 12"),
       ("empty/README", ""),
       ("annotated", "job 7 [= sync]\r\nend [= x]"),
     ],
@@ -28,6 +30,21 @@ test "lines are annotated, and keep their endings" with scenarios {
     expect run_command("--tables t", input: "7\r\n\n3")
       == CommandResult { stdout: "7 [= maybe job sync -> team Ops]\r\n\n3 [= maybe team Ops]" }
     expect run_command("-t t --depth 0", input: "7").stdout == "7 [= maybe job sync -> ...]"
+  })
+}
+
+test "a file is annotated, and its own marker is doubled" with scenarios {
+  with_tool(() => {
+    expect run_command("-t firm app.log")
+      == CommandResult { stdout: "team 6 [= Payments] set x [== 5]\r\n\nteam 12 [= Platform]" }
+  })
+}
+
+test "links that --depth hides are still evidence" with scenarios {
+  with_tool(() => {
+    expect run_command("-t firm --depth 0", input: "job 4417 failed for 902\nteam 6\n").stdout
+      == "job 4417 [= nightly-export -> ...] failed for 902 [= account Acme Corp -> ...]\n"
+        + "team 6 [= Payments]\n"
   })
 }
 
@@ -117,6 +134,7 @@ test "text that was annotated twice is restored by stripping it twice" with scen
 test "a mistake in the tables or the options stops the tool before it prints" with scenarios {
   (arguments, message) = each(
     ("-t bad", "explain-ids: jobs.csv:3: the ID 7 is listed twice\n"),
+    ("-t semicolons", "explain-ids: jobs.csv:3: the ID 7 is listed twice\n"),
     ("-t stray", "explain-ids: users.tsv:2: a quoted cell has both a tab and a line break"),
     ("-t clash", "explain-ids: columns.txt:4: the column 'email' is both ignored and used\n"),
     ("-t empty", "explain-ids: the folder of tables has no .csv or .tsv file\n"),
@@ -141,6 +159,15 @@ test "--strip reads a file or standard input, and keeps the line endings" with s
 test "a note that was cut off doesn't swallow the next line" with scenarios {
   with_tool(() => {
     expect run_command("--strip", input: "7 [= a\nb] c\n").stdout == "7 [= a\nb] c\n"
+  })
+}
+
+test "--strip undoes a doubled marker, and leaves a note that was cut off" with scenarios {
+  input = "job 4417 [= nightly-export -> account Acme Corp] set x [== 5]\r\n"
+    + "user 17 [= Dana\nteam 6 [= Payments]"
+  with_tool(() => {
+    expect run_command("--strip", input: input)
+      == CommandResult { stdout: "job 4417 set x [= 5]\r\nuser 17 [= Dana\nteam 6" }
   })
 }
 

@@ -1,4 +1,4 @@
-import ./helpers { explained }
+import ./helpers { expect_notes, explained }
 
 fn seen(line: Str) -> Text { Plain(line).text.utf8_lossy() }
 
@@ -27,6 +27,7 @@ test "any bytes can be read, and stay in order" (line: List<u8>) {
 
 test "a note goes right after a colored number" {
   expect explained("\u{1b}[1m6\u{1b}[0m") == "\u{1b}[1m6 [= maybe team Payments]\u{1b}[0m"
+  expect_notes("\u{1b}[1mteam\u{1b}[0m \u{1b}[6;12m6 [= Payments]\u{1b}[0m")
 }
 
 // What a line is made of. Each of these is shown as it is, and no note goes inside one.

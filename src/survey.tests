@@ -1,4 +1,4 @@
-import ./helpers { mentioned }
+import ./helpers { expect_notes, mentioned }
 
 test "numbers that are plainly something else are left out" {
   text = each(
@@ -32,4 +32,8 @@ test "numbers that are plainly something else are left out" {
 expect mentioned(`ref=7 "id":8 (9) 10 rows=x`) == "7 8 9 10"
 expect mentioned("job 20270106 and team 12 may fail") == "job:20270106 team:12"
 expect mentioned("status j-7f3 /tmp/a1") == "j-7f3 a1"
-expect mentioned("ops asked team ops") == "team:ops"
+
+test "an ID with no digit needs a label" {
+  expect mentioned("ops asked team ops") == "team:ops"
+  expect_notes("ops paged team ops [= Operations]")
+}

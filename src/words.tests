@@ -1,4 +1,4 @@
-import ./helpers { explained }
+import ./helpers { expect_notes, explained }
 
 fn cut_up(text: Str) -> Text {
   split(text).map(word => word.in_text(text).utf8_lossy()).join(" ")
@@ -86,3 +86,9 @@ test "a dash, a dot or a tilde of any kind holds a longer identifier together" {
   line = each("x{joint}6", "6{joint}x")
   expect explained(line) == line
 }
+
+test "a line of versions, file names and times is left alone" {
+  expect_notes("6.12 v1.6.12 job-4417 4417.log 2027-12-06 12:17:31")
+}
+
+test "an ID matches only as its table spells it" { expect_notes("user 0902") }
