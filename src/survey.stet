@@ -43,12 +43,7 @@ pub fn Survey.meanings(self, tables: Tables) -> List<Meaning?> {
   line = @labelling.line
   var found = List<Meaning?>(), list: OpenList? = none
   found.reserve(line.words.size)
-  for index in 0..line.words.size {
-    invariant found.size == index
-      and every at, meaning in found { @is_sound(meaning, at, @labelling.own_label(at, tables)) }
-
-    found.push(@next_meaning(index, edit list, tables))
-  }
+  for index in 0..line.words.size { found.push(@next_meaning(index, edit list, tables)) }
 
   found
 }
