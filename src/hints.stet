@@ -55,7 +55,8 @@ fn is_spoken_for(
 ) -> Bool {
   line = labelling.line
   if line.is_in_path(last) { return true }
-  if labelling.in_lists.get(last) is some(list)
+  if labelling.in_list_from(last) is some(list)
+      and list.subject == last
       and list.items.any(item => line.may_be_id(item, tables)) {
     return true
   }

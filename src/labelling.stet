@@ -12,14 +12,14 @@ import ./sql_lists { SqlList }
 import ./tables { Tables }
 import ./words { Word }
 
-// The maps are keyed by a word's position.
+// `id_labels` has the label that an object's id stands for, by that word's position. In
+// "user":{"a":1,"id":7}, it's user id.
 pub type Labelling {
   pub readonly line: Line,
   pub readonly fields: List<Field>,
   field_ends: List<FieldEnd>,
-  pub readonly in_lists: Map<Int, InList> = Map(),  // Each is under the word before its IN.
-  id_labels: Map<Int, Label> = Map(),  // The id of "user":{"a":1,"id":7} stands for user id.
-  item_labels: Map<Int, Label> = Map(),  // Each item of a list such as job IN (7, 8).
+  id_labels: Map<Int, Label> = Map(),
+  pub readonly in_lists: List<InList> = [],
 }
   claim @field_ends.size == @line.words.size
 
@@ -27,8 +27,8 @@ pub type Labelling {
 // a key or a value, so a map of them would be slower than this list.
 type FieldEnd { key_of: Size? = none, ends_value: Bool = false }
 
-// `label` is the one that ends before the IN, if any does.
-pub data InList { label: Label?, items: List<Int> }
+// `label` is the one that ends at the subject, if any does.
+pub data InList { subject: Int, label: Label?, items: List<Int> }
 
 pub fn Labelling.new(tables: Tables, text: [u8], all_words: [Word]) -> Labelling {
   from text, all_words
@@ -59,18 +59,24 @@ fn Labelling.add_field(edit self, position: Size, tables: Tables) {
 
 fn Labelling.add_in_list(edit self, take list: SqlList, tables: Tables) {
   label = @known_or_foreign_label_at(list.subject, tables)
-  if label is some(its) and its.meaning is :id_in(_) {
-    if @line.is_in_path(list.subject) { return }
-    for item in list.items { @item_labels[item] = its }
-  }
+  if label?.meaning is some(:id_in(_)) and @line.is_in_path(list.subject) { return }
+  @in_lists.push(InList { subject: list.subject, label, items: list.items })
+}
 
-  @in_lists[list.subject] = InList { label, items: list.items }
+// The first IN list that doesn't end before this word. Lists are in order, and never overlap.
+pub fn Labelling.in_list_from(self, index: Int) -> read InList? {
+  @in_lists.get(@in_lists.partition_point(list => list.items[list.items.size - 1] < index))
 }
 
 // The label that applies to this word itself, because it's right before the word or before the IN
 // of its list. Carrying a label from one item to the next is left to lists.stet.
 pub fn Labelling.own_label(self, index: Int, tables: Tables) -> Label? {
-  if @item_labels.get(index) is some(label) { return label }
+  if @in_list_from(index) is some(list)
+      and list.items[0] <= index
+      and list.label?.meaning is some(:id_in(_)) {
+    return list.label
+  }
+
   if not is_glued_to_previous(@line, index) or is_first_ipv6_group(@line, index) { return none }
   @known_or_foreign_label_at(index - 1, tables)
 }

@@ -20,13 +20,16 @@ pub fn Line.spelling(self, index: Int) -> [u8] { @words[index].in_text(@text) }
 // `index` may be one past the last word.
 pub fn Line.gap_before(self, index: Int) -> [u8] { words.gap_before(@text, @words, index) }
 
+// Most lines have no escapes, and even an empty set takes time to search.
+fn Line.is_escaped(self, index: Int) -> Bool { not @escaped.is_empty() and @escaped.has(index) }
+
 pub fn Line.is_in_path(self, index: Int) -> Bool {
-  @gap_before(index).last() is some('/' | '\\') and not @escaped.has(index)
+  @gap_before(index).last() is some('/' | '\\') and not @is_escaped(index)
 }
 
 // The word's parts as a label would have them, and so without an escape's letter.
 pub fn Line.name_parts(self, index: Int) -> List<Text> {
-  labels.name_parts(@spelling(index)[if @escaped.has(index) { 1 } else { 0 }..])
+  labels.name_parts(@spelling(index)[if @is_escaped(index) { 1 } else { 0 }..])
 }
 
 // A word with a digit looks like an ID even if no table has it.

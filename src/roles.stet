@@ -36,8 +36,8 @@ pub fn find(labelling: Labelling, verdicts: [Verdict], tables: Tables) -> List<R
   }
 
   var found = List.filled(line.words.size, Role.prose)
-  for subject, list in labelling.in_lists {
-    if not rules_out_items(line, subject, list) { continue }
+  for list in labelling.in_lists {
+    if not rules_out_items(line, list) { continue }
     for item in list.items {
       if is_integer(line.spelling(item)) { found[item] = :value(:not_an_id) }
     }
@@ -54,10 +54,10 @@ pub fn find(labelling: Labelling, verdicts: [Verdict], tables: Tables) -> List<R
 }
 
 // The word before IN rules out its list's numbers just as it would rule out one after =.
-fn rules_out_items(line: Line, subject: Int, list: InList) -> Bool {
+fn rules_out_items(line: Line, list: InList) -> Bool {
   if list.label is some(label) { return label.meaning is :not_an_id }
-  extent = keys.extent_without_sign(line.text, line.words, subject) else return false
-  extent is :end_of_key or not is_any_id(line.spelling(subject))
+  extent = keys.extent_without_sign(line.text, line.words, list.subject) else return false
+  extent is :end_of_key or not is_any_id(line.spelling(list.subject))
 }
 
 fn role_of_numbers(labelling: Labelling, field: Field, ends_list: [Bool], tables: Tables) -> Role {

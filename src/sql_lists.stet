@@ -1,7 +1,8 @@
 // Finds the lists of SQL's IN and NOT IN, as in owner_id IN (902, '31').
 import ./words { Word, gap_before }
 
-// These are positions among the line's words. `subject` is the word before IN or NOT IN.
+// These are positions among the line's words. `subject` is the word before IN or NOT IN. There's
+// at least one item, and no other word comes between two.
 pub data SqlList { subject: Int, items: List<Int> }
 
 // If "IN (" or "NOT IN (" starts at this word, this is the position of its IN.
