@@ -28,7 +28,7 @@ pub type Labelling {
 type FieldEnd { key_of: Size? = none, ends_value: Bool = false }
 
 // `label` is the one that ends at the subject, if any does.
-pub data InList { subject: Int, label: Label?, items: List<Int> }
+pub data InList { subject: Int, label: Label?, items: List<Int> } where items.size > 0
 
 pub fn Labelling.new(tables: Tables, text: [u8], all_words: [Word]) -> Labelling {
   from text, all_words
